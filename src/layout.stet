@@ -1,0 +1,102 @@
+// Where each group lies in the array, and how a vacancy is passed from one group to another.
+//
+// Groups lie in order, with a gap of empty slots before each one and after the last. Any group or
+// gap may be empty. This module never sees a record. It tells its caller which slots to move.
+
+// The slots from start up to, but not including, end.
+pub data Span { start: u32, end: u32 }
+
+pub fn Span.size(self) -> Int { Int(@end) - Int(@start) }
+
+// One of a group's two ends. The front has the lower slots.
+pub type Side = front | back
+
+// The edges rise from 0 to the number of slots, and bound gaps and groups in turn: gap i starts at
+// edges[2 * i], and group i at edges[2 * i + 1].
+pub type Layout { edges: List<u32> }
+
+// Makes empty groups, with the slots spread evenly over the gaps.
+pub fn Layout.new(group_count: u32, slot_count: u32) -> Layout {
+  gap_count = Int(group_count) + 1
+  Layout {
+    edges: List.filled_by(
+      2 * gap_count,
+      i => u32(u64((i + 1) / 2) * u64(slot_count) / u64(gap_count)),
+    ),
+  }
+}
+
+pub fn Layout.group_count(self) -> Int { @edges.size / 2 - 1 }
+
+pub fn Layout.span(self, group: u32) -> Span {
+  Span { start: @edges[2 * Int(group) + 1], end: @edges[2 * Int(group) + 2] }
+}
+
+// Gap i is in front of group i. There's no room beyond the array's ends.
+fn Layout.gap_size(self, gap: Int) -> Int {
+  if 0 <= gap <= @group_count() { Int(@edges[2 * gap + 1]) - Int(@edges[2 * gap]) } else { 0 }
+}
+
+// The side of a group that has less room, and so has more use for a slot that the group gives up.
+pub fn Layout.tighter_side(self, group: u32) -> Side {
+  if @gap_size(group) < @gap_size(Int(group) + 1) { :front } else { :back }
+}
+
+// Takes the slot at one end away from a group, and returns it.
+pub fn Layout.shrink(edit self, group: u32, side: Side) -> u32 {
+  span = @span(group)
+  if side is :front {
+    @edges[2 * Int(group) + 1] = span.start + 1
+    span.start
+  } else {
+    @edges[2 * Int(group) + 2] = span.end - 1
+    span.end - 1
+  }
+}
+
+// Gives a group one more slot, and returns it. The array must have an empty slot somewhere.
+//
+// The vacancy comes from the nearest gap that has one. Each group on the way slides over by one
+// slot, which only takes moving a record from one of its ends to the other. `relocate(from, to)` is
+// called for each of those, and `to` is always vacant by then.
+pub fn Layout.grow(edit self, group: u32, relocate: fn(u32, u32)) -> u32 {
+  for distance in 0..@group_count() {
+    in_front = @gap_size(Int(group) - distance)
+    behind = @gap_size(Int(group) + 1 + distance)
+
+    // Of two gaps that are equally near, using the larger one keeps both open for longer.
+    if in_front > behind {
+      for passed in Int(group) - distance..group { @slide_to_front(u32(passed), relocate) }
+      @edges[2 * Int(group) + 1] -= 1
+      return @span(group).start
+    }
+
+    if behind > 0 {
+      for passed in reverse Int(group) + 1..Int(group) + 1 + distance {
+        @slide_to_back(u32(passed), relocate)
+      }
+
+      @edges[2 * Int(group) + 2] += 1
+      return @span(group).end - 1
+    }
+  }
+
+  panic("a group only grows while the array has an empty slot")
+}
+
+fn Layout.slide_to_front(edit self, group: u32, relocate: fn(u32, u32)) {
+  span = @span(group)
+  if span.size() > 0 { relocate(span.end - 1, span.start - 1) }
+  @set_span(group, Span { start: span.start - 1, end: span.end - 1 })
+}
+
+fn Layout.slide_to_back(edit self, group: u32, relocate: fn(u32, u32)) {
+  span = @span(group)
+  if span.size() > 0 { relocate(span.start, span.end) }
+  @set_span(group, Span { start: span.start + 1, end: span.end + 1 })
+}
+
+fn Layout.set_span(edit self, group: u32, span: Span) {
+  @edges[2 * Int(group) + 1] = span.start
+  @edges[2 * Int(group) + 2] = span.end
+}

@@ -1,0 +1,51 @@
+// Reads a picture such as ".aa|bb.|c", which has a dot for each empty slot, a letter for each
+// record, and a bar between groups. A group with no letters lies just before its bar.
+fn layout_of(picture: Str) -> Layout {
+  var edges: List<u32> = [0], at = 0
+  for part in picture.split('|') {
+    start = at + part.bytes.skip(0, ".")
+    edges.extend([u32(start), u32(start + part.bytes.count(b => b != '.'))])
+    at += part.size
+  }
+
+  edges.push(u32(at))
+  Layout { edges }
+}
+
+// Returns the group's new slot, the moves that freed it, and the layout afterward.
+fn grown(picture: Str, group: u32) -> (u32, List<(u32, u32)>, Layout) {
+  var layout = layout_of(picture), moves = List<(u32, u32)>()
+  slot = layout.grow(group, (from, to) => moves.push((from, to)))
+  (slot, moves, layout)
+}
+
+test "a new layout spreads its slots evenly" {
+  expect Layout.new(3, 8).edges == [0, 2, 2, 4, 4, 6, 6, 8]
+}
+
+test "a group grows into the larger gap beside it, and nothing moves" {
+  expect grown("aa..|bb.|cc", 1) == (3, [], layout_of("aa.|bbb.|cc"))
+  expect grown("aa.|bb..|cc", 1) == (5, [], layout_of("aa.|bbb.|cc"))
+}
+
+test "a vacancy crosses each group with one move, however large the group" {
+  expect grown(".aaa|bb|c", 2) == (5, [(3, 0), (5, 3)], layout_of("aaa|bb|cc"))
+  expect grown("a|bb|ccc.", 0) == (1, [(3, 6), (1, 3)], layout_of("aa|bb|ccc"))
+}
+
+test "a vacancy crosses an empty group with no move" {
+  expect grown("a|||dd.", 0) == (1, [(1, 3)], layout_of("aa|||dd"))
+  expect grown(".aa|||d", 3) == (2, [(2, 0)], layout_of("aa|||dd"))
+}
+
+test "the nearest gap is used, even if a farther one is larger" {
+  expect grown("...a|b|c|d.", 2) == (6, [(6, 7)], layout_of("...a|b|cc|d"))
+}
+
+test "a group gives up the slot at either end" {
+  var layout = layout_of("aa|bbb.|c")
+  expect layout.tighter_side(1) == :front
+  expect layout.shrink(1, :front) == 2
+  expect layout.shrink(1, :back) == 4
+  expect layout == layout_of("aa.|b..|c")
+}
