@@ -1,0 +1,70 @@
+fn group(zone: Int, status: Int) -> Group { Group { zone, status } }
+
+fn records_in(fleet: Fleet<Int>, zone: Int, status: Int) -> List<Int> {
+  fleet.members(group(zone, status)).map(courier => courier.record).sorted()
+}
+
+fn small_fleet(capacity: Int, reserve: Int = 0) -> Fleet<Int> {
+  Fleet<Int>.new(Setup { zones: 3, statuses: 2, capacity, reserve }, -1)
+}
+
+fn size_of_new(zones: Int, statuses: Int, capacity: Int, reserve: Int) -> Int {
+  Fleet<Int>.new(Setup { zones, statuses, capacity, reserve }, -1).size
+}
+
+test "a setup that's out of range is refused" {
+  huge = Int.max_value()
+  expect size_of_new(1, 1, 0, 0) == 0
+  expect size_of_new(0, 1, 1, 1) fails :no_groups
+  expect size_of_new(1, 0, 1, 1) fails :no_groups
+  expect size_of_new(-1, -1, 1, 1) fails :no_groups
+  expect size_of_new(1, 1, -1, 1) fails :negative_size
+  expect size_of_new(1, 1, 1, -1) fails :negative_size
+  expect size_of_new(1 << 16, 1 << 16, 0, 0) fails :too_large
+  expect size_of_new(1, 1, (1 << 32) - 1, 1) fails :too_large
+  expect size_of_new(huge, huge, 0, 0) fails :too_large
+  expect size_of_new(2, 2, huge, huge) fails :too_large
+}
+
+test "a slice has its group's couriers, with their handles" {
+  var fleet = small_fleet(4)
+  ann = fleet.add(10, group(1, 0))
+  bo = fleet.add(20, group(1, 1))
+  _ = fleet.add(30, group(1, 0))
+  expect records_in(fleet, 1, 0) == [10, 30] and records_in(fleet, 0, 1) == []
+  expect fleet.members(group(1, 1))[0].handle == bo
+  expect fleet.get(ann) == 10 and fleet.group_of(bo) == group(1, 1) and fleet.size == 3
+}
+
+test "a record that's edited through its handle changes in its slice" {
+  var fleet = small_fleet(1)
+  ann = fleet.add(10, group(2, 1))
+  if edit fleet.get(ann) is some(record) { record += 1 }
+  expect records_in(fleet, 2, 1) == [11]
+}
+
+test "any one group can hold the whole capacity, and no more" {
+  var fleet = small_fleet(20, reserve: each(0, 3))
+  home = group(each(0..3), each(0..2))
+  for record in 0..20 { _ = fleet.add(record, home) }
+  expect fleet.add(20, home) fails :full
+  expect records_in(fleet, home.zone, home.status) == List.filled_by(20, i => i)
+}
+
+test "a removed courier's handle doesn't find the courier who replaces it" {
+  var fleet = small_fleet(1)
+  ann = fleet.add(10, group(0, 0))
+  expect fleet.remove(ann) == 10
+  bo = fleet.add(20, group(0, 0))
+  expect fleet.get(ann) is none and fleet.group_of(ann) is none
+  expect fleet.remove(ann) is none
+  expect fleet.get(bo) == 20 and fleet.size == 1
+}
+
+test "a zone or a status that's out of range is refused" {
+  var fleet = small_fleet(1)
+  bad = each(group(3, 0), group(0, 2), group(-1, 0), group(1, -1), group(1 << 32, 0))
+  expect fleet.add(10, bad) fails :no_such_group
+  expect fleet.members(bad) fails :no_such_group
+  expect fleet.size == 0
+}

@@ -1,0 +1,29 @@
+// The array of couriers, with the directory that has to follow every move in it.
+import ./directory { Directory, Handle }
+
+// An item of a group's slice. It carries its handle, so that a scan can act on what it finds.
+pub type Courier<Record: Plain> { pub readonly handle: Handle, pub record: Record }
+
+// A vacant slot holds the blank record or a stale copy, and is in no group's span.
+pub type Store<Record: Plain> { pub slots: List<Courier<Record>>, pub directory: Directory }
+
+pub fn Store.new(capacity: u32, slot_count: u32, blank: Record) -> Store<Record> {
+  Store {
+    slots: List.filled(slot_count, Courier { handle: directory.nobody, record: blank }),
+    directory: Directory.new(capacity),
+  }
+}
+
+// Puts a new courier in a vacant slot.
+pub fn Store.admit(edit self, record: Record, slot: u32, group: u32) -> Handle {
+  handle = @directory.issue(slot, group)
+  @slots[slot] = Courier { handle, record }
+  handle
+}
+
+// Moves a courier to a vacant slot of its own group.
+pub fn Store.relocate(edit self, from: u32, to: u32) {
+  courier = @slots[from]
+  @slots[to] = courier
+  @directory.entry(courier.handle).slot = to
+}
