@@ -108,10 +108,35 @@ pub fn Fleet.remove(edit self, handle: Handle) -> Record? {
   record
 }
 
-// Shrinks a group at one end, and fills the slot of a courier who's leaving from that end.
-fn Fleet.vacate(edit self, slot: u32, group: u32, side: Side) {
+// Puts a courier in another group, and returns how many records changed slots. That's at most the
+// courier itself, and one record for each boundary between the two groups.
+pub fn Fleet.move(edit self, handle: Handle, group: Group) -> ignorable Int fails Refusal {
+  to = @number_of(group)
+  entry = @store.directory.find(handle) else fail :no_such_courier
+  if entry.group == to { 0 } else { @move_by_chain(entry.slot, entry.group, to) }
+}
+
+// The vacancy is left on the side that faces the new group, so the chain never has to reach farther
+// than that, and never crosses the old group.
+fn Fleet.move_by_chain(edit self, slot: u32, from: u32, to: u32) -> Int {
+  courier = copy @store.slots[slot]
+  var moves = @vacate(slot, from, layout.side_facing(from, to))
+  new_slot = @layout.grow(to, (source, vacancy) => {
+    @store.relocate(source, vacancy)
+    moves += 1
+  })
+
+  @store.place(courier, new_slot, to)
+  moves + Int(new_slot != slot)
+}
+
+// Shrinks a group at one end, and moves the record there into the slot of a courier who's leaving.
+// Returns the number of moves, which is 0 if that courier was at the end already.
+fn Fleet.vacate(edit self, slot: u32, group: u32, side: Side) -> ignorable Int {
   end_slot = @layout.shrink(group, side)
-  if end_slot != slot { @store.relocate(end_slot, slot) }
+  if end_slot == slot { return 0 }
+  @store.relocate(end_slot, slot)
+  1
 }
 
 // A group's position among all the groups.

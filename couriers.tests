@@ -68,3 +68,67 @@ test "a zone or a status that's out of range is refused" {
   expect fleet.members(bad) fails :no_such_group
   expect fleet.size == 0
 }
+
+// Each of the six groups gets ten couriers, and the records count up from 0.
+fn even_fleet(reserve: Int) -> (Fleet<Int>, List<Handle>) {
+  var fleet = small_fleet(60, reserve), handles = List<Handle>()
+  for record in 0..60 {
+    handles.push(fleet.add(record, group(record % 6 / 2, record % 2)))
+  }
+
+  (fleet, handles)
+}
+
+fn middle_of(fleet: Fleet<Int>, zone: Int, status: Int) -> Handle {
+  fleet.members(group(zone, status))[5].handle
+}
+
+test "with no reserve, a change moves one record at each boundary, and the courier" {
+  var fleet = even_fleet(reserve: 0).0
+  expect fleet.move(middle_of(fleet, 0, 0), group(2, 1)) == 5 + 1
+  expect fleet.move(middle_of(fleet, 2, 0), group(0, 1)) == 3 + 1
+  expect fleet.move(middle_of(fleet, 1, 0), group(1, 1)) == 1 + 1
+  expect fleet.move(middle_of(fleet, 1, 0), group(1, 0)) == 0
+}
+
+test "a reserve cuts the chain short" {
+  var fleet = even_fleet(reserve: 2).0
+  expect fleet.move(middle_of(fleet, 0, 0), group(2, 1)) == 2
+}
+
+test "a move that's refused changes nothing" {
+  var fleet = small_fleet(2)
+  ann = fleet.add(10, group(0, 0))
+  bo = fleet.add(20, group(0, 0))
+  _ = fleet.remove(bo)
+  before = copy fleet
+  expect fleet.move(ann, group(3, 0)) fails :no_such_group
+  expect fleet.move(bo, group(1, 0)) fails :no_such_courier
+  expect fleet == before
+}
+
+fn slots_of(fleet: Fleet<Int>, handles: [Handle]) -> List<u32> {
+  handles.map(handle => fleet.store.directory.entry(handle).slot)
+}
+
+fn moved_between(before: [u32], after: [u32]) -> Int {
+  var moved = 0
+  for at, slot in before { moved += Int(slot != after[at]) }
+  moved
+}
+
+type Who = Int where 0 <= it < 60
+type Number = Int where 0 <= it < 6
+
+test "a move reports just the records that changed slots" (
+  moves: List<(Who, Number)>,
+  spare: Bool,
+) {
+  (start, handles) = even_fleet(reserve: Int(spare))
+  var fleet = copy start
+  for (who, number) in moves {
+    before = slots_of(fleet, handles)
+    reported = fleet.move(handles[who], group(number / 2, number % 2))
+    expect reported == moved_between(before, slots_of(fleet, handles))
+  }
+}

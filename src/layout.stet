@@ -11,6 +11,10 @@ pub fn Span.size(self) -> Int { Int(@end) - Int(@start) }
 // One of a group's two ends. The front has the lower slots.
 pub type Side = front | back
 
+pub fn side_facing(group: u32, other: u32) -> Side {
+  if other < group { :front } else { :back }
+}
+
 // The edges rise from 0 to the number of slots, and bound gaps and groups in turn: gap i starts at
 // edges[2 * i], and group i at edges[2 * i + 1].
 pub type Layout { edges: List<u32> }

@@ -27,3 +27,11 @@ pub fn Store.relocate(edit self, from: u32, to: u32) {
   @slots[to] = courier
   @directory.entry(courier.handle).slot = to
 }
+
+// Puts a courier that was lifted out of its slot into a slot of this group.
+pub fn Store.place(edit self, courier: Courier<Record>, slot: u32, group: u32) {
+  @slots[slot] = courier
+  edit entry = @directory.entry(courier.handle)
+  entry.slot = slot
+  entry.group = group
+}

@@ -1,0 +1,114 @@
+// Compares the package with a plain list of couriers, using only what a caller can see.
+import couriers { Fleet, Group, Handle, Setup }
+import random
+
+data Member { handle: Handle, record: Int, group: Group }
+
+// A fleet, and beside it the plain version: a list of who should be in it.
+type Pair {
+  setup: Setup,
+  fleet: Fleet<Int>,
+  members: List<Member> = [],
+  removed: List<Handle> = [],
+  next_record: Int = 0,
+}
+
+fn Pair.new(setup: Setup) -> Pair { Pair { setup, fleet: Fleet<Int>.new(setup, -1) } }
+
+fn Pair.group_count(self) -> Int { @setup.zones * @setup.statuses }
+
+fn Pair.group_at(self, choice: Int) -> Group {
+  Group { zone: choice / @setup.statuses % @setup.zones, status: choice % @setup.statuses }
+}
+
+fn Pair.boundaries_between(self, a: Group, b: Group) -> Int {
+  ((a.zone - b.zone) * @setup.statuses + a.status - b.status).abs()
+}
+
+fn Pair.add(edit self, choice: Int) {
+  group = @group_at(choice)
+  if @members.size == @setup.capacity {
+    expect @fleet.add(0, group) fails :full
+    return
+  }
+
+  handle = @fleet.add(@next_record, group)
+  @members.push(Member { handle, record: @next_record, group })
+  @next_record += 1
+}
+
+fn Pair.remove(edit self, who: Int) {
+  if @members.is_empty() { return }
+  member = @members.swap_remove(who % @members.size)
+  expect @fleet.remove(member.handle) == member.record
+  @removed.push(member.handle)
+}
+
+fn Pair.move(edit self, who: Int, choice: Int) {
+  if @members.is_empty() { return }
+  at = who % @members.size
+  group = @group_at(choice)
+  moves = @fleet.move(@members[at].handle, group)
+  expect moves <= @boundaries_between(@members[at].group, group) + 1
+  @members[at].group = group
+}
+
+fn Pair.expect_agreement(self) {
+  expect @fleet.size == @members.size
+  for number in 0..@group_count() {
+    group = @group_at(number)
+    found = @fleet.members(group).map(courier => (courier.record, courier.handle))
+    wanted = @members.filter(member => member.group == group).map(m => (m.record, m.handle))
+    expect found.sorted_by(pair => pair.0) == wanted.sorted_by(pair => pair.0)
+  }
+
+  for member in @members {
+    expect @fleet.get(member.handle) == member.record
+    expect @fleet.group_of(member.handle) == member.group
+  }
+
+  for handle in @removed { expect @fleet.get(handle) is none }
+}
+
+type Step = add(u8) | remove(u8) | move(u8, u8)
+type Few = Int where 1 <= it <= 4
+type Capacity = Int where 0 <= it <= 12
+type Reserve = Int where 0 <= it <= 2
+
+test "any steps leave a small fleet in agreement with a plain list" (
+  zones: Few,
+  statuses: Few,
+  capacity: Capacity,
+  reserve: Reserve,
+  steps: List<Step>,
+) {
+  var pair = Pair.new(Setup { zones, statuses, capacity, reserve })
+  for step in steps {
+    match step {
+      :add(group) => pair.add(group)
+      :remove(who) => pair.remove(who)
+      :move(who, group) => pair.move(who, group)
+    }
+
+    pair.expect_agreement()
+  }
+}
+
+// Generated lists of steps are short, so they seldom fill a fleet or use up its reserves.
+test "a long run leaves a crowded fleet in agreement with a plain list" {
+  var rng = random.new(each(1, 2, 3))
+  var pair = Pair.new(Setup { zones: 5, statuses: 3, capacity: 150, reserve: each(0, 1, 5) })
+  for _ in 0..150 { pair.add(rng.below(15)) }
+  for round in 0..300 {
+    // The groups in demand change every so often, which drains some gaps and swells others.
+    first = round / 50 * 4
+    spread = if round / 50 % 2 == 0 { 2 } else { 15 }
+    match rng.below(6) {
+      0 => pair.add(first + rng.below(spread))
+      1 => pair.remove(rng.below(150))
+      else => pair.move(rng.below(150), first + rng.below(spread))
+    }
+
+    pair.expect_agreement()
+  }
+}
