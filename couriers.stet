@@ -7,6 +7,7 @@ pub module
 
 import ./src/directory
 import ./src/layout { Layout, Side }
+import ./src/regroup { Regrouper }
 import ./src/store { Store }
 
 pub type Handle = directory.Handle
@@ -49,6 +50,7 @@ pub type Fleet<Record: Plain> {
   pub readonly size: Size,
   layout: Layout,
   store: Store<Record>,
+  regrouper: Regrouper,
 }
 
 // Allocates all the memory that the fleet will use. `blank` fills the empty slots, and is never
@@ -65,6 +67,7 @@ pub fn Fleet.new(setup: Setup, blank: Record) -> Fleet<Record> fails SetupError 
     size: 0,
     layout: Layout.new(group_count, slot_count),
     store: Store.new(u32(setup.capacity), slot_count, blank),
+    regrouper: Regrouper.new(group_count, slot_count),
   }
 }
 
@@ -114,6 +117,14 @@ pub fn Fleet.move(edit self, handle: Handle, group: Group) -> ignorable Int fail
   to = @number_of(group)
   entry = @store.directory.find(handle) else fail :no_such_courier
   if entry.group == to { 0 } else { @move_by_chain(entry.slot, entry.group, to) }
+}
+
+// Spreads the empty slots evenly between the groups again, and returns how many records changed
+// slots. Chains get longer as a steady drift uses up the reserves in one part of the array, and
+// this makes them short again. No courier changes groups, or is moved more than once.
+pub fn Fleet.restore_reserves(edit self) -> ignorable Int {
+  _ = @regrouper.plan(@layout)
+  @regrouper.run(edit @layout, edit @store)
 }
 
 // The vacancy is left on the side that faces the new group, so the chain never has to reach farther

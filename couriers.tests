@@ -132,3 +132,24 @@ test "a move reports just the records that changed slots" (
     expect reported == moved_between(before, slots_of(fleet, handles))
   }
 }
+
+test "restoring the reserves makes a long chain short again" {
+  var fleet = even_fleet(reserve: 2).0
+  for _ in 0..8 {
+    fleet.move(fleet.members(group(0, 0))[0].handle, group(2, 1))
+  }
+
+  for _ in 0..4 {
+    fleet.move(fleet.members(group(0, 1))[0].handle, group(2, 1))
+  }
+
+  var drained = copy fleet
+  expect drained.move(drained.members(group(0, 1))[2].handle, group(2, 1)) == 5
+
+  handles = fleet.members(group(2, 1)).map(courier => courier.handle)
+  records = handles.map(handle => fleet.get(handle) else panic("it's in the slice"))
+  expect fleet.restore_reserves() > 0
+  expect fleet.restore_reserves() == 0
+  for at, handle in handles { expect fleet.get(handle) == records[at] }
+  expect fleet.move(fleet.members(group(0, 1))[2].handle, group(2, 1)) == 2
+}

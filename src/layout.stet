@@ -8,6 +8,13 @@ pub data Span { start: u32, end: u32 }
 
 pub fn Span.size(self) -> Int { Int(@end) - Int(@start) }
 
+// The parts of this span that are in front of another one, and behind it. Either may be empty.
+pub fn Span.outside(self, other: Span) -> (Span, Span) {
+  in_front = Span { start: @start, end: other.start.clamp(@start, @end) }
+  behind = Span { start: other.end.clamp(@start, @end), end: @end }
+  (in_front, behind)
+}
+
 // One of a group's two ends. The front has the lower slots.
 pub type Side = front | back
 
@@ -21,14 +28,26 @@ pub type Layout { edges: List<u32> }
 
 // Makes empty groups, with the slots spread evenly over the gaps.
 pub fn Layout.new(group_count: u32, slot_count: u32) -> Layout {
-  gap_count = Int(group_count) + 1
-  Layout {
-    edges: List.filled_by(
-      2 * gap_count,
-      i => u32(u64((i + 1) / 2) * u64(slot_count) / u64(gap_count)),
-    ),
+  var layout = Layout { edges: List.filled(2 * Int(group_count) + 1, u32(0)) + [slot_count] }
+  layout.spread(List.filled(group_count, u32(0)))
+  layout
+}
+
+// Lays out groups of these sizes, and spreads the slots that are left evenly over the gaps.
+pub fn Layout.spread(edit self, sizes: [u32]) {
+  require sizes.size == @group_count()
+
+  spare = u64(@edges[@edges.size - 1] - sizes.sum())
+  var filled: u32 = 0
+  for group, size in sizes {
+    start = filled + u32(spare * u64(group + 1) / u64(sizes.size + 1))
+    @set_span(u32(group), Span { start, end: start + size })
+    filled += size
   }
 }
+
+// Both layouts have to be for the same number of groups.
+pub fn Layout.copy_from(edit self, other: Layout) { @edges.copy_from(other.edges) }
 
 pub fn Layout.group_count(self) -> Int { @edges.size / 2 - 1 }
 

@@ -49,3 +49,9 @@ test "a group gives up the slot at either end" {
   expect layout.shrink(1, :back) == 4
   expect layout == layout_of("aa.|b..|c")
 }
+
+test "groups of any sizes are spread out with even gaps" {
+  var layout = Layout.new(3, 9)
+  layout.spread([3, 0, 2])
+  expect layout == layout_of(".aaa.||.cc.")
+}

@@ -53,6 +53,8 @@ fn Pair.move(edit self, who: Int, choice: Int) {
   @members[at].group = group
 }
 
+fn Pair.restore_reserves(edit self) { expect @fleet.restore_reserves() <= @members.size }
+
 fn Pair.expect_agreement(self) {
   expect @fleet.size == @members.size
   for number in 0..@group_count() {
@@ -70,7 +72,7 @@ fn Pair.expect_agreement(self) {
   for handle in @removed { expect @fleet.get(handle) is none }
 }
 
-type Step = add(u8) | remove(u8) | move(u8, u8)
+type Step = add(u8) | remove(u8) | move(u8, u8) | restore_reserves
 type Few = Int where 1 <= it <= 4
 type Capacity = Int where 0 <= it <= 12
 type Reserve = Int where 0 <= it <= 2
@@ -88,6 +90,7 @@ test "any steps leave a small fleet in agreement with a plain list" (
       :add(group) => pair.add(group)
       :remove(who) => pair.remove(who)
       :move(who, group) => pair.move(who, group)
+      :restore_reserves => pair.restore_reserves()
     }
 
     pair.expect_agreement()
@@ -109,6 +112,7 @@ test "a long run leaves a crowded fleet in agreement with a plain list" {
       else => pair.move(rng.below(150), first + rng.below(spread))
     }
 
+    if round % 70 == 69 { pair.restore_reserves() }
     pair.expect_agreement()
   }
 }
