@@ -5,6 +5,7 @@
 
 pub module
 
+import ./src/batch { Batch }
 import ./src/directory
 import ./src/layout { Layout, Side }
 import ./src/regroup { Regrouper }
@@ -44,12 +45,23 @@ Refusal is Shown {
   }
 }
 
+// One item of a batch.
+pub data Change { courier: Handle, to: Group }
+
+// The first change of a batch that was refused, counting from 0.
+pub data BadChange { position: Int, reason: Refusal }
+
+BadChange is Shown {
+  fn text(self) -> Text { "change {@position} of the batch was refused: {@reason}" }
+}
+
 pub type Fleet<Record: Plain> {
   pub readonly zones: u32,
   pub readonly statuses: u32,
   pub readonly size: Size,
   layout: Layout,
   store: Store<Record>,
+  batch: Batch,
   regrouper: Regrouper,
 }
 
@@ -67,6 +79,7 @@ pub fn Fleet.new(setup: Setup, blank: Record) -> Fleet<Record> fails SetupError 
     size: 0,
     layout: Layout.new(group_count, slot_count),
     store: Store.new(u32(setup.capacity), slot_count, blank),
+    batch: Batch.new(u32(setup.capacity)),
     regrouper: Regrouper.new(group_count, slot_count),
   }
 }
@@ -117,6 +130,41 @@ pub fn Fleet.move(edit self, handle: Handle, group: Group) -> ignorable Int fail
   to = @number_of(group)
   entry = @store.directory.find(handle) else fail :no_such_courier
   if entry.group == to { 0 } else { @move_by_chain(entry.slot, entry.group, to) }
+}
+
+// Makes a batch of changes, or none of them if any is refused. If a courier is named more than
+// once, its last change counts. Returns the number of moves.
+pub fn Fleet.apply(edit self, changes: [Change]) -> ignorable Int fails BadChange {
+  @stage(changes)
+  @apply_by_chains()
+}
+
+// Checks the changes and fills the batch, which only writes to working memory.
+fn Fleet.stage(edit self, changes: [Change]) fails BadChange {
+  @batch.clear()
+  for position, change in changes {
+    to = @number_of(change.to) catch reason { fail BadChange { position, reason } }
+    if @store.directory.find(change.courier) is none {
+      fail BadChange { position, reason: :no_such_courier }
+    }
+
+    @batch.stage(edit @store.directory, change.courier, to)
+  }
+
+  @batch.finish()
+}
+
+fn Fleet.apply_by_chains(edit self) -> Int {
+  var moves = 0
+  for at in 0..@batch.transfers().size {
+    transfer = copy @batch.transfers()[at]
+
+    // An earlier chain may have moved this courier since it was staged.
+    slot = copy @store.directory.entry(transfer.handle).slot
+    moves += @move_by_chain(slot, transfer.from, transfer.to)
+  }
+
+  moves
 }
 
 // Spreads the empty slots evenly between the groups again, and returns how many records changed

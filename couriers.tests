@@ -153,3 +153,43 @@ test "restoring the reserves makes a long chain short again" {
   for at, handle in handles { expect fleet.get(handle) == records[at] }
   expect fleet.move(fleet.members(group(0, 1))[2].handle, group(2, 1)) == 2
 }
+
+fn change(courier: Handle, zone: Int, status: Int) -> Change {
+  Change { courier, to: group(zone, status) }
+}
+
+test "a courier's last change in a batch is the one that counts" {
+  var fleet = small_fleet(2)
+  ann = fleet.add(10, group(0, 0))
+  bo = fleet.add(20, group(0, 0))
+  fleet.apply([change(ann, 1, 0), change(bo, 2, 1), change(ann, 1, 1), change(bo, 0, 0)])
+  expect records_in(fleet, 1, 1) == [10] and records_in(fleet, 0, 0) == [20]
+}
+
+test "a batch that ends where it began moves nothing, even if it's longer than the capacity" {
+  var fleet = small_fleet(1)
+  ann = fleet.add(10, group(0, 0))
+  expect fleet.apply([]) == 0
+  expect fleet.apply([change(ann, 1, 0), change(ann, 2, 1), change(ann, 0, 0)]) == 0
+}
+
+test "a batch with a bad change makes none of them, then or later" {
+  (start, handles) = even_fleet(reserve: 1)
+  var fleet = copy start
+  _ = fleet.remove(handles[7])
+  before = copy fleet
+  good = change(handles[0], 2, 1)
+  expect fleet.apply([good, change(handles[7], 0, 0), change(handles[1], 9, 0)]) fails BadChange {
+    position: 1,
+    reason: :no_such_courier,
+  }
+
+  expect fleet.apply([good, good, change(handles[1], 0, 2)]) fails BadChange {
+    position: 2,
+    reason: :no_such_group,
+  }
+
+  fleet.apply([])
+  expect fleet.layout == before.layout and fleet.store.slots == before.store.slots
+  expect handles.all(handle => fleet.group_of(handle) == before.group_of(handle))
+}

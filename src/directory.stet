@@ -16,8 +16,15 @@ pub Handle is Equal
 // The handle in a slot that has never been used. It finds nothing.
 pub const nobody = Handle { id: 0, generation: last_generation }
 
-// The generation counts the couriers that have had this id and been removed.
-pub type Entry { generation: u32 = 0, pub slot: u32 = 0, pub group: u32 = no_group }
+pub type Entry {
+  generation: u32 = 0,  // Counts the couriers that have had this id and been removed.
+  pub slot: u32 = 0,
+  pub group: u32 = no_group,
+
+  // Where the courier's transfer is in the current batch, if it has one. It's never cleared, so it
+  // only counts if the transfer there has this courier's handle.
+  pub staged_at: u32 = 0,
+}
 
 // The first `free_count` items of `free_ids` are a stack of the ids that can be handed out.
 pub type Directory { entries: List<Entry>, free_ids: List<u32>, free_count: Size }

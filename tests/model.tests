@@ -1,5 +1,5 @@
 // Compares the package with a plain list of couriers, using only what a caller can see.
-import couriers { Fleet, Group, Handle, Setup }
+import couriers { Change, Fleet, Group, Handle, Setup }
 import random
 
 data Member { handle: Handle, record: Int, group: Group }
@@ -53,6 +53,19 @@ fn Pair.move(edit self, who: Int, choice: Int) {
   @members[at].group = group
 }
 
+// The plain list takes the changes one at a time.
+fn Pair.apply(edit self, picks: [(Int, Int)]) {
+  if @members.is_empty() { return }
+  var changes = List<Change>()
+  for (who, choice) in picks {
+    at = who % @members.size
+    @members[at].group = @group_at(choice)
+    changes.push(Change { courier: @members[at].handle, to: @group_at(choice) })
+  }
+
+  @fleet.apply(changes)
+}
+
 fn Pair.restore_reserves(edit self) { expect @fleet.restore_reserves() <= @members.size }
 
 fn Pair.expect_agreement(self) {
@@ -72,7 +85,7 @@ fn Pair.expect_agreement(self) {
   for handle in @removed { expect @fleet.get(handle) is none }
 }
 
-type Step = add(u8) | remove(u8) | move(u8, u8) | restore_reserves
+type Step = add(u8) | remove(u8) | move(u8, u8) | batch(List<(u8, u8)>) | restore_reserves
 type Few = Int where 1 <= it <= 4
 type Capacity = Int where 0 <= it <= 12
 type Reserve = Int where 0 <= it <= 2
@@ -90,6 +103,7 @@ test "any steps leave a small fleet in agreement with a plain list" (
       :add(group) => pair.add(group)
       :remove(who) => pair.remove(who)
       :move(who, group) => pair.move(who, group)
+      :batch(picks) => pair.apply(picks.map(((who, group)) => (Int(who), Int(group))))
       :restore_reserves => pair.restore_reserves()
     }
 
@@ -109,6 +123,10 @@ test "a long run leaves a crowded fleet in agreement with a plain list" {
     match rng.below(6) {
       0 => pair.add(first + rng.below(spread))
       1 => pair.remove(rng.below(150))
+      2 => {
+        size = 1 << rng.below(9)
+        pair.apply(List.filled_by(size, _ => (rng.below(150), first + rng.below(spread))))
+      }
       else => pair.move(rng.below(150), first + rng.below(spread))
     }
 
