@@ -55,6 +55,10 @@ BadChange is Shown {
   fn text(self) -> Text { "change {@position} of the batch was refused: {@reason}" }
 }
 
+// A batch is made with a chain of moves for each change, or with one counting regroup.
+pub type Method = chains | regroup
+pub data Outcome { method: Method, moves: Int }
+
 pub type Fleet<Record: Plain> {
   pub readonly zones: u32,
   pub readonly statuses: u32,
@@ -73,13 +77,14 @@ pub fn Fleet.new(setup: Setup, blank: Record) -> Fleet<Record> fails SetupError 
   group_count = u32.of(i128(setup.zones) * setup.statuses) else fail :too_large
   slot_count = u32.of(i128(group_count) * setup.reserve + setup.capacity) else fail :too_large
 
+  boundaries = Layout.new(group_count, slot_count)
   Fleet {
     zones: u32(setup.zones),
     statuses: u32(setup.statuses),
     size: 0,
-    layout: Layout.new(group_count, slot_count),
+    layout: boundaries,
     store: Store.new(u32(setup.capacity), slot_count, blank),
-    batch: Batch.new(u32(setup.capacity)),
+    batch: Batch.new(u32(setup.capacity), boundaries),
     regrouper: Regrouper.new(group_count, slot_count),
   }
 }
@@ -133,10 +138,19 @@ pub fn Fleet.move(edit self, handle: Handle, group: Group) -> ignorable Int fail
 }
 
 // Makes a batch of changes, or none of them if any is refused. If a courier is named more than
-// once, its last change counts. Returns the number of moves.
-pub fn Fleet.apply(edit self, changes: [Change]) -> ignorable Int fails BadChange {
+// once, its last change counts. The batch is regrouped only if that's estimated to take fewer
+// moves.
+pub fn Fleet.apply(edit self, changes: [Change]) -> ignorable Outcome fails BadChange {
   @stage(changes)
-  @apply_by_chains()
+
+  // Planning a regroup visits every group, which would cost a small batch more than it could save.
+  is_large = @batch.chains_exceed(@layout, @layout.group_count())
+  if is_large and @batch.chains_exceed(@layout, @regrouper.plan(@layout, @batch.transfers())) {
+    moves = @regrouper.run(@batch.transfers(), edit @layout, edit @store)
+    Outcome { method: :regroup, moves }
+  } else {
+    Outcome { method: :chains, moves: @apply_by_chains() }
+  }
 }
 
 // Checks the changes and fills the batch, which only writes to working memory.
@@ -171,8 +185,8 @@ fn Fleet.apply_by_chains(edit self) -> Int {
 // slots. Chains get longer as a steady drift uses up the reserves in one part of the array, and
 // this makes them short again. No courier changes groups, or is moved more than once.
 pub fn Fleet.restore_reserves(edit self) -> ignorable Int {
-  _ = @regrouper.plan(@layout)
-  @regrouper.run(edit @layout, edit @store)
+  _ = @regrouper.plan(@layout, [])
+  @regrouper.run([], edit @layout, edit @store)
 }
 
 // The vacancy is left on the side that faces the new group, so the chain never has to reach farther

@@ -1,3 +1,5 @@
+import random
+
 fn group(zone: Int, status: Int) -> Group { Group { zone, status } }
 
 fn records_in(fleet: Fleet<Int>, zone: Int, status: Int) -> List<Int> {
@@ -169,8 +171,8 @@ test "a courier's last change in a batch is the one that counts" {
 test "a batch that ends where it began moves nothing, even if it's longer than the capacity" {
   var fleet = small_fleet(1)
   ann = fleet.add(10, group(0, 0))
-  expect fleet.apply([]) == 0
-  expect fleet.apply([change(ann, 1, 0), change(ann, 2, 1), change(ann, 0, 0)]) == 0
+  expect fleet.apply([]).moves == 0
+  expect fleet.apply([change(ann, 1, 0), change(ann, 2, 1), change(ann, 0, 0)]).moves == 0
 }
 
 test "a batch with a bad change makes none of them, then or later" {
@@ -192,4 +194,71 @@ test "a batch with a bad change makes none of them, then or later" {
   fleet.apply([])
   expect fleet.layout == before.layout and fleet.store.slots == before.store.slots
   expect handles.all(handle => fleet.group_of(handle) == before.group_of(handle))
+}
+
+test "a small batch is chained, and a large one is regrouped" {
+  (start, handles) = even_fleet(reserve: 1)
+  var fleet = copy start
+  small = [change(middle_of(fleet, 1, 0), 1, 1)]
+  expect fleet.apply(small) == Outcome { method: :chains, moves: 2 }
+
+  large = handles.map(handle => change(handle, 2, 1))
+  expect fleet.apply(large).method == :regroup
+  expect records_in(fleet, 2, 1) == List.filled_by(60, i => i)
+}
+
+test "a large batch is still chained if a regroup would shift most of the fleet" {
+  // Everyone is packed at the back of a roomy array, and a regroup would spread them out.
+  var fleet = small_fleet(300), handles = List<Handle>()
+  for record in 0..300 { handles.push(fleet.add(record, group(2, record % 2))) }
+  for handle in handles[100..] { _ = fleet.remove(handle) }
+  expect fleet.apply(List.filled_by(10, i => change(handles[2 * i], 2, 1))).method == :chains
+}
+
+// Makes a batch in both ways, on copies, and checks the estimates and the choice against what each
+// way really took. Returns the way that was chosen.
+fn expect_sound_choice(edit fleet: Fleet<Int>, handles: [Handle], changes: [Change]) -> Method {
+  var chained = copy fleet
+  chained.stage(changes)
+  var regrouped = copy chained, rehearsed = copy chained.batch
+  transfers = copy chained.batch.transfers()
+  by_chains = chained.apply_by_chains()
+  planned = regrouped.regrouper.plan(fleet.layout, transfers)
+  by_regroup = regrouped.regrouper.run(transfers, edit regrouped.layout, edit regrouped.store)
+  expect by_regroup == moved_between(slots_of(fleet, handles), slots_of(regrouped, handles))
+  expect by_regroup <= planned <= min(by_regroup + transfers.size, fleet.size)
+
+  var estimate = 0
+  while rehearsed.chains_exceed(fleet.layout, estimate) { estimate += 1 }
+  expect by_chains <= estimate <= by_chains + 2 * transfers.size
+
+  outcome = fleet.apply(changes)
+  if planned < estimate and estimate > Int(fleet.zones) * fleet.statuses {
+    expect outcome == Outcome { method: :regroup, moves: by_regroup }
+  } else {
+    expect outcome == Outcome { method: :chains, moves: by_chains }
+  }
+
+  outcome.method
+}
+
+test "a batch is regrouped only when that's estimated to take fewer moves" {
+  (start, handles) = even_fleet(reserve: each(0, 2, 20))
+  var fleet = copy start, rng = random.new(7), methods = List<Method>()
+  for _ in 0..100 {
+    zones = 1 + rng.below(3)
+    changes = List.filled_by(1 << rng.below(7), _ => {
+      change(handles[rng.below(60)], rng.below(zones), rng.below(2))
+    })
+
+    methods.push(expect_sound_choice(edit fleet, handles, changes))
+  }
+
+  expect methods.has(:chains) and methods.has(:regroup)
+}
+
+test "failures explain themselves" {
+  bad = BadChange { position: 3, reason: :no_such_courier }
+  expect "{bad}" == "change 3 of the batch was refused: the courier isn't in the fleet"
+  expect "{SetupError.no_groups}" == "a fleet needs at least one zone and one status"
 }

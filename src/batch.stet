@@ -1,16 +1,18 @@
-// Boils a batch's changes down to one transfer for each courier who ends up in another group.
+// Boils a batch's changes down to one transfer for each courier who ends up in another group,
+// and estimates what making those one at a time would cost.
 import ./directory { Directory, Handle }
+import ./layout { Layout, side_facing }
 
 // The slot is where the courier was when the batch began.
 pub data Transfer { handle: Handle, slot: u32, from: u32, to: u32 }
 
 // The first `count` items are the transfers. There's room for one for each courier, so a batch of
 // any length fits.
-pub type Batch { items: List<Transfer>, count: Size }
+pub type Batch { items: List<Transfer>, count: Size, rehearsal: Layout }
 
-pub fn Batch.new(capacity: u32) -> Batch {
+pub fn Batch.new(capacity: u32, layout: Layout) -> Batch {
   unused = Transfer { handle: directory.nobody, slot: 0, from: 0, to: 0 }
-  Batch { items: List.filled(capacity, unused), count: 0 }
+  Batch { items: List.filled(capacity, unused), count: 0, rehearsal: layout }
 }
 
 pub fn Batch.transfers(self) -> [Transfer] { @items[..@count] }
@@ -40,4 +42,23 @@ pub fn Batch.finish(edit self) {
   }
 
   @count = kept
+}
+
+// Estimates whether a chain for each transfer would take more than `limit` moves in all.
+//
+// It rehearses the chains on a copy of the boundaries, so it sees just where the reserves run out,
+// and touches no record. It can't see which couriers will happen to be at their group's end, and
+// so may count up to two moves too many for a transfer, but never too few.
+pub fn Batch.chains_exceed(edit self, layout: Layout, limit: Int) -> Bool {
+  @rehearsal.copy_from(layout)
+  var moves = 0
+  for transfer in @items[..@count] {
+    _ = @rehearsal.shrink(transfer.from, side_facing(transfer.from, transfer.to))
+    fills_hole = @rehearsal.span(transfer.from).size() > 0
+    moves += 1 + Int(fills_hole)
+    _ = @rehearsal.grow(transfer.to, (_, _) => { moves += 1 })
+    if moves > limit { return true }
+  }
+
+  false
 }

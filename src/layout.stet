@@ -8,6 +8,8 @@ pub data Span { start: u32, end: u32 }
 
 pub fn Span.size(self) -> Int { Int(@end) - Int(@start) }
 
+pub fn Span.has(self, slot: u32) -> Bool { (@start <= slot) & (slot < @end) }
+
 // The parts of this span that are in front of another one, and behind it. Either may be empty.
 pub fn Span.outside(self, other: Span) -> (Span, Span) {
   in_front = Span { start: @start, end: other.start.clamp(@start, @end) }

@@ -1,8 +1,9 @@
 // The counting regroup. It counts each group's size, lays the groups out again with the empty slots
 // spread evenly, and permutes the array in place to match.
 //
-// Order within a group doesn't matter, so a courier who's already inside its group's new span stays
-// where it is, and is never looked at. Every other courier is moved once.
+// Order within a group doesn't matter, so a courier who keeps its group, and is already inside that
+// group's new span, is never looked at. Every other courier is moved once.
+import ./batch { Transfer }
 import ./layout { Layout, Span }
 import ./marks { Marks }
 import ./store { Store }
@@ -30,9 +31,15 @@ pub fn Regrouper.new(group_count: u32, slot_count: u32) -> Regrouper {
   }
 }
 
-// Works out the new layout, and returns how many couriers it takes moving. Nothing is moved yet.
-pub fn Regrouper.plan(edit self, layout: Layout) -> Int {
+// Works out the layout that follows the transfers, and returns how many couriers have to be placed.
+// That's an estimate of the moves, which is too high only by those who land in their old slot.
+pub fn Regrouper.plan(edit self, layout: Layout, transfers: [Transfer]) -> Int {
   for group in 0..@sizes.size { @sizes[group] = u32(layout.span(u32(group)).size()) }
+  for transfer in transfers {
+    @sizes[transfer.from] -= 1
+    @sizes[transfer.to] += 1
+  }
+
   @planned.spread(@sizes)
 
   var moves = 0
@@ -41,17 +48,24 @@ pub fn Regrouper.plan(edit self, layout: Layout) -> Int {
     moves += in_front.size() + behind.size()
   }
 
+  // Those who are outside their old group's new span have been counted already.
+  for transfer in transfers {
+    moves += Int(@planned.span(transfer.from).has(transfer.slot))
+  }
+
   moves
 }
 
-// Carries out the plan that was just made for this layout, and returns how many couriers changed
-// slots.
+// Carries out the plan that was just made for these transfers, and returns how many couriers
+// changed slots.
 pub fn Regrouper.run<Record: Plain>(
   edit self,
+  transfers: [Transfer],
   edit layout: Layout,
   edit store: Store<Record>,
 ) -> Int {
   @mark_shifts(layout)
+  for transfer in transfers { @evict(transfer.slot, transfer.to) }
 
   var moves = 0, from: u32 = 0
   while @unsettled.first_from(from) is some(slot) {

@@ -63,7 +63,8 @@ fn Pair.apply(edit self, picks: [(Int, Int)]) {
     changes.push(Change { courier: @members[at].handle, to: @group_at(choice) })
   }
 
-  @fleet.apply(changes)
+  outcome = @fleet.apply(changes)
+  if outcome.method is :regroup { expect outcome.moves <= @members.size }
 }
 
 fn Pair.restore_reserves(edit self) { expect @fleet.restore_reserves() <= @members.size }
