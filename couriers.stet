@@ -11,6 +11,9 @@ import ./src/layout { Layout, Side }
 import ./src/regroup { Regrouper }
 import ./src/store { Store }
 
+// How many items ahead a batch asks for the memory that it's going to need.
+const lookahead = 12
+
 pub type Handle = directory.Handle
 pub type Courier<Record: Plain> = store.Courier<Record>
 
@@ -157,6 +160,7 @@ pub fn Fleet.apply(edit self, changes: [Change]) -> ignorable Outcome fails BadC
 fn Fleet.stage(edit self, changes: [Change]) fails BadChange {
   @batch.clear()
   for position, change in changes {
+    if changes.get(position + lookahead) is some(later) { @store.directory.prefetch(later.courier) }
     to = @number_of(change.to) catch reason { fail BadChange { position, reason } }
     if @store.directory.find(change.courier) is none {
       fail BadChange { position, reason: :no_such_courier }
@@ -172,6 +176,10 @@ fn Fleet.apply_by_chains(edit self) -> Int {
   var moves = 0
   for at in 0..@batch.transfers().size {
     transfer = copy @batch.transfers()[at]
+    if @batch.transfers().get(at + lookahead) is some(later) {
+      @store.directory.prefetch(later.handle)
+      @store.slots.prefetch(later.slot)
+    }
 
     // An earlier chain may have moved this courier since it was staged.
     slot = copy @store.directory.entry(transfer.handle).slot

@@ -50,6 +50,9 @@ pub fn Batch.finish(edit self) {
 // and touches no record. It can't see which couriers will happen to be at their group's end, and
 // so may count up to two moves too many for a transfer, but never too few.
 pub fn Batch.chains_exceed(edit self, layout: Layout, limit: Int) -> Bool {
+  // Copying the boundaries can be skipped if even the longest possible chains are within the limit.
+  if @longest_chains_fit(limit) { return false }
+
   @rehearsal.copy_from(layout)
   var moves = 0
   for transfer in @items[..@count] {
@@ -61,4 +64,14 @@ pub fn Batch.chains_exceed(edit self, layout: Layout, limit: Int) -> Bool {
   }
 
   false
+}
+
+fn Batch.longest_chains_fit(self, limit: Int) -> Bool {
+  var moves = 0
+  for transfer in @transfers() {
+    moves += (Int(transfer.from) - Int(transfer.to)).abs() + 1
+    if moves > limit { return false }
+  }
+
+  true
 }

@@ -62,6 +62,8 @@ pub fn Directory.find(self, handle: Handle) -> Entry? {
 // The entry of a handle that's known to be in use.
 pub fn Directory.entry(self, handle: Handle) -> edit Entry { @entries[handle.id] }
 
+pub fn Directory.prefetch(self, handle: Handle) { @entries.prefetch(handle.id) }
+
 // Makes a handle that's in use find nothing from now on.
 pub fn Directory.revoke(edit self, handle: Handle) {
   generation = handle.generation + 1
