@@ -48,6 +48,9 @@ Refusal is Shown {
   }
 }
 
+// One of the couriers for `add_all`.
+pub data Arrival<Record: Plain> { record: Record, group: Group }
+
 // One item of a batch.
 pub data Change { courier: Handle, to: Group }
 
@@ -115,11 +118,14 @@ pub fn Fleet.group_of(self, handle: Handle) -> Group? {
 // Adds a courier, and returns a handle that this fleet has never returned before.
 pub fn Fleet.add(edit self, record: Record, group: Group) -> Handle fails Refusal {
   number = @number_of(group)
-  if @store.directory.is_full() { fail :full }
+  if @store.directory.room() == 0 { fail :full }
+  @admit(record, number)
+}
 
-  slot = @layout.grow(number, (from, to) => @store.relocate(from, to))
+fn Fleet.admit(edit self, record: Record, group: u32) -> Handle {
+  slot = @layout.grow(group, (from, to) => @store.relocate(from, to))
   @size += 1
-  @store.admit(record, slot, number)
+  @store.admit(record, slot, group)
 }
 
 // Removes a courier and returns its record, or returns none if it had already been removed.
@@ -145,7 +151,35 @@ pub fn Fleet.move(edit self, handle: Handle, group: Group) -> ignorable Int fail
 // moves.
 pub fn Fleet.apply(edit self, changes: [Change]) -> ignorable Outcome fails BadChange {
   @stage(changes)
+  @apply_staged()
+}
 
+// Adds a batch of couriers, or none of them if any is refused. Their handles are in their groups'
+// slices. If many go to the same part of the array, this takes far fewer moves than `add` would.
+pub fn Fleet.add_all(edit self, arrivals: [Arrival<Record>]) -> ignorable Outcome fails BadChange {
+  for position, arrival in arrivals {
+    _ = @checked_number_of(arrival.group, position)
+    if position == @store.directory.room() { fail BadChange { position, reason: :full } }
+  }
+
+  // A courier whose group has no room beside it waits in one that has, and is then transferred.
+  @batch.clear()
+  var waiting_group: u32 = 0
+  for position, arrival in arrivals {
+    group = @checked_number_of(arrival.group, position)
+    if @layout.has_room_beside(group) {
+      _ = @admit(arrival.record, group)
+    } else {
+      while not @layout.has_room_beside(waiting_group) { waiting_group += 1 }
+      handle = @admit(arrival.record, waiting_group)
+      @batch.stage(edit @store.directory, handle, group)
+    }
+  }
+
+  @apply_staged()
+}
+
+fn Fleet.apply_staged(edit self) -> Outcome {
   // Planning a regroup visits every group, which would cost a small batch more than it could save.
   is_large = @batch.chains_exceed(@layout, @layout.group_count())
   if is_large and @batch.chains_exceed(@layout, @regrouper.plan(@layout, @batch.transfers())) {
@@ -161,7 +195,7 @@ fn Fleet.stage(edit self, changes: [Change]) fails BadChange {
   @batch.clear()
   for position, change in changes {
     if changes.get(position + lookahead) is some(later) { @store.directory.prefetch(later.courier) }
-    to = @number_of(change.to) catch reason { fail BadChange { position, reason } }
+    to = @checked_number_of(change.to, position)
     if @store.directory.find(change.courier) is none {
       fail BadChange { position, reason: :no_such_courier }
     }
@@ -224,4 +258,9 @@ fn Fleet.vacate(edit self, slot: u32, group: u32, side: Side) -> ignorable Int {
 fn Fleet.number_of(self, group: Group) -> u32 fails Refusal {
   if not (0 <= group.zone < @zones and 0 <= group.status < @statuses) { fail :no_such_group }
   u32(group.zone) * @statuses + u32(group.status)
+}
+
+// The same, for the item at this position in a batch.
+fn Fleet.checked_number_of(self, group: Group, position: Int) -> u32 fails BadChange {
+  @number_of(group) catch reason { fail BadChange { position, reason } }
 }

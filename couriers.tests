@@ -262,3 +262,21 @@ test "failures explain themselves" {
   expect "{bad}" == "change 3 of the batch was refused: the courier isn't in the fleet"
   expect "{SetupError.no_groups}" == "a fleet needs at least one zone and one status"
 }
+
+test "a crowd that arrives in one group is regrouped into it" {
+  var fleet = small_fleet(100, reserve: each(0, 2))
+  home = group(each(0..3), each(0..2))
+  outcome = fleet.add_all(List.filled_by(100, record => Arrival { record, group: home }))
+  expect outcome.method == :regroup and outcome.moves <= 100
+  expect records_in(fleet, home.zone, home.status) == List.filled_by(100, i => i)
+}
+
+test "if one arrival is refused, none is added" {
+  var fleet = small_fleet(2)
+  before = copy fleet
+  good = Arrival { record: 10, group: group(0, 0) }
+  bad = Arrival { record: 20, group: group(0, 2) }
+  expect fleet.add_all([good, bad]) fails BadChange { position: 1, reason: :no_such_group }
+  expect fleet.add_all([good, good, good]) fails BadChange { position: 2, reason: :full }
+  expect fleet == before
+}

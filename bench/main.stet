@@ -1,7 +1,7 @@
 // Times each call on a fleet of a million couriers, in 1,000 zones with 4 statuses.
 import random { Rng }
 
-import couriers { Change, Fleet, Group, Handle, Setup }
+import couriers { Arrival, Change, Fleet, Group, Handle, Setup }
 
 const size = 1_000_000
 const zones = 1000
@@ -35,6 +35,15 @@ fn time_adds(title: Str, groups: [Group], reserve: Int) -> City {
   handles = groups.map(group => fleet.add(Position { x: i32(group.zone), y: 1 }, group))
   report(title, groups.size, Clock.monotonic() - start)
   City { fleet, handles }
+}
+
+fn time_add_all(title: Str, groups: [Group]) {
+  blank = Position { x: 0, y: 0 }
+  var fleet = Fleet<Position>.new(Setup { zones, statuses, capacity: groups.size }, blank)
+  arrivals = groups.map(group => Arrival { record: blank, group })
+  start = Clock.monotonic()
+  outcome = fleet.add_all(arrivals)
+  report(title, groups.size, Clock.monotonic() - start, per_change(outcome.moves, groups.size))
 }
 
 fn time_scan(city: City) {
@@ -80,7 +89,9 @@ fn time_changes(title: Str, city: City, changes: [Change]) {
 fn main() {
   var rng = random.new(1)
   groups = List.filled_by(size, _ => any_group(edit rng))
-  _ = time_adds("add, downtown", List.filled_by(size / 10, _ => downtown_group(edit rng)), 4)
+  downtown = List.filled_by(size, _ => downtown_group(edit rng))
+  _ = time_adds("add, downtown, a tenth of the size", downtown[..size / 10], reserve: 4)
+  time_add_all("add_all, downtown", downtown)
 
   for reserve in [4, 0] {
     Console.print("With a reserve of {reserve}:")

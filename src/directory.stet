@@ -37,11 +37,12 @@ pub fn Directory.new(capacity: u32) -> Directory {
   }
 }
 
-pub fn Directory.is_full(self) -> Bool { @free_count == 0 }
+// How many more handles can be in use.
+pub fn Directory.room(self) -> Size { @free_count }
 
 // Returns a handle that this directory has never returned before.
 pub fn Directory.issue(edit self, slot: u32, group: u32) -> Handle {
-  require not @is_full()
+  require @room() > 0
 
   @free_count -= 1
   id = @free_ids[@free_count]

@@ -1,7 +1,7 @@
 test "a revoked handle finds nothing, even after its id is used again" {
   var directory = Directory.new(1)
   first = directory.issue(slot: 5, group: 2)
-  expect directory.is_full() and directory.find(first)?.slot == 5
+  expect directory.room() == 0 and directory.find(first)?.slot == 5
 
   directory.revoke(first)
   expect directory.find(first) is none
@@ -21,5 +21,5 @@ test "an id is retired when its generations run out" {
   directory.entries[0].generation = last_generation - 1
   handle = directory.issue(0, 0)
   directory.revoke(handle)
-  expect directory.is_full() and directory.find(handle) is none and directory.find(nobody) is none
+  expect directory.room() == 0 and directory.find(handle) is none and directory.find(nobody) is none
 }

@@ -62,6 +62,11 @@ fn Layout.gap_size(self, gap: Int) -> Int {
   if 0 <= gap <= @group_count() { Int(@edges[2 * gap + 1]) - Int(@edges[2 * gap]) } else { 0 }
 }
 
+// Whether a group can grow without moving anything.
+pub fn Layout.has_room_beside(self, group: u32) -> Bool {
+  @gap_size(group) + @gap_size(Int(group) + 1) > 0
+}
+
 // The side of a group that has less room, and so has more use for a slot that the group gives up.
 pub fn Layout.tighter_side(self, group: u32) -> Side {
   if @gap_size(group) < @gap_size(Int(group) + 1) { :front } else { :back }

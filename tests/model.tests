@@ -1,5 +1,5 @@
 // Compares the package with a plain list of couriers, using only what a caller can see.
-import couriers { Change, Fleet, Group, Handle, Setup }
+import couriers { Arrival, BadChange, Change, Fleet, Group, Handle, Setup }
 import random
 
 data Member { handle: Handle, record: Int, group: Group }
@@ -35,6 +35,27 @@ fn Pair.add(edit self, choice: Int) {
   handle = @fleet.add(@next_record, group)
   @members.push(Member { handle, record: @next_record, group })
   @next_record += 1
+}
+
+fn Pair.add_all(edit self, choices: [Int]) {
+  arrivals = List.filled_by(choices.size, at => {
+    Arrival { record: @next_record + at, group: @group_at(choices[at]) }
+  })
+
+  room = @setup.capacity - @members.size
+  if arrivals.size > room {
+    expect @fleet.add_all(arrivals) fails BadChange { position: room, reason: :full }
+    return
+  }
+
+  @fleet.add_all(arrivals)
+  for arrival in arrivals {
+    found = @fleet.members(arrival.group).first_where(courier => courier.record == arrival.record)
+    handle = found?.handle else panic("a new courier isn't in its group's slice")
+    @members.push(Member { handle, record: arrival.record, group: arrival.group })
+  }
+
+  @next_record += arrivals.size
 }
 
 fn Pair.remove(edit self, who: Int) {
@@ -86,7 +107,14 @@ fn Pair.expect_agreement(self) {
   for handle in @removed { expect @fleet.get(handle) is none }
 }
 
-type Step = add(u8) | remove(u8) | move(u8, u8) | batch(List<(u8, u8)>) | restore_reserves
+type Step =
+  | add(u8)
+  | add_all(List<u8>)
+  | remove(u8)
+  | move(u8, u8)
+  | batch(List<(u8, u8)>)
+  | restore_reserves
+
 type Few = Int where 1 <= it <= 4
 type Capacity = Int where 0 <= it <= 12
 type Reserve = Int where 0 <= it <= 2
@@ -102,6 +130,7 @@ test "any steps leave a small fleet in agreement with a plain list" (
   for step in steps {
     match step {
       :add(group) => pair.add(group)
+      :add_all(groups) => pair.add_all(groups.map(group => Int(group)))
       :remove(who) => pair.remove(who)
       :move(who, group) => pair.move(who, group)
       :batch(picks) => pair.apply(picks.map(((who, group)) => (Int(who), Int(group))))
@@ -116,7 +145,8 @@ test "any steps leave a small fleet in agreement with a plain list" (
 test "a long run leaves a crowded fleet in agreement with a plain list" {
   var rng = random.new(each(1, 2, 3))
   var pair = Pair.new(Setup { zones: 5, statuses: 3, capacity: 150, reserve: each(0, 1, 5) })
-  for _ in 0..150 { pair.add(rng.below(15)) }
+  for _ in 0..50 { pair.add(rng.below(15)) }
+  pair.add_all(List.filled_by(100, _ => rng.below(4) * rng.below(5)))
   for round in 0..300 {
     // The groups in demand change every so often, which drains some gaps and swells others.
     first = round / 50 * 4
