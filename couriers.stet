@@ -98,6 +98,8 @@ pub fn Fleet.new(setup: Setup, blank: Record) -> Fleet<Record> fails SetupError 
 // Returns the couriers of one group, in no particular order. The slice is a part of the array, and
 // not a copy.
 pub fn Fleet.members(self, group: Group) -> [Courier<Record>] fails Refusal {
+  claim never allocates
+
   span = @layout.span(@number_of(group))
   @store.slots[span.start..span.end]
 }
@@ -109,14 +111,25 @@ pub fn Fleet.get(self, handle: Handle) -> edit Record? {
   @store.slots[entry.slot].record
 }
 
+pub fn Fleet.has(self, handle: Handle) -> Bool {
+  claim never allocates  // This covers `get` too, which can't have claims of its own.
+
+  @get(handle) is not none
+}
+
 // Returns none if the courier has been removed.
 pub fn Fleet.group_of(self, handle: Handle) -> Group? {
+  claim never allocates
+
   entry = try @store.directory.find(handle)
   Group { zone: entry.group / @statuses, status: entry.group % @statuses }
 }
 
 // Adds a courier, and returns a handle that this fleet has never returned before.
 pub fn Fleet.add(edit self, record: Record, group: Group) -> Handle fails Refusal {
+  claim never allocates
+  claim if fails { identical(self, old self) }
+
   number = @number_of(group)
   if @store.directory.room() == 0 { fail :full }
   @admit(record, number)
@@ -130,6 +143,10 @@ fn Fleet.admit(edit self, record: Record, group: u32) -> Handle {
 
 // Removes a courier and returns its record, or returns none if it had already been removed.
 pub fn Fleet.remove(edit self, handle: Handle) -> Record? {
+  claim never allocates
+  claim @get(handle) is none
+  claim if result is none { identical(self, old self) }
+
   entry = try @store.directory.find(handle)
   record = copy @store.slots[entry.slot].record
   @vacate(entry.slot, entry.group, @layout.tighter_side(entry.group))
@@ -141,6 +158,9 @@ pub fn Fleet.remove(edit self, handle: Handle) -> Record? {
 // Puts a courier in another group, and returns how many records changed slots. That's at most the
 // courier itself, and one record for each boundary between the two groups.
 pub fn Fleet.move(edit self, handle: Handle, group: Group) -> ignorable Int fails Refusal {
+  claim never allocates
+  claim if fails { identical(self, old self) }
+
   to = @number_of(group)
   entry = @store.directory.find(handle) else fail :no_such_courier
   if entry.group == to { 0 } else { @move_by_chain(entry.slot, entry.group, to) }
@@ -150,6 +170,8 @@ pub fn Fleet.move(edit self, handle: Handle, group: Group) -> ignorable Int fail
 // once, its last change counts. The batch is regrouped only if that's estimated to take fewer
 // moves.
 pub fn Fleet.apply(edit self, changes: [Change]) -> ignorable Outcome fails BadChange {
+  claim never allocates
+
   @stage(changes)
   @apply_staged()
 }
@@ -157,6 +179,8 @@ pub fn Fleet.apply(edit self, changes: [Change]) -> ignorable Outcome fails BadC
 // Adds a batch of couriers, or none of them if any is refused. Their handles are in their groups'
 // slices. If many go to the same part of the array, this takes far fewer moves than `add` would.
 pub fn Fleet.add_all(edit self, arrivals: [Arrival<Record>]) -> ignorable Outcome fails BadChange {
+  claim never allocates
+
   for position, arrival in arrivals {
     _ = @checked_number_of(arrival.group, position)
     if position == @store.directory.room() { fail BadChange { position, reason: :full } }
@@ -180,6 +204,11 @@ pub fn Fleet.add_all(edit self, arrivals: [Arrival<Record>]) -> ignorable Outcom
 }
 
 fn Fleet.apply_staged(edit self) -> Outcome {
+  // A regroup only runs once the chains have been estimated to take more moves than its plan.
+  claim before Regrouper.run() {
+    last Regrouper.plan returned planned and last Batch.chains_exceed(limit: planned) returned true
+  }
+
   // Planning a regroup visits every group, which would cost a small batch more than it could save.
   is_large = @batch.chains_exceed(@layout, @layout.group_count())
   if is_large and @batch.chains_exceed(@layout, @regrouper.plan(@layout, @batch.transfers())) {
@@ -227,6 +256,8 @@ fn Fleet.apply_by_chains(edit self) -> Int {
 // slots. Chains get longer as a steady drift uses up the reserves in one part of the array, and
 // this makes them short again. No courier changes groups, or is moved more than once.
 pub fn Fleet.restore_reserves(edit self) -> ignorable Int {
+  claim never allocates
+
   _ = @regrouper.plan(@layout, [])
   @regrouper.run([], edit @layout, edit @store)
 }

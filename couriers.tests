@@ -61,6 +61,7 @@ test "a removed courier's handle doesn't find the courier who replaces it" {
   expect fleet.get(ann) is none and fleet.group_of(ann) is none
   expect fleet.remove(ann) is none
   expect fleet.get(bo) == 20 and fleet.size == 1
+  expect fleet.has(bo) and not fleet.has(ann)
 }
 
 test "a zone or a status that's out of range is refused" {
