@@ -90,6 +90,8 @@ pub fn Layout.shrink(edit self, group: u32, side: Side) -> u32 {
 // slot, which only takes moving a record from one of its ends to the other. `relocate(from, to)` is
 // called for each of those, and `to` is always vacant by then.
 pub fn Layout.grow(edit self, group: u32, relocate: fn(u32, u32)) -> u32 {
+  require group < @group_count()
+
   for distance in 0..@group_count() {
     in_front = @gap_size(Int(group) - distance)
     behind = @gap_size(Int(group) + 1 + distance)
