@@ -1,0 +1,9 @@
+import system { FakeLog, FakeStdout }
+
+test "the nearest free courier takes the order, and everyone ends up at lunch" {
+  var stdout = FakeStdout.new()
+  code = with Console = edit stdout, Log = FakeLog.new() { main() }
+  printed = stdout.out.utf8_lossy()
+  expect code == 0 and printed.contains("Courier 6 takes an order.")
+  expect printed.contains("resting [1, 2, 3, 4, 5, 6, 7, 8, 9, 10, 11, 12]")
+}
