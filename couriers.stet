@@ -128,7 +128,7 @@ pub fn Fleet.group_of(self, handle: Handle) -> Group? {
 // Adds a courier, and returns a handle that this fleet has never returned before.
 pub fn Fleet.add(edit self, record: Record, group: Group) -> Handle fails Refusal {
   claim never allocates
-  claim if fails { identical(self, old self) }
+  tested claim if fails { identical(self, old self) }
 
   number = @number_of(group)
   if @store.directory.room() == 0 { fail :full }
@@ -144,8 +144,8 @@ fn Fleet.admit(edit self, record: Record, group: u32) -> Handle {
 // Removes a courier and returns its record, or returns none if it had already been removed.
 pub fn Fleet.remove(edit self, handle: Handle) -> Record? {
   claim never allocates
-  claim @get(handle) is none
-  claim if result is none { identical(self, old self) }
+  tested claim @get(handle) is none
+  tested claim if result is none { identical(self, old self) }
 
   entry = try @store.directory.find(handle)
   record = copy @store.slots[entry.slot].record
@@ -159,7 +159,7 @@ pub fn Fleet.remove(edit self, handle: Handle) -> Record? {
 // courier itself, and one record for each boundary between the two groups.
 pub fn Fleet.move(edit self, handle: Handle, group: Group) -> ignorable Int fails Refusal {
   claim never allocates
-  claim if fails { identical(self, old self) }
+  tested claim if fails { identical(self, old self) }
 
   to = @number_of(group)
   entry = @store.directory.find(handle) else fail :no_such_courier
@@ -205,7 +205,7 @@ pub fn Fleet.add_all(edit self, arrivals: [Arrival<Record>]) -> ignorable Outcom
 
 fn Fleet.apply_staged(edit self) -> Outcome {
   // A regroup only runs once the chains have been estimated to take more moves than its plan.
-  claim before Regrouper.run() {
+  tested claim before Regrouper.run() {
     last Regrouper.plan returned planned and last Batch.chains_exceed(limit: planned) returned true
   }
 

@@ -2,6 +2,7 @@
 //
 // Groups lie in order, with a gap of empty slots before each one and after the last. Any group or
 // gap may be empty. This module never sees a record. It tells its caller which slots to move.
+import ./marks { Marks }
 
 // The slots from start up to, but not including, end.
 pub data Span { start: u32, end: u32 }
@@ -26,11 +27,18 @@ pub fn side_facing(group: u32, other: u32) -> Side {
 
 // The edges rise from 0 to the number of slots, and bound gaps and groups in turn: gap i starts at
 // edges[2 * i], and group i at edges[2 * i + 1].
-pub type Layout { edges: List<u32> }
+pub type Layout {
+  edges: List<u32>,
+  open_gaps: Marks,  // The gaps that aren't empty.
+}
 
 // Makes empty groups, with the slots spread evenly over the gaps.
 pub fn Layout.new(group_count: u32, slot_count: u32) -> Layout {
-  var layout = Layout { edges: List.filled(2 * Int(group_count) + 1, u32(0)) + [slot_count] }
+  var layout = Layout {
+    edges: List.filled(2 * Int(group_count) + 1, u32(0)) + [slot_count],
+    open_gaps: Marks.new(Int(group_count) + 1),
+  }
+
   layout.spread(List.filled(group_count, u32(0)))
   layout
 }
@@ -46,10 +54,15 @@ pub fn Layout.spread(edit self, sizes: [u32]) {
     @set_span(u32(group), Span { start, end: start + size })
     filled += size
   }
+
+  for gap in 0..=sizes.size { @note_gap(gap) }
 }
 
 // Both layouts have to be for the same number of groups.
-pub fn Layout.copy_from(edit self, other: Layout) { @edges.copy_from(other.edges) }
+pub fn Layout.copy_from(edit self, other: Layout) {
+  @edges.copy_from(other.edges)
+  @open_gaps.copy_from(other.open_gaps)
+}
 
 pub fn Layout.group_count(self) -> Int { @edges.size / 2 - 1 }
 
@@ -61,6 +74,8 @@ pub fn Layout.span(self, group: u32) -> Span {
 fn Layout.gap_size(self, gap: Int) -> Int {
   if 0 <= gap <= @group_count() { Int(@edges[2 * gap + 1]) - Int(@edges[2 * gap]) } else { 0 }
 }
+
+fn Layout.note_gap(edit self, gap: Int) { @open_gaps.set(u32(gap), @gap_size(gap) > 0) }
 
 // Whether a group can grow without moving anything.
 pub fn Layout.has_room_beside(self, group: u32) -> Bool {
@@ -77,9 +92,11 @@ pub fn Layout.shrink(edit self, group: u32, side: Side) -> u32 {
   span = @span(group)
   if side is :front {
     @edges[2 * Int(group) + 1] = span.start + 1
+    @open_gaps.add(group)
     span.start
   } else {
     @edges[2 * Int(group) + 2] = span.end - 1
+    @open_gaps.add(group + 1)
     span.end - 1
   }
 }
@@ -92,25 +109,29 @@ pub fn Layout.shrink(edit self, group: u32, side: Side) -> u32 {
 pub fn Layout.grow(edit self, group: u32, relocate: fn(u32, u32)) -> u32 {
   require group < @group_count()
 
-  for distance in 0..@group_count() {
-    in_front = @gap_size(Int(group) - distance)
-    behind = @gap_size(Int(group) + 1 + distance)
+  distance = @distance_to_room(group)
+  (gap_in_front, gap_behind) = (Int(group) - distance, Int(group) + 1 + distance)
 
-    // Of two gaps that are equally near, using the larger one keeps both open for longer.
-    if in_front > behind {
-      for passed in Int(group) - distance..group { @slide_to_front(u32(passed), relocate) }
-      @edges[2 * Int(group) + 1] -= 1
-      return @span(group).start
-    }
+  // Of two gaps that are equally near, using the larger one keeps both open for longer.
+  if @gap_size(gap_in_front) > @gap_size(gap_behind) {
+    for passed in gap_in_front..group { @slide_to_front(u32(passed), relocate) }
+    @edges[2 * Int(group) + 1] -= 1
+    @note_gap(gap_in_front)
+    @span(group).start
+  } else {
+    for passed in reverse Int(group) + 1..gap_behind { @slide_to_back(u32(passed), relocate) }
+    @edges[2 * Int(group) + 2] += 1
+    @note_gap(gap_behind)
+    @span(group).end - 1
+  }
+}
 
-    if behind > 0 {
-      for passed in reverse Int(group) + 1..Int(group) + 1 + distance {
-        @slide_to_back(u32(passed), relocate)
-      }
-
-      @edges[2 * Int(group) + 2] += 1
-      return @span(group).end - 1
-    }
+// How many groups lie between this one and the nearest gap that isn't empty.
+fn Layout.distance_to_room(self, group: u32) -> Int {
+  for skipped in 0..@group_count() by 64 {
+    in_front = @open_gaps.window(Int(group) - skipped - 63).leading_zeros()
+    behind = @open_gaps.window(Int(group) + 1 + skipped).trailing_zeros()
+    if min(in_front, behind) < 64 { return skipped + min(in_front, behind) }
   }
 
   panic("a group only grows while the array has an empty slot")

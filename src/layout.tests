@@ -9,7 +9,9 @@ fn layout_of(picture: Str) -> Layout {
   }
 
   edges.push(u32(at))
-  Layout { edges }
+  var layout = Layout { edges, open_gaps: Marks.new(edges.size / 2) }
+  for gap in 0..edges.size / 2 { layout.note_gap(gap) }
+  layout
 }
 
 // Returns the group's new slot, the moves that freed it, and the layout afterward.
@@ -40,6 +42,12 @@ test "a vacancy crosses an empty group with no move" {
 
 test "the nearest gap is used, even if a farther one is larger" {
   expect grown("...a|b|c|d.", 2) == (6, [(6, 7)], layout_of("...a|b|cc|d"))
+}
+
+test "the nearest gap is found however many groups are in between" {
+  between = "a|".repeat(each(63, 64, 65, 127, 128, 200))
+  expect grown("b|{between}c.", 0).2 == layout_of("bb|{between}c")
+  expect grown(".b|{between}c", u32(between.size / 2 + 1)).2 == layout_of("b|{between}cc")
 }
 
 test "a group gives up the slot at either end" {

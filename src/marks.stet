@@ -1,17 +1,29 @@
-// A set of slots, with a bit for each. Unlike the library's BitSet, it never grows, so it can be
-// used where nothing may be allocated.
+// A set of small numbers, with a bit for each. Unlike the library's BitSet, it never grows, so it
+// can be used where nothing may be allocated.
 
 pub type Marks { words: List<u64> }
 
-pub fn Marks.new(slot_count: u32) -> Marks {
-  Marks { words: List.filled(Int(slot_count).ceil_div(64), u64(0)) }
+pub fn Marks.new(count: Size) -> Marks { Marks { words: List.filled(count.ceil_div(64), u64(0)) } }
+
+pub fn Marks.add(edit self, number: u32) { @set(number, true) }
+
+pub fn Marks.set(edit self, number: u32, is_marked: Bool) {
+  edit word = @words[number / 64]
+  word = (word & ~(u64(1) << (number % 64))) | (u64(is_marked) << (number % 64))
 }
 
-pub fn Marks.add(edit self, slot: u32) { @words[slot / 64] |= u64(1) << (slot % 64) }
+// Returns the marks of the 64 numbers that begin at `first`, with that one's in the lowest bit.
+// Numbers outside the set's range aren't marked.
+pub fn Marks.window(self, first: Int) -> u64 {
+  (at, shift) = (first >> 6, first & 63)
+  ((@words.get(at) else 0) >> shift) | ((@words.get(at + 1) else 0) <<% 1 <<% (63 - shift))
+}
+
+pub fn Marks.copy_from(edit self, other: Marks) { @words.copy_from(other.words) }
 
 pub fn Marks.clear(edit self) { @words.fill(0) }
 
-// Returns the first marked slot that's `from` or later.
+// Returns the first marked number that's `from` or later.
 pub fn Marks.first_from(self, from: u32) -> u32? {
   rest = (try @words.get(from / 64)) >> (from % 64)
   if rest != 0 { return from + u32(rest.trailing_zeros()) }
