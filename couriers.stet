@@ -107,8 +107,8 @@ pub fn Fleet.members(self, group: Group) -> [Courier<Record>] fails Refusal {
 // Returns the record itself, so "if edit fleet.get(handle) is some(record)" can change it in place.
 // Returns none if the courier has been removed.
 pub fn Fleet.get(self, handle: Handle) -> edit Record? {
-  entry = try @store.directory.find(handle)
-  @store.slots[entry.slot].record
+  _ = try @store.directory.find(handle)
+  @store.slots[@store.directory.slot(handle)].record
 }
 
 pub fn Fleet.has(self, handle: Handle) -> Bool {
@@ -136,7 +136,7 @@ pub fn Fleet.add(edit self, record: Record, group: Group) -> Handle fails Refusa
 }
 
 fn Fleet.admit(edit self, record: Record, group: u32) -> Handle {
-  slot = @layout.grow(group, (from, to) => @store.relocate(from, to))
+  slot = @layout.grow(group, (from, to, later) => @store.pass(from, to, later))
   @size += 1
   @store.admit(record, slot, group)
 }
@@ -148,8 +148,9 @@ pub fn Fleet.remove(edit self, handle: Handle) -> Record? {
   tested claim if result is none { identical(self, old self) }
 
   entry = try @store.directory.find(handle)
-  record = copy @store.slots[entry.slot].record
-  @vacate(entry.slot, entry.group, @layout.tighter_side(entry.group))
+  slot = copy @store.directory.slot(handle)
+  record = copy @store.slots[slot].record
+  @vacate(slot, entry.group, @layout.tighter_side(entry.group))
   @store.directory.revoke(handle)
   @size -= 1
   record
@@ -163,7 +164,11 @@ pub fn Fleet.move(edit self, handle: Handle, group: Group) -> ignorable Int fail
 
   to = @number_of(group)
   entry = @store.directory.find(handle) else fail :no_such_courier
-  if entry.group == to { 0 } else { @move_by_chain(entry.slot, entry.group, to) }
+  if entry.group == to {
+    0
+  } else {
+    @move_by_chain(@store.directory.slot(handle), entry.group, to)
+  }
 }
 
 // Makes a batch of changes, or none of them if any is refused. If a courier is named more than
@@ -245,7 +250,7 @@ fn Fleet.apply_by_chains(edit self) -> Int {
     }
 
     // An earlier chain may have moved this courier since it was staged.
-    slot = copy @store.directory.entry(transfer.handle).slot
+    slot = copy @store.directory.slot(transfer.handle)
     moves += @move_by_chain(slot, transfer.from, transfer.to)
   }
 
@@ -267,8 +272,8 @@ pub fn Fleet.restore_reserves(edit self) -> ignorable Int {
 fn Fleet.move_by_chain(edit self, slot: u32, from: u32, to: u32) -> Int {
   courier = copy @store.slots[slot]
   var moves = @vacate(slot, from, layout.side_facing(from, to))
-  new_slot = @layout.grow(to, (source, vacancy) => {
-    @store.relocate(source, vacancy)
+  new_slot = @layout.grow(to, (source, vacancy, later) => {
+    @store.pass(source, vacancy, later)
     moves += 1
   })
 

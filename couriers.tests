@@ -111,7 +111,7 @@ test "a move that's refused changes nothing" {
 }
 
 fn slots_of(fleet: Fleet<Int>, handles: [Handle]) -> List<u32> {
-  handles.map(handle => fleet.store.directory.entry(handle).slot)
+  handles.map(handle => fleet.store.directory.slot(handle))
 }
 
 fn moved_between(before: [u32], after: [u32]) -> Int {

@@ -21,6 +21,7 @@ pub fn Batch.clear(edit self) { @count = 0 }
 
 // Notes where a courier who's in the directory is to go, in place of any earlier change for it.
 pub fn Batch.stage(edit self, edit entries: Directory, handle: Handle, to: u32) {
+  slot = copy entries.slot(handle)
   edit entry = entries.entry(handle)
   if entry.staged_at < @count and @items[entry.staged_at].handle == handle {
     @items[entry.staged_at].to = to
@@ -28,7 +29,7 @@ pub fn Batch.stage(edit self, edit entries: Directory, handle: Handle, to: u32) 
   }
 
   entry.staged_at = u32(@count)
-  @items[@count] = Transfer { handle, slot: entry.slot, from: entry.group, to }
+  @items[@count] = Transfer { handle, slot, from: entry.group, to }
   @count += 1
 }
 
@@ -59,7 +60,7 @@ pub fn Batch.chains_exceed(edit self, layout: Layout, limit: Int) -> Bool {
     _ = @rehearsal.shrink(transfer.from, side_facing(transfer.from, transfer.to))
     fills_hole = @rehearsal.span(transfer.from).size() > 0
     moves += 1 + Int(fills_hole)
-    _ = @rehearsal.grow(transfer.to, (_, _) => { moves += 1 })
+    _ = @rehearsal.grow(transfer.to, (_, _, _) => { moves += 1 })
     if moves > limit { return true }
   }
 

@@ -18,7 +18,6 @@ pub const nobody = Handle { id: 0, generation: last_generation }
 
 pub type Entry {
   generation: u32 = 0,  // Counts the couriers that have had this id and been removed.
-  pub slot: u32 = 0,
   pub group: u32 = no_group,
 
   // Where the courier's transfer is in the current batch, if it has one. It's never cleared, so it
@@ -27,11 +26,15 @@ pub type Entry {
 }
 
 // The first `free_count` items of `free_ids` are a stack of the ids that can be handed out.
-pub type Directory { entries: List<Entry>, free_ids: List<u32>, free_count: Size }
+//
+// A chain writes a slot for each record that it moves, to ids that are scattered. So the slots have
+// a list of their own, of which more stays in the cache.
+pub type Directory { entries: List<Entry>, slots: List<u32>, free_ids: List<u32>, free_count: Size }
 
 pub fn Directory.new(capacity: u32) -> Directory {
   Directory {
     entries: List.filled(capacity, Entry {}),
+    slots: List.filled(capacity, u32(0)),
     free_ids: List.filled_by(capacity, i => u32(Int(capacity) - 1 - i)),
     free_count: capacity,
   }
@@ -47,7 +50,7 @@ pub fn Directory.issue(edit self, slot: u32, group: u32) -> Handle {
   @free_count -= 1
   id = @free_ids[@free_count]
   edit entry = @entries[id]
-  entry.slot = slot
+  @slots[id] = slot
   entry.group = group
   Handle { id, generation: entry.generation }
 }
@@ -63,7 +66,15 @@ pub fn Directory.find(self, handle: Handle) -> Entry? {
 // The entry of a handle that's known to be in use.
 pub fn Directory.entry(self, handle: Handle) -> edit Entry { @entries[handle.id] }
 
-pub fn Directory.prefetch(self, handle: Handle) { @entries.prefetch(handle.id) }
+// The slot of a handle that's known to be in use.
+pub fn Directory.slot(self, handle: Handle) -> edit u32 { @slots[handle.id] }
+
+pub fn Directory.prefetch_slot(self, handle: Handle) { @slots.prefetch(handle.id) }
+
+pub fn Directory.prefetch(self, handle: Handle) {
+  @entries.prefetch(handle.id)
+  @prefetch_slot(handle)
+}
 
 // Makes a handle that's in use find nothing from now on.
 pub fn Directory.revoke(edit self, handle: Handle) {

@@ -4,6 +4,9 @@
 // gap may be empty. This module never sees a record. It tells its caller which slots to move.
 import ./marks { Marks }
 
+// How many groups ahead a chain asks for the record that it's going to move.
+const lookahead = 16
+
 // The slots from start up to, but not including, end.
 pub data Span { start: u32, end: u32 }
 
@@ -104,9 +107,10 @@ pub fn Layout.shrink(edit self, group: u32, side: Side) -> u32 {
 // Gives a group one more slot, and returns it. The array must have an empty slot somewhere.
 //
 // The vacancy comes from the nearest gap that has one. Each group on the way slides over by one
-// slot, which only takes moving a record from one of its ends to the other. `relocate(from, to)` is
-// called for each of those, and `to` is always vacant by then.
-pub fn Layout.grow(edit self, group: u32, relocate: fn(u32, u32)) -> u32 {
+// slot, which only takes moving a record from one of its ends to the other. `relocate(from, to,
+// later)` is called for each of those, and `to` is always vacant by then. `later` is a slot that's
+// worth prefetching.
+pub fn Layout.grow(edit self, group: u32, relocate: fn(u32, u32, u32)) -> u32 {
   require group < @group_count()
 
   distance = @distance_to_room(group)
@@ -114,12 +118,12 @@ pub fn Layout.grow(edit self, group: u32, relocate: fn(u32, u32)) -> u32 {
 
   // Of two gaps that are equally near, using the larger one keeps both open for longer.
   if @gap_size(gap_in_front) > @gap_size(gap_behind) {
-    for passed in gap_in_front..group { @slide_to_front(u32(passed), relocate) }
+    slide_to_front(edit @edges[2 * gap_in_front + 1..2 * Int(group) + 1], relocate)
     @edges[2 * Int(group) + 1] -= 1
     @note_gap(gap_in_front)
     @span(group).start
   } else {
-    for passed in reverse Int(group) + 1..gap_behind { @slide_to_back(u32(passed), relocate) }
+    slide_to_back(edit @edges[2 * Int(group) + 3..2 * gap_behind + 1], relocate)
     @edges[2 * Int(group) + 2] += 1
     @note_gap(gap_behind)
     @span(group).end - 1
@@ -137,16 +141,25 @@ fn Layout.distance_to_room(self, group: u32) -> Int {
   panic("a group only grows while the array has an empty slot")
 }
 
-fn Layout.slide_to_front(edit self, group: u32, relocate: fn(u32, u32)) {
-  span = @span(group)
-  if span.size() > 0 { relocate(span.end - 1, span.start - 1) }
-  @set_span(group, Span { start: span.start - 1, end: span.end - 1 })
+// The edges are the starts and ends of groups that have no gaps between them.
+fn slide_to_front(edit edges: [u32], relocate: fn(u32, u32, u32)) {
+  for at in 0..edges.size - 1 by 2 {
+    (start, end) = (edges[at] - 1, edges[at + 1] - 1)
+    (edges[at], edges[at + 1]) = (start, end)
+    if start != end {
+      relocate(end, start, edges[min(at + 2 * lookahead, edges.size - 1)] - 1)
+    }
+  }
 }
 
-fn Layout.slide_to_back(edit self, group: u32, relocate: fn(u32, u32)) {
-  span = @span(group)
-  if span.size() > 0 { relocate(span.start, span.end) }
-  @set_span(group, Span { start: span.start + 1, end: span.end + 1 })
+fn slide_to_back(edit edges: [u32], relocate: fn(u32, u32, u32)) {
+  var at = edges.size - 2
+  while at >= 0 {
+    (start, end) = (edges[at], edges[at + 1])
+    if start != end { relocate(start, end, edges[max(at - 2 * lookahead, 0)]) }
+    (edges[at], edges[at + 1]) = (start + 1, end + 1)
+    at -= 2
+  }
 }
 
 fn Layout.set_span(edit self, group: u32, span: Span) {

@@ -17,7 +17,7 @@ fn layout_of(picture: Str) -> Layout {
 // Returns the group's new slot, the moves that freed it, and the layout afterward.
 fn grown(picture: Str, group: u32) -> (u32, List<(u32, u32)>, Layout) {
   var layout = layout_of(picture), moves = List<(u32, u32)>()
-  slot = layout.grow(group, (from, to) => moves.push((from, to)))
+  slot = layout.grow(group, (from, to, _) => moves.push((from, to)))
   (slot, moves, layout)
 }
 

@@ -26,15 +26,20 @@ pub fn Store.relocate(edit self, from: u32, to: u32) {
   courier = @slots[from]
 
   // This lets a chain's cache misses overlap, which about halves the time that a long one takes.
-  @directory.prefetch(courier.handle)
+  @directory.prefetch_slot(courier.handle)
   @slots[to] = courier
-  @directory.entry(courier.handle).slot = to
+  @directory.slot(courier.handle) = to
+}
+
+// One move of a chain. Asking for a record that's moved later lets the cache misses overlap.
+pub fn Store.pass(edit self, from: u32, to: u32, later: u32) {
+  @slots.prefetch(later)
+  @relocate(from, to)
 }
 
 // Puts a courier that was lifted out of its slot into a slot of this group.
 pub fn Store.place(edit self, courier: Courier<Record>, slot: u32, group: u32) {
   @slots[slot] = courier
-  edit entry = @directory.entry(courier.handle)
-  entry.slot = slot
-  entry.group = group
+  @directory.slot(courier.handle) = slot
+  @directory.entry(courier.handle).group = group
 }
