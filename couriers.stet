@@ -108,7 +108,7 @@ pub fn Fleet.members(self, group: Group) -> [Courier<Record>] fails Refusal {
 // Returns none if the courier has been removed.
 pub fn Fleet.get(self, handle: Handle) -> edit Record? {
   _ = try @store.directory.find(handle)
-  @store.slots[@store.directory.slot(handle)].record
+  @store.slots[@store.slot_of(handle)].record
 }
 
 pub fn Fleet.has(self, handle: Handle) -> Bool {
@@ -148,7 +148,7 @@ pub fn Fleet.remove(edit self, handle: Handle) -> Record? {
   tested claim if result is none { identical(self, old self) }
 
   entry = try @store.directory.find(handle)
-  slot = copy @store.directory.slot(handle)
+  slot = copy @store.slot_of(handle)
   record = copy @store.slots[slot].record
   @vacate(slot, entry.group, @layout.tighter_side(entry.group))
   @store.directory.revoke(handle)
@@ -164,11 +164,9 @@ pub fn Fleet.move(edit self, handle: Handle, group: Group) -> ignorable Int fail
 
   to = @number_of(group)
   entry = @store.directory.find(handle) else fail :no_such_courier
-  if entry.group == to {
-    0
-  } else {
-    @move_by_chain(@store.directory.slot(handle), entry.group, to)
-  }
+  if entry.group == to { return 0 }
+  @store.set_group(handle, to)
+  @move_by_chain(@store.slot_of(handle), entry.group, to)
 }
 
 // Makes a batch of changes, or none of them if any is refused. If a courier is named more than
@@ -205,6 +203,7 @@ pub fn Fleet.add_all(edit self, arrivals: [Arrival<Record>]) -> ignorable Outcom
     }
   }
 
+  @batch.finish(@store.directory)
   @apply_staged()
 }
 
@@ -215,43 +214,41 @@ fn Fleet.apply_staged(edit self) -> Outcome {
   }
 
   // Planning a regroup visits every group, which would cost a small batch more than it could save.
-  is_large = @batch.chains_exceed(@layout, @layout.group_count())
-  if is_large and @batch.chains_exceed(@layout, @regrouper.plan(@layout, @batch.transfers())) {
-    moves = @regrouper.run(@batch.transfers(), edit @layout, edit @store)
-    Outcome { method: :regroup, moves }
-  } else {
-    Outcome { method: :chains, moves: @apply_by_chains() }
+  if @batch.chains_exceed(@layout, @store.directory, @layout.group_count()) {
+    planned = @regrouper.plan(@layout, @batch, @store.directory)
+    if @batch.chains_exceed(@layout, @store.directory, planned) {
+      return Outcome { method: :regroup, moves: @regrouper.run(@batch, edit @layout, edit @store) }
+    }
   }
+
+  Outcome { method: :chains, moves: @apply_by_chains() }
 }
 
-// Checks the changes and fills the batch, which only writes to working memory.
+// Fills the batch. That changes the directory, so all of the changes are checked first.
 fn Fleet.stage(edit self, changes: [Change]) fails BadChange {
-  @batch.clear()
   for position, change in changes {
-    if changes.get(position + lookahead) is some(later) { @store.directory.prefetch(later.courier) }
-    to = @checked_number_of(change.to, position)
-    if @store.directory.find(change.courier) is none {
-      fail BadChange { position, reason: :no_such_courier }
-    }
-
-    @batch.stage(edit @store.directory, change.courier, to)
+    if changes.get(position + lookahead) is some(later) { @store.prefetch_entry(later.courier) }
+    _ = @checked_number_of(change.to, position)
+    if not @has(change.courier) { fail BadChange { position, reason: :no_such_courier } }
   }
 
-  @batch.finish()
+  @batch.clear()
+  for position, change in changes {
+    @batch.stage(edit @store.directory, change.courier, @checked_number_of(change.to, position))
+  }
+
+  @batch.finish(@store.directory)
 }
 
 fn Fleet.apply_by_chains(edit self) -> Int {
   var moves = 0
-  for at in 0..@batch.transfers().size {
-    transfer = copy @batch.transfers()[at]
-    if @batch.transfers().get(at + lookahead) is some(later) {
-      @store.directory.prefetch(later.handle)
-      @store.slots.prefetch(later.slot)
+  for at in 0..@batch.size {
+    if at + lookahead < @batch.size {
+      @store.slots.prefetch(@batch.transfer(at + lookahead, @store.directory).slot)
     }
 
-    // An earlier chain may have moved this courier since it was staged.
-    slot = copy @store.directory.slot(transfer.handle)
-    moves += @move_by_chain(slot, transfer.from, transfer.to)
+    transfer = @batch.transfer(at, @store.directory)
+    moves += @move_by_chain(transfer.slot, transfer.from, transfer.to)
   }
 
   moves
@@ -263,8 +260,9 @@ fn Fleet.apply_by_chains(edit self) -> Int {
 pub fn Fleet.restore_reserves(edit self) -> ignorable Int {
   claim never allocates
 
-  _ = @regrouper.plan(@layout, [])
-  @regrouper.run([], edit @layout, edit @store)
+  @batch.clear()
+  _ = @regrouper.plan(@layout, @batch, @store.directory)
+  @regrouper.run(@batch, edit @layout, edit @store)
 }
 
 // The vacancy is left on the side that faces the new group, so the chain never has to reach farther
@@ -277,7 +275,7 @@ fn Fleet.move_by_chain(edit self, slot: u32, from: u32, to: u32) -> Int {
     moves += 1
   })
 
-  @store.place(courier, new_slot, to)
+  @store.place(courier, new_slot)
   moves + Int(new_slot != slot)
 }
 

@@ -111,7 +111,7 @@ test "a move that's refused changes nothing" {
 }
 
 fn slots_of(fleet: Fleet<Int>, handles: [Handle]) -> List<u32> {
-  handles.map(handle => fleet.store.directory.slot(handle))
+  handles.map(handle => fleet.store.slot_of(handle))
 }
 
 fn moved_between(before: [u32], after: [u32]) -> Int {
@@ -222,15 +222,15 @@ fn expect_sound_choice(edit fleet: Fleet<Int>, handles: [Handle], changes: [Chan
   var chained = copy fleet
   chained.stage(changes)
   var regrouped = copy chained, rehearsed = copy chained.batch
-  transfers = copy chained.batch.transfers()
+  (transfers, staged) = (copy chained.batch, copy chained.store.directory)
   by_chains = chained.apply_by_chains()
-  planned = regrouped.regrouper.plan(fleet.layout, transfers)
+  planned = regrouped.regrouper.plan(fleet.layout, transfers, staged)
   by_regroup = regrouped.regrouper.run(transfers, edit regrouped.layout, edit regrouped.store)
   expect by_regroup == moved_between(slots_of(fleet, handles), slots_of(regrouped, handles))
   expect by_regroup <= planned <= min(by_regroup + transfers.size, fleet.size)
 
   var estimate = 0
-  while rehearsed.chains_exceed(fleet.layout, estimate) { estimate += 1 }
+  while rehearsed.chains_exceed(fleet.layout, staged, estimate) { estimate += 1 }
   expect by_chains <= estimate <= by_chains + 2 * transfers.size
 
   outcome = fleet.apply(changes)

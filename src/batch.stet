@@ -2,47 +2,63 @@
 // and estimates what making those one at a time would cost.
 import ./directory { Directory, Handle }
 import ./layout { Layout, side_facing }
+import ./marks { Marks }
 
-// The slot is where the courier was when the batch began.
-pub data Transfer { handle: Handle, slot: u32, from: u32, to: u32 }
+// The slot is where the courier is now.
+pub data Transfer { slot: u32, from: u32, to: u32 }
 
-// The first `count` items are the transfers. There's room for one for each courier, so a batch of
+// A courier's new group is written in the directory as soon as it's staged, so a transfer only has
+// to keep the courier's id and its old group. There's room for one for each courier, so a batch of
 // any length fits.
-pub type Batch { items: List<Transfer>, count: Size, rehearsal: Layout }
-
-pub fn Batch.new(capacity: u32, layout: Layout) -> Batch {
-  unused = Transfer { handle: directory.nobody, slot: 0, from: 0, to: 0 }
-  Batch { items: List.filled(capacity, unused), count: 0, rehearsal: layout }
+pub type Batch {
+  pub readonly size: Size,
+  ids: List<u32>,
+  origins: List<u32>,
+  staged: Marks,  // The ids, until the batch is finished.
+  rehearsal: Layout,
 }
 
-pub fn Batch.transfers(self) -> [Transfer] { @items[..@count] }
+pub fn Batch.new(capacity: u32, layout: Layout) -> Batch {
+  Batch {
+    size: 0,
+    ids: List.filled(capacity, u32(0)),
+    origins: List.filled(capacity, u32(0)),
+    staged: Marks.new(capacity),
+    rehearsal: layout,
+  }
+}
 
-pub fn Batch.clear(edit self) { @count = 0 }
+pub inline fn Batch.transfer(self, at: Int, directory: Directory) -> Transfer {
+  id = @ids[at]
+  Transfer { slot: directory.slot(id), from: @origins[at], to: directory.group(id) }
+}
 
-// Notes where a courier who's in the directory is to go, in place of any earlier change for it.
-pub fn Batch.stage(edit self, edit entries: Directory, handle: Handle, to: u32) {
-  slot = copy entries.slot(handle)
-  edit entry = entries.entry(handle)
-  if entry.staged_at < @count and @items[entry.staged_at].handle == handle {
-    @items[entry.staged_at].to = to
-    return
+pub fn Batch.clear(edit self) { @size = 0 }
+
+// Gives a courier its new group, in place of any earlier change for it. The courier is then in the
+// wrong slot until the batch is carried out.
+pub fn Batch.stage(edit self, edit directory: Directory, handle: Handle, to: u32) {
+  if not @staged.has(handle.id) {
+    @staged.add(handle.id)
+    @ids[@size] = handle.id
+    @origins[@size] = directory.group(handle.id)
+    @size += 1
   }
 
-  entry.staged_at = u32(@count)
-  @items[@count] = Transfer { handle, slot, from: entry.group, to }
-  @count += 1
+  directory.set_group(handle.id, to)
 }
 
 // Drops the transfers that would leave a courier in its group. Nothing more can be staged after it.
-pub fn Batch.finish(edit self) {
+pub fn Batch.finish(edit self, directory: Directory) {
   var kept = 0
-  for at in 0..@count {
-    transfer = copy @items[at]
-    @items[kept] = transfer
-    kept += Int(transfer.from != transfer.to)
+  for at in 0..@size {
+    (id, from) = (@ids[at], @origins[at])
+    @staged.set(id, false)
+    (@ids[kept], @origins[kept]) = (id, from)
+    kept += Int(from != directory.group(id))
   }
 
-  @count = kept
+  @size = kept
 }
 
 // Estimates whether a chain for each transfer would take more than `limit` moves in all.
@@ -50,13 +66,14 @@ pub fn Batch.finish(edit self) {
 // It rehearses the chains on a copy of the boundaries, so it sees just where the reserves run out,
 // and touches no record. It can't see which couriers will happen to be at their group's end, and
 // so may count up to two moves too many for a transfer, but never too few.
-pub fn Batch.chains_exceed(edit self, layout: Layout, limit: Int) -> Bool {
+pub fn Batch.chains_exceed(edit self, layout: Layout, directory: Directory, limit: Int) -> Bool {
   // Copying the boundaries can be skipped if even the longest possible chains are within the limit.
-  if @longest_chains_fit(limit) { return false }
+  if @longest_chains_fit(directory, limit) { return false }
 
   @rehearsal.copy_from(layout)
   var moves = 0
-  for transfer in @items[..@count] {
+  for at in 0..@size {
+    transfer = @transfer(at, directory)
     _ = @rehearsal.shrink(transfer.from, side_facing(transfer.from, transfer.to))
     fills_hole = @rehearsal.span(transfer.from).size() > 0
     moves += 1 + Int(fills_hole)
@@ -67,9 +84,10 @@ pub fn Batch.chains_exceed(edit self, layout: Layout, limit: Int) -> Bool {
   false
 }
 
-fn Batch.longest_chains_fit(self, limit: Int) -> Bool {
+fn Batch.longest_chains_fit(self, directory: Directory, limit: Int) -> Bool {
   var moves = 0
-  for transfer in @transfers() {
+  for at in 0..@size {
+    transfer = @transfer(at, directory)
     moves += (Int(transfer.from) - Int(transfer.to)).abs() + 1
     if moves > limit { return false }
   }

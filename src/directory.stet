@@ -9,7 +9,7 @@ const last_generation: u32 = 0xffff_ffff
 
 // Refers to one courier for as long as it's in the fleet, wherever it's moved. Nothing ties a
 // handle to its fleet, so one from another fleet may find the wrong courier.
-pub type Handle { id: u32, generation: u32 }
+pub type Handle { internal id: u32, generation: u32 }
 
 pub Handle is Equal
 
@@ -19,10 +19,6 @@ pub const nobody = Handle { id: 0, generation: last_generation }
 pub type Entry {
   generation: u32 = 0,  // Counts the couriers that have had this id and been removed.
   pub group: u32 = no_group,
-
-  // Where the courier's transfer is in the current batch, if it has one. It's never cleared, so it
-  // only counts if the transfer there has this courier's handle.
-  pub staged_at: u32 = 0,
 }
 
 // The first `free_count` items of `free_ids` are a stack of the ids that can be handed out.
@@ -63,18 +59,13 @@ pub fn Directory.find(self, handle: Handle) -> Entry? {
   if entry.generation == handle.generation and entry.group != no_group { entry } else { none }
 }
 
-// The entry of a handle that's known to be in use.
-pub fn Directory.entry(self, handle: Handle) -> edit Entry { @entries[handle.id] }
+// These are for an id that's known to be in use.
+pub fn Directory.slot(self, id: u32) -> edit u32 { @slots[id] }
+pub fn Directory.group(self, id: u32) -> u32 { @entries[id].group }
+pub fn Directory.set_group(edit self, id: u32, group: u32) { @entries[id].group = group }
 
-// The slot of a handle that's known to be in use.
-pub fn Directory.slot(self, handle: Handle) -> edit u32 { @slots[handle.id] }
-
-pub fn Directory.prefetch_slot(self, handle: Handle) { @slots.prefetch(handle.id) }
-
-pub fn Directory.prefetch(self, handle: Handle) {
-  @entries.prefetch(handle.id)
-  @prefetch_slot(handle)
-}
+pub fn Directory.prefetch_slot(self, id: u32) { @slots.prefetch(id) }
+pub fn Directory.prefetch_group(self, id: u32) { @entries.prefetch(id) }
 
 // Makes a handle that's in use find nothing from now on.
 pub fn Directory.revoke(edit self, handle: Handle) {

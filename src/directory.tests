@@ -2,7 +2,7 @@ test "a revoked handle finds nothing, even after its id is used again" {
   var directory = Directory.new(1)
   first = directory.issue(slot: 5, group: 2)
   expect directory.room() == 0 and directory.find(first)?.group == 2
-  expect directory.slot(first) == 5
+  expect directory.slot(first.id) == 5
 
   directory.revoke(first)
   expect directory.find(first) is none

@@ -12,6 +12,8 @@ pub fn Marks.set(edit self, number: u32, is_marked: Bool) {
   word = (word & ~(u64(1) << (number % 64))) | (u64(is_marked) << (number % 64))
 }
 
+pub fn Marks.has(self, number: u32) -> Bool { (@words[number / 64] >> (number % 64)) & 1 == 1 }
+
 // Returns the marks of the 64 numbers that begin at `first`, with that one's in the lowest bit.
 // Numbers outside the set's range aren't marked.
 pub fn Marks.window(self, first: Int) -> u64 {

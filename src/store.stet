@@ -14,6 +14,14 @@ pub fn Store.new(capacity: u32, slot_count: u32, blank: Record) -> Store<Record>
   }
 }
 
+// The slot of a handle that's known to be in use.
+pub fn Store.slot_of(self, handle: Handle) -> u32 { @directory.slot(handle.id) }
+
+pub fn Store.prefetch_entry(self, handle: Handle) {
+  @directory.prefetch_slot(handle.id)
+  @directory.prefetch_group(handle.id)
+}
+
 // Puts a new courier in a vacant slot.
 pub fn Store.admit(edit self, record: Record, slot: u32, group: u32) -> Handle {
   handle = @directory.issue(slot, group)
@@ -21,14 +29,18 @@ pub fn Store.admit(edit self, record: Record, slot: u32, group: u32) -> Handle {
   handle
 }
 
+pub fn Store.set_group(edit self, handle: Handle, group: u32) {
+  @directory.set_group(handle.id, group)
+}
+
 // Moves a courier to a vacant slot of its own group.
 pub fn Store.relocate(edit self, from: u32, to: u32) {
   courier = @slots[from]
 
   // This lets a chain's cache misses overlap, which about halves the time that a long one takes.
-  @directory.prefetch_slot(courier.handle)
+  @directory.prefetch_slot(courier.handle.id)
   @slots[to] = courier
-  @directory.slot(courier.handle) = to
+  @directory.slot(courier.handle.id) = to
 }
 
 // One move of a chain. Asking for a record that's moved later lets the cache misses overlap.
@@ -37,9 +49,8 @@ pub fn Store.pass(edit self, from: u32, to: u32, later: u32) {
   @relocate(from, to)
 }
 
-// Puts a courier that was lifted out of its slot into a slot of this group.
-pub fn Store.place(edit self, courier: Courier<Record>, slot: u32, group: u32) {
+// Puts a courier that was lifted out of its slot into a new one.
+pub fn Store.place(edit self, courier: Courier<Record>, slot: u32) {
   @slots[slot] = courier
-  @directory.slot(courier.handle) = slot
-  @directory.entry(courier.handle).group = group
+  @directory.slot(courier.handle.id) = slot
 }
