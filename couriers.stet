@@ -89,7 +89,7 @@ pub fn Fleet.new(setup: Setup, blank: Record) -> Fleet<Record> fails SetupError 
     statuses: u32(setup.statuses),
     size: 0,
     layout: boundaries,
-    store: Store.new(u32(setup.capacity), slot_count, blank),
+    store: Store.new(u32(setup.capacity), group_count, slot_count, blank),
     batch: Batch.new(u32(setup.capacity), boundaries),
     regrouper: Regrouper.new(group_count, slot_count),
   }
@@ -107,8 +107,8 @@ pub fn Fleet.members(self, group: Group) -> [Courier<Record>] fails Refusal {
 // Returns the record itself, so "if edit fleet.get(handle) is some(record)" can change it in place.
 // Returns none if the courier has been removed.
 pub fn Fleet.get(self, handle: Handle) -> edit Record? {
-  _ = try @store.directory.find(handle)
-  @store.slots[@store.slot_of(handle)].record
+  slot = try @store.find(handle)
+  @store.slots[slot].record
 }
 
 pub fn Fleet.has(self, handle: Handle) -> Bool {
@@ -121,8 +121,9 @@ pub fn Fleet.has(self, handle: Handle) -> Bool {
 pub fn Fleet.group_of(self, handle: Handle) -> Group? {
   claim never allocates
 
-  entry = try @store.directory.find(handle)
-  Group { zone: entry.group / @statuses, status: entry.group % @statuses }
+  _ = try @store.find(handle)
+  number = @store.group_of(handle)
+  Group { zone: number / @statuses, status: number % @statuses }
 }
 
 // Adds a courier, and returns a handle that this fleet has never returned before.
@@ -147,10 +148,10 @@ pub fn Fleet.remove(edit self, handle: Handle) -> Record? {
   tested claim @get(handle) is none
   tested claim if result is none { identical(self, old self) }
 
-  entry = try @store.directory.find(handle)
-  slot = copy @store.slot_of(handle)
+  slot = try @store.find(handle)
+  group = @store.group_of(handle)
   record = copy @store.slots[slot].record
-  @vacate(slot, entry.group, @layout.tighter_side(entry.group))
+  @vacate(slot, group, @layout.tighter_side(group))
   @store.directory.revoke(handle)
   @size -= 1
   record
@@ -163,10 +164,11 @@ pub fn Fleet.move(edit self, handle: Handle, group: Group) -> ignorable Int fail
   tested claim if fails { identical(self, old self) }
 
   to = @number_of(group)
-  entry = @store.directory.find(handle) else fail :no_such_courier
-  if entry.group == to { return 0 }
+  slot = @store.find(handle) else fail :no_such_courier
+  from = @store.group_of(handle)
+  if from == to { return 0 }
   @store.set_group(handle, to)
-  @move_by_chain(@store.slot_of(handle), entry.group, to)
+  @move_by_chain(slot, from, to)
 }
 
 // Makes a batch of changes, or none of them if any is refused. If a courier is named more than
@@ -227,7 +229,8 @@ fn Fleet.apply_staged(edit self) -> Outcome {
 // Fills the batch. That changes the directory, so all of the changes are checked first.
 fn Fleet.stage(edit self, changes: [Change]) fails BadChange {
   for position, change in changes {
-    if changes.get(position + lookahead) is some(later) { @store.prefetch_entry(later.courier) }
+    if changes.get(position + 2 * lookahead) is some(later) { @store.prefetch_entry(later.courier) }
+    if changes.get(position + lookahead) is some(later) { @store.prefetch_courier(later.courier) }
     _ = @checked_number_of(change.to, position)
     if not @has(change.courier) { fail BadChange { position, reason: :no_such_courier } }
   }

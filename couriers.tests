@@ -111,7 +111,7 @@ test "a move that's refused changes nothing" {
 }
 
 fn slots_of(fleet: Fleet<Int>, handles: [Handle]) -> List<u32> {
-  handles.map(handle => fleet.store.slot_of(handle))
+  handles.map(handle => fleet.store.find(handle) else panic("nobody was removed"))
 }
 
 fn moved_between(before: [u32], after: [u32]) -> Int {
@@ -256,6 +256,15 @@ test "a batch is regrouped only when that's estimated to take fewer moves" {
   }
 
   expect methods.has(:chains) and methods.has(:regroup)
+}
+
+test "a fleet can have more than 2^16 groups" {
+  var fleet = Fleet<Int>.new(Setup { zones: 33_000, statuses: 2, capacity: 2, reserve: 0 }, -1)
+  ann = fleet.add(10, group(32_999, 1))
+  bo = fleet.add(20, group(0, 1))
+  fleet.apply([change(ann, 0, 0), change(bo, 32_768, 1)])
+  expect fleet.group_of(ann) == group(0, 0) and fleet.group_of(bo) == group(32_768, 1)
+  expect records_in(fleet, 0, 0) == [10] and records_in(fleet, 32_768, 1) == [20]
 }
 
 test "failures explain themselves" {

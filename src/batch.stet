@@ -1,6 +1,7 @@
 // Boils a batch's changes down to one transfer for each courier who ends up in another group,
 // and estimates what making those one at a time would cost.
 import ./directory { Directory, Handle }
+import ./group_list { GroupList }
 import ./layout { Layout, side_facing }
 import ./marks { Marks }
 
@@ -13,7 +14,7 @@ pub data Transfer { slot: u32, from: u32, to: u32 }
 pub type Batch {
   pub readonly size: Size,
   ids: List<u32>,
-  origins: List<u32>,
+  origins: GroupList,
   staged: Marks,  // The ids, until the batch is finished.
   rehearsal: Layout,
 }
@@ -22,7 +23,7 @@ pub fn Batch.new(capacity: u32, layout: Layout) -> Batch {
   Batch {
     size: 0,
     ids: List.filled(capacity, u32(0)),
-    origins: List.filled(capacity, u32(0)),
+    origins: GroupList.new(capacity, u32(layout.group_count())),
     staged: Marks.new(capacity),
     rehearsal: layout,
   }
@@ -30,7 +31,7 @@ pub fn Batch.new(capacity: u32, layout: Layout) -> Batch {
 
 pub inline fn Batch.transfer(self, at: Int, directory: Directory) -> Transfer {
   id = @ids[at]
-  Transfer { slot: directory.slot(id), from: @origins[at], to: directory.group(id) }
+  Transfer { slot: directory.slot(id), from: @origins.at(at), to: directory.group(id) }
 }
 
 pub fn Batch.clear(edit self) { @size = 0 }
@@ -41,7 +42,7 @@ pub fn Batch.stage(edit self, edit directory: Directory, handle: Handle, to: u32
   if not @staged.has(handle.id) {
     @staged.add(handle.id)
     @ids[@size] = handle.id
-    @origins[@size] = directory.group(handle.id)
+    @origins.set(@size, directory.group(handle.id))
     @size += 1
   }
 
@@ -52,9 +53,10 @@ pub fn Batch.stage(edit self, edit directory: Directory, handle: Handle, to: u32
 pub fn Batch.finish(edit self, directory: Directory) {
   var kept = 0
   for at in 0..@size {
-    (id, from) = (@ids[at], @origins[at])
+    (id, from) = (@ids[at], @origins.at(at))
     @staged.set(id, false)
-    (@ids[kept], @origins[kept]) = (id, from)
+    @ids[kept] = id
+    @origins.set(kept, from)
     kept += Int(from != directory.group(id))
   }
 

@@ -5,6 +5,12 @@ pub type Marks { words: List<u64> }
 
 pub fn Marks.new(count: Size) -> Marks { Marks { words: List.filled(count.ceil_div(64), u64(0)) } }
 
+// Makes a set of every number below `count`.
+pub fn Marks.full(count: Size) -> Marks {
+  words = List.filled_by(count.ceil_div(64), at => u64.max_value() >> max(64 * at + 64 - count, 0))
+  Marks { words }
+}
+
 pub fn Marks.add(edit self, number: u32) { @set(number, true) }
 
 pub fn Marks.set(edit self, number: u32, is_marked: Bool) {
@@ -13,6 +19,9 @@ pub fn Marks.set(edit self, number: u32, is_marked: Bool) {
 }
 
 pub fn Marks.has(self, number: u32) -> Bool { (@words[number / 64] >> (number % 64)) & 1 == 1 }
+
+// Returns the marks of the 64 numbers that begin at 64 * `block`.
+pub fn Marks.block(self, block: u32) -> u64 { @words[block] }
 
 // Returns the marks of the 64 numbers that begin at `first`, with that one's in the lowest bit.
 // Numbers outside the set's range aren't marked.

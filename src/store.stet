@@ -7,15 +7,28 @@ pub type Courier<Record: Plain> { pub readonly handle: Handle, pub record: Recor
 // A vacant slot holds the blank record or a stale copy, and is in no group's span.
 pub type Store<Record: Plain> { pub slots: List<Courier<Record>>, pub directory: Directory }
 
-pub fn Store.new(capacity: u32, slot_count: u32, blank: Record) -> Store<Record> {
+pub fn Store.new(capacity: u32, group_count: u32, slot_count: u32, blank: Record) -> Store<Record> {
   Store {
     slots: List.filled(slot_count, Courier { handle: directory.nobody, record: blank }),
-    directory: Directory.new(capacity),
+    directory: Directory.new(capacity, group_count),
   }
 }
 
-// The slot of a handle that's known to be in use.
-pub fn Store.slot_of(self, handle: Handle) -> u32 { @directory.slot(handle.id) }
+// Returns a courier's slot, or none if it has been removed.
+pub fn Store.find(self, handle: Handle) -> u32? {
+  slot = try @directory.candidate(handle)
+
+  // A caller who finds a courier often moves it next.
+  @directory.prefetch_group(handle.id)
+  if (try @slots.get(slot)).handle == handle { slot } else { none }
+}
+
+// The handle has to be in use.
+pub fn Store.group_of(self, handle: Handle) -> u32 { @directory.group(handle.id) }
+
+pub fn Store.prefetch_courier(self, handle: Handle) {
+  if @directory.candidate(handle) is some(slot) { @slots.prefetch(slot) }
+}
 
 pub fn Store.prefetch_entry(self, handle: Handle) {
   @directory.prefetch_slot(handle.id)
