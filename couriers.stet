@@ -14,6 +14,10 @@ import ./src/store { Store }
 // How many items ahead a batch asks for the memory that it's going to need.
 const lookahead = 12
 
+// How many of a slice's couriers are asked for ahead of a scan. It's about what the fastest cache
+// holds, if records are small.
+const scan_lookahead = 1024
+
 pub type Handle = directory.Handle
 pub type Courier<Record: Plain> = store.Courier<Record>
 
@@ -96,12 +100,23 @@ pub fn Fleet.new(setup: Setup, blank: Record) -> Fleet<Record> fails SetupError 
 }
 
 // Returns the couriers of one group, in no particular order. The slice is a part of the array, and
-// not a copy.
+// not a copy. This starts to load it for a scan, so use `count` if you only want its size.
 pub fn Fleet.members(self, group: Group) -> [Courier<Record>] fails Refusal {
   claim never allocates
 
   span = @layout.span(@number_of(group))
-  @store.slots[span.start..span.end]
+  found = @store.slots[span.start..span.end]
+
+  // Small couriers share cache lines, so every third one is enough to ask for them all.
+  for at in 0..min(found.size, scan_lookahead) by 3 { found.prefetch(at) }
+  found
+}
+
+// Returns how many couriers are in a group, without loading any of them.
+pub fn Fleet.count(self, group: Group) -> Int fails Refusal {
+  claim never allocates
+
+  @layout.span(@number_of(group)).size()
 }
 
 // Returns the record itself, so "if edit fleet.get(handle) is some(record)" can change it in place.

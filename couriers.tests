@@ -69,6 +69,7 @@ test "a zone or a status that's out of range is refused" {
   bad = each(group(3, 0), group(0, 2), group(-1, 0), group(1, -1), group(1 << 32, 0))
   expect fleet.add(10, bad) fails :no_such_group
   expect fleet.members(bad) fails :no_such_group
+  expect fleet.count(bad) fails :no_such_group
   expect fleet.size == 0
 }
 

@@ -95,6 +95,7 @@ fn Pair.expect_agreement(self) {
   for number in 0..@group_count() {
     group = @group_at(number)
     found = @fleet.members(group).map(courier => (courier.record, courier.handle))
+    expect @fleet.count(group) == found.size
     wanted = @members.filter(member => member.group == group).map(m => (m.record, m.handle))
     expect found.sorted_by(pair => pair.0) == wanted.sorted_by(pair => pair.0)
   }
