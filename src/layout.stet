@@ -5,7 +5,7 @@
 import ./marks { Marks }
 
 // How many groups ahead a chain asks for the record that it's going to move.
-const lookahead = 16
+const lookahead = 32
 
 // The slots from start up to, but not including, end.
 pub data Span { start: u32, end: u32 }
@@ -109,8 +109,8 @@ pub fn Layout.shrink(edit self, group: u32, side: Side) -> u32 {
 // The vacancy comes from the nearest gap that has one. Each group on the way slides over by one
 // slot, which only takes moving a record from one of its ends to the other. `relocate(from, to,
 // later)` is called for each of those, and `to` is always vacant by then. `later` is a slot that's
-// worth prefetching.
-pub fn Layout.grow(edit self, group: u32, relocate: fn(u32, u32, u32)) -> u32 {
+// worth prefetching, and may be outside the array.
+pub fn Layout.grow(edit self, group: u32, relocate: fn(u32, u32, Int)) -> u32 {
   require group < @group_count()
 
   distance = @distance_to_room(group)
@@ -141,22 +141,27 @@ fn Layout.distance_to_room(self, group: u32) -> Int {
   panic("a group only grows while the array has an empty slot")
 }
 
-// The edges are the starts and ends of groups that have no gaps between them.
-fn slide_to_front(edit edges: [u32], relocate: fn(u32, u32, u32)) {
+// The edges are the starts and ends of groups that have no gaps between them. What's prefetched is
+// the neighbor of a record that's moved later. That has the part that earlier chains haven't
+// loaded.
+fn slide_to_front(edit edges: [u32], relocate: fn(u32, u32, Int)) {
   for at in 0..edges.size - 1 by 2 {
     (start, end) = (edges[at] - 1, edges[at + 1] - 1)
     (edges[at], edges[at + 1]) = (start, end)
     if start != end {
-      relocate(end, start, edges[min(at + 2 * lookahead, edges.size - 1)] - 1)
+      relocate(end, start, Int(edges[min(at + 2 * lookahead, edges.size - 1)]) - 2)
     }
   }
 }
 
-fn slide_to_back(edit edges: [u32], relocate: fn(u32, u32, u32)) {
+fn slide_to_back(edit edges: [u32], relocate: fn(u32, u32, Int)) {
   var at = edges.size - 2
   while at >= 0 {
     (start, end) = (edges[at], edges[at + 1])
-    if start != end { relocate(start, end, edges[max(at - 2 * lookahead, 0)]) }
+    if start != end {
+      relocate(start, end, Int(edges[max(at - 2 * lookahead, 0)]) + 1)
+    }
+
     (edges[at], edges[at + 1]) = (start + 1, end + 1)
     at -= 2
   }

@@ -57,7 +57,7 @@ pub fn Store.relocate(edit self, from: u32, to: u32) {
 }
 
 // One move of a chain. Asking for a record that's moved later lets the cache misses overlap.
-pub fn Store.pass(edit self, from: u32, to: u32, later: u32) {
+pub fn Store.pass(edit self, from: u32, to: u32, later: Int) {
   @slots.prefetch(later)
   @relocate(from, to)
 }
