@@ -18,6 +18,9 @@ const lookahead = 12
 // holds, if records are small.
 const scan_lookahead = 1024
 
+// A fleet of up to this many couriers usually stays in a core's cache, so its scans aren't helped.
+const cached_size = 32_768
+
 pub type Handle = directory.Handle
 pub type Courier<Record: Plain> = store.Courier<Record>
 
@@ -108,7 +111,10 @@ pub fn Fleet.members(self, group: Group) -> [Courier<Record>] fails Refusal {
   found = @store.slots[span.start..span.end]
 
   // Small couriers share cache lines, so every third one is enough to ask for them all.
-  for at in 0..min(found.size, scan_lookahead) by 3 { found.prefetch(at) }
+  if @size > cached_size {
+    for at in 0..min(found.size, scan_lookahead) by 3 { found.prefetch(at) }
+  }
+
   found
 }
 
@@ -252,6 +258,7 @@ fn Fleet.stage(edit self, changes: [Change]) fails BadChange {
 
   @batch.clear()
   for position, change in changes {
+    if changes.get(position + 2 * lookahead) is some(later) { @store.prefetch_entry(later.courier) }
     @batch.stage(edit @store.directory, change.courier, @checked_number_of(change.to, position))
   }
 

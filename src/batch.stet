@@ -5,6 +5,9 @@ import ./group_list { GroupList }
 import ./layout { Layout, side_facing }
 import ./marks { Marks }
 
+// How many transfers ahead a pass asks for a courier's entry in the directory.
+const lookahead = 24
+
 // The slot is where the courier is now.
 pub data Transfer { slot: u32, from: u32, to: u32 }
 
@@ -29,7 +32,9 @@ pub fn Batch.new(capacity: u32, layout: Layout) -> Batch {
   }
 }
 
+// Transfers are read in order, so this also asks for what a later one needs.
 pub inline fn Batch.transfer(self, at: Int, directory: Directory) -> Transfer {
+  if at + lookahead < @size { directory.prefetch(@ids[at + lookahead]) }
   id = @ids[at]
   Transfer { slot: directory.slot(id), from: @origins.at(at), to: directory.group(id) }
 }
@@ -53,6 +58,7 @@ pub fn Batch.stage(edit self, edit directory: Directory, handle: Handle, to: u32
 pub fn Batch.finish(edit self, directory: Directory) {
   var kept = 0
   for at in 0..@size {
+    if at + lookahead < @size { directory.prefetch_group(@ids[at + lookahead]) }
     (id, from) = (@ids[at], @origins.at(at))
     @staged.set(id, false)
     @ids[kept] = id

@@ -76,6 +76,11 @@ pub fn Directory.set_group(edit self, id: u32, group: u32) { @groups.set(id, gro
 pub fn Directory.prefetch_slot(self, id: u32) { @slots.prefetch(id) }
 pub fn Directory.prefetch_group(self, id: u32) { @groups.prefetch(id) }
 
+pub fn Directory.prefetch(self, id: u32) {
+  @prefetch_slot(id)
+  @prefetch_group(id)
+}
+
 // Makes a handle that's in use find nothing from now on.
 pub fn Directory.revoke(edit self, handle: Handle) {
   generation = handle.generation + 1

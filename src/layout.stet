@@ -2,6 +2,7 @@
 //
 // Groups lie in order, with a gap of empty slots before each one and after the last. Any group or
 // gap may be empty. This module never sees a record. It tells its caller which slots to move.
+import hint
 import ./marks { Marks }
 
 // How many groups ahead a chain asks for the record that it's going to move.
@@ -78,30 +79,36 @@ fn Layout.gap_size(self, gap: Int) -> Int {
   if 0 <= gap <= @group_count() { Int(@edges[2 * gap + 1]) - Int(@edges[2 * gap]) } else { 0 }
 }
 
+// The sizes of the gaps in front of a group and behind it.
+fn Layout.gaps_beside(self, group: u32) -> (Int, Int) {
+  near = @edges[2 * Int(group)..2 * Int(group) + 4]
+  (Int(near[1]) - near[0], Int(near[3]) - near[2])
+}
+
 fn Layout.note_gap(edit self, gap: Int) { @open_gaps.set(u32(gap), @gap_size(gap) > 0) }
 
 // Whether a group can grow without moving anything.
 pub fn Layout.has_room_beside(self, group: u32) -> Bool {
-  @gap_size(group) + @gap_size(Int(group) + 1) > 0
+  (in_front, behind) = @gaps_beside(group)
+  in_front + behind > 0
 }
 
 // The side of a group that has less room, and so has more use for a slot that the group gives up.
 pub fn Layout.tighter_side(self, group: u32) -> Side {
-  if @gap_size(group) < @gap_size(Int(group) + 1) { :front } else { :back }
+  (in_front, behind) = @gaps_beside(group)
+  if in_front < behind { :front } else { :back }
 }
 
 // Takes the slot at one end away from a group, and returns it.
-pub fn Layout.shrink(edit self, group: u32, side: Side) -> u32 {
-  span = @span(group)
-  if side is :front {
-    @edges[2 * Int(group) + 1] = span.start + 1
-    @open_gaps.add(group)
-    span.start
-  } else {
-    @edges[2 * Int(group) + 2] = span.end - 1
-    @open_gaps.add(group + 1)
-    span.end - 1
-  }
+//
+// The side is as good as random, so this and `grow` compute with it, and don't branch on it.
+pub inline fn Layout.shrink(edit self, group: u32, side: Side) -> u32 {
+  back = u32(side is :back)
+  edit edge = @edges[2 * Int(group) + 1 + back]
+  slot = edge - back
+  edge = slot + 1 - back
+  @open_gaps.add(group + back)
+  slot
 }
 
 // Gives a group one more slot, and returns it. The array must have an empty slot somewhere.
@@ -110,23 +117,37 @@ pub fn Layout.shrink(edit self, group: u32, side: Side) -> u32 {
 // slot, which only takes moving a record from one of its ends to the other. `relocate(from, to,
 // later)` is called for each of those, and `to` is always vacant by then. `later` is a slot that's
 // worth prefetching, and may be outside the array.
-pub fn Layout.grow(edit self, group: u32, relocate: fn(u32, u32, Int)) -> u32 {
+pub inline fn Layout.grow(edit self, group: u32, relocate: fn(u32, u32, Int)) -> u32 {
   require group < @group_count()
+
+  var (in_front, behind) = @gaps_beside(group)
+  if in_front + behind == 0 {
+    @fetch_vacancy(group, relocate)
+    (in_front, behind) = @gaps_beside(group)
+  }
+
+  // Of two gaps that are equally near, using the larger one keeps both open for longer.
+  back = u32(in_front <= behind)
+  edit edge = @edges[2 * Int(group) + 1 + back]
+  slot = edge + back - 1
+  edge = slot + back
+  @open_gaps.set(group + back, max(in_front, behind) > 1)
+  slot
+}
+
+// Brings one empty slot to a gap beside this group. That gap isn't marked as open, since the slot
+// is about to be taken.
+fn Layout.fetch_vacancy(edit self, group: u32, relocate: fn(u32, u32, Int)) {
+  hint.no_inline()
 
   distance = @distance_to_room(group)
   (gap_in_front, gap_behind) = (Int(group) - distance, Int(group) + 1 + distance)
-
-  // Of two gaps that are equally near, using the larger one keeps both open for longer.
   if @gap_size(gap_in_front) > @gap_size(gap_behind) {
     slide_to_front(edit @edges[2 * gap_in_front + 1..2 * Int(group) + 1], relocate)
-    @edges[2 * Int(group) + 1] -= 1
     @note_gap(gap_in_front)
-    @span(group).start
   } else {
     slide_to_back(edit @edges[2 * Int(group) + 3..2 * gap_behind + 1], relocate)
-    @edges[2 * Int(group) + 2] += 1
     @note_gap(gap_behind)
-    @span(group).end - 1
   }
 }
 

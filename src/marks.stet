@@ -11,7 +11,7 @@ pub fn Marks.full(count: Size) -> Marks {
   Marks { words }
 }
 
-pub fn Marks.add(edit self, number: u32) { @set(number, true) }
+pub fn Marks.add(edit self, number: u32) { @words[number / 64] |= u64(1) << (number % 64) }
 
 pub fn Marks.set(edit self, number: u32, is_marked: Bool) {
   edit word = @words[number / 64]

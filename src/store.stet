@@ -30,10 +30,7 @@ pub fn Store.prefetch_courier(self, handle: Handle) {
   if @directory.candidate(handle) is some(slot) { @slots.prefetch(slot) }
 }
 
-pub fn Store.prefetch_entry(self, handle: Handle) {
-  @directory.prefetch_slot(handle.id)
-  @directory.prefetch_group(handle.id)
-}
+pub fn Store.prefetch_entry(self, handle: Handle) { @directory.prefetch(handle.id) }
 
 // Puts a new courier in a vacant slot.
 pub fn Store.admit(edit self, record: Record, slot: u32, group: u32) -> Handle {
