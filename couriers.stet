@@ -150,7 +150,7 @@ pub fn Fleet.group_of(self, handle: Handle) -> Group? {
 // Adds a courier, and returns a handle that this fleet has never returned before.
 pub fn Fleet.add(edit self, record: Record, group: Group) -> Handle fails Refusal {
   claim never allocates
-  tested claim if fails { identical(self, old self) }
+  claim if fails { identical(self, old self) }
 
   number = @number_of(group)
   if @store.directory.room() == 0 { fail :full }
@@ -167,7 +167,7 @@ fn Fleet.admit(edit self, record: Record, group: u32) -> Handle {
 pub fn Fleet.remove(edit self, handle: Handle) -> Record? {
   claim never allocates
   tested claim @get(handle) is none
-  tested claim if result is none { identical(self, old self) }
+  claim if result is none { identical(self, old self) }
 
   slot = try @store.find(handle)
   group = @store.group_of(handle)
@@ -182,7 +182,7 @@ pub fn Fleet.remove(edit self, handle: Handle) -> Record? {
 // courier itself, and one record for each boundary between the two groups.
 pub fn Fleet.move(edit self, handle: Handle, group: Group) -> ignorable Int fails Refusal {
   claim never allocates
-  tested claim if fails { identical(self, old self) }
+  claim if fails { identical(self, old self) }
 
   to = @number_of(group)
   slot = @store.find(handle) else fail :no_such_courier
@@ -197,6 +197,7 @@ pub fn Fleet.move(edit self, handle: Handle, group: Group) -> ignorable Int fail
 // moves.
 pub fn Fleet.apply(edit self, changes: [Change]) -> ignorable Outcome fails BadChange {
   claim never allocates
+  claim if fails { identical(self, old self) }
 
   @stage(changes)
   @apply_staged()
@@ -232,7 +233,7 @@ pub fn Fleet.add_all(edit self, arrivals: [Arrival<Record>]) -> ignorable Outcom
 
 fn Fleet.apply_staged(edit self) -> Outcome {
   // A regroup only runs once the chains have been estimated to take more moves than its plan.
-  tested claim before Regrouper.run() {
+  claim before Regrouper.run() {
     last Regrouper.plan returned planned and last Batch.chains_exceed(limit: planned) returned true
   }
 
