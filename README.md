@@ -32,6 +32,7 @@ A record is any plain value of yours: one that holds no Text, List or borrow. Zo
 |-|-|
 | `Fleet.new(setup, blank)` | Allocates everything. `blank` fills the empty slots, and is never seen. |
 | `members(group)` | Returns the group's slice, in no particular order. Each item has a `record` and a `handle`. |
+| `count(group)` | Returns how many couriers are in the group. |
 | `get(handle)` | Returns the record, which you can change in place, or none if it was removed. |
 | `has(handle)`, `group_of(handle)`, `size` | Say whether a courier is there, where, and how many are. |
 | `add(record, group)` | Adds a courier, and returns its handle. |
@@ -58,27 +59,35 @@ Groups lie in order of zone and then status, with gaps of empty slots between th
 A steady drift toward some zones uses up the reserves there, and chains then get long. A single change never regroups, so send such changes in large batches, raise `reserve`, or call `restore_reserves` when `move` starts to return large numbers.
 
 ## Speed
-These are times for each change, from `stet build bench/main.stet -o tmp/bench`, with a million couriers in 4,000 groups and the default reserve. The first two columns are averages over 100,000 changes. They were taken on a shared Xeon, where runs differ by up to 2x.
+These times were taken on a shared Xeon, where runs differ by 2x or more. Most of the time is spent waiting for memory.
+
+bench/day.stet runs a dispatcher's busy day, with a million couriers and 3 million orders. It takes 7 to 11 s and 65 MB, counting the caller's own lists. Over half of that time is the caller's scans, and most of the rest is chains.
+
+Below are times for each change, from `stet build bench/main.stet -o tmp/bench`, with a million couriers in 4,000 groups and the default reserve. The first two columns are averages over 100,000 changes.
 
 | The changes | One at a time | Batches of 1,000 | A batch of a million |
 |-|-|-|-|
-| To another status | 90 ns, 1.5 moves | 40 ns, 1.5 moves | 55 ns, 0.5 moves |
-| To any group | 110 ns, 2 moves | 80 ns, 2 moves | 80 ns, 0.9 moves |
-| A rush, with half going to 6% of the zones | 8 µs, 955 moves | 6 µs, 609 moves | 70 ns, 1 move |
+| To another status | 140 ns, 1.5 moves | 70 ns, 1.5 moves | 90 ns, 0.5 moves |
+| To any group | 160 ns, 2 moves | 85 ns, 2 moves | 100 ns, 0.9 moves |
+| A rush, with half going to 6% of the zones | 5 µs, 955 moves | 5 µs, 609 moves | 100 ns, 1 move |
 
-A scan takes about 2 ns for each courier. Apart from the records, a fleet takes about 52 bytes for each courier, 12 for each spare slot, and 32 for each group.
+A scan takes 2 to 3 ns for each courier. In a fleet of over 32,768, `members` starts to load up to 1,024 of the slice's couriers into the cache, which can take a microsecond. So call it once for each scan, and use `count` if you only want the size.
+
+Apart from the records, a fleet takes about 21 bytes for each courier, 8 for each spare slot, and 32 for each group. Six of a courier's bytes are for batches, and are only touched as far as the largest batch needs. With over 65,536 groups, a courier takes 4 bytes more.
 
 ## What's proved
 - No method of a fleet allocates.
 - A batch is regrouped only after its chains were estimated to take more moves than the regroup's plan. That the two estimates are right is only tested.
-- An `add` or a `move` that fails changes nothing, and nor does a `remove` that returns none. A handle finds nothing straight after its `remove`.
+- An `add`, a `move` or an `apply` that fails changes nothing, and nor does a `remove` that returns none.
 
 The proofs are checked for particular record types, such as Int.
 
 ## What's only tested
 The package is compared with a plain list on generated steps, and on a million couriers, to test that:
 - Each courier is in exactly one slice, which is its group's.
-- A handle finds its courier after any move, and never finds a later one.
+- A handle finds its courier after any move. Once that courier is removed it finds nothing, and never a later one.
 - A change moves the courier, and at most one record for each boundary that it crosses.
 
-Other tests run batches in both ways, and check that the estimate for chains is never too low and at most two moves too high for each courier, and that a regroup's is never too low and at most one too high. They also check that a refused batch makes none of its changes. Indexes and arithmetic that the compiler can't prove safe are checked at run time.
+tests/plain.tests has a plain version of the chains and the regroup. On generated runs, the package has to put each courier in the same place as that does, and report the same methods and moves.
+
+Other tests run batches in both ways, and check that the estimate for chains is never too low and at most two moves too high for each courier, and that a regroup's is never too low and at most one too high. They also check that a refused `add_all` adds nobody. Indexes and arithmetic that the compiler can't prove safe are checked at run time.
