@@ -2,7 +2,6 @@
 //
 // Groups lie in order, with a gap of empty slots before each one and after the last. Any group or
 // gap may be empty. This module never sees a record. It tells its caller which slots to move.
-import hint
 import ./marks { Marks }
 
 // How many groups ahead a chain asks for the record that it's going to move.
@@ -138,8 +137,6 @@ pub inline fn Layout.grow(edit self, group: u32, relocate: fn(u32, u32, Int)) ->
 // Brings one empty slot to a gap beside this group. That gap isn't marked as open, since the slot
 // is about to be taken.
 fn Layout.fetch_vacancy(edit self, group: u32, relocate: fn(u32, u32, Int)) {
-  hint.no_inline()
-
   distance = @distance_to_room(group)
   (gap_in_front, gap_behind) = (Int(group) - distance, Int(group) + 1 + distance)
   if @gap_size(gap_in_front) > @gap_size(gap_behind) {
