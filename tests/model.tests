@@ -1,5 +1,5 @@
 // Compares the package with a plain list of couriers, using only what a caller can see.
-import couriers { Arrival, BadChange, Change, Fleet, Group, Handle, Setup }
+import couriers { Arrival, BadChange, Change, Fleet, Group, Handle, Refusal, Setup }
 import random
 
 data Member { handle: Handle, record: Int, group: Group }
@@ -90,6 +90,76 @@ fn Pair.apply(edit self, picks: [(Int, Int)]) {
 
 fn Pair.restore_reserves(edit self) { expect @fleet.restore_reserves() <= @members.size }
 
+fn Pair.edit_record(edit self, who: Int) {
+  if @members.is_empty() { return }
+  at = who % @members.size
+  edit record = @fleet.get(@members[at].handle) else panic("a member's handle finds nobody")
+  record = @next_record
+  @members[at].record = @next_record
+  @next_record += 1
+}
+
+// Some of these would be a real group's number, if their zone and status weren't checked apart.
+fn Pair.missing_group(self, choice: Int) -> Group {
+  real = @group_at(choice / 5)
+  match choice % 5 {
+    0 => Group { ..real, zone: @setup.zones }
+    1 => Group { ..real, status: @setup.statuses }
+    2 => Group { ..real, zone: -1 }
+    3 => Group { ..real, status: -1 }
+    else => Group { ..real, zone: real.zone + (1 << 32) }
+  }
+}
+
+// Each slice's handles, in their order, which a refused call mustn't disturb.
+fn Pair.slices(self) -> List<List<Handle>> {
+  List.filled_by(@group_count(), number => {
+    @fleet.members(@group_at(number)).map(courier => courier.handle)
+  })
+}
+
+// Puts a bad change among good ones, and then repeats it, since the first has to be reported.
+fn Pair.expect_bad_change(edit self, picks: [(Int, Int)], bad: Change, reason: Refusal) {
+  var changes = picks.filter_map(((who, choice)) => {
+    member = try @members.get(who % max(@members.size, 1))
+    Change { courier: member.handle, to: @group_at(choice) }
+  })
+
+  position = changes.size / 2
+  changes.insert(position, bad)
+  expect @fleet.apply(changes) fails BadChange { position, reason }
+  expect @fleet.apply(changes + [bad]) fails BadChange { position, reason }
+}
+
+fn Pair.use_removed(edit self, who: Int, picks: [(Int, Int)]) {
+  if @removed.is_empty() { return }
+  (handle, group, before) = (@removed[who % @removed.size], @group_at(who), @slices())
+  expect @fleet.remove(handle) is none
+  expect @fleet.move(handle, group) fails :no_such_courier
+  @expect_bad_change(picks, Change { courier: handle, to: group }, :no_such_courier)
+  expect @slices() == before
+}
+
+fn Pair.use_missing_group(edit self, choice: Int, picks: [(Int, Int)]) {
+  (group, before) = (@missing_group(choice), @slices())
+  expect @fleet.members(group) fails :no_such_group
+  expect @fleet.count(group) fails :no_such_group
+  expect @fleet.add(0, group) fails :no_such_group
+
+  good = picks.first_items(@setup.capacity - @members.size)
+  arrivals = good.map(pick => Arrival { record: 0, group: @group_at(pick.1) })
+  refusal = BadChange { position: good.size, reason: :no_such_group }
+  expect @fleet.add_all(arrivals + [Arrival { record: 0, group }]) fails refusal
+
+  if not @members.is_empty() {
+    courier = @members[choice % @members.size].handle
+    expect @fleet.move(courier, group) fails :no_such_group
+    @expect_bad_change(picks, Change { courier, to: group }, :no_such_group)
+  }
+
+  expect @slices() == before
+}
+
 fn Pair.expect_agreement(self) {
   expect @fleet.size == @members.size
   for number in 0..@group_count() {
@@ -105,7 +175,10 @@ fn Pair.expect_agreement(self) {
     expect @fleet.group_of(member.handle) == member.group
   }
 
-  for handle in @removed { expect @fleet.get(handle) is none }
+  for handle in @removed {
+    expect @fleet.get(handle) is none and @fleet.group_of(handle) is none
+    expect not @fleet.has(handle)
+  }
 }
 
 type Step =
@@ -115,6 +188,13 @@ type Step =
   | move(u8, u8)
   | batch(List<(u8, u8)>)
   | restore_reserves
+  | edit_record(u8)
+  | use_removed(u8, List<(u8, u8)>)
+  | use_missing_group(u8, List<(u8, u8)>)
+
+fn widened(picks: [(u8, u8)]) -> List<(Int, Int)> {
+  picks.map(((who, group)) => (Int(who), Int(group)))
+}
 
 type Few = Int where 1 <= it <= 4
 type Capacity = Int where 0 <= it <= 12
@@ -134,8 +214,11 @@ test "any steps leave a small fleet in agreement with a plain list" (
       :add_all(groups) => pair.add_all(groups.map(group => Int(group)))
       :remove(who) => pair.remove(who)
       :move(who, group) => pair.move(who, group)
-      :batch(picks) => pair.apply(picks.map(((who, group)) => (Int(who), Int(group))))
+      :batch(picks) => pair.apply(widened(picks))
       :restore_reserves => pair.restore_reserves()
+      :edit_record(who) => pair.edit_record(who)
+      :use_removed(who, picks) => pair.use_removed(who, widened(picks))
+      :use_missing_group(group, picks) => pair.use_missing_group(group, widened(picks))
     }
 
     pair.expect_agreement()
@@ -160,6 +243,13 @@ test "a long run leaves a crowded fleet in agreement with a plain list" {
         pair.apply(List.filled_by(size, _ => (rng.below(150), first + rng.below(spread))))
       }
       else => pair.move(rng.below(150), first + rng.below(spread))
+    }
+
+    picks = List.filled_by(rng.below(8), _ => (rng.below(150), rng.below(15)))
+    match round % 3 {
+      0 => pair.edit_record(rng.below(150))
+      1 => pair.use_removed(rng.below(150), picks)
+      else => pair.use_missing_group(rng.below(150), picks)
     }
 
     if round % 70 == 69 { pair.restore_reserves() }
