@@ -3,42 +3,139 @@
 
 pub type Marks { words: List<u64> }
 
-pub fn Marks.new(count: Size) -> Marks { Marks { words: List.filled(count.ceil_div(64), u64(0)) } }
+// The set has room for the numbers below this.
+pub spec fn Marks.limit(self) -> Int { 64 * @words.size }
+
+pub spec fn Marks.is_marked(self, number: Int) -> Bool {
+  opaque
+
+  claim if result { 0 <= number < @limit() }
+
+  0 <= number < @limit() and has_bit(@words[number / 64], number % 64)
+}
+
+// The marks of the 64 numbers that begin at 64 * `block`.
+pub spec fn Marks.word(self, block: Int) -> u64 { @words.get(block) else 0 }
+
+pub spec fn Marks.count(self) -> Int {
+  opaque
+
+  claim 0 <= result <= @limit()
+
+  range_list(0, @limit()).count(number => @is_marked(number))
+}
+
+pub proof fn Marks.has_a_marked_word(self) {
+  require @count() > 0
+  claim any block in 0..@limit() / 64 { @word(block) != 0 }
+}
+
+pub spec fn Marks.is_clear(self) -> Bool {
+  every number in 0..@limit() { not @is_marked(number) }
+}
+
+// Whether this is an earlier set with just one number's mark replaced.
+pub spec fn Marks.follows(self, earlier: Marks, number: Int, is_marked: Bool) -> Bool {
+  @limit() == earlier.limit() and @is_marked(number) == is_marked and every other in 0..@limit() {
+    other == number or @is_marked(other) == earlier.is_marked(other)
+  }
+}
+
+pub proof fn Marks.count_after(self, earlier: Marks, number: Int, is_marked: Bool) {
+  require 0 <= number < @limit() and @follows(earlier, number, is_marked)
+  claim @count() == earlier.count() - Int(earlier.is_marked(number)) + Int(is_marked)
+
+  count_differs_at(range_list(0, @limit()), number, n => @is_marked(n), n => earlier.is_marked(n))
+}
+
+pub proof fn Marks.count_of_first(self, count: Int) {
+  require 0 <= count <= @limit()
+  require every number in 0..@limit() { @is_marked(number) == (number < count) }
+  claim @count() == count
+
+  prove every end in 0..=@limit() {
+    range_list(0, end).count(number => @is_marked(number)) == min(end, count)
+  }
+}
+
+pub fn Marks.new(count: Size) -> Marks {
+  claim count <= result.limit() < count + 64 and result.is_clear()
+
+  Marks { words: List.filled(count.ceil_div(64), u64(0)) }
+}
 
 // Makes a set of every number below `count`.
 pub fn Marks.full(count: Size) -> Marks {
+  claim count <= result.limit() < count + 64
+  claim every number in 0..result.limit() { result.is_marked(number) == (number < count) }
+
   words = List.filled_by(count.ceil_div(64), at => u64.max_value() >> max(64 * at + 64 - count, 0))
   Marks { words }
 }
 
-pub fn Marks.add(edit self, number: u32) { @words[number / 64] |= u64(1) << (number % 64) }
+pub fn Marks.add(edit self, number: u32) {
+  claim @follows(old self, number, true)
+
+  @words[number / 64] |= u64(1) << (number % 64)
+}
 
 pub fn Marks.set(edit self, number: u32, is_marked: Bool) {
+  claim @follows(old self, number, is_marked)
+
   edit word = @words[number / 64]
   word = (word & ~(u64(1) << (number % 64))) | (u64(is_marked) << (number % 64))
 }
 
-pub fn Marks.has(self, number: u32) -> Bool { (@words[number / 64] >> (number % 64)) & 1 == 1 }
+pub fn Marks.has(self, number: u32) -> Bool {
+  claim result == @is_marked(number)
+
+  (@words[number / 64] >> (number % 64)) & 1 == 1
+}
 
 // Returns the marks of the 64 numbers that begin at 64 * `block`.
-pub fn Marks.block(self, block: u32) -> u64 { @words[block] }
+pub fn Marks.block(self, block: u32) -> u64 {
+  claim every number in 64 * block..64 * block + 64 {
+    has_bit(result, number - 64 * block) == @is_marked(number)
+  }
+
+  @words[block]
+}
 
 // Returns the marks of the 64 numbers that begin at `first`, with that one's in the lowest bit.
 // Numbers outside the set's range aren't marked.
 pub fn Marks.window(self, first: Int) -> u64 {
+  claim every number in first..first + 64 { has_bit(result, number - first) == @is_marked(number) }
+
   (at, shift) = (first >> 6, first & 63)
   ((@words.get(at) else 0) >> shift) | ((@words.get(at + 1) else 0) <<% 1 <<% (63 - shift))
 }
 
-pub fn Marks.copy_from(edit self, other: Marks) { @words.copy_from(other.words) }
+pub fn Marks.copy_from(edit self, other: Marks) {
+  claim identical(self, other)
 
-pub fn Marks.clear(edit self) { @words.fill(0) }
+  @words.copy_from(other.words)
+}
+
+pub fn Marks.clear(edit self) {
+  claim @limit() == (old self).limit() and @is_clear()
+
+  @words.fill(0)
+}
 
 // Returns the first marked number that's `from` or later.
 pub fn Marks.first_from(self, from: u32) -> u32? {
+  proved require @limit() <= 1 << 32
+  claim never panics
+  claim if result is some(first) { first >= from and @is_marked(first) }
+  claim every number in from..@limit() {
+    if @is_marked(number) { result is some(first) and first <= number }
+  }
+
   rest = (try @words.get(from / 64)) >> (from % 64)
   if rest != 0 { return from + u32(rest.trailing_zeros()) }
   for at in Int(from / 64) + 1..@words.size {
+    invariant every number in from..64 * at { not @is_marked(number) }
+
     if @words[at] != 0 { return u32(at * 64 + Int(@words[at].trailing_zeros())) }
   }
 

@@ -50,7 +50,7 @@ pub fn Store.relocate(edit self, from: u32, to: u32) {
   // This lets a chain's cache misses overlap, which about halves the time that a long one takes.
   @directory.prefetch_slot(courier.handle.id)
   @slots[to] = courier
-  @directory.slot(courier.handle.id) = to
+  @directory.set_slot(courier.handle.id, to)
 }
 
 // One move of a chain. Asking for a record that's moved later lets the cache misses overlap.
@@ -62,5 +62,5 @@ pub fn Store.pass(edit self, from: u32, to: u32, later: Int) {
 // Puts a courier that was lifted out of its slot into a new one.
 pub fn Store.place(edit self, courier: Courier<Record>, slot: u32) {
   @slots[slot] = courier
-  @directory.slot(courier.handle.id) = slot
+  @directory.set_slot(courier.handle.id, slot)
 }
