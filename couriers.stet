@@ -6,8 +6,9 @@
 pub module
 
 import ./src/batch { Batch }
+import ./src/chain
 import ./src/directory
-import ./src/layout { Layout, Side }
+import ./src/layout { Layout }
 import ./src/regroup { Regrouper }
 import ./src/store { Store }
 
@@ -158,9 +159,8 @@ pub fn Fleet.add(edit self, record: Record, group: Group) -> Handle fails Refusa
 }
 
 fn Fleet.admit(edit self, record: Record, group: u32) -> Handle {
-  slot = @layout.grow(group, (from, to, later) => @store.pass(from, to, later))
   @size += 1
-  @store.admit(record, slot, group)
+  chain.admit(edit @layout, edit @store, record, group)
 }
 
 // Removes a courier and returns its record, or returns none if it had already been removed.
@@ -170,10 +170,8 @@ pub fn Fleet.remove(edit self, handle: Handle) -> Record? {
   claim if result is none { identical(self, old self) }
 
   slot = try @store.find(handle)
-  group = @store.group_of(handle)
   record = copy @store.slots[slot].record
-  @vacate(slot, group, @layout.tighter_side(group))
-  @store.directory.revoke(handle)
+  chain.dismiss(edit @layout, edit @store, slot)
   @size -= 1
   record
 }
@@ -189,7 +187,7 @@ pub fn Fleet.move(edit self, handle: Handle, group: Group) -> ignorable Int fail
   from = @store.group_of(handle)
   if from == to { return 0 }
   @store.set_group(handle, to)
-  @move_by_chain(slot, from, to)
+  chain.transfer(edit @layout, edit @store, slot, from, to)
 }
 
 // Makes a batch of changes, or none of them if any is refused. If a courier is named more than
@@ -274,7 +272,7 @@ fn Fleet.apply_by_chains(edit self) -> Int {
     }
 
     transfer = @batch.transfer(at, @store.directory)
-    moves += @move_by_chain(transfer.slot, transfer.from, transfer.to)
+    moves += chain.transfer(edit @layout, edit @store, transfer.slot, transfer.from, transfer.to)
   }
 
   moves
@@ -289,29 +287,6 @@ pub fn Fleet.restore_reserves(edit self) -> ignorable Int {
   @batch.clear()
   _ = @regrouper.plan(@layout, @batch, @store.directory)
   @regrouper.run(@batch, edit @layout, edit @store)
-}
-
-// The vacancy is left on the side that faces the new group, so the chain never has to reach farther
-// than that, and never crosses the old group.
-fn Fleet.move_by_chain(edit self, slot: u32, from: u32, to: u32) -> Int {
-  courier = copy @store.slots[slot]
-  var moves = @vacate(slot, from, layout.side_facing(from, to))
-  new_slot = @layout.grow(to, (source, vacancy, later) => {
-    @store.pass(source, vacancy, later)
-    moves += 1
-  })
-
-  @store.place(courier, new_slot)
-  moves + Int(new_slot != slot)
-}
-
-// Shrinks a group at one end, and moves the record there into the slot of a courier who's leaving.
-// Returns the number of moves, which is 0 if that courier was at the end already.
-fn Fleet.vacate(edit self, slot: u32, group: u32, side: Side) -> ignorable Int {
-  end_slot = @layout.shrink(group, side)
-  if end_slot == slot { return 0 }
-  @store.relocate(end_slot, slot)
-  1
 }
 
 // A group's position among all the groups.

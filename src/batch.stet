@@ -85,7 +85,8 @@ pub fn Batch.chains_exceed(edit self, layout: Layout, directory: Directory, limi
     _ = @rehearsal.shrink(transfer.from, side_facing(transfer.from, transfer.to))
     fills_hole = @rehearsal.span(transfer.from).size() > 0
     moves += 1 + Int(fills_hole)
-    _ = @rehearsal.grow(transfer.to, (_, _, _) => { moves += 1 })
+    growth = @rehearsal.grow(transfer.to)
+    moves += @rehearsal.moves_between(growth.gap, transfer.to)
     if moves > limit { return true }
   }
 

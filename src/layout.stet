@@ -1,11 +1,8 @@
 // Where each group lies in the array, and how a vacancy is passed from one group to another.
 //
 // Groups lie in order, with a gap of empty slots before each one and after the last. Any group or
-// gap may be empty. This module never sees a record. It tells its caller which slots to move.
+// gap may be empty. This module never sees a record. Its caller moves those to match.
 import ./marks { Marks }
-
-// How many groups ahead a chain asks for the record that it's going to move.
-const lookahead = 32
 
 // The slots from start up to, but not including, end.
 pub data Span { start: u32, end: u32 }
@@ -27,6 +24,9 @@ pub type Side = front | back
 pub fn side_facing(group: u32, other: u32) -> Side {
   if other < group { :front } else { :back }
 }
+
+// A group's new slot, and the gap that gave one up. Any groups between the two have slid over.
+pub data Growth { slot: u32, gap: u32 }
 
 // The edges rise from 0 to the number of slots, and bound gaps and groups in turn: gap i starts at
 // edges[2 * i], and group i at edges[2 * i + 1].
@@ -73,6 +73,11 @@ pub fn Layout.span(self, group: u32) -> Span {
   Span { start: @edges[2 * Int(group) + 1], end: @edges[2 * Int(group) + 2] }
 }
 
+// The start and the end of each group in first..end. A loop over these needs no bounds checks.
+pub inline fn Layout.edges_of(self, first: u32, end: u32) -> [u32] {
+  @edges[2 * Int(first) + 1..2 * Int(end) + 1]
+}
+
 // Gap i is in front of group i. There's no room beyond the array's ends.
 fn Layout.gap_size(self, gap: Int) -> Int {
   if 0 <= gap <= @group_count() { Int(@edges[2 * gap + 1]) - Int(@edges[2 * gap]) } else { 0 }
@@ -110,20 +115,13 @@ pub inline fn Layout.shrink(edit self, group: u32, side: Side) -> u32 {
   slot
 }
 
-// Gives a group one more slot, and returns it. The array must have an empty slot somewhere.
-//
-// The vacancy comes from the nearest gap that has one. Each group on the way slides over by one
-// slot, which only takes moving a record from one of its ends to the other. `relocate(from, to,
-// later)` is called for each of those, and `to` is always vacant by then. `later` is a slot that's
-// worth prefetching, and may be outside the array.
-pub inline fn Layout.grow(edit self, group: u32, relocate: fn(u32, u32, Int)) -> u32 {
+// Gives a group one more slot, from the nearest gap that has one. The array must have an empty slot
+// somewhere.
+pub inline fn Layout.grow(edit self, group: u32) -> Growth {
   require group < @group_count()
 
-  var (in_front, behind) = @gaps_beside(group)
-  if in_front + behind == 0 {
-    @fetch_vacancy(group, relocate)
-    (in_front, behind) = @gaps_beside(group)
-  }
+  (in_front, behind) = @gaps_beside(group)
+  if in_front + behind == 0 { return @grow_from_afar(group) }
 
   // Of two gaps that are equally near, using the larger one keeps both open for longer.
   back = u32(in_front <= behind)
@@ -131,21 +129,32 @@ pub inline fn Layout.grow(edit self, group: u32, relocate: fn(u32, u32, Int)) ->
   slot = edge + back - 1
   edge = slot + back
   @open_gaps.set(group + back, max(in_front, behind) > 1)
-  slot
+  Growth { slot, gap: group + back }
 }
 
-// Brings one empty slot to a gap beside this group. That gap isn't marked as open, since the slot
-// is about to be taken.
-fn Layout.fetch_vacancy(edit self, group: u32, relocate: fn(u32, u32, Int)) {
+// Every edge from the group to the gap moves one slot toward the gap.
+fn Layout.grow_from_afar(edit self, group: u32) -> Growth {
   distance = @distance_to_room(group)
   (gap_in_front, gap_behind) = (Int(group) - distance, Int(group) + 1 + distance)
-  if @gap_size(gap_in_front) > @gap_size(gap_behind) {
-    slide_to_front(edit @edges[2 * gap_in_front + 1..2 * Int(group) + 1], relocate)
-    @note_gap(gap_in_front)
+  (in_front, behind) = (@gap_size(gap_in_front), @gap_size(gap_behind))
+  if in_front > behind {
+    for edit edge in @edges[2 * gap_in_front + 1..2 * Int(group) + 2] { edge -%= 1 }
+    @open_gaps.set(u32(gap_in_front), in_front > 1)
+    Growth { slot: @span(group).start, gap: u32(gap_in_front) }
   } else {
-    slide_to_back(edit @edges[2 * Int(group) + 3..2 * gap_behind + 1], relocate)
-    @note_gap(gap_behind)
+    for edit edge in @edges[2 * Int(group) + 2..2 * gap_behind + 1] { edge +%= 1 }
+    @open_gaps.set(u32(gap_behind), behind > 1)
+    Growth { slot: @span(group).end - 1, gap: u32(gap_behind) }
   }
+}
+
+// How many records have to move once a group has grown from this gap. That's one for each group in
+// between, unless it's empty.
+pub fn Layout.moves_between(self, gap: u32, group: u32) -> Int {
+  edges = @edges_of(min(gap, group + 1), max(gap, group))
+  var moves = 0
+  for at in 0..edges.size / 2 { moves += Int(edges[2 * at] != edges[2 * at + 1]) }
+  moves
 }
 
 // How many groups lie between this one and the nearest gap that isn't empty.
@@ -157,32 +166,6 @@ fn Layout.distance_to_room(self, group: u32) -> Int {
   }
 
   panic("a group only grows while the array has an empty slot")
-}
-
-// The edges are the starts and ends of groups that have no gaps between them. What's prefetched is
-// the neighbor of a record that's moved later. That has the part that earlier chains haven't
-// loaded.
-fn slide_to_front(edit edges: [u32], relocate: fn(u32, u32, Int)) {
-  for at in 0..edges.size - 1 by 2 {
-    (start, end) = (edges[at] - 1, edges[at + 1] - 1)
-    (edges[at], edges[at + 1]) = (start, end)
-    if start != end {
-      relocate(end, start, Int(edges[min(at + 2 * lookahead, edges.size - 1)]) - 2)
-    }
-  }
-}
-
-fn slide_to_back(edit edges: [u32], relocate: fn(u32, u32, Int)) {
-  var at = edges.size - 2
-  while at >= 0 {
-    (start, end) = (edges[at], edges[at + 1])
-    if start != end {
-      relocate(start, end, Int(edges[max(at - 2 * lookahead, 0)]) + 1)
-    }
-
-    (edges[at], edges[at + 1]) = (start + 1, end + 1)
-    at -= 2
-  }
 }
 
 fn Layout.set_span(edit self, group: u32, span: Span) {

@@ -1,3 +1,7 @@
+import ./chain
+import ./directory { Handle }
+import ./store { Store }
+
 // Reads a picture such as ".aa|bb.|c", which has a dot for each empty slot, a letter for each
 // record, and a bar between groups. A group with no letters lies just before its bar.
 fn layout_of(picture: Str) -> Layout {
@@ -14,11 +18,26 @@ fn layout_of(picture: Str) -> Layout {
   layout
 }
 
-// Returns the group's new slot, the moves that freed it, and the layout afterward.
+// Adds a courier to a group. Returns its slot, the moves that freed that, and the layout afterward.
+// The moves start from the gap, and each other courier's record is the slot that it was in.
 fn grown(picture: Str, group: u32) -> (u32, List<(u32, u32)>, Layout) {
-  var layout = layout_of(picture), moves = List<(u32, u32)>()
-  slot = layout.grow(group, (from, to, _) => moves.push((from, to)))
-  (slot, moves, layout)
+  var layout = layout_of(picture)
+  (group_count, slot_count) = (u32(layout.group_count()), layout.edges[layout.edges.size - 1])
+  var store = Store<u32>.new(slot_count, group_count, slot_count, blank: 0)
+  var handles = List<Handle>()
+  for number in 0..group_count {
+    span = layout.span(number)
+    for slot in span.start..span.end { handles.push(store.admit(slot, slot, number)) }
+  }
+
+  slot = store.directory.slot(chain.admit(edit layout, edit store, 0, group).id)
+  trips = handles.map(handle => {
+    to = store.directory.slot(handle.id)
+    (store.slots[to].record, to)
+  })
+
+  moves = trips.filter(((from, to)) => from != to)
+  (slot, moves.sorted_by(((_, to)) => -(Int(to) - slot).abs()), layout)
 }
 
 test "a new layout spreads its slots evenly" {
