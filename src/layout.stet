@@ -3,6 +3,7 @@
 // Groups lie in order, with a gap of empty slots before each one and after the last. Any group or
 // gap may be empty. This module never sees a record. Its caller moves those to match.
 import ./marks { Marks }
+import ./shape { Shape, groups_between }
 
 // The slots from start up to, but not including, end.
 pub data Span { start: u32, end: u32 }
@@ -34,14 +35,112 @@ pub type Layout {
   edges: List<u32>,
   open_gaps: Marks,  // The gaps that aren't empty.
 }
+  claim 2 <= @edges.size <= 1 << 33 and @edges.size % 2 == 0 and @edges[0] == 0
+  claim @open_gaps.limit() == (@edges.size / 2).round_up(64)
+  claim rise(@edges)
+  claim marks_open_gaps(@open_gaps, @edges)
+
+spec fn rise(edges: [u32]) -> Bool {
+  opaque
+  every later in 0..edges.size {
+    every at in 0..later { edges[at] <= edges[later] }
+  }
+}
+
+spec fn marks_open_gaps(open_gaps: Marks, edges: [u32]) -> Bool {
+  opaque
+  every gap in 0..open_gaps.limit() {
+    open_gaps.is_marked(gap) == (2 * gap + 1 < edges.size and edges[2 * gap] < edges[2 * gap + 1])
+  }
+}
+
+pub spec fn Layout.slot_count(self) -> Int { @edges[@edges.size - 1] }
+
+// A group's first slot, and the one after its last. The ends of the array count as the end of group
+// -1, and the start of one more group.
+pub spec fn Layout.start_of(self, group: Int) -> Int {
+  opaque
+
+  claim 0 <= result <= @slot_count()
+
+  if group < 0 { 0 } else if group < @group_count() { @edges[2 * group + 1] } else { @slot_count() }
+}
+
+pub spec fn Layout.end_of(self, group: Int) -> Int {
+  opaque
+
+  claim @start_of(group) <= result <= @slot_count()
+
+  if group < 0 { 0 } else if group < @group_count() { @edges[2 * group + 2] } else { @slot_count() }
+}
+
+pub spec fn Layout.size_of(self, group: Int) -> Int { @end_of(group) - @start_of(group) }
+
+pub spec fn Layout.room_in(self, gap: Int) -> Int { @start_of(gap) - @end_of(gap - 1) }
+
+pub spec fn Layout.has_room(self) -> Bool {
+  any gap in 0..@group_count() + 1 { @room_in(gap) > 0 }
+}
+
+// The group whose span has a slot, or -1 if the slot is in a gap.
+pub spec fn Layout.owner(self, slot: Int) -> Int {
+  opaque
+
+  claim -1 <= result < @group_count()
+  claim result == -1 or @start_of(result) <= slot < @end_of(result)
+  claim every group in 0..@group_count() {
+    if @start_of(group) <= slot < @end_of(group) { result == group }
+  }
+
+  groups = range_list(0, @group_count())
+  groups.find_where(group => @start_of(group) <= slot < @end_of(group)) else -1
+}
+
+pub spec fn Layout.shape(self) -> Shape {
+  opaque
+
+  claim result.sizes.size == @group_count() and result.gaps.size == @group_count() + 1
+  claim every group, size in result.sizes { size == @size_of(group) }
+  claim every gap, room in result.gaps { room == @room_in(gap) }
+
+  Shape.new(
+    sizes: range_list(0, @group_count()).map(group => @size_of(group)),
+    gaps: range_list(0, @group_count() + 1).map(gap => @room_in(gap)),
+  )
+}
+
+// Whether two layouts are for the same number of groups and slots.
+pub spec fn Layout.is_like(self, other: Layout) -> Bool {
+  @group_count() == other.group_count() and @slot_count() == other.slot_count()
+}
+
+// Whether this is an earlier layout, once every edge from a group to a gap has moved one slot
+// toward the gap.
+pub spec fn Layout.has_slid(self, earlier: Layout, group: Int, gap: Int) -> Bool {
+  every other in -1..@group_count() + 1 {
+    @start_of(other) - earlier.start_of(other)
+        == Int(group < other < gap) - Int(gap <= other <= group)
+      and @end_of(other) - earlier.end_of(other)
+        == Int(group <= other < gap) - Int(gap <= other < group)
+  }
+}
+
+// Whether a gap has room, and none that's nearer to the group does.
+pub spec fn Layout.is_nearest(self, gap: Int, group: Int) -> Bool {
+  @room_in(gap) > 0 and every other in 0..@group_count() + 1 {
+    if groups_between(group, other) < groups_between(group, gap) { @room_in(other) == 0 }
+  }
+}
 
 // Makes empty groups, with the slots spread evenly over the gaps.
 pub fn Layout.new(group_count: u32, slot_count: u32) -> Layout {
-  var layout = Layout {
-    edges: List.filled(2 * Int(group_count) + 1, u32(0)) + [slot_count],
-    open_gaps: Marks.new(Int(group_count) + 1),
-  }
+  claim result.group_count() == group_count and result.slot_count() == slot_count
+  claim every group in 0..group_count { result.size_of(group) == 0 }
 
+  var open_gaps = Marks.new(Int(group_count) + 1)
+  open_gaps.set(group_count, slot_count > 0)
+  edges = List.filled(2 * Int(group_count) + 1, u32(0)) + [slot_count]
+  var layout = Layout { edges, open_gaps }
   layout.spread(List.filled(group_count, u32(0)))
   layout
 }
@@ -49,20 +148,51 @@ pub fn Layout.new(group_count: u32, slot_count: u32) -> Layout {
 // Lays out groups of these sizes, and spreads the slots that are left evenly over the gaps.
 pub fn Layout.spread(edit self, sizes: [u32]) {
   require sizes.size == @group_count()
+  proved require sizes.sum() <= @slot_count()
+  claim never panics
+  claim @is_like(old self)
+  claim every group, size in sizes { @size_of(group) == size }
 
   spare = u64(@edges[@edges.size - 1] - sizes.sum())
   var filled: u32 = 0
   for group, size in sizes {
+    invariant @edges.size == old @edges.size and @edges[0] == 0
+    invariant @edges[@edges.size - 1] == (old self).slot_count()
+    invariant filled == sizes[..group].sum()
+    invariant @edges[2 * group] == filled + spare * group / (sizes.size + 1)
+    invariant every later in 0..2 * group + 1 {
+      every at in 0..later { @edges[at] <= @edges[later] }
+    }
+
+    invariant every done in 0..group { @edges[2 * done + 2] == @edges[2 * done + 1] + sizes[done] }
+
+    prove spare * group / (sizes.size + 1) <= spare * (group + 1) / (sizes.size + 1) <= spare
+    prove filled + size <= sizes.sum()
     start = filled + u32(spare * u64(group + 1) / u64(sizes.size + 1))
-    @set_span(u32(group), Span { start, end: start + size })
+    (@edges[2 * group + 1], @edges[2 * group + 2]) = (start, start + size)
     filled += size
   }
 
-  for gap in 0..=sizes.size { @note_gap(gap) }
+  for gap in 0..sizes.size + 1 {
+    invariant @open_gaps.limit() == (old @open_gaps).limit()
+    invariant every other in 0..@open_gaps.limit() {
+      @open_gaps.is_marked(other)
+        == if other < gap {
+          @edges[2 * other] < @edges[2 * other + 1]
+        } else {
+          (old @open_gaps).is_marked(other)
+        }
+    }
+
+    @open_gaps.set(u32(gap), @edges[2 * gap] < @edges[2 * gap + 1])
+  }
 }
 
-// Both layouts have to be for the same number of groups.
 pub fn Layout.copy_from(edit self, other: Layout) {
+  proved require @group_count() == other.group_count()
+  claim never panics
+  claim identical(self, other)
+
   @edges.copy_from(other.edges)
   @open_gaps.copy_from(other.open_gaps)
 }
@@ -70,35 +200,56 @@ pub fn Layout.copy_from(edit self, other: Layout) {
 pub fn Layout.group_count(self) -> Int { @edges.size / 2 - 1 }
 
 pub fn Layout.span(self, group: u32) -> Span {
+  proved require group < @group_count()
+  claim never panics
+  claim result.start == @start_of(group) and result.end == @end_of(group)
+
   Span { start: @edges[2 * Int(group) + 1], end: @edges[2 * Int(group) + 2] }
 }
 
 // The start and the end of each group in first..end. A loop over these needs no bounds checks.
 pub inline fn Layout.edges_of(self, first: u32, end: u32) -> [u32] {
+  proved require first <= end <= @group_count()
+  claim never panics
+  claim result.size == 2 * (end - first)
+  claim every at in 0..end - first {
+    result[2 * at] == @start_of(first + at) and result[2 * at + 1] == @end_of(first + at)
+  }
+
   @edges[2 * Int(first) + 1..2 * Int(end) + 1]
 }
 
 // Gap i is in front of group i. There's no room beyond the array's ends.
 fn Layout.gap_size(self, gap: Int) -> Int {
+  claim result == @room_in(gap)
+
   if 0 <= gap <= @group_count() { Int(@edges[2 * gap + 1]) - Int(@edges[2 * gap]) } else { 0 }
 }
 
 // The sizes of the gaps in front of a group and behind it.
 fn Layout.gaps_beside(self, group: u32) -> (Int, Int) {
+  proved require group < @group_count()
+  claim result == (@room_in(group), @room_in(group + 1))
+
   near = @edges[2 * Int(group)..2 * Int(group) + 4]
   (Int(near[1]) - near[0], Int(near[3]) - near[2])
 }
 
-fn Layout.note_gap(edit self, gap: Int) { @open_gaps.set(u32(gap), @gap_size(gap) > 0) }
-
 // Whether a group can grow without moving anything.
 pub fn Layout.has_room_beside(self, group: u32) -> Bool {
+  proved require group < @group_count()
+  claim never panics
+  claim result == (@room_in(group) > 0 or @room_in(group + 1) > 0)
+
   (in_front, behind) = @gaps_beside(group)
   in_front + behind > 0
 }
 
 // The side of a group that has less room, and so has more use for a slot that the group gives up.
 pub fn Layout.tighter_side(self, group: u32) -> Side {
+  proved require group < @group_count()
+  claim never panics
+
   (in_front, behind) = @gaps_beside(group)
   if in_front < behind { :front } else { :back }
 }
@@ -107,18 +258,39 @@ pub fn Layout.tighter_side(self, group: u32) -> Side {
 //
 // The side is as good as random, so this and `grow` compute with it, and don't branch on it.
 pub inline fn Layout.shrink(edit self, group: u32, side: Side) -> u32 {
+  proved require group < @group_count() and @size_of(group) > 0
+  claim never panics
+  claim @is_like(old self)
+  claim @shape() == (old self).shape().traded(group, group + Int(side is :back), -1)
+  claim (old self).owner(result) == group
+  claim every slot in 0..@slot_count() {
+    @owner(slot) == if slot == result { -1 } else { (old self).owner(slot) }
+  }
+
   back = u32(side is :back)
   edit edge = @edges[2 * Int(group) + 1 + back]
   slot = edge - back
   edge = slot + 1 - back
   @open_gaps.add(group + back)
+  prove rise(@edges) and marks_open_gaps(@open_gaps, @edges)
+  prove every other in -1..@group_count() + 1 {
+    @start_of(other) == (old self).start_of(other) + Int(other == group and side is :front)
+      and @end_of(other) == (old self).end_of(other) - Int(other == group and side is :back)
+  }
+
   slot
 }
 
-// Gives a group one more slot, from the nearest gap that has one. The array must have an empty slot
-// somewhere.
+// Gives a group one more slot, from the nearest gap that has one.
 pub inline fn Layout.grow(edit self, group: u32) -> Growth {
   require group < @group_count()
+  proved require @has_room()
+  claim never panics
+  claim @is_like(old self) and @has_slid(old self, group, result.gap)
+  claim result.gap <= @group_count() and (old self).is_nearest(result.gap, group)
+  claim result.slot == if result.gap <= group { @start_of(group) } else { @end_of(group) - 1 }
+  claim result.gap == (old self).shape().nearest_gap(group, 0)
+  claim @shape() == (old self).shape().traded(group, result.gap, 1)
 
   (in_front, behind) = @gaps_beside(group)
   if in_front + behind == 0 { return @grow_from_afar(group) }
@@ -134,7 +306,15 @@ pub inline fn Layout.grow(edit self, group: u32) -> Growth {
 
 // Every edge from the group to the gap moves one slot toward the gap.
 fn Layout.grow_from_afar(edit self, group: u32) -> Growth {
+  proved require group < @group_count() and @has_room()
+  claim never panics
+  claim @is_like(old self) and @has_slid(old self, group, result.gap)
+  claim result.gap <= @group_count() and (old self).is_nearest(result.gap, group)
+  claim result.slot == if result.gap <= group { @start_of(group) } else { @end_of(group) - 1 }
+  claim result.gap == (old self).shape().nearest_gap(group, 0)
+
   distance = @distance_to_room(group)
+  proof @shape().skips_empty_gaps(group, distance)
   (gap_in_front, gap_behind) = (Int(group) - distance, Int(group) + 1 + distance)
   (in_front, behind) = (@gap_size(gap_in_front), @gap_size(gap_behind))
   if in_front > behind {
@@ -151,24 +331,46 @@ fn Layout.grow_from_afar(edit self, group: u32) -> Growth {
 // How many records have to move once a group has grown from this gap. That's one for each group in
 // between, unless it's empty.
 pub fn Layout.moves_between(self, gap: u32, group: u32) -> Int {
-  edges = @edges_of(min(gap, group + 1), max(gap, group))
+  proved require group < @group_count() and gap <= @group_count()
+  claim never panics
+  claim result == @shape().moves_between(gap, group)
+
+  first = min(gap, group + 1)
+  edges = @edges_of(first, max(gap, group))
   var moves = 0
-  for at in 0..edges.size / 2 { moves += Int(edges[2 * at] != edges[2 * at + 1]) }
+  for at in 0..edges.size / 2 {
+    invariant moves == @shape().filled_groups(first, first + at)
+
+    moves += Int(edges[2 * at] != edges[2 * at + 1])
+  }
+
   moves
 }
 
 // How many groups lie between this one and the nearest gap that isn't empty.
 fn Layout.distance_to_room(self, group: u32) -> Int {
-  for skipped in 0..@group_count() by 64 {
-    in_front = @open_gaps.window(Int(group) - skipped - 63).leading_zeros()
-    behind = @open_gaps.window(Int(group) + 1 + skipped).trailing_zeros()
+  proved require group < @group_count() and @has_room()
+  claim never panics
+  claim 0 <= result < @group_count()
+  claim @room_in(group - result) > 0 or @room_in(group + 1 + result) > 0
+  claim every gap in group + 1 - result..group + 1 + result { @room_in(gap) == 0 }
+
+  prove every gap in -64 - @group_count()..2 * @group_count() + 65 {
+    @open_gaps.is_marked(gap) == (@room_in(gap) > 0)
+  }
+
+  var skipped = 0
+  while skipped < @group_count() {
+    invariant skipped >= 0
+    invariant every gap in group + 1 - skipped..group + 1 + skipped {
+      not @open_gaps.is_marked(gap)
+    }
+
+    in_front = @open_gaps.unmarked_below(Int(group) + 1 - skipped)
+    behind = @open_gaps.unmarked_from(Int(group) + 1 + skipped)
     if min(in_front, behind) < 64 { return skipped + min(in_front, behind) }
+    skipped += 64
   }
 
   panic("a group only grows while the array has an empty slot")
-}
-
-fn Layout.set_span(edit self, group: u32, span: Span) {
-  @edges[2 * Int(group) + 1] = span.start
-  @edges[2 * Int(group) + 2] = span.end
 }

@@ -13,9 +13,9 @@ fn layout_of(picture: Str) -> Layout {
   }
 
   edges.push(u32(at))
-  var layout = Layout { edges, open_gaps: Marks.new(edges.size / 2) }
-  for gap in 0..edges.size / 2 { layout.note_gap(gap) }
-  layout
+  var open_gaps = Marks.new(edges.size / 2)
+  for gap in 0..edges.size / 2 { open_gaps.set(u32(gap), edges[2 * gap] < edges[2 * gap + 1]) }
+  Layout { edges, open_gaps }
 }
 
 // Adds a courier to a group. Returns its slot, the moves that freed that, and the layout afterward.

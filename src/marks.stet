@@ -110,6 +110,22 @@ pub fn Marks.window(self, first: Int) -> u64 {
   ((@words.get(at) else 0) >> shift) | ((@words.get(at + 1) else 0) <<% 1 <<% (63 - shift))
 }
 
+// How many numbers in a row are unmarked, going up from `first`. It stops counting at 64.
+pub inline fn Marks.unmarked_from(self, first: Int) -> Int {
+  claim 0 <= result <= 64 and (result == 64 or @is_marked(first + result))
+  claim every number in first..first + result { not @is_marked(number) }
+
+  @window(first).trailing_zeros()
+}
+
+// The same, going down from just below `end`.
+pub inline fn Marks.unmarked_below(self, end: Int) -> Int {
+  claim 0 <= result <= 64 and (result == 64 or @is_marked(end - 1 - result))
+  claim every number in end - result..end { not @is_marked(number) }
+
+  @window(end - 64).leading_zeros()
+}
+
 pub fn Marks.copy_from(edit self, other: Marks) {
   claim identical(self, other)
 
