@@ -2,7 +2,7 @@
 // match.
 import ./directory { Handle }
 import ./layout { Layout, Side, side_facing }
-import ./store { Store }
+import ./store { Lifted, Store }
 
 // How many groups ahead a chain asks for the record that it's going to move.
 const lookahead = 32
@@ -14,7 +14,7 @@ pub fn admit<Record: Plain>(
   record: Record,
   group: u32,
 ) -> Handle {
-  (slot, _) = open_slot(edit layout, edit store, group)
+  (slot, _) = open_slot(edit layout, edit store, group, lifted: proof_only(-1))
   store.admit(record, slot, group)
 }
 
@@ -22,8 +22,15 @@ pub fn admit<Record: Plain>(
 pub fn dismiss<Record: Plain>(edit layout: Layout, edit store: Store<Record>, slot: u32) {
   handle = copy store.slots[slot].handle
   group = store.group_of(handle)
-  _ = vacate(edit layout, edit store, slot, group, layout.tighter_side(group))
-  store.directory.revoke(handle)
+  _ = vacate(
+    edit layout,
+    edit store,
+    slot,
+    group,
+    layout.tighter_side(group),
+    proof_only(handle.id),
+  )
+  store.revoke(handle)
 }
 
 // Takes the courier in a slot to another group, and returns how many records changed slots.
@@ -38,8 +45,9 @@ pub fn transfer<Record: Plain>(
   to: u32,
 ) -> Int {
   courier = copy store.slots[slot]
-  filled = vacate(edit layout, edit store, slot, from, side_facing(from, to))
-  (new_slot, passed) = open_slot(edit layout, edit store, to)
+  lifted: Lifted = proof_only(courier.handle.id)
+  filled = vacate(edit layout, edit store, slot, from, side_facing(from, to), lifted)
+  (new_slot, passed) = open_slot(edit layout, edit store, to, lifted)
   store.place(courier, new_slot)
   filled + passed + Int(new_slot != slot)
 }
@@ -52,10 +60,11 @@ inline fn vacate<Record: Plain>(
   slot: u32,
   group: u32,
   side: Side,
+  lifted: Lifted,
 ) -> Int {
   end_slot = layout.shrink(group, side)
   if end_slot == slot { return 0 }
-  store.relocate(end_slot, slot)
+  store.relocate(end_slot, slot, lifted)
   1
 }
 
@@ -64,14 +73,15 @@ inline fn open_slot<Record: Plain>(
   edit layout: Layout,
   edit store: Store<Record>,
   group: u32,
+  lifted: Lifted,
 ) -> (u32, Int) {
   growth = layout.grow(group)
   if growth.gap < group {
-    return (growth.slot, pass_from_front(layout, edit store, growth.gap, group))
+    return (growth.slot, pass_from_front(layout, edit store, growth.gap, group, lifted))
   }
 
   if growth.gap > group + 1 {
-    return (growth.slot, pass_from_back(layout, edit store, growth.gap, group))
+    return (growth.slot, pass_from_back(layout, edit store, growth.gap, group, lifted))
   }
 
   (growth.slot, 0)
@@ -87,13 +97,15 @@ fn pass_from_front<Record: Plain>(
   edit store: Store<Record>,
   gap: u32,
   group: u32,
+  lifted: Lifted,
 ) -> Int {
   edges = layout.edges_of(gap, group)
   var moves = 0
   for at in 0..edges.size / 2 {
     (start, end) = (edges[2 * at], edges[2 * at + 1])
     if start != end {
-      store.pass(end, start, Int(edges[min(2 * (at + lookahead), edges.size - 1)]) - 1)
+      store.slots.prefetch(Int(edges[min(2 * (at + lookahead), edges.size - 1)]) - 1)
+      store.relocate(end, start, lifted)
       moves += 1
     }
   }
@@ -107,13 +119,15 @@ fn pass_from_back<Record: Plain>(
   edit store: Store<Record>,
   gap: u32,
   group: u32,
+  lifted: Lifted,
 ) -> Int {
   edges = layout.edges_of(group + 1, gap)
   var moves = 0
   for at in reverse 0..edges.size / 2 {
     (start, end) = (edges[2 * at], edges[2 * at + 1])
     if start != end {
-      store.pass(start - 1, end - 1, edges[max(2 * (at - lookahead), 0)])
+      store.slots.prefetch(edges[max(2 * (at - lookahead), 0)])
+      store.relocate(start - 1, end - 1, lifted)
       moves += 1
     }
   }

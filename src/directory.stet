@@ -4,18 +4,16 @@ import ./marks { Marks }
 
 // An id that reaches this generation is never used again, since starting over at 0 would revive its
 // old handles.
-pub const last_generation: u32 = 0xffff_ffff
+internal const last_generation: u32 = 0xffff_ffff
 
 // Refers to one courier for as long as it's in the fleet, wherever it's moved. Nothing ties a
 // handle to its fleet, so one from another fleet may find the wrong courier.
 pub type Handle {
   internal id: u32,
-  generation: u32,  // Counts the couriers that have had this id and been removed.
+  internal readonly generation: u32,  // Counts the couriers that have had this id and been removed.
 }
 
 pub Handle is Equal
-
-pub spec fn Handle.generation_number(self) -> Int { @generation }
 
 // The handle in a slot that has never been used. It finds nothing.
 pub const nobody = Handle { id: 0, generation: last_generation }
@@ -81,21 +79,23 @@ pub spec fn Directory.entry(self, id: Int) -> Int {
   @slots.get(id) else 0
 }
 
-pub spec fn Directory.group_of(self, id: Int) -> Int {
+// For each id, the group that it was last given, or -1 if it isn't in use.
+pub spec fn Directory.assignments(self) -> [Int] {
   opaque
-  @groups.items().get(id) else 0
+
+  claim result.size == @capacity()
+  claim every id, group in result { group >= -1 and (group >= 0) == @is_in_use(id) }
+
+  range_list(0, @capacity()).map(id => if @is_in_use(id) { @groups.items()[id] } else { -1 })
 }
 
-// Whether an earlier directory is the same for every id but this one.
-pub spec fn Directory.follows(self, earlier: Directory, id: Int) -> Bool {
-  @capacity() == earlier.capacity()
+// Whether an earlier directory has the same entry for every id but this one, which is now in
+// `group`, or isn't in use for -1.
+pub spec fn Directory.follows(self, earlier: Directory, id: Int, group: Int) -> Bool {
+  0 <= id < earlier.capacity()
     and @group_limit() == earlier.group_limit()
-    and every other in 0..@capacity() {
-      other == id
-        or @is_in_use(other) == earlier.is_in_use(other)
-          and @entry(other) == earlier.entry(other)
-          and @group_of(other) == earlier.group_of(other)
-    }
+    and @assignments() == earlier.assignments().with_item_at(id, group)
+    and every other in 0..@capacity() { other == id or @entry(other) == earlier.entry(other) }
 }
 
 pub fn Directory.new(capacity: u32, group_count: u32) -> Directory {
@@ -130,10 +130,10 @@ pub fn Directory.issue(edit self, slot: u32, group: u32) -> Handle {
   require @room() > 0
   proved require slot != last_generation and group < @group_limit()
   claim never panics
-  claim not (old self).is_in_use(result.id) and @is_in_use(result.id)
+  claim not (old self).is_in_use(result.id)
   claim result.generation == (old self).entry(result.id) < last_generation
-  claim @entry(result.id) == slot and @group_of(result.id) == group
-  claim @follows(old self, result.id) and @room() == (old self).room() - 1
+  claim @follows(old self, result.id, group) and @entry(result.id) == slot
+  claim @room() == (old self).room() - 1
 
   proof @free_ids.has_a_marked_word()
   block = @open_blocks[@open_count - 1]
@@ -170,8 +170,8 @@ pub fn Directory.slot(self, id: u32) -> u32 {
 pub fn Directory.set_slot(edit self, id: u32, slot: u32) {
   proved require @is_in_use(id) and slot != last_generation
   claim never panics
-  claim @is_in_use(id) and @entry(id) == slot and @group_of(id) == (old self).group_of(id)
-  claim @follows(old self, id) and @room() == (old self).room()
+  claim @follows(old self, id, (old self).assignments()[id]) and @entry(id) == slot
+  claim @room() == (old self).room()
 
   @slots[id] = slot
 }
@@ -179,7 +179,7 @@ pub fn Directory.set_slot(edit self, id: u32, slot: u32) {
 pub fn Directory.group(self, id: u32) -> u32 {
   proved require @is_in_use(id)
   claim never panics
-  claim result == @group_of(id)
+  claim result == @assignments()[id]
 
   @groups.at(id)
 }
@@ -187,8 +187,8 @@ pub fn Directory.group(self, id: u32) -> u32 {
 pub fn Directory.set_group(edit self, id: u32, group: u32) {
   proved require @is_in_use(id) and group < @group_limit()
   claim never panics
-  claim @is_in_use(id) and @entry(id) == (old self).entry(id) and @group_of(id) == group
-  claim @follows(old self, id) and @room() == (old self).room()
+  claim @follows(old self, id, group) and @entry(id) == (old self).entry(id)
+  claim @room() == (old self).room()
 
   @groups.set(id, group)
 }
@@ -205,8 +205,7 @@ pub fn Directory.prefetch(self, id: u32) {
 pub fn Directory.revoke(edit self, handle: Handle) {
   proved require @is_in_use(handle.id) and handle.generation < last_generation
   claim never panics
-  claim not @is_in_use(handle.id) and @entry(handle.id) == handle.generation + 1
-  claim @follows(old self, handle.id)
+  claim @follows(old self, handle.id, -1) and @entry(handle.id) == handle.generation + 1
   claim @room() == (old self).room() + Int(handle.generation + 1 < last_generation)
 
   generation = handle.generation + 1

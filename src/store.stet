@@ -1,5 +1,6 @@
 // The array of couriers, with the directory that has to follow every move in it.
-import ./directory { Directory, Handle }
+import ./directory { Directory, Handle, last_generation }
+import ./seating { Seating }
 
 // An item of a group's slice. It carries its handle, so that a scan can act on what it finds.
 pub type Courier<Record: Plain> { pub readonly handle: Handle, pub record: Record }
@@ -7,7 +8,122 @@ pub type Courier<Record: Plain> { pub readonly handle: Handle, pub record: Recor
 // A vacant slot holds the blank record or a stale copy, and is in no group's span.
 pub type Store<Record: Plain> { pub slots: List<Courier<Record>>, pub directory: Directory }
 
+// A courier may be lifted out of its slot for a while, and then its entry in the directory is out
+// of date. So claims say which id is lifted, or give -1 for none.
+pub type Lifted = ProofOnly<Int>
+
+// Who is in which slot. It's worked out from the handles alone, so editing a record can't change
+// it.
+pub spec fn Store.seating(self, lifted: Int) -> Seating {
+  seating_of(@slots.map(courier => courier.handle), @directory, lifted)
+}
+
+// A courier is in a slot if the directory points there, and the slot has its handle.
+spec fn is_seated(handles: [Handle], directory: Directory, lifted: Int, id: Int) -> Bool {
+  id != lifted
+    and directory.is_in_use(id)
+    and handles.get(directory.entry(id)) is some(handle)
+    and handle.id == id
+    and handle.generation != last_generation
+}
+
+spec fn seating_of(handles: [Handle], directory: Directory, lifted: Int) -> Seating {
+  opaque
+
+  claim result.seats.size == directory.capacity() and result.tenants.size == handles.size
+
+  Seating.new(
+    seats: range_list(0, directory.capacity()).map(id => {
+      if is_seated(handles, directory, lifted, id) { directory.entry(id) } else { -1 }
+    }),
+    tenants: range_list(0, handles.size).map(slot => {
+      id = Int(handles[slot].id)
+      if is_seated(handles, directory, lifted, id) and directory.entry(id) == slot {
+        id
+      } else {
+        -1
+      }
+    }),
+  )
+}
+
+// An id's record, if it has a courier, and the generation of that courier or else of the next.
+pub spec data Standing<Record: Plain> { generation: Int, record: Record? }
+
+// Each id's standing, which no move changes.
+pub spec fn Store.roll(self, lifted: Int) -> [Standing<Record>] {
+  opaque
+
+  claim result.size == @directory.capacity()
+
+  range_list(0, @directory.capacity()).map(id => @standing(lifted, id))
+}
+
+spec fn Store.standing(self, lifted: Int, id: Int) -> Standing<Record> {
+  if @slots.get(@seating(lifted).seats.get(id) else -1) is some(courier) {
+    return standing_of(courier)
+  }
+
+  Standing {
+    generation: if @directory.is_in_use(id) { 0 } else { @directory.entry(id) },
+    record: none,
+  }
+}
+
+pub spec fn standing_of<Record: Plain>(courier: Courier<Record>) -> Standing<Record> {
+  Standing { generation: courier.handle.generation, record: some(courier.record) }
+}
+
+// The record that a handle should find.
+pub spec fn Store.record_of(self, handle: Handle) -> Record? {
+  standing = try @roll(-1).get(handle.id)
+  if standing.generation == handle.generation { standing.record } else { none }
+}
+
+pub spec fn Store.seats_everyone(self) -> Bool {
+  @slots.size < 1 << 32 and every id, group in @directory.assignments() {
+    (group >= 0) == (@seating(-1).seats[id] >= 0)
+  }
+}
+
+// Whether the directory has the same ids, in the same groups, as it had earlier.
+pub spec fn Store.keeps_groups(self, earlier: Store<Record>) -> Bool {
+  @directory.assignments() == earlier.directory.assignments()
+    and @directory.room() == earlier.directory.room()
+    and @directory.group_limit() == earlier.directory.group_limit()
+}
+
+// What the models say about a slot that has a courier.
+pub proof fn Store.reads_slot(self, lifted: Int, slot: Int) {
+  spec id = @seating(lifted).tenants[slot]
+
+  require 0 <= slot < @slots.size and id >= 0
+
+  claim @slots[slot].handle.id == id and @slots[slot].handle.generation != last_generation
+  claim id != lifted and @directory.is_in_use(id) and @directory.entry(id) == slot
+  claim identical(@roll(lifted)[id], standing_of(@slots[slot]))
+}
+
+// What the models say about an id.
+pub proof fn Store.reads_id(self, lifted: Int, id: Int) {
+  require 0 <= id < @directory.capacity()
+  claim (@roll(lifted)[id].record is not none) == (@seating(lifted).seats[id] >= 0)
+  claim @directory.is_in_use(id) or @roll(lifted)[id].generation == @directory.entry(id)
+}
+
+// Lifting a courier leaves the others alone.
+pub proof fn Store.lifts(self, id: Int) {
+  require @directory.is_in_use(id)
+  claim @seating(id).follows(@seating(-1), id, -1)
+  claim identical(@roll(id), @roll(-1).with_item_at(id, Standing { generation: 0, record: none }))
+}
+
 pub fn Store.new(capacity: u32, group_count: u32, slot_count: u32, blank: Record) -> Store<Record> {
+  claim result.slots.size == slot_count and group_count <= result.directory.group_limit()
+  claim result.directory.capacity() == capacity and result.directory.room() == capacity
+  claim every group in result.directory.assignments() { group == -1 }
+  claim every slot in result.seating(-1).seats { slot == -1 }
+
   Store {
     slots: List.filled(slot_count, Courier { handle: directory.nobody, record: blank }),
     directory: Directory.new(capacity, group_count),
@@ -16,6 +132,15 @@ pub fn Store.new(capacity: u32, group_count: u32, slot_count: u32, blank: Record
 
 // Returns a courier's slot, or none if it has been removed.
 pub fn Store.find(self, handle: Handle) -> u32? {
+  proved require @seats_everyone()
+  claim never panics
+  claim (result is not none) == (@record_of(handle) is not none)
+  claim if result is some(slot) {
+    @seating(-1).seats.get(handle.id) == slot
+      and @slots[slot].handle == handle
+      and identical(@record_of(handle), some(@slots[slot].record))
+  }
+
   slot = try @directory.candidate(handle)
 
   // A caller who finds a courier often moves it next.
@@ -23,8 +148,13 @@ pub fn Store.find(self, handle: Handle) -> u32? {
   if (try @slots.get(slot)).handle == handle { slot } else { none }
 }
 
-// The handle has to be in use.
-pub fn Store.group_of(self, handle: Handle) -> u32 { @directory.group(handle.id) }
+pub fn Store.group_of(self, handle: Handle) -> u32 {
+  proved require @directory.is_in_use(handle.id)
+  claim never panics
+  claim result == @directory.assignments()[handle.id]
+
+  @directory.group(handle.id)
+}
 
 pub fn Store.prefetch_courier(self, handle: Handle) {
   if @directory.candidate(handle) is some(slot) { @slots.prefetch(slot) }
@@ -34,17 +164,66 @@ pub fn Store.prefetch_entry(self, handle: Handle) { @directory.prefetch(handle.i
 
 // Puts a new courier in a vacant slot.
 pub fn Store.admit(edit self, record: Record, slot: u32, group: u32) -> Handle {
+  proved require slot < @slots.size < 1 << 32 and @seating(-1).tenants[slot] == -1
+  proved require @directory.room() > 0 and group < @directory.group_limit()
+  claim never panics
+  claim @directory.follows(old @directory, result.id, group)
+    and not (old @directory).is_in_use(result.id)
+  claim @directory.room() == (old @directory).room() - 1
+  claim @seating(-1).follows((old self).seating(-1), result.id, slot)
+  claim identical((old self).roll(-1)[result.id], Standing<Record> {
+    generation: result.generation,
+    record: none,
+  })
+
+  claim identical(
+    @roll(-1),
+    (old self).roll(-1)
+      .with_item_at(result.id, Standing { generation: result.generation, record: some(record) }),
+  )
+
   handle = @directory.issue(slot, group)
   @slots[slot] = Courier { handle, record }
   handle
 }
 
+// Gives up a lifted courier's id.
+pub fn Store.revoke(edit self, handle: Handle) {
+  proved require @directory.is_in_use(handle.id) and handle.generation != last_generation
+  claim never panics
+  claim @directory.follows(old @directory, handle.id, -1)
+  claim @directory.room() == (old @directory).room() + Int(handle.generation + 1 < last_generation)
+  claim @seating(-1) == (old self).seating(handle.id)
+  claim identical(
+    @roll(-1),
+    (old self).roll(handle.id)
+      .with_item_at(handle.id, Standing { generation: handle.generation + 1, record: none }),
+  )
+
+  @directory.revoke(handle)
+}
+
+// Changes a courier's group in the directory, and leaves it where it is.
 pub fn Store.set_group(edit self, handle: Handle, group: u32) {
+  proved require @directory.is_in_use(handle.id) and group < @directory.group_limit()
+  claim never panics
+  claim @directory.follows(old @directory, handle.id, group)
+  claim @directory.room() == (old @directory).room()
+  claim @seating(-1) == (old self).seating(-1) and identical(@roll(-1), (old self).roll(-1))
+
   @directory.set_group(handle.id, group)
 }
 
 // Moves a courier to a vacant slot of its own group.
-pub fn Store.relocate(edit self, from: u32, to: u32) {
+pub fn Store.relocate(edit self, from: u32, to: u32, lifted: Lifted) {
+  spec before = (old self).seating(lifted)
+
+  proved require max(from, to) < @slots.size < 1 << 32
+  proved require before.tenants[from] >= 0 and before.tenants[to] == -1
+  claim never panics
+  claim @seating(lifted).follows(before, before.tenants[from], to)
+  claim identical(@roll(lifted), (old self).roll(lifted)) and @keeps_groups(old self)
+
   courier = @slots[from]
 
   // This lets a chain's cache misses overlap, which about halves the time that a long one takes.
@@ -53,14 +232,16 @@ pub fn Store.relocate(edit self, from: u32, to: u32) {
   @directory.set_slot(courier.handle.id, to)
 }
 
-// One move of a chain. Asking for a record that's moved later lets the cache misses overlap.
-pub fn Store.pass(edit self, from: u32, to: u32, later: Int) {
-  @slots.prefetch(later)
-  @relocate(from, to)
-}
-
 // Puts a courier that was lifted out of its slot into a new one.
 pub fn Store.place(edit self, courier: Courier<Record>, slot: u32) {
+  spec id = courier.handle.id
+
+  proved require slot < @slots.size < 1 << 32 and @seating(id).tenants[slot] == -1
+  proved require @directory.is_in_use(id) and courier.handle.generation != last_generation
+  claim never panics
+  claim @seating(-1).follows((old self).seating(id), id, slot) and @keeps_groups(old self)
+  claim identical(@roll(-1), (old self).roll(id).with_item_at(id, standing_of(courier)))
+
   @slots[slot] = courier
   @directory.set_slot(courier.handle.id, slot)
 }
