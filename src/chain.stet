@@ -2,24 +2,58 @@
 // match.
 import ./directory { Handle }
 import ./layout { Layout, Side, side_facing }
+import ./seating { Seating }
 import ./store { Lifted, Store }
 
 // How many groups ahead a chain asks for the record that it's going to move.
 const lookahead = 32
 
-// Puts a new courier in a group. The directory has to have room for it.
+// Whether every courier has a slot, and those slots are just the ones in the groups' spans.
+pub spec fn is_laid_out<Record: Plain>(layout: Layout, store: Store<Record>) -> Bool {
+  store.seats_everyone()
+    and store.seating(-1).fills(layout)
+    and layout.group_count() <= store.directory.group_limit()
+}
+
+// For each id, the group whose slice it's in, or -1.
+pub spec fn homes<Record: Plain>(layout: Layout, store: Store<Record>) -> [Int] {
+  store.seating(-1).homes(layout)
+}
+
+// Puts a new courier in a group.
 pub fn admit<Record: Plain>(
   edit layout: Layout,
   edit store: Store<Record>,
   record: Record,
   group: u32,
 ) -> Handle {
+  proved require is_laid_out(layout, store) and group < layout.group_count()
+  proved require layout.has_room() and store.directory.room() > 0
+  claim never panics
+  claim is_laid_out(layout, store) and layout.is_like(old layout)
+  claim store.has_admitted(old store, result, record, group)
+  claim homes(layout, store) == homes(old layout, old store).with_item_at(result.id, group)
+  claim every gap in 0..layout.group_count() + 1 {
+    layout.room_in(gap) <= (old layout).room_in(gap)
+  }
+
   (slot, _) = open_slot(edit layout, edit store, group, lifted: proof_only(-1))
   store.admit(record, slot, group)
 }
 
 // Takes the courier in a slot out of the fleet.
 pub fn dismiss<Record: Plain>(edit layout: Layout, edit store: Store<Record>, slot: u32) {
+  spec leaving = (old store).slots[slot].handle
+
+  proved require is_laid_out(layout, store) and layout.owner(slot) >= 0
+  proved require homes(layout, store) == store.directory.assignments()
+  claim never panics
+  claim is_laid_out(layout, store) and layout.is_like(old layout)
+  claim store.has_dismissed(old store, leaving)
+  claim homes(layout, store) == store.directory.assignments()
+
+  proof store.reads_slot(-1, slot)
+  proof store.lifts(leaving.id)
   handle = copy store.slots[slot].handle
   group = store.group_of(handle)
   _ = vacate(
@@ -44,11 +78,38 @@ pub fn transfer<Record: Plain>(
   from: u32,
   to: u32,
 ) -> Int {
+  spec before = (old store).seating(-1)
+  spec id = before.tenants[slot]
+  spec estimate = (old layout).shape().trip_estimate(from, to)
+
+  proved require is_laid_out(layout, store) and layout.owner(slot) == from
+  proved require to < layout.group_count() and to != from
+  claim never panics
+  claim is_laid_out(layout, store) and layout.is_like(old layout)
+  claim identical(store.roll(-1), (old store).roll(-1)) and store.keeps_groups(old store)
+  claim homes(layout, store) == homes(old layout, old store).with_item_at(id, to)
+  claim layout.shape() == (old layout).shape().after_trip(from, to)
+  claim result == store.seating(-1).moves_since(before)
+  claim result <= (Int(from) - to).abs() + Int(store.seating(-1).has_moved(before, id))
+  claim estimate - 2 <= result <= estimate
+
+  proof store.reads_slot(-1, slot)
+  proof store.lifts(id)
+  proof layout.shape().bounds_trip(from, to)
+  spec start = store.seating(id)
   courier = copy store.slots[slot]
   lifted: Lifted = proof_only(courier.handle.id)
   filled = vacate(edit layout, edit store, slot, from, side_facing(from, to), lifted)
+  spec middle = store.seating(id)
+  prove layout.shape() == (old layout).shape().left(from, to)
+  prove layout.room_in(from + Int(to >= from)) > 0
   (new_slot, passed) = open_slot(edit layout, edit store, to, lifted)
+  spec end = store.seating(id)
+  proof end.adds_moves(middle, start)
+  prove end.moves_since(start) == filled + passed and not end.has_moved(start, id)
   store.place(courier, new_slot)
+  proof store.seating(-1).recounts_moves(before, end, start, id)
+  prove store.seating(-1).has_moved(before, id) == (new_slot != slot)
   filled + passed + Int(new_slot != slot)
 }
 
@@ -62,9 +123,24 @@ inline fn vacate<Record: Plain>(
   side: Side,
   lifted: Lifted,
 ) -> Int {
+  spec before = (old store).seating(lifted)
+
+  proved require before.fills_around(layout, slot) and layout.owner(slot) == group
+  claim never panics
+  claim store.seating(lifted).fills(layout) and layout.is_like(old layout)
+  claim store.seating(lifted).homes(layout) == before.homes(old layout)
+  claim identical(store.roll(lifted), (old store).roll(lifted)) and store.keeps_groups(old store)
+  claim layout.shape() == (old layout).shape().traded(group, group + Int(side is :back), -1)
+  claim result == store.seating(lifted).moves_since(before)
+    and result <= Int(layout.size_of(group) > 0)
+  claim every id, home in store.seating(lifted).homes(layout) {
+    home == group or not store.seating(lifted).has_moved(before, id)
+  }
+
   end_slot = layout.shrink(group, side)
   if end_slot == slot { return 0 }
   store.relocate(end_slot, slot, lifted)
+  proof store.seating(lifted).recounts_moves(before, before, before, before.tenants[end_slot])
   1
 }
 
@@ -75,7 +151,27 @@ inline fn open_slot<Record: Plain>(
   group: u32,
   lifted: Lifted,
 ) -> (u32, Int) {
+  spec before = (old store).seating(lifted)
+  spec gap = (old layout).shape().nearest_gap(group, 0)
+
+  proved require before.fills(layout) and group < layout.group_count() and layout.has_room()
+  claim never panics
+  claim store.seating(lifted).fills_around(layout, result.0) and layout.owner(result.0) == group
+  claim layout.is_like(old layout)
+    and store.seating(lifted).homes(layout) == before.homes(old layout)
+  claim identical(store.roll(lifted), (old store).roll(lifted)) and store.keeps_groups(old store)
+  claim layout.shape() == (old layout).shape().traded(group, gap, 1)
+  claim result.1
+    == store.seating(lifted).moves_since(before)
+    == (old layout).shape().moves_between(gap, group)
+  claim every id, home in store.seating(lifted).homes(layout) {
+    min(gap, group + 1) <= home < max(gap, group) or not store.seating(lifted).has_moved(before, id)
+  }
+
   growth = layout.grow(group)
+  proof layout.follows_slide(old layout, group, gap)
+  proof layout.shape()
+    .same_filled_groups((old layout).shape(), min(gap, group + 1), max(gap, group))
   if growth.gap < group {
     return (growth.slot, pass_from_front(layout, edit store, growth.gap, group, lifted))
   }
@@ -99,13 +195,59 @@ fn pass_from_front<Record: Plain>(
   group: u32,
   lifted: Lifted,
 ) -> Int {
+  spec before = (old store).seating(lifted)
+
+  proved require gap < group < layout.group_count()
+    and layout.is_packed(gap, group)
+    and layout.size_of(group) > 0
+  proved require before.fills_around(layout, layout.start_of(gap))
+  claim never panics
+  claim has_passed(
+    layout,
+    before,
+    store.seating(lifted),
+    layout.start_of(gap),
+    layout.start_of(group),
+  )
+  claim identical(store.roll(lifted), (old store).roll(lifted)) and store.keeps_groups(old store)
+  claim result
+    == store.seating(lifted).moves_since(before)
+    == layout.shape().filled_groups(gap, group)
+
+  proof layout.keeps_order()
+  proof layout.owns_packed(gap, group)
   edges = layout.edges_of(gap, group)
   var moves = 0
   for at in 0..edges.size / 2 {
+    invariant layout.start_of(gap) <= layout.start_of(gap + at)
+    invariant has_passed(
+      layout,
+      before,
+      store.seating(lifted),
+      layout.start_of(gap),
+      layout.start_of(gap + at),
+    )
+    invariant identical(store.roll(lifted), (old store).roll(lifted))
+      and store.keeps_groups(old store)
+    invariant moves
+      == store.seating(lifted).moves_since(before)
+      == layout.shape().filled_groups(gap, gap + at)
+
+    spec earlier = store.seating(lifted)
     (start, end) = (edges[2 * at], edges[2 * at + 1])
     if start != end {
       store.slots.prefetch(Int(edges[min(2 * (at + lookahead), edges.size - 1)]) - 1)
+      prove layout.owner(end) >= 0
       store.relocate(end, start, lifted)
+      proof passes_group(
+        layout,
+        before,
+        earlier,
+        store.seating(lifted),
+        layout.start_of(gap),
+        start,
+        end,
+      )
       moves += 1
     }
   }
@@ -121,16 +263,110 @@ fn pass_from_back<Record: Plain>(
   group: u32,
   lifted: Lifted,
 ) -> Int {
+  spec before = (old store).seating(lifted)
+
+  proved require group + 1 < gap <= layout.group_count()
+    and layout.is_packed(group, gap - 1)
+    and layout.size_of(group) > 0
+  proved require before.fills_around(layout, layout.end_of(gap - 1) - 1)
+  claim never panics
+  claim has_passed(
+    layout,
+    before,
+    store.seating(lifted),
+    layout.end_of(gap - 1) - 1,
+    layout.end_of(group) - 1,
+  )
+  claim identical(store.roll(lifted), (old store).roll(lifted)) and store.keeps_groups(old store)
+  claim result
+    == store.seating(lifted).moves_since(before)
+    == layout.shape().filled_groups(group + 1, gap)
+
+  proof layout.keeps_order()
+  proof layout.owns_packed(group, gap - 1)
   edges = layout.edges_of(group + 1, gap)
   var moves = 0
   for at in reverse 0..edges.size / 2 {
+    invariant layout.end_of(group + at) <= layout.end_of(gap - 1)
+    invariant has_passed(
+      layout,
+      before,
+      store.seating(lifted),
+      layout.end_of(gap - 1) - 1,
+      layout.end_of(group + at) - 1,
+    )
+    invariant identical(store.roll(lifted), (old store).roll(lifted))
+      and store.keeps_groups(old store)
+    invariant moves == store.seating(lifted).moves_since(before)
+    invariant moves + layout.shape().filled_groups(group + 1, group + 1 + at)
+      == layout.shape().filled_groups(group + 1, gap)
+
+    spec earlier = store.seating(lifted)
     (start, end) = (edges[2 * at], edges[2 * at + 1])
     if start != end {
       store.slots.prefetch(edges[max(2 * (at - lookahead), 0)])
+      prove layout.owner(start - 1) >= 0
       store.relocate(start - 1, end - 1, lifted)
+      proof passes_group(
+        layout,
+        before,
+        earlier,
+        store.seating(lifted),
+        layout.end_of(gap - 1) - 1,
+        end - 1,
+        start - 1,
+      )
       moves += 1
     }
   }
 
   moves
+}
+
+// Whether a hole has been passed from one slot to another. The layout had already slid by a slot,
+// so each courier on the way belongs to the group that has the slot next to its old one.
+spec fn has_passed(
+  layout: Layout,
+  before: Seating,
+  after: Seating,
+  source: Int,
+  hole: Int,
+) -> Bool {
+  after.fills_around(layout, hole)
+    and after.seats.size == before.seats.size
+    and every id, slot in before.seats {
+      if source < slot <= hole {
+        source <= after.seats[id] < hole and layout.owner(after.seats[id]) == layout.owner(slot - 1)
+      } else if hole <= slot < source {
+        hole < after.seats[id] <= source and layout.owner(after.seats[id]) == layout.owner(slot + 1)
+      } else {
+        after.seats[id] == slot
+      }
+    }
+}
+
+// A hole at one end of a group is passed to the slot beyond its other end, with one move.
+proof fn passes_group(
+  layout: Layout,
+  before: Seating,
+  earlier: Seating,
+  after: Seating,
+  source: Int,
+  hole: Int,
+  next: Int,
+) {
+  spec group = layout.owner(hole)
+
+  require group >= 0 and layout.owner(next) >= 0
+  require source <= hole == layout.start_of(group) and next == layout.end_of(group)
+    or source >= hole == layout.end_of(group) - 1 and next == layout.start_of(group) - 1
+  require has_passed(layout, before, earlier, source, hole) and before.fills_around(layout, source)
+  require after.follows(earlier, earlier.tenants[next], hole)
+
+  claim has_passed(layout, before, after, source, next)
+  claim after.moves_since(before) == earlier.moves_since(before) + 1
+
+  id = earlier.tenants[next]
+  prove before.seats[id] == next
+  after.recounts_moves(before, earlier, before, id)
 }

@@ -62,7 +62,50 @@ pub spec fn Shape.filled_groups(self, first: Int, end: Int) -> Int {
   if end <= first { 0 } else { @filled_groups(first, end - 1) + Int(@size_of(end - 1) > 0) }
 }
 
+pub proof fn Shape.same_filled_groups(self, other: Shape, first: Int, end: Int) {
+  require every group in first..end { @size_of(group) == other.size_of(group) }
+  decreases end - first
+  claim @filled_groups(first, end) == other.filled_groups(first, end)
+
+  if first < end { @same_filled_groups(other, first, end - 1) }
+}
+
 // A vacancy takes one move to cross a group, unless that's empty.
 pub spec fn Shape.moves_between(self, gap: Int, group: Int) -> Int {
   @filled_groups(min(gap, group + 1), max(gap, group))
+}
+
+// The shape once a courier has left a group, at the end that faces the group that it's bound for.
+pub spec fn Shape.left(self, from: Int, to: Int) -> Shape {
+  @traded(from, from + Int(to >= from), -1)
+}
+
+// The shape once a courier has gone from one group to another.
+pub spec fn Shape.after_trip(self, from: Int, to: Int) -> Shape {
+  @left(from, to).traded(to, @left(from, to).nearest_gap(to, 0), 1)
+}
+
+// The estimate for that trip: a move for the courier, one to fill its old slot unless its group is
+// now empty, and one for each group that the vacancy crosses.
+pub spec fn Shape.trip_estimate(self, from: Int, to: Int) -> Int {
+  left = @left(from, to)
+  1 + Int(left.size_of(from) > 0) + left.moves_between(left.nearest_gap(to, 0), to)
+}
+
+// The nearest gap is no farther than any other that has room.
+pub proof fn Shape.finds_nearest(self, group: Int, distance: Int, open: Int) {
+  require @room_in(open) > 0 and 0 <= distance <= groups_between(group, open)
+  decreases groups_between(group, open) - distance
+  claim groups_between(group, @nearest_gap(group, distance)) <= groups_between(group, open)
+
+  if distance < groups_between(group, open) { @finds_nearest(group, distance + 1, open) }
+}
+
+// A trip leaves a vacancy beside its old group, so its chain never reaches as far as that group.
+pub proof fn Shape.bounds_trip(self, from: Int, to: Int) {
+  require 0 <= from < @sizes.size < @gaps.size and to != from
+  claim groups_between(to, @left(from, to).nearest_gap(to, 0)) < (from - to).abs()
+  claim @trip_estimate(from, to) <= (from - to).abs() + 1
+
+  @left(from, to).finds_nearest(to, 0, from + Int(to >= from))
 }

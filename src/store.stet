@@ -50,6 +50,10 @@ spec fn seating_of(handles: [Handle], directory: Directory, lifted: Int) -> Seat
 // An id's record, if it has a courier, and the generation of that courier or else of the next.
 pub spec data Standing<Record: Plain> { generation: Int, record: Record? }
 
+pub spec fn vacant<Record: Plain>(generation: Int) -> Standing<Record> {
+  Standing { generation, record: none }
+}
+
 // Each id's standing, which no move changes.
 pub spec fn Store.roll(self, lifted: Int) -> [Standing<Record>] {
   opaque
@@ -93,6 +97,38 @@ pub spec fn Store.keeps_groups(self, earlier: Store<Record>) -> Bool {
     and @directory.group_limit() == earlier.directory.group_limit()
 }
 
+// Whether this is an earlier store with one more courier, who has the next generation of a free id.
+pub spec fn Store.has_admitted(
+  self,
+  earlier: Store<Record>,
+  handle: Handle,
+  record: Record,
+  group: Int,
+) -> Bool {
+  earlier.directory.assignments().get(handle.id) == -1
+    and @directory.assignments() == earlier.directory.assignments().with_item_at(handle.id, group)
+    and @directory.room() == earlier.directory.room() - 1
+    and @directory.group_limit() == earlier.directory.group_limit()
+    and identical(earlier.roll(-1)[handle.id], vacant<Record>(handle.generation))
+    and identical(
+      @roll(-1),
+      earlier.roll(-1)
+        .with_item_at(handle.id, Standing { generation: handle.generation, record: some(record) }),
+    )
+}
+
+// Whether this is an earlier store with one courier fewer, whose id has moved on by a generation.
+pub spec fn Store.has_dismissed(self, earlier: Store<Record>, handle: Handle) -> Bool {
+  earlier.directory.is_in_use(handle.id)
+    and @directory.assignments() == earlier.directory.assignments().with_item_at(handle.id, -1)
+    and @directory.room() == earlier.directory.room() + Int(handle.generation + 1 < last_generation)
+    and @directory.group_limit() == earlier.directory.group_limit()
+    and identical(
+      @roll(-1),
+      earlier.roll(-1).with_item_at(handle.id, vacant(handle.generation + 1)),
+    )
+}
+
 // What the models say about a slot that has a courier.
 pub proof fn Store.reads_slot(self, lifted: Int, slot: Int) {
   spec id = @seating(lifted).tenants[slot]
@@ -108,6 +144,7 @@ pub proof fn Store.reads_slot(self, lifted: Int, slot: Int) {
 pub proof fn Store.reads_id(self, lifted: Int, id: Int) {
   require 0 <= id < @directory.capacity()
   claim (@roll(lifted)[id].record is not none) == (@seating(lifted).seats[id] >= 0)
+  claim @directory.is_in_use(id) or @seating(lifted).seats[id] == -1
   claim @directory.is_in_use(id) or @roll(lifted)[id].generation == @directory.entry(id)
 }
 
@@ -115,7 +152,37 @@ pub proof fn Store.reads_id(self, lifted: Int, id: Int) {
 pub proof fn Store.lifts(self, id: Int) {
   require @directory.is_in_use(id)
   claim @seating(id).follows(@seating(-1), id, -1)
-  claim identical(@roll(id), @roll(-1).with_item_at(id, Standing { generation: 0, record: none }))
+  claim identical(@roll(id), @roll(-1).with_item_at(id, vacant(0)))
+}
+
+// Writing a courier into a vacant slot, and pointing the directory there, seats it and leaves the
+// others alone. It may be the one that was lifted.
+proof fn Store.seats(self, lifted: Int, earlier: Store<Record>, was_lifted: Int, slot: Int) {
+  spec id = Int(@slots[slot].handle.id)
+
+  require 0 <= slot < @slots.size == earlier.slots.size
+  require identical(@slots, earlier.slots.with_item_at(slot, @slots[slot]))
+  require earlier.seating(was_lifted).tenants[slot] == -1
+  require @directory.is_in_use(id) and @directory.entry(id) == slot
+  require @directory.follows(earlier.directory, id, @directory.assignments()[id])
+  require @slots[slot].handle.generation != last_generation
+  require lifted != id and (lifted == was_lifted or lifted == -1 and was_lifted == id)
+
+  claim @seating(lifted).follows(earlier.seating(was_lifted), id, slot)
+  claim identical(
+    @roll(lifted),
+    earlier.roll(was_lifted).with_item_at(id, standing_of(@slots[slot])),
+  )
+
+  (before, after) = (earlier.seating(was_lifted), @seating(lifted))
+  prove every other in 0..@directory.capacity() {
+    other == id or @directory.is_in_use(other) == earlier.directory.is_in_use(other)
+  }
+
+  prove after.seats == before.seats.with_item_at(id, slot)
+  prove every other in 0..@directory.capacity() {
+    other == id or identical(@standing(lifted, other), earlier.standing(was_lifted, other))
+  }
 }
 
 pub fn Store.new(capacity: u32, group_count: u32, slot_count: u32, blank: Record) -> Store<Record> {
@@ -167,23 +234,13 @@ pub fn Store.admit(edit self, record: Record, slot: u32, group: u32) -> Handle {
   proved require slot < @slots.size < 1 << 32 and @seating(-1).tenants[slot] == -1
   proved require @directory.room() > 0 and group < @directory.group_limit()
   claim never panics
-  claim @directory.follows(old @directory, result.id, group)
-    and not (old @directory).is_in_use(result.id)
-  claim @directory.room() == (old @directory).room() - 1
+  claim @has_admitted(old self, result, record, group)
   claim @seating(-1).follows((old self).seating(-1), result.id, slot)
-  claim identical((old self).roll(-1)[result.id], Standing<Record> {
-    generation: result.generation,
-    record: none,
-  })
-
-  claim identical(
-    @roll(-1),
-    (old self).roll(-1)
-      .with_item_at(result.id, Standing { generation: result.generation, record: some(record) }),
-  )
 
   handle = @directory.issue(slot, group)
   @slots[slot] = Courier { handle, record }
+  proof { (old self).reads_id(-1, handle.id) }
+  proof @seats(-1, old self, -1, slot)
   handle
 }
 
@@ -196,8 +253,7 @@ pub fn Store.revoke(edit self, handle: Handle) {
   claim @seating(-1) == (old self).seating(handle.id)
   claim identical(
     @roll(-1),
-    (old self).roll(handle.id)
-      .with_item_at(handle.id, Standing { generation: handle.generation + 1, record: none }),
+    (old self).roll(handle.id).with_item_at(handle.id, vacant(handle.generation + 1)),
   )
 
   @directory.revoke(handle)
@@ -224,12 +280,14 @@ pub fn Store.relocate(edit self, from: u32, to: u32, lifted: Lifted) {
   claim @seating(lifted).follows(before, before.tenants[from], to)
   claim identical(@roll(lifted), (old self).roll(lifted)) and @keeps_groups(old self)
 
+  proof @reads_slot(lifted, from)
   courier = @slots[from]
 
   // This lets a chain's cache misses overlap, which about halves the time that a long one takes.
   @directory.prefetch_slot(courier.handle.id)
   @slots[to] = courier
   @directory.set_slot(courier.handle.id, to)
+  proof @seats(lifted, old self, lifted, to)
 }
 
 // Puts a courier that was lifted out of its slot into a new one.
@@ -244,4 +302,5 @@ pub fn Store.place(edit self, courier: Courier<Record>, slot: u32) {
 
   @slots[slot] = courier
   @directory.set_slot(courier.handle.id, slot)
+  proof @seats(-1, old self, id, slot)
 }
