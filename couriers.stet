@@ -6,7 +6,7 @@
 pub module
 
 import ./src/batch { Batch }
-import ./src/chain
+import ./src/chain { homes }
 import ./src/directory
 import ./src/layout { Layout }
 import ./src/regroup { Regrouper }
@@ -221,11 +221,11 @@ pub fn Fleet.add_all(edit self, arrivals: [Arrival<Record>]) -> ignorable Outcom
     } else {
       while not @layout.has_room_beside(waiting_group) { waiting_group += 1 }
       handle = @admit(arrival.record, waiting_group)
-      @batch.stage(edit @store.directory, handle, group)
+      @batch.stage(edit @store, handle, group, proof_only(homes(@layout, @store)))
     }
   }
 
-  @batch.finish(@store.directory)
+  @batch.finish(@store.directory, proof_only(homes(@layout, @store)))
   @apply_staged()
 }
 
@@ -236,14 +236,14 @@ fn Fleet.apply_staged(edit self) -> Outcome {
   }
 
   // Planning a regroup visits every group, which would cost a small batch more than it could save.
-  if @batch.chains_exceed(@layout, @store.directory, @layout.group_count()) {
+  if @batch.chains_exceed(@layout, @store, @layout.group_count()) {
     planned = @regrouper.plan(@layout, @batch, @store.directory)
-    if @batch.chains_exceed(@layout, @store.directory, planned) {
+    if @batch.chains_exceed(@layout, @store, planned) {
       return Outcome { method: :regroup, moves: @regrouper.run(@batch, edit @layout, edit @store) }
     }
   }
 
-  Outcome { method: :chains, moves: @apply_by_chains() }
+  Outcome { method: :chains, moves: @batch.run_chains(edit @layout, edit @store) }
 }
 
 // Fills the batch. That changes the directory, so all of the changes are checked first.
@@ -258,24 +258,15 @@ fn Fleet.stage(edit self, changes: [Change]) fails BadChange {
   @batch.clear()
   for position, change in changes {
     if changes.get(position + 2 * lookahead) is some(later) { @store.prefetch_entry(later.courier) }
-    @batch.stage(edit @store.directory, change.courier, @checked_number_of(change.to, position))
+    @batch.stage(
+      edit @store,
+      change.courier,
+      @checked_number_of(change.to, position),
+      proof_only(homes(@layout, @store)),
+    )
   }
 
-  @batch.finish(@store.directory)
-}
-
-fn Fleet.apply_by_chains(edit self) -> Int {
-  var moves = 0
-  for at in 0..@batch.size {
-    if at + lookahead < @batch.size {
-      @store.slots.prefetch(@batch.transfer(at + lookahead, @store.directory).slot)
-    }
-
-    transfer = @batch.transfer(at, @store.directory)
-    moves += chain.transfer(edit @layout, edit @store, transfer.slot, transfer.from, transfer.to)
-  }
-
-  moves
+  @batch.finish(@store.directory, proof_only(homes(@layout, @store)))
 }
 
 // Spreads the empty slots evenly between the groups again, and returns how many records changed

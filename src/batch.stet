@@ -1,12 +1,18 @@
 // Boils a batch's changes down to one transfer for each courier who ends up in another group,
-// and estimates what making those one at a time would cost.
+// estimates what making those one at a time would cost, and makes them that way.
+import ./chain { homes, is_laid_out }
 import ./directory { Directory, Handle }
 import ./group_list { GroupList }
 import ./layout { Layout, side_facing }
 import ./marks { Marks }
+import ./schedule { Schedule, Trip, are_sizes, position, pushes_trip }
+import ./store { Store }
 
 // How many transfers ahead a pass asks for a courier's entry in the directory.
 const lookahead = 24
+
+// How many transfers ahead the chains ask for a courier's record.
+const slot_lookahead = 12
 
 // The slot is where the courier is now.
 pub data Transfer { slot: u32, from: u32, to: u32 }
@@ -21,8 +27,58 @@ pub type Batch {
   staged: Marks,  // The ids, until the batch is finished.
   rehearsal: Layout,
 }
+  claim @size <= @ids.size < 1 << 32 and @origins.items().size == @ids.size <= @staged.limit()
+
+// For each id, the group whose slice it's in, which only proofs need.
+pub type Homes = ProofOnly<List<Int>>
+
+pub spec fn Batch.trips(self) -> [Trip] { trips_of(@ids, @origins.items(), @size) }
+
+spec fn trips_of(ids: [u32], origins: [Int], count: Int) -> [Trip] {
+  opaque
+
+  require 0 <= count <= ids.size == origins.size
+  claim result.size == count
+  claim every at, trip in result { trip.id == ids[at] and trip.from == origins[at] }
+
+  range_list(0, count).map(at => Trip { id: ids[at], from: origins[at] })
+}
+
+pub spec fn Batch.schedule(self, lies_in: [Int], directory: Directory) -> Schedule {
+  Schedule { trips: @trips(), homes: lies_in, groups: directory.assignments() }
+}
+
+// Whether nothing is being staged, and the batch is for this many couriers and groups.
+pub spec fn Batch.is_idle(self, capacity: Int, group_count: Int) -> Bool {
+  @is_for(capacity, group_count) and @staged.is_clear()
+}
+
+spec fn Batch.is_for(self, capacity: Int, group_count: Int) -> Bool {
+  @ids.size == capacity and @rehearsal.group_count() == group_count <= @origins.limit()
+}
+
+// Whether the batch has a trip for each change so far, and has marked just those couriers.
+pub spec fn Batch.is_staging(self, lies_in: [Int], directory: Directory, group_count: Int) -> Bool {
+  @is_for(directory.capacity(), group_count)
+    and @schedule(lies_in, directory).is_complete(group_count)
+    and every id in 0..@staged.limit() { @staged.is_marked(id) == (position(@trips(), id) >= 0) }
+}
+
+// Whether the batch is finished, and has just the trips that take everyone to their groups.
+pub spec fn Batch.is_ready<Record: Plain>(self, layout: Layout, store: Store<Record>) -> Bool {
+  is_laid_out(layout, store)
+    and @is_idle(store.directory.capacity(), layout.group_count())
+    and @schedule(homes(layout, store), store.directory).is_final(layout.group_count())
+}
+
+// The estimate of the moves that the batch would take by chains.
+pub spec fn Batch.chain_estimate<Record: Plain>(self, layout: Layout, store: Store<Record>) -> Int {
+  @schedule(homes(layout, store), store.directory).chain_estimate(layout.shape())
+}
 
 pub fn Batch.new(capacity: u32, layout: Layout) -> Batch {
+  claim result.is_idle(capacity, layout.group_count())
+
   Batch {
     size: 0,
     ids: List.filled(capacity, u32(0)),
@@ -34,6 +90,13 @@ pub fn Batch.new(capacity: u32, layout: Layout) -> Batch {
 
 // Transfers are read in order, so this also asks for what a later one needs.
 pub inline fn Batch.transfer(self, at: Int, directory: Directory) -> Transfer {
+  spec trip = @trips()[at]
+
+  proved require 0 <= at < @size and directory.is_in_use(trip.id)
+  claim never panics
+  claim result.slot == directory.entry(trip.id) and result.from == trip.from
+  claim result.to == directory.assignments()[trip.id]
+
   if at + lookahead < @size { directory.prefetch(@ids[at + lookahead]) }
   id = @ids[at]
   Transfer { slot: directory.slot(id), from: @origins.at(at), to: directory.group(id) }
@@ -43,29 +106,73 @@ pub fn Batch.clear(edit self) { @size = 0 }
 
 // Gives a courier its new group, in place of any earlier change for it. The courier is then in the
 // wrong slot until the batch is carried out.
-pub fn Batch.stage(edit self, edit directory: Directory, handle: Handle, to: u32) {
+pub fn Batch.stage<Record: Plain>(
+  edit self,
+  edit store: Store<Record>,
+  handle: Handle,
+  to: u32,
+  lies_in: Homes,
+) {
+  spec group_count = (old @rehearsal).group_count()
+
+  proved require @is_staging(lies_in, store.directory, group_count)
+    and store.directory.is_in_use(handle.id)
+  proved require to < group_count <= store.directory.group_limit()
+  claim never panics
+  claim @is_staging(lies_in, store.directory, group_count)
+  claim store.has_reassigned(old store, handle, to)
+
   if not @staged.has(handle.id) {
+    // This courier has no trip yet, so there's room for one.
+    proof pigeonhole_in_range(@trips(), trip => trip.id, 0, @ids.size)
+    prove @size < @ids.size
+    spec trip = Trip { id: handle.id, from: lies_in[handle.id] }
+    proof pushes_trip(@trips(), trip)
     @staged.add(handle.id)
     @ids[@size] = handle.id
-    @origins.set(@size, directory.group(handle.id))
+    @origins.set(@size, store.group_of(handle))
     @size += 1
+    prove @trips() == (old self).trips() + [trip]
   }
 
-  directory.set_group(handle.id, to)
+  store.set_group(handle, to)
 }
 
 // Drops the transfers that would leave a courier in its group. Nothing more can be staged after it.
-pub fn Batch.finish(edit self, directory: Directory) {
+pub fn Batch.finish(edit self, directory: Directory, lies_in: Homes) {
+  spec group_count = (old @rehearsal).group_count()
+  spec staged = (old self).schedule(lies_in, directory)
+
+  proved require @is_staging(lies_in, directory, group_count)
+  claim never panics
+  claim @is_idle(directory.capacity(), group_count)
+  claim @schedule(lies_in, directory).is_final(group_count)
+
   var kept = 0
   for at in 0..@size {
+    invariant 0 <= kept <= at and @ids.size == old @ids.size and @origins.items().size == @ids.size
+    invariant @origins.limit() == (old @origins).limit()
+      and @staged.limit() == (old @staged).limit()
+    invariant trips_of(@ids, @origins.items(), kept) == staged.needed(at)
+    invariant every later in at..@size {
+      @ids[later] == staged.trips[later].id and @origins.items()[later] == staged.trips[later].from
+    }
+
+    invariant every id in 0..@staged.limit() {
+      @staged.is_marked(id) == (position(staged.trips, id) >= at)
+    }
+
     if at + lookahead < @size { directory.prefetch_group(@ids[at + lookahead]) }
     (id, from) = (@ids[at], @origins.at(at))
     @staged.set(id, false)
     @ids[kept] = id
     @origins.set(kept, from)
+    prove trips_of(@ids, @origins.items(), kept) == staged.needed(at)
+    prove trips_of(@ids, @origins.items(), kept + 1) == staged.needed(at) + [staged.trips[at]]
     kept += Int(from != directory.group(id))
   }
 
+  proof staged.keeps_needed(group_count, @size)
   @size = kept
 }
 
@@ -74,32 +181,140 @@ pub fn Batch.finish(edit self, directory: Directory) {
 // It rehearses the chains on a copy of the boundaries, so it sees just where the reserves run out,
 // and touches no record. It can't see which couriers will happen to be at their group's end, and
 // so may count up to two moves too many for a transfer, but never too few.
-pub fn Batch.chains_exceed(edit self, layout: Layout, directory: Directory, limit: Int) -> Bool {
+pub fn Batch.chains_exceed<Record: Plain>(
+  edit self,
+  layout: Layout,
+  store: Store<Record>,
+  limit: Int,
+) -> Bool {
+  spec plan = (old self).schedule(homes(layout, store), store.directory)
+
+  proved require @is_ready(layout, store) and 0 <= limit < 1 << 32
+  claim never panics
+  claim @rehearsal.group_count() == layout.group_count()
+  claim result == (plan.chain_estimate(layout.shape()) > limit)
+
   // Copying the boundaries can be skipped if even the longest possible chains are within the limit.
-  if @longest_chains_fit(directory, limit) { return false }
+  if @longest_chains_fit(layout, store, limit) { return false }
 
   @rehearsal.copy_from(layout)
+  proof plan.has_ends(layout.group_count())
+  proof store.seating(-1).counts_groups(layout)
   var moves = 0
   for at in 0..@size {
-    transfer = @transfer(at, directory)
-    _ = @rehearsal.shrink(transfer.from, side_facing(transfer.from, transfer.to))
-    fills_hole = @rehearsal.span(transfer.from).size() > 0
-    moves += 1 + Int(fills_hole)
-    growth = @rehearsal.grow(transfer.to)
-    moves += @rehearsal.moves_between(growth.gap, transfer.to)
+    invariant @rehearsal.group_count() == layout.group_count()
+    invariant @rehearsal.shape() == plan.rehearse(layout.shape(), at).shape
+    invariant 0 <= moves <= limit and moves == plan.rehearse(layout.shape(), at).moves
+    invariant are_sizes(@rehearsal.shape().sizes, plan.homes_after(at))
+
+    spec before = @rehearsal.shape()
+    proof {
+      plan.takes_step(layout.group_count(), at)
+      plan.resizes(at, before.sizes)
+    }
+
+    transfer = @transfer(at, store.directory)
+    moves += rehearse(edit @rehearsal, transfer.from, transfer.to)
+    proof plan.estimate_grows(layout.shape(), at + 1)
     if moves > limit { return true }
   }
 
   false
 }
 
-fn Batch.longest_chains_fit(self, directory: Directory, limit: Int) -> Bool {
+// Moves the boundaries as a chain would, and returns the estimate of its moves.
+inline fn rehearse(edit layout: Layout, from: u32, to: u32) -> Int {
+  spec before = (old layout).shape()
+
+  proved require max(from, to) < layout.group_count() and from != to and before.sizes[from] > 0
+  claim never panics
+  claim layout.is_like(old layout) and layout.shape() == before.after_trip(from, to)
+  claim layout.shape().sizes
+    == before.sizes
+      .with_item_at(from, before.sizes[from] - 1)
+      .with_item_at(to, before.sizes[to] + 1)
+  claim result == before.trip_estimate(from, to) and 0 < result <= 1 << 32
+
+  proof before.bounds_trip(from, to)
+  _ = layout.shrink(from, side_facing(from, to))
+  spec left = layout.shape()
+  prove left == before.left(from, to) and layout.room_in(from + Int(to >= from)) > 0
+  fills_hole = layout.span(from).size() > 0
+  growth = layout.grow(to)
+  proof layout.shape().same_filled_groups(left, min(growth.gap, to + 1), max(growth.gap, to))
+  1 + Int(fills_hole) + layout.moves_between(growth.gap, to)
+}
+
+fn Batch.longest_chains_fit<Record: Plain>(
+  self,
+  layout: Layout,
+  store: Store<Record>,
+  limit: Int,
+) -> Bool {
+  spec plan = @schedule(homes(layout, store), store.directory)
+
+  proved require @is_ready(layout, store) and 0 <= limit < 1 << 32
+  claim never panics
+  claim if result { plan.chain_estimate(layout.shape()) <= limit }
+
   var moves = 0
   for at in 0..@size {
-    transfer = @transfer(at, directory)
+    invariant 0 <= moves <= limit and plan.rehearse(layout.shape(), at).moves <= moves
+
+    proof {
+      plan.takes_step(layout.group_count(), at)
+      plan.keeps_group_count(layout.shape(), at)
+    }
+
+    transfer = @transfer(at, store.directory)
+    proof plan.rehearse(layout.shape(), at).shape.bounds_trip(transfer.from, transfer.to)
     moves += (Int(transfer.from) - Int(transfer.to)).abs() + 1
     if moves > limit { return false }
   }
 
   true
+}
+
+// Makes each transfer with a chain, and returns the number of moves.
+pub fn Batch.run_chains<Record: Plain>(
+  self,
+  edit layout: Layout,
+  edit store: Store<Record>,
+) -> Int {
+  spec plan = @schedule(homes(old layout, old store), old store.directory)
+  spec start = (old layout).shape()
+
+  proved require @is_ready(layout, store) and plan.chain_estimate(start) < 1 << 32
+  claim never panics
+  claim is_laid_out(layout, store) and layout.is_like(old layout)
+  claim homes(layout, store) == store.directory.assignments()
+  claim identical(store.roll(-1), (old store).roll(-1)) and store.keeps_groups(old store)
+  claim plan.chain_estimate(start) - 2 * @size <= result <= plan.chain_estimate(start)
+
+  proof plan.has_ends(layout.group_count())
+  var moves = 0
+  for at in 0..@size {
+    invariant is_laid_out(layout, store) and layout.is_like(old layout)
+    invariant homes(layout, store) == plan.homes_after(at)
+    invariant identical(store.roll(-1), (old store).roll(-1)) and store.keeps_groups(old store)
+    invariant layout.shape() == plan.rehearse(start, at).shape
+    invariant moves >= 0
+      and plan.rehearse(start, at).moves - 2 * at <= moves <= plan.rehearse(start, at).moves
+
+    if at + slot_lookahead < @size {
+      proof plan.takes_step(layout.group_count(), at + slot_lookahead)
+      store.slots.prefetch(@transfer(at + slot_lookahead, store.directory).slot)
+    }
+
+    proof {
+      plan.takes_step(layout.group_count(), at)
+      plan.estimate_grows(start, at + 1)
+    }
+
+    proof store.reads_id(-1, plan.trips[at].id)
+    transfer = @transfer(at, store.directory)
+    moves += chain.transfer(edit layout, edit store, transfer.slot, transfer.from, transfer.to)
+  }
+
+  moves
 }

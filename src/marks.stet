@@ -74,12 +74,16 @@ pub fn Marks.full(count: Size) -> Marks {
 }
 
 pub fn Marks.add(edit self, number: u32) {
+  proved require number < @limit()
+  claim never panics
   claim @follows(old self, number, true)
 
   @words[number / 64] |= u64(1) << (number % 64)
 }
 
 pub fn Marks.set(edit self, number: u32, is_marked: Bool) {
+  proved require number < @limit()
+  claim never panics
   claim @follows(old self, number, is_marked)
 
   edit word = @words[number / 64]
@@ -87,6 +91,8 @@ pub fn Marks.set(edit self, number: u32, is_marked: Bool) {
 }
 
 pub fn Marks.has(self, number: u32) -> Bool {
+  proved require number < @limit()
+  claim never panics
   claim result == @is_marked(number)
 
   (@words[number / 64] >> (number % 64)) & 1 == 1

@@ -1,6 +1,7 @@
 // A plain model of who is in which slot, for claims, with the lemmas that count its couriers. It
 // knows a courier only by its id.
 import ./layout { Layout }
+import ./schedule { are_sizes }
 
 // `seats` has each id's slot, and `tenants` has each slot's id. Either is -1 if there's none.
 pub spec type Seating { pub readonly seats: List<Int>, pub readonly tenants: List<Int> }
@@ -106,6 +107,17 @@ pub proof fn Seating.counts_group(self, layout: Layout, group: Int) {
   (start, end) = (layout.start_of(group), layout.end_of(group))
   @counts_slots(start, end)
   counts_match(@seats, slot => start <= slot < end, @homes(layout), home => home == group)
+}
+
+pub proof fn Seating.counts_groups(self, layout: Layout) {
+  require @fills(layout)
+  claim are_sizes(layout.shape().sizes, @homes(layout))
+
+  prove every group in 0..layout.group_count() {
+    layout.size_of(group) == @homes(layout).count(home => home == group)
+  } by {
+    @counts_group(layout, group)
+  }
 }
 
 // If there are fewer couriers than slots, some gap has room.

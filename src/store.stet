@@ -129,6 +129,16 @@ pub spec fn Store.has_dismissed(self, earlier: Store<Record>, handle: Handle) ->
     )
 }
 
+// Whether this is an earlier store, but for the group that the directory has for one courier.
+pub spec fn Store.has_reassigned(self, earlier: Store<Record>, handle: Handle, group: Int) -> Bool {
+  earlier.directory.is_in_use(handle.id)
+    and @directory.assignments() == earlier.directory.assignments().with_item_at(handle.id, group)
+    and @directory.room() == earlier.directory.room()
+    and @directory.group_limit() == earlier.directory.group_limit()
+    and @seating(-1) == earlier.seating(-1)
+    and identical(@roll(-1), earlier.roll(-1))
+}
+
 // What the models say about a slot that has a courier.
 pub proof fn Store.reads_slot(self, lifted: Int, slot: Int) {
   spec id = @seating(lifted).tenants[slot]
@@ -144,7 +154,8 @@ pub proof fn Store.reads_slot(self, lifted: Int, slot: Int) {
 pub proof fn Store.reads_id(self, lifted: Int, id: Int) {
   require 0 <= id < @directory.capacity()
   claim (@roll(lifted)[id].record is not none) == (@seating(lifted).seats[id] >= 0)
-  claim @directory.is_in_use(id) or @seating(lifted).seats[id] == -1
+  claim @seating(lifted).seats[id] == -1
+    or @directory.is_in_use(id) and @seating(lifted).seats[id] == @directory.entry(id)
   claim @directory.is_in_use(id) or @roll(lifted)[id].generation == @directory.entry(id)
 }
 
@@ -263,9 +274,7 @@ pub fn Store.revoke(edit self, handle: Handle) {
 pub fn Store.set_group(edit self, handle: Handle, group: u32) {
   proved require @directory.is_in_use(handle.id) and group < @directory.group_limit()
   claim never panics
-  claim @directory.follows(old @directory, handle.id, group)
-  claim @directory.room() == (old @directory).room()
-  claim @seating(-1) == (old self).seating(-1) and identical(@roll(-1), (old self).roll(-1))
+  claim @has_reassigned(old self, handle, group)
 
   @directory.set_group(handle.id, group)
 }
