@@ -237,7 +237,7 @@ fn Fleet.apply_staged(edit self) -> Outcome {
 
   // Planning a regroup visits every group, which would cost a small batch more than it could save.
   if @batch.chains_exceed(@layout, @store, @layout.group_count()) {
-    planned = @regrouper.plan(@layout, @batch, @store.directory)
+    planned = @regrouper.plan(@layout, @batch, @store)
     if @batch.chains_exceed(@layout, @store, planned) {
       return Outcome { method: :regroup, moves: @regrouper.run(@batch, edit @layout, edit @store) }
     }
@@ -276,7 +276,7 @@ pub fn Fleet.restore_reserves(edit self) -> ignorable Int {
   claim never allocates
 
   @batch.clear()
-  _ = @regrouper.plan(@layout, @batch, @store.directory)
+  _ = @regrouper.plan(@layout, @batch, @store)
   @regrouper.run(@batch, edit @layout, edit @store)
 }
 

@@ -225,7 +225,7 @@ fn expect_sound_choice(edit fleet: Fleet<Int>, handles: [Handle], changes: [Chan
   var regrouped = copy chained, rehearsed = copy chained.batch
   (transfers, staged) = (copy chained.batch, copy chained.store)
   by_chains = transfers.run_chains(edit chained.layout, edit chained.store)
-  planned = regrouped.regrouper.plan(fleet.layout, transfers, staged.directory)
+  planned = regrouped.regrouper.plan(fleet.layout, transfers, staged)
   by_regroup = regrouped.regrouper.run(transfers, edit regrouped.layout, edit regrouped.store)
   expect by_regroup == moved_between(slots_of(fleet, handles), slots_of(regrouped, handles))
   expect by_regroup <= planned <= min(by_regroup + transfers.size, fleet.size)

@@ -123,11 +123,11 @@ pub fn Batch.stage<Record: Plain>(
   claim store.has_reassigned(old store, handle, to)
 
   if not @staged.has(handle.id) {
-    // This courier has no trip yet, so there's room for one.
-    proof pigeonhole_in_range(@trips(), trip => trip.id, 0, @ids.size)
-    prove @size < @ids.size
     spec trip = Trip { id: handle.id, from: lies_in[handle.id] }
     proof pushes_trip(@trips(), trip)
+
+    // Nobody has two trips, so there's room for this one.
+    proof pigeonhole_in_range(@trips() + [trip], each => each.id, 0, @ids.size)
     @staged.add(handle.id)
     @ids[@size] = handle.id
     @origins.set(@size, store.group_of(handle))

@@ -81,6 +81,24 @@ pub fn Marks.add(edit self, number: u32) {
   @words[number / 64] |= u64(1) << (number % 64)
 }
 
+pub fn Marks.add_range(edit self, start: u32, end: u32) {
+  proved require end <= @limit()
+  claim never panics
+  claim @limit() == (old self).limit()
+  claim every number in 0..@limit() {
+    @is_marked(number) == (start <= number < end or (old self).is_marked(number))
+  }
+
+  for added in start..end {
+    invariant @limit() == (old self).limit()
+    invariant every number in 0..@limit() {
+      @is_marked(number) == (start <= number < added or (old self).is_marked(number))
+    }
+
+    @add(added)
+  }
+}
+
 pub fn Marks.set(edit self, number: u32, is_marked: Bool) {
   proved require number < @limit()
   claim never panics

@@ -121,6 +121,24 @@ pub proof fn Schedule.resizes(self, at: Int, sizes: [Int]) {
   }
 }
 
+// Each trip is for one more courier.
+pub proof fn Schedule.counts_travelers(self, group_count: Int, count: Int) {
+  require @is_final(group_count) and 0 <= count <= @trips.size
+  decreases count
+  claim range_list(0, @homes.size).count(id => @homes_after(count).get(id) != @homes.get(id))
+    == count
+
+  if count == 0 { return }
+  @counts_travelers(group_count, count - 1)
+  @takes_step(group_count, count - 1)
+  count_differs_at(
+    range_list(0, @homes.size),
+    @trips[count - 1].id,
+    id => @homes_after(count).get(id) != @homes.get(id),
+    id => @homes_after(count - 1).get(id) != @homes.get(id),
+  )
+}
+
 // More trips never lower the estimate.
 pub proof fn Schedule.estimate_grows(self, start: Shape, count: Int) {
   require 0 <= count <= @trips.size

@@ -30,6 +30,15 @@ pub spec fn Seating.follows(self, earlier: Seating, id: Int, slot: Int) -> Bool 
     }
 }
 
+// Whether this is an earlier seating, once a courier who had no slot has taken another's.
+pub spec fn Seating.replaces(self, earlier: Seating, id: Int, slot: Int) -> Bool {
+  earlier.seats.get(id) == -1
+    and earlier.tenants.get(slot) is some(displaced)
+    and displaced >= 0
+    and @seats == earlier.seats.with_item_at(displaced, -1).with_item_at(id, slot)
+    and @tenants == earlier.tenants.with_item_at(slot, id)
+}
+
 // For each id, the group whose slice it's in, or -1.
 pub spec fn Seating.homes(self, layout: Layout) -> [Int] {
   opaque
@@ -172,5 +181,85 @@ pub proof fn Seating.adds_moves(self, middle: Seating, start: Seating) {
     range_list(0, end).count(id => @has_moved(start, id))
       == range_list(0, end).count(id => @has_moved(middle, id))
         + range_list(0, end).count(id => middle.has_moved(start, id))
+  }
+}
+
+// One courier taking another's slot adds the other to the moves.
+pub proof fn Seating.recounts_exchange(self, earlier: Seating, start: Seating, id: Int, slot: Int) {
+  spec displaced = earlier.tenants[slot]
+
+  require @replaces(earlier, id, slot) and start.seats.size == @seats.size
+  require start.seats[displaced] == slot and start.seats[id] >= 0
+
+  claim @moves_since(start) == earlier.moves_since(start) + 1 and start.seats[id] != slot
+
+  ids = range_list(0, @seats.size)
+  count_differs_at(ids, displaced, at => @has_moved(start, at), at => earlier.has_moved(start, at))
+}
+
+// A test that passes wherever another does has at least its count.
+pub proof fn counts_cover(xs: [Int], f: fn(Int) -> Bool, ys: [Int], g: fn(Int) -> Bool) {
+  require xs.size == ys.size and every at, x in xs { not f(x) or g(ys[at]) }
+  decreases xs.size
+  claim xs.count(f) <= ys.count(g)
+
+  if xs.size > 0 { counts_cover(xs[..xs.size - 1], f, ys[..ys.size - 1], g) }
+}
+
+// A count can be split in three.
+pub proof fn counts_split(
+  xs: [Int],
+  whole: fn(Int) -> Bool,
+  f: fn(Int) -> Bool,
+  g: fn(Int) -> Bool,
+  h: fn(Int) -> Bool,
+) {
+  require every x in xs { Int(whole(x)) == Int(f(x)) + Int(g(x)) + Int(h(x)) }
+  decreases xs.size
+  claim xs.count(whole) == xs.count(f) + xs.count(g) + xs.count(h)
+
+  if xs.size > 0 { counts_split(xs[..xs.size - 1], whole, f, g, h) }
+}
+
+// A span that's as large as its group can't be full of that group's couriers while one has no slot.
+pub proof fn Seating.has_place_for(self, layout: Layout, groups: [Int], id: Int, group: Int) {
+  require @seats.get(id) == -1
+    and groups.size == @seats.size
+    and @tenants.size == layout.slot_count()
+  require groups[id] == group
+  require 0 <= group < layout.group_count() and are_sizes(layout.shape().sizes, groups)
+
+  claim any slot in layout.start_of(group)..layout.end_of(group) {
+    groups.get(@tenants[slot]) != group
+  }
+
+  (start, end) = (layout.start_of(group), layout.end_of(group))
+  if every slot in start..end { groups.get(@tenants[slot]) == group } {
+    @counts_slots(start, end)
+    prove layout.shape().sizes[group] == end - start
+    count_with(groups, id, -1, each => each == group)
+    counts_cover(
+      @seats,
+      slot => start <= slot < end,
+      groups.with_item_at(id, -1),
+      each => each == group,
+    )
+  }
+}
+
+// If everyone is in the right span, and the spans are as large as their groups, they're full.
+pub proof fn Seating.fills_exactly(self, layout: Layout, groups: [Int]) {
+  require @tenants.size == layout.slot_count() and @homes(layout) == groups
+  require are_sizes(layout.shape().sizes, groups)
+  require every id, slot in @seats { slot == -1 or groups[id] >= 0 }
+  claim @fills(layout)
+
+  prove every group in 0..layout.group_count() {
+    every slot in layout.start_of(group)..layout.end_of(group) { @tenants[slot] >= 0 }
+  } by {
+    (start, end) = (layout.start_of(group), layout.end_of(group))
+    prove layout.shape().sizes[group] == end - start
+    @counts_slots(start, end)
+    counts_match(@seats, seat => start <= seat < end, groups, each => each == group)
   }
 }

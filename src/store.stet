@@ -78,6 +78,13 @@ pub spec fn standing_of<Record: Plain>(courier: Courier<Record>) -> Standing<Rec
   Standing { generation: courier.handle.generation, record: some(courier.record) }
 }
 
+// The same, counting a courier who's lifted.
+pub spec fn Store.roll_with(self, courier: Courier<Record>) -> [Standing<Record>] {
+  require courier.handle.id < @directory.capacity()
+
+  @roll(courier.handle.id).with_item_at(courier.handle.id, standing_of(courier))
+}
+
 // The record that a handle should find.
 pub spec fn Store.record_of(self, handle: Handle) -> Record? {
   standing = try @roll(-1).get(handle.id)
@@ -88,6 +95,16 @@ pub spec fn Store.seats_everyone(self) -> Bool {
   @slots.size < 1 << 32 and every id, group in @directory.assignments() {
     (group >= 0) == (@seating(-1).seats[id] >= 0)
   }
+}
+
+// Whether everyone has a slot, apart from one courier who's lifted.
+pub spec fn Store.is_carrying(self, courier: Courier<Record>) -> Bool {
+  @slots.size < 1 << 32
+    and @directory.is_in_use(courier.handle.id)
+    and courier.handle.generation != last_generation
+    and every id, group in @directory.assignments() {
+      (group >= 0 and id != courier.handle.id) == (@seating(courier.handle.id).seats[id] >= 0)
+    }
 }
 
 // Whether the directory has the same ids, in the same groups, as it had earlier.
@@ -307,9 +324,42 @@ pub fn Store.place(edit self, courier: Courier<Record>, slot: u32) {
   proved require @directory.is_in_use(id) and courier.handle.generation != last_generation
   claim never panics
   claim @seating(-1).follows((old self).seating(id), id, slot) and @keeps_groups(old self)
-  claim identical(@roll(-1), (old self).roll(id).with_item_at(id, standing_of(courier)))
+  claim identical(@roll(-1), (old self).roll_with(courier))
 
   @slots[slot] = courier
   @directory.set_slot(courier.handle.id, slot)
   proof @seats(-1, old self, id, slot)
+}
+
+// Puts a courier that was lifted into a slot that has another, and returns that one, now lifted.
+pub inline fn Store.exchange(edit self, courier: Courier<Record>, slot: u32) -> Courier<Record> {
+  spec id = courier.handle.id
+  spec displaced_id = (old self).seating(id).tenants[slot]
+
+  proved require slot < @slots.size < 1 << 32 and displaced_id >= 0
+  proved require @directory.is_in_use(id) and courier.handle.generation != last_generation
+  claim never panics
+  claim result.handle.id == displaced_id and result.handle.generation != last_generation
+  claim @seating(displaced_id).replaces((old self).seating(id), id, slot)
+    and @keeps_groups(old self)
+  claim identical(@roll_with(result), (old self).roll_with(courier))
+
+  proof @reads_slot(id, slot)
+  displaced = copy @slots[slot]
+  @slots[slot] = courier
+  @directory.set_slot(courier.handle.id, slot)
+  prove every other in 0..@directory.capacity() {
+    @directory.is_in_use(other) == (old @directory).is_in_use(other)
+  }
+
+  prove @seating(displaced_id).seats
+    == (old self).seating(id).seats.with_item_at(displaced_id, -1).with_item_at(id, slot)
+  prove identical(@standing(displaced_id, id), standing_of(courier))
+  prove every other in 0..@directory.capacity() {
+    other == id
+      or other == displaced_id
+      or identical(@standing(displaced_id, other), (old self).standing(id, other))
+  }
+
+  displaced
 }
