@@ -5,7 +5,7 @@
 
 pub module
 
-import ./src/batch { Batch }
+import ./src/batch { Batch, Homes }
 import ./src/chain { homes }
 import ./src/directory
 import ./src/layout { Layout }
@@ -155,12 +155,8 @@ pub fn Fleet.add(edit self, record: Record, group: Group) -> Handle fails Refusa
 
   number = @number_of(group)
   if @store.directory.room() == 0 { fail :full }
-  @admit(record, number)
-}
-
-fn Fleet.admit(edit self, record: Record, group: u32) -> Handle {
   @size += 1
-  chain.admit(edit @layout, edit @store, record, group)
+  chain.admit(edit @layout, edit @store, record, number)
 }
 
 // Removes a courier and returns its record, or returns none if it had already been removed.
@@ -197,8 +193,9 @@ pub fn Fleet.apply(edit self, changes: [Change]) -> ignorable Outcome fails BadC
   claim never allocates
   claim if fails { identical(self, old self) }
 
-  @stage(changes)
-  @apply_staged()
+  @check(changes)
+  stage(changes, @statuses, edit @batch, @layout, edit @store)
+  carry_out(edit @batch, edit @regrouper, edit @layout, edit @store)
 }
 
 // Adds a batch of couriers, or none of them if any is refused. Their handles are in their groups'
@@ -211,62 +208,9 @@ pub fn Fleet.add_all(edit self, arrivals: [Arrival<Record>]) -> ignorable Outcom
     if position == @store.directory.room() { fail BadChange { position, reason: :full } }
   }
 
-  // A courier whose group has no room beside it waits in one that has, and is then transferred.
-  @batch.clear()
-  var waiting_group: u32 = 0
-  for position, arrival in arrivals {
-    group = @checked_number_of(arrival.group, position)
-    if @layout.has_room_beside(group) {
-      _ = @admit(arrival.record, group)
-    } else {
-      while not @layout.has_room_beside(waiting_group) { waiting_group += 1 }
-      handle = @admit(arrival.record, waiting_group)
-      @batch.stage(edit @store, handle, group, proof_only(homes(@layout, @store)))
-    }
-  }
-
-  @batch.finish(@store.directory, proof_only(homes(@layout, @store)))
-  @apply_staged()
-}
-
-fn Fleet.apply_staged(edit self) -> Outcome {
-  // A regroup only runs once the chains have been estimated to take more moves than its plan.
-  claim before Regrouper.run() {
-    last Regrouper.plan returned planned and last Batch.chains_exceed(limit: planned) returned true
-  }
-
-  // Planning a regroup visits every group, which would cost a small batch more than it could save.
-  if @batch.chains_exceed(@layout, @store, @layout.group_count()) {
-    planned = @regrouper.plan(@layout, @batch, @store)
-    if @batch.chains_exceed(@layout, @store, planned) {
-      return Outcome { method: :regroup, moves: @regrouper.run(@batch, edit @layout, edit @store) }
-    }
-  }
-
-  Outcome { method: :chains, moves: @batch.run_chains(edit @layout, edit @store) }
-}
-
-// Fills the batch. That changes the directory, so all of the changes are checked first.
-fn Fleet.stage(edit self, changes: [Change]) fails BadChange {
-  for position, change in changes {
-    if changes.get(position + 2 * lookahead) is some(later) { @store.prefetch_entry(later.courier) }
-    if changes.get(position + lookahead) is some(later) { @store.prefetch_courier(later.courier) }
-    _ = @checked_number_of(change.to, position)
-    if not @has(change.courier) { fail BadChange { position, reason: :no_such_courier } }
-  }
-
-  @batch.clear()
-  for position, change in changes {
-    if changes.get(position + 2 * lookahead) is some(later) { @store.prefetch_entry(later.courier) }
-    @batch.stage(
-      edit @store,
-      change.courier,
-      @checked_number_of(change.to, position),
-      proof_only(homes(@layout, @store)),
-    )
-  }
-
-  @batch.finish(@store.directory, proof_only(homes(@layout, @store)))
+  admit_all(arrivals, @statuses, edit @batch, edit @layout, edit @store)
+  @size += arrivals.size
+  carry_out(edit @batch, edit @regrouper, edit @layout, edit @store)
 }
 
 // Spreads the empty slots evenly between the groups again, and returns how many records changed
@@ -281,12 +225,84 @@ pub fn Fleet.restore_reserves(edit self) -> ignorable Int {
 }
 
 // A group's position among all the groups.
+fn Group.number(self, statuses: u32) -> u32 { u32(@zone) * statuses + u32(@status) }
+
+// The same, for a group that may not exist.
 fn Fleet.number_of(self, group: Group) -> u32 fails Refusal {
   if not (0 <= group.zone < @zones and 0 <= group.status < @statuses) { fail :no_such_group }
-  u32(group.zone) * @statuses + u32(group.status)
+  group.number(@statuses)
 }
 
 // The same, for the item at this position in a batch.
 fn Fleet.checked_number_of(self, group: Group, position: Int) -> u32 fails BadChange {
   @number_of(group) catch reason { fail BadChange { position, reason } }
+}
+
+// Staging a batch changes the directory, so all of its changes are checked first.
+fn Fleet.check(self, changes: [Change]) fails BadChange {
+  for position, change in changes {
+    if changes.get(position + 2 * lookahead) is some(later) { @store.prefetch_entry(later.courier) }
+    if changes.get(position + lookahead) is some(later) { @store.prefetch_courier(later.courier) }
+    _ = @checked_number_of(change.to, position)
+    if not @has(change.courier) { fail BadChange { position, reason: :no_such_courier } }
+  }
+}
+
+// Fills the batch with changes that have been checked. This and the functions below take a fleet's
+// parts, since it isn't whole again until the batch has been carried out.
+fn stage<Record: Plain>(
+  changes: [Change],
+  statuses: u32,
+  edit batch: Batch,
+  layout: Layout,
+  edit store: Store<Record>,
+) {
+  lies_in: Homes = proof_only(homes(layout, store))
+  batch.clear()
+  for position, change in changes {
+    if changes.get(position + 2 * lookahead) is some(later) { store.prefetch_entry(later.courier) }
+    batch.stage(edit store, change.courier, change.to.number(statuses), lies_in)
+  }
+
+  batch.finish(store.directory, lies_in)
+}
+
+// Adds arrivals that have been checked, and fills the batch with those who have yet to be moved.
+fn admit_all<Record: Plain>(
+  arrivals: [Arrival<Record>],
+  statuses: u32,
+  edit batch: Batch,
+  edit layout: Layout,
+  edit store: Store<Record>,
+) {
+  batch.clear()
+  var waiting_group: u32 = 0
+  for arrival in arrivals {
+    group = arrival.group.number(statuses)
+    _ = batch.admit(edit layout, edit store, arrival.record, group, edit waiting_group)
+  }
+
+  batch.finish(store.directory, proof_only(homes(layout, store)))
+}
+
+fn carry_out<Record: Plain>(
+  edit batch: Batch,
+  edit regrouper: Regrouper,
+  edit layout: Layout,
+  edit store: Store<Record>,
+) -> Outcome {
+  // A regroup only runs once the chains have been estimated to take more moves than its plan.
+  claim before Regrouper.run() {
+    last Regrouper.plan returned planned and last Batch.chains_exceed(limit: planned) returned true
+  }
+
+  // Planning a regroup visits every group, which would cost a small batch more than it could save.
+  if batch.chains_exceed(layout, store, layout.group_count()) {
+    planned = regrouper.plan(layout, batch, store)
+    if batch.chains_exceed(layout, store, planned) {
+      return Outcome { method: :regroup, moves: regrouper.run(batch, edit layout, edit store) }
+    }
+  }
+
+  Outcome { method: :chains, moves: batch.run_chains(edit layout, edit store) }
 }

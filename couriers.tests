@@ -221,7 +221,7 @@ test "a large batch is still chained if a regroup would shift most of the fleet"
 // way really took. Returns the way that was chosen.
 fn expect_sound_choice(edit fleet: Fleet<Int>, handles: [Handle], changes: [Change]) -> Method {
   var chained = copy fleet
-  chained.stage(changes)
+  stage(changes, fleet.statuses, edit chained.batch, fleet.layout, edit chained.store)
   var regrouped = copy chained, rehearsed = copy chained.batch
   (transfers, staged) = (copy chained.batch, copy chained.store)
   by_chains = transfers.run_chains(edit chained.layout, edit chained.store)

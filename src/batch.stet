@@ -138,6 +138,24 @@ pub fn Batch.stage<Record: Plain>(
   store.set_group(handle, to)
 }
 
+// Adds a new courier without a chain. If its group has no room beside it, the courier waits in the
+// first group that has, and is staged to go on from there.
+pub inline fn Batch.admit<Record: Plain>(
+  edit self,
+  edit layout: Layout,
+  edit store: Store<Record>,
+  record: Record,
+  group: u32,
+  edit waiting_group: u32,
+) -> Handle {
+  if layout.has_room_beside(group) { return chain.admit(edit layout, edit store, record, group) }
+
+  while not layout.has_room_beside(waiting_group) { waiting_group += 1 }
+  handle = chain.admit(edit layout, edit store, record, waiting_group)
+  @stage(edit store, handle, group, proof_only(homes(layout, store)))
+  handle
+}
+
 // Drops the transfers that would leave a courier in its group. Nothing more can be staged after it.
 pub fn Batch.finish(edit self, directory: Directory, lies_in: Homes) {
   spec group_count = (old @rehearsal).group_count()
