@@ -6,11 +6,11 @@
 pub module
 
 import ./src/batch { Batch, Homes }
-import ./src/chain { homes }
+import ./src/chain { fills_span, homes, is_laid_out }
 import ./src/directory
 import ./src/layout { Layout }
 import ./src/regroup { Regrouper }
-import ./src/store { Store }
+import ./src/store { Store, is_last_of_id }
 
 // How many items ahead a batch asks for the memory that it's going to need.
 const lookahead = 12
@@ -82,10 +82,41 @@ pub type Fleet<Record: Plain> {
   batch: Batch,
   regrouper: Regrouper,
 }
+  claim @zones > 0 and @statuses > 0 and @layout.group_count() == @zones * @statuses
+  // Each courier has a slot in the span of the group that it was last given, and those fill the
+  // spans.
+  claim is_laid_out(@layout, @store) and homes(@layout, @store) == @store.directory.assignments()
+  claim @size == @store.size() and @store.has_enough_slots()
+  claim @batch.is_idle(@store.directory.capacity(), @layout.group_count())
+  claim @regrouper.is_idle(@layout)
+  // A handle finds its courier until that's removed, and then it never finds anyone again.
+  claim every pub method except [get] {
+    @zones == old @zones and @statuses == old @statuses and every handle: Handle {
+      (@has_removed(handle) or not (old self).has_removed(handle))
+        and (@has_issued(handle) or not (old self).has_issued(handle))
+    }
+  }
 
 // Allocates all the memory that the fleet will use. `blank` fills the empty slots, and is never
 // seen.
 pub fn Fleet.new(setup: Setup, blank: Record) -> Fleet<Record> fails SetupError {
+  spec groups = setup.zones * setup.statuses
+
+  claim never panics
+  claim succeeds
+    == (setup.zones > 0
+      and setup.statuses > 0
+      and setup.capacity >= 0
+      and setup.reserve >= 0
+      and max(groups, groups * setup.reserve + setup.capacity) < 1 << 32)
+  claim if succeeds {
+    result.zones == setup.zones
+      and result.statuses == setup.statuses
+      and result.size == 0
+      and result.room() == setup.capacity
+      and every handle: Handle { not result.has_issued(handle) }
+  }
+
   if setup.zones < 1 or setup.statuses < 1 { fail :no_groups }
   if setup.capacity < 0 or setup.reserve < 0 { fail :negative_size }
   group_count = u32.of(i128(setup.zones) * setup.statuses) else fail :too_large
@@ -107,8 +138,29 @@ pub fn Fleet.new(setup: Setup, blank: Record) -> Fleet<Record> fails SetupError 
 // not a copy. This starts to load it for a scan, so use `count` if you only want its size.
 pub fn Fleet.members(self, group: Group) -> [Courier<Record>] fails Refusal {
   claim never allocates
+  claim never panics
+  claim fails == not @has_group(group)
 
-  span = @layout.span(@number_of(group))
+  // The slice has each of the group's couriers once, with the record that its handle finds.
+  claim if succeeds {
+    result.all_distinct(courier => courier.handle)
+      and (every courier in result {
+        @group_of(courier.handle) == group and identical(@get(courier.handle), some(courier.record))
+      })
+      and every handle: Handle {
+        @group_of(handle) != group or result.any(courier => courier.handle == handle)
+      }
+  }
+
+  claim if succeeds { result.size == @count(group) }
+
+  number = @number_of(group)
+  proof {
+    fills_span(@layout, @store, number)
+    @finds_records()
+  }
+
+  span = @layout.span(number)
   found = @store.slots[span.start..span.end]
 
   // Small couriers share cache lines, so every third one is enough to ask for them all.
@@ -122,6 +174,9 @@ pub fn Fleet.members(self, group: Group) -> [Courier<Record>] fails Refusal {
 // Returns how many couriers are in a group, without loading any of them.
 pub fn Fleet.count(self, group: Group) -> Int fails Refusal {
   claim never allocates
+  claim never panics
+  claim fails == not @has_group(group)
+  claim if succeeds { result == @layout.size_of(number_for(group, @statuses)) }
 
   @layout.span(@number_of(group)).size()
 }
@@ -134,7 +189,10 @@ pub fn Fleet.get(self, handle: Handle) -> edit Record? {
 }
 
 pub fn Fleet.has(self, handle: Handle) -> Bool {
-  claim never allocates  // This covers `get` too, which can't have claims of its own.
+  // These cover `get` too, which can't have claims of its own.
+  claim never allocates
+  claim never panics
+  claim result == (@get(handle) is not none) and result == (@store.record_of(handle) is not none)
 
   @get(handle) is not none
 }
@@ -142,6 +200,9 @@ pub fn Fleet.has(self, handle: Handle) -> Bool {
 // Returns none if the courier has been removed.
 pub fn Fleet.group_of(self, handle: Handle) -> Group? {
   claim never allocates
+  claim never panics
+  claim (result is not none) == @has(handle)
+  claim result == group_for(@store.number_of(handle), @statuses)
 
   _ = try @store.find(handle)
   number = @store.group_of(handle)
@@ -151,24 +212,54 @@ pub fn Fleet.group_of(self, handle: Handle) -> Group? {
 // Adds a courier, and returns a handle that this fleet has never returned before.
 pub fn Fleet.add(edit self, record: Record, group: Group) -> Handle fails Refusal {
   claim never allocates
+  claim never panics
+  claim (fails :no_such_group) == not @has_group(group)
+  claim fails == (not @has_group(group) or (old self).room() == 0)
+  claim never fails :no_such_courier
   claim if fails { identical(self, old self) }
+  claim if succeeds {
+    @has_added(old self, result, Arrival { record, group })
+      and @size == old @size + 1
+      and @room() == (old self).room() - 1
+      and every other: Handle { other == result or @keeps(old self, other) }
+  }
 
   number = @number_of(group)
   if @store.directory.room() == 0 { fail :full }
+  handle = chain.admit(edit @layout, edit @store, record, number)
   @size += 1
-  chain.admit(edit @layout, edit @store, record, number)
+  proof {
+    @finds_records()
+    (old self).finds_records()
+  }
+
+  handle
 }
 
 // Removes a courier and returns its record, or returns none if it had already been removed.
 pub fn Fleet.remove(edit self, handle: Handle) -> Record? {
   claim never allocates
-  tested claim @get(handle) is none
+  claim never panics
+  claim @get(handle) is none
+  claim identical(result, (old self).get(handle))
   claim if result is none { identical(self, old self) }
+  claim if result is not none {
+    @has_removed(handle)
+      and @size == old @size - 1
+      and @room() == (old self).room() + Int(not is_last_of_id(handle))
+  }
+
+  claim every other: Handle { other == handle or @keeps(old self, other) }
 
   slot = try @store.find(handle)
   record = copy @store.slots[slot].record
   chain.dismiss(edit @layout, edit @store, slot)
   @size -= 1
+  proof {
+    @finds_records()
+    (old self).finds_records()
+  }
+
   record
 }
 
@@ -176,14 +267,36 @@ pub fn Fleet.remove(edit self, handle: Handle) -> Record? {
 // courier itself, and one record for each boundary between the two groups.
 pub fn Fleet.move(edit self, handle: Handle, group: Group) -> ignorable Int fails Refusal {
   claim never allocates
+  claim never panics
+  claim match (old self).refusal_of(Change { courier: handle, to: group }) {
+    some(reason) => fails given and given == reason
+    none => succeeds
+  }
+
   claim if fails { identical(self, old self) }
+  claim @keeps_records(old self)
+  claim if succeeds { @group_of(handle) == group }
+  claim every other: Handle { other == handle or @keeps(old self, other) }
+  claim if succeeds and (old self).group_of(handle) is some(from) {
+    result == @moves_since(old self)
+      and result <= @boundaries_between(from, group) + Int(@store.has_moved(old @store, handle))
+  }
+
+  claim if (old self).group_of(handle) == group { identical(self, old self) }
 
   to = @number_of(group)
   slot = @store.find(handle) else fail :no_such_courier
   from = @store.group_of(handle)
   if from == to { return 0 }
   @store.set_group(handle, to)
-  chain.transfer(edit @layout, edit @store, slot, from, to)
+  moves = chain.transfer(edit @layout, edit @store, slot, from, to)
+  prove homes(@layout, @store) == @store.directory.assignments()
+  proof {
+    @finds_records()
+    (old self).finds_records()
+  }
+
+  moves
 }
 
 // Makes a batch of changes, or none of them if any is refused. If a courier is named more than
@@ -191,26 +304,64 @@ pub fn Fleet.move(edit self, handle: Handle, group: Group) -> ignorable Int fail
 // moves.
 pub fn Fleet.apply(edit self, changes: [Change]) -> ignorable Outcome fails BadChange {
   claim never allocates
-  claim if fails { identical(self, old self) }
+  claim never panics
+  claim succeeds == changes.all(change => (old self).refusal_of(change) is none)
+  claim if fails bad {
+    (old self).is_first_refused(changes, bad) and identical(self, old self)
+  }
+
+  claim @keeps_records(old self)
+  claim if succeeds {
+    every handle: Handle {
+      @group_of(handle) == (last_given(changes, handle) else (old self).group_of(handle))
+    }
+  }
+
+  claim if succeeds and result.method is :regroup { result.moves == @moves_since(old self) }
 
   @check(changes)
   stage(changes, @statuses, edit @batch, @layout, edit @store)
-  carry_out(edit @batch, edit @regrouper, edit @layout, edit @store)
+  outcome = carry_out(edit @batch, edit @regrouper, edit @layout, edit @store)
+  proof {
+    @finds_records()
+    (old self).finds_records()
+  }
+
+  outcome
 }
 
 // Adds a batch of couriers, or none of them if any is refused. Their handles are in their groups'
 // slices. If many go to the same part of the array, this takes far fewer moves than `add` would.
 pub fn Fleet.add_all(edit self, arrivals: [Arrival<Record>]) -> ignorable Outcome fails BadChange {
   claim never allocates
+  claim never panics
+  claim succeeds
+    == (arrivals.size <= (old self).room() and arrivals.all(each => @has_group(each.group)))
+  claim if fails { identical(self, old self) }
+  claim if fails bad { (old self).is_first_turned_away(arrivals, bad) }
+  claim if succeeds {
+    @size == old @size + arrivals.size
+      and @room() == (old self).room() - arrivals.size
+      and any handles: List<Handle> { @has_added_all(old self, handles, arrivals) }
+  }
 
   for position, arrival in arrivals {
+    invariant position <= @room() and arrivals[..position].all(each => @has_group(each.group))
+
     _ = @checked_number_of(arrival.group, position)
     if position == @store.directory.room() { fail BadChange { position, reason: :full } }
   }
 
-  admit_all(arrivals, @statuses, edit @batch, edit @layout, edit @store)
+  _handles = admit_all(arrivals, @statuses, edit @batch, edit @layout, edit @store)
+  outcome = carry_out(edit @batch, edit @regrouper, edit @layout, edit @store)
   @size += arrivals.size
-  carry_out(edit @batch, edit @regrouper, edit @layout, edit @store)
+  proof {
+    @finds_records()
+    (old self).finds_records()
+  }
+
+  prove @has_added_all(old self, _handles, arrivals)
+  outcome
 }
 
 // Spreads the empty slots evenly between the groups again, and returns how many records changed
@@ -218,17 +369,41 @@ pub fn Fleet.add_all(edit self, arrivals: [Arrival<Record>]) -> ignorable Outcom
 // this makes them short again. No courier changes groups, or is moved more than once.
 pub fn Fleet.restore_reserves(edit self) -> ignorable Int {
   claim never allocates
+  claim never panics
+  claim @keeps_records(old self) and every handle: Handle { @keeps(old self, handle) }
+  claim result == @moves_since(old self)
 
   @batch.clear()
   _ = @regrouper.plan(@layout, @batch, @store)
-  @regrouper.run(@batch, edit @layout, edit @store)
+  moves = @regrouper.run(@batch, edit @layout, edit @store)
+  proof {
+    @finds_records()
+    (old self).finds_records()
+  }
+
+  moves
 }
 
 // A group's position among all the groups.
-fn Group.number(self, statuses: u32) -> u32 { u32(@zone) * statuses + u32(@status) }
+fn Group.number(self, statuses: u32) -> u32 {
+  proved require is_among(self, statuses, 1 << 32)
+  claim never panics
+  claim result == number_for(self, statuses) and group_for(result, statuses) == self
+
+  u32(@zone) * statuses + u32(@status)
+}
 
 // The same, for a group that may not exist.
 fn Fleet.number_of(self, group: Group) -> u32 fails Refusal {
+  claim never panics
+  claim if @has_group(group) { succeeds } else { fails :no_such_group }
+  claim if succeeds {
+    result < @layout.group_count()
+      and result == number_for(group, @statuses)
+      and group_for(result, @statuses) == group
+      and is_among(group, @statuses, @layout.group_count())
+  }
+
   if not (0 <= group.zone < @zones and 0 <= group.status < @statuses) { fail :no_such_group }
   group.number(@statuses)
 }
@@ -240,7 +415,15 @@ fn Fleet.checked_number_of(self, group: Group, position: Int) -> u32 fails BadCh
 
 // Staging a batch changes the directory, so all of its changes are checked first.
 fn Fleet.check(self, changes: [Change]) fails BadChange {
+  claim never panics
+  claim succeeds == changes.all(change => @refusal_of(change) is none)
+  claim if fails bad { @is_first_refused(changes, bad) }
+  claim if succeeds { are_checked(changes, @statuses, @layout, @store) }
+
   for position, change in changes {
+    invariant changes[..position].all(each => @refusal_of(each) is none)
+    invariant are_checked(changes[..position], @statuses, @layout, @store)
+
     if changes.get(position + 2 * lookahead) is some(later) { @store.prefetch_entry(later.courier) }
     if changes.get(position + lookahead) is some(later) { @store.prefetch_courier(later.courier) }
     _ = @checked_number_of(change.to, position)
@@ -257,9 +440,23 @@ fn stage<Record: Plain>(
   layout: Layout,
   edit store: Store<Record>,
 ) {
+  proved require is_laid_out(layout, store)
+    and homes(layout, store) == store.directory.assignments()
+  proved require batch.is_idle(store.directory.capacity(), layout.group_count())
+  proved require are_checked(changes, statuses, layout, store)
+  claim never panics
+  claim batch.is_ready(layout, store) and store.keeps_seats(old store)
+  claim has_staged(store, old store, changes, statuses)
+
   lies_in: Homes = proof_only(homes(layout, store))
   batch.clear()
   for position, change in changes {
+    invariant batch.is_staging(lies_in, store.directory, layout.group_count())
+    invariant store.keeps_seats(old store) and store.seats_everyone()
+    invariant has_staged(store, old store, changes[..position], statuses)
+
+    prove changes[..position + 1][..position] == changes[..position]
+    proof store.reads_handle(change.courier)
     if changes.get(position + 2 * lookahead) is some(later) { store.prefetch_entry(later.courier) }
     batch.stage(edit store, change.courier, change.to.number(statuses), lies_in)
   }
@@ -274,23 +471,73 @@ fn admit_all<Record: Plain>(
   edit batch: Batch,
   edit layout: Layout,
   edit store: Store<Record>,
-) {
+) -> ProofOnly<List<Handle>> {
+  proved require is_laid_out(layout, store)
+    and homes(layout, store) == store.directory.assignments()
+  proved require batch.is_idle(store.directory.capacity(), layout.group_count())
+  proved require store.has_enough_slots()
+    and arrivals.size <= store.directory.room()
+    and layout.group_count() > 0
+  proved require every arrival in arrivals {
+    is_among(arrival.group, statuses, layout.group_count())
+  }
+
+  claim never panics
+  claim batch.is_ready(layout, store) and layout.is_like(old layout)
+  claim store.size() == (old store).size() + arrivals.size
+  claim store.directory.room() == (old store).directory.room() - arrivals.size
+  claim result.size == arrivals.size and have_arrived(store, old store, result, arrivals, statuses)
+
   batch.clear()
   var waiting_group: u32 = 0
-  for arrival in arrivals {
+  spec var handles: List<Handle> = []
+  for position, arrival in arrivals {
+    invariant is_laid_out(layout, store)
+      and layout.is_like(old layout)
+      and layout.is_tight_before(waiting_group)
+    invariant batch.is_staging(homes(layout, store), store.directory, layout.group_count())
+    invariant store.size() == (old store).size() + position
+    invariant store.directory.room() == (old store).directory.room() - position
+    invariant handles.size == position
+      and have_arrived(store, old store, handles, arrivals, statuses)
+
+    spec earlier = store
     group = arrival.group.number(statuses)
-    _ = batch.admit(edit layout, edit store, arrival.record, group, edit waiting_group)
+    _handle = batch.admit(edit layout, edit store, arrival.record, group, edit waiting_group)
+    proof store.admits_one(earlier, _handle, arrival.record, group)
+    proof one_more_arrives(store, earlier, old store, handles, _handle, arrivals, statuses)
+    spec handles = handles + [_handle]
   }
 
   batch.finish(store.directory, proof_only(homes(layout, store)))
+  proof_only(handles)
 }
 
+// Carries out a batch in the way that's estimated to take fewer moves.
 fn carry_out<Record: Plain>(
   edit batch: Batch,
   edit regrouper: Regrouper,
   edit layout: Layout,
   edit store: Store<Record>,
 ) -> Outcome {
+  spec by_chains = (old batch).chain_estimate(old layout, old store)
+
+  proved require batch.is_ready(layout, store) and regrouper.is_idle(layout)
+  claim never panics
+  claim is_laid_out(layout, store) and homes(layout, store) == store.directory.assignments()
+  claim identical(store.roll(-1), (old store).roll(-1)) and store.keeps_groups(old store)
+  claim batch.is_idle(store.directory.capacity(), layout.group_count())
+    and regrouper.is_idle(layout)
+    and layout.is_like(old layout)
+
+  // Chains take their estimate, less at most two moves for each courier who changes groups. A
+  // regroup takes fewer moves than that estimate.
+  claim match result.method {
+    :chains => by_chains - 2 * batch.size <= result.moves <= by_chains
+    :regroup => result.moves < by_chains
+      and result.moves == store.seating(-1).moves_since((old store).seating(-1))
+  }
+
   // A regroup only runs once the chains have been estimated to take more moves than its plan.
   claim before Regrouper.run() {
     last Regrouper.plan returned planned and last Batch.chains_exceed(limit: planned) returned true
@@ -305,4 +552,197 @@ fn carry_out<Record: Plain>(
   }
 
   Outcome { method: :chains, moves: batch.run_chains(edit layout, edit store) }
+}
+
+// The claims above are written in terms of these definitions, which are never compiled.
+
+pub spec fn Fleet.has_group(self, group: Group) -> Bool {
+  0 <= group.zone < @zones and 0 <= group.status < @statuses
+}
+
+pub spec fn Fleet.boundaries_between(self, a: Group, b: Group) -> Int {
+  (number_for(a, @statuses) - number_for(b, @statuses)).abs()
+}
+
+// How many more couriers the fleet can take.
+pub spec fn Fleet.room(self) -> Int { @store.directory.room() }
+
+// Whether this is the handle of a courier who has been removed.
+pub spec fn Fleet.has_removed(self, handle: Handle) -> Bool {
+  claim if result { @get(handle) is none }
+
+  @store.has_removed(handle)
+}
+
+// Whether the fleet has ever given out this handle.
+pub spec fn Fleet.has_issued(self, handle: Handle) -> Bool { @has(handle) or @has_removed(handle) }
+
+// Whether a handle finds the same record, in the same group, as it did earlier.
+pub spec fn Fleet.keeps(self, earlier: Fleet<Record>, handle: Handle) -> Bool {
+  identical(@get(handle), earlier.get(handle)) and @group_of(handle) == earlier.group_of(handle)
+}
+
+// Whether nobody has come or gone, and every handle finds the same record as it did earlier.
+pub spec fn Fleet.keeps_records(self, earlier: Fleet<Record>) -> Bool {
+  @size == earlier.size
+    and @room() == earlier.room()
+    and every handle: Handle { identical(@get(handle), earlier.get(handle)) }
+}
+
+// How many couriers are in other slots than they were earlier.
+pub spec fn Fleet.moves_since(self, earlier: Fleet<Record>) -> Int {
+  @store.seating(-1).moves_since(earlier.store.seating(-1))
+}
+
+// Whether a handle is a new one, and finds this arrival.
+pub spec fn Fleet.has_added(
+  self,
+  earlier: Fleet<Record>,
+  handle: Handle,
+  arrival: Arrival<Record>,
+) -> Bool {
+  not earlier.has_issued(handle)
+    and identical(@get(handle), some(arrival.record))
+    and @group_of(handle) == arrival.group
+}
+
+// Whether each arrival has a new handle of its own, and every other handle finds what it did.
+pub spec fn Fleet.has_added_all(
+  self,
+  earlier: Fleet<Record>,
+  handles: [Handle],
+  arrivals: [Arrival<Record>],
+) -> Bool {
+  handles.size == arrivals.size
+    and handles.all_distinct(handle => handle)
+    and (every at, handle in handles { @has_added(earlier, handle, arrivals[at]) })
+    and every other: Handle { handles.has(other) or @keeps(earlier, other) }
+}
+
+pub spec fn Fleet.refusal_of(self, change: Change) -> Refusal? {
+  if not @has_group(change.to) { return :no_such_group }
+  if @has(change.courier) { none } else { :no_such_courier }
+}
+
+pub spec fn Fleet.is_first_refused(self, changes: [Change], bad: BadChange) -> Bool {
+  0 <= bad.position < changes.size
+    and @refusal_of(changes[bad.position]) == bad.reason
+    and changes[..bad.position].all(change => @refusal_of(change) is none)
+}
+
+pub spec fn Fleet.is_first_turned_away(self, arrivals: [Arrival<Record>], bad: BadChange) -> Bool {
+  0 <= bad.position < arrivals.size
+    and bad.position <= @room()
+    and arrivals[..bad.position].all(arrival => @has_group(arrival.group))
+    and if @has_group(arrivals[bad.position].group) {
+      bad.reason is :full and bad.position == @room()
+    } else {
+      bad.reason is :no_such_group
+    }
+}
+
+// The group in the last of the changes that names a courier.
+pub spec fn last_given(changes: [Change], handle: Handle) -> Group? {
+  last = try changes.last()
+  if last.courier == handle { last.to } else { last_given(changes[..changes.size - 1], handle) }
+}
+
+// The rest is only for the proofs.
+
+spec fn number_for(group: Group, statuses: Int) -> Int {
+  opaque
+  group.zone * statuses + group.status
+}
+
+spec fn group_for(number: Int, statuses: Int) -> Group? {
+  opaque
+
+  claim (result is not none) == (0 <= number < 1 << 32 and statuses > 0)
+  claim if result is some(group) { number_for(group, statuses) == number }
+
+  if 0 <= number < 1 << 32 and statuses > 0 {
+    Group { zone: number / statuses, status: number % statuses }
+  } else {
+    none
+  }
+}
+
+// Whether a group is one of the first `count`.
+spec fn is_among(group: Group, statuses: Int, count: Int) -> Bool {
+  group.zone >= 0 and 0 <= group.status < statuses and number_for(group, statuses) < count
+}
+
+spec fn are_checked<Record: Plain>(
+  changes: [Change],
+  statuses: Int,
+  layout: Layout,
+  store: Store<Record>,
+) -> Bool {
+  every change in changes {
+    is_among(change.to, statuses, layout.group_count())
+      and store.record_of(change.courier) is not none
+  }
+}
+
+// Whether the directory has each courier's last change.
+spec fn has_staged<Record: Plain>(
+  store: Store<Record>,
+  earlier: Store<Record>,
+  changes: [Change],
+  statuses: Int,
+) -> Bool {
+  every handle: Handle {
+    group_for(store.number_of(handle), statuses)
+      == (last_given(changes, handle) else group_for(earlier.number_of(handle), statuses))
+  }
+}
+
+// Whether these new handles find the first few arrivals, and nothing else has changed.
+spec fn have_arrived<Record: Plain>(
+  store: Store<Record>,
+  earlier: Store<Record>,
+  handles: [Handle],
+  arrivals: [Arrival<Record>],
+  statuses: Int,
+) -> Bool {
+  handles.size <= arrivals.size
+    and handles.all_distinct(handle => handle)
+    and (every at, handle in handles {
+      earlier.record_of(handle) is none
+        and not earlier.has_removed(handle)
+        and identical(store.record_of(handle), some(arrivals[at].record))
+        and group_for(store.number_of(handle), statuses) == arrivals[at].group
+    })
+    and every other: Handle {
+      store.has_removed(other) == earlier.has_removed(other)
+        and (handles.has(other) or store.keeps(earlier, other))
+    }
+}
+
+proof fn one_more_arrives<Record: Plain>(
+  store: Store<Record>,
+  earlier: Store<Record>,
+  start: Store<Record>,
+  handles: [Handle],
+  handle: Handle,
+  arrivals: [Arrival<Record>],
+  statuses: Int,
+) {
+  require handles.size < arrivals.size and have_arrived(earlier, start, handles, arrivals, statuses)
+  require earlier.record_of(handle) is none and not earlier.has_removed(handle)
+  require identical(store.record_of(handle), some(arrivals[handles.size].record))
+  require group_for(store.number_of(handle), statuses) == arrivals[handles.size].group
+  require every other: Handle {
+    store.has_removed(other) == earlier.has_removed(other)
+      and (other == handle or store.keeps(earlier, other))
+  }
+
+  claim have_arrived(store, start, handles + [handle], arrivals, statuses)
+
+  prove not handles.has(handle)
+}
+
+// `get` can't have claims, so this says what it returns.
+proof fn Fleet.finds_records(self) {
+  claim every handle: Handle { identical(@get(handle), @store.record_of(handle)) }
 }

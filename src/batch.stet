@@ -1,6 +1,6 @@
 // Boils a batch's changes down to one transfer for each courier who ends up in another group,
 // estimates what making those one at a time would cost, and makes them that way.
-import ./chain { homes, is_laid_out }
+import ./chain { has_room_for_one, homes, is_laid_out }
 import ./directory { Directory, Handle }
 import ./group_list { GroupList }
 import ./layout { Layout, side_facing }
@@ -102,7 +102,12 @@ pub inline fn Batch.transfer(self, at: Int, directory: Directory) -> Transfer {
   Transfer { slot: directory.slot(id), from: @origins.at(at), to: directory.group(id) }
 }
 
-pub fn Batch.clear(edit self) { @size = 0 }
+// Starts a batch, which has no trips since everyone is in the right group.
+pub fn Batch.clear(edit self) {
+  claim @trips() == []
+
+  @size = 0
+}
 
 // Gives a courier its new group, in place of any earlier change for it. The courier is then in the
 // wrong slot until the batch is carried out.
@@ -148,11 +153,31 @@ pub inline fn Batch.admit<Record: Plain>(
   group: u32,
   edit waiting_group: u32,
 ) -> Handle {
+  proved require is_laid_out(layout, store) and group < layout.group_count()
+  proved require @is_staging(homes(layout, store), store.directory, layout.group_count())
+  proved require store.has_enough_slots() and store.directory.room() > 0
+  proved require layout.is_tight_before(waiting_group)
+  claim never panics
+  claim is_laid_out(layout, store) and layout.is_like(old layout)
+  claim @is_staging(homes(layout, store), store.directory, layout.group_count())
+  claim store.has_admitted(old store, result, record, group)
+    and store.size() == (old store).size() + 1
+  claim layout.is_tight_before(waiting_group)
+
   if layout.has_room_beside(group) { return chain.admit(edit layout, edit store, record, group) }
 
-  while not layout.has_room_beside(waiting_group) { waiting_group += 1 }
+  proof has_room_for_one(layout, store)
+  while not layout.has_room_beside(waiting_group) {
+    invariant layout.is_tight_before(waiting_group)
+
+    waiting_group += 1
+  }
+
   handle = chain.admit(edit layout, edit store, record, waiting_group)
+  prove @is_staging(homes(layout, store), store.directory, layout.group_count())
   @stage(edit store, handle, group, proof_only(homes(layout, store)))
+  prove store.directory.assignments()
+    == (old store).directory.assignments().with_item_at(handle.id, group)
   handle
 }
 

@@ -2,7 +2,7 @@
 // match.
 import ./directory { Handle }
 import ./layout { Layout, Side, side_facing }
-import ./seating { Seating }
+import ./seating { Seating, counts_match }
 import ./store { Lifted, Store }
 
 // How many groups ahead a chain asks for the record that it's going to move.
@@ -20,6 +20,57 @@ pub spec fn homes<Record: Plain>(layout: Layout, store: Store<Record>) -> [Int] 
   store.seating(-1).homes(layout)
 }
 
+// While there's a free id, there's an empty slot.
+pub proof fn has_room_for_one<Record: Plain>(layout: Layout, store: Store<Record>) {
+  require is_laid_out(layout, store) and store.has_enough_slots() and store.directory.room() > 0
+  claim layout.has_room()
+
+  counts_match(
+    homes(layout, store),
+    home => home >= 0,
+    store.directory.assignments(),
+    group => group >= 0,
+  )
+  store.seating(-1).leaves_room(layout)
+}
+
+// A group's span has each of its couriers once, under the handle that finds it, and has no others.
+pub proof fn fills_span<Record: Plain>(layout: Layout, store: Store<Record>, group: Int) {
+  spec found = store.slots[layout.start_of(group)..layout.end_of(group)]
+
+  require is_laid_out(layout, store) and homes(layout, store) == store.directory.assignments()
+  require 0 <= group < layout.group_count()
+
+  claim every courier in found {
+    store.number_of(courier.handle) == group
+      and identical(store.record_of(courier.handle), some(courier.record))
+  }
+
+  claim found.all_distinct(courier => courier.handle)
+  claim every handle: Handle {
+    store.number_of(handle) != group or found.any(courier => courier.handle == handle)
+  }
+
+  (start, seating) = (layout.start_of(group), store.seating(-1))
+  prove every at, courier in found {
+    seating.seats.get(courier.handle.id) == start + at
+      and store.number_of(courier.handle) == group
+      and identical(store.record_of(courier.handle), some(courier.record))
+  } by {
+    prove layout.owner(start + at) == group
+    store.reads_slot(-1, start + at)
+  }
+
+  prove every handle: Handle {
+    if store.number_of(handle) == group { found.any(courier => courier.handle == handle) }
+  } by {
+    store.reads_id(-1, handle.id)
+    slot = seating.seats[handle.id]
+    store.reads_slot(-1, slot)
+    prove found[slot - start].handle == handle
+  }
+}
+
 // Puts a new courier in a group.
 pub fn admit<Record: Plain>(
   edit layout: Layout,
@@ -28,15 +79,17 @@ pub fn admit<Record: Plain>(
   group: u32,
 ) -> Handle {
   proved require is_laid_out(layout, store) and group < layout.group_count()
-  proved require layout.has_room() and store.directory.room() > 0
+  proved require store.has_enough_slots() and store.directory.room() > 0
   claim never panics
   claim is_laid_out(layout, store) and layout.is_like(old layout)
   claim store.has_admitted(old store, result, record, group)
+  claim store.size() == (old store).size() + 1
   claim homes(layout, store) == homes(old layout, old store).with_item_at(result.id, group)
   claim every gap in 0..layout.group_count() + 1 {
     layout.room_in(gap) <= (old layout).room_in(gap)
   }
 
+  proof has_room_for_one(layout, store)
   (slot, _) = open_slot(edit layout, edit store, group, lifted: proof_only(-1))
   store.admit(record, slot, group)
 }
@@ -50,6 +103,7 @@ pub fn dismiss<Record: Plain>(edit layout: Layout, edit store: Store<Record>, sl
   claim never panics
   claim is_laid_out(layout, store) and layout.is_like(old layout)
   claim store.has_dismissed(old store, leaving)
+  claim store.size() == (old store).size() - 1
   claim homes(layout, store) == store.directory.assignments()
 
   proof store.reads_slot(-1, slot)

@@ -36,7 +36,7 @@ pub type Layout {
   open_gaps: Marks,  // The gaps that aren't empty.
 }
   claim 2 <= @edges.size <= 1 << 33 and @edges.size % 2 == 0 and @edges[0] == 0
-  claim @open_gaps.limit() == (@edges.size / 2).round_up(64)
+  claim @edges.size / 2 <= @open_gaps.limit() < @edges.size / 2 + 64
   claim rise(@edges)
   claim marks_open_gaps(@open_gaps, @edges)
 
@@ -130,6 +130,11 @@ pub spec fn Layout.is_nearest(self, gap: Int, group: Int) -> Bool {
   @room_in(gap) > 0 and every other in 0..@group_count() + 1 {
     if groups_between(group, other) < groups_between(group, gap) { @room_in(other) == 0 }
   }
+}
+
+// Whether a group exists, and none of those in front of it has room beside it.
+pub spec fn Layout.is_tight_before(self, group: Int) -> Bool {
+  group < @group_count() and (group == 0 or every gap in 0..group + 1 { @room_in(gap) <= 0 })
 }
 
 // Whether there are no gaps between the groups from `first` to `last`.

@@ -91,6 +91,35 @@ pub spec fn Store.record_of(self, handle: Handle) -> Record? {
   if standing.generation == handle.generation { standing.record } else { none }
 }
 
+// The group that a handle's courier was last given, or -1 if it finds nobody.
+pub spec fn Store.number_of(self, handle: Handle) -> Int {
+  if @record_of(handle) is none { -1 } else { @directory.assignments()[handle.id] }
+}
+
+// Whether a handle's id has moved on to a later generation.
+pub spec fn Store.has_removed(self, handle: Handle) -> Bool {
+  @roll(-1).get(handle.id) is some(standing) and handle.generation < standing.generation
+}
+
+// Whether a handle finds just what it did earlier.
+pub spec fn Store.keeps(self, earlier: Store<Record>, handle: Handle) -> Bool {
+  identical(@record_of(handle), earlier.record_of(handle))
+    and @number_of(handle) == earlier.number_of(handle)
+}
+
+pub spec fn Store.has_moved(self, earlier: Store<Record>, handle: Handle) -> Bool {
+  @seating(-1).has_moved(earlier.seating(-1), handle.id)
+}
+
+// Whether removing this courier retires its id.
+pub spec fn is_last_of_id(handle: Handle) -> Bool { handle.generation + 1 == last_generation }
+
+// How many couriers there are.
+pub spec fn Store.size(self) -> Int { @directory.assignments().count(group => group >= 0) }
+
+// Whether the array has a slot for each id that's in use or free.
+pub spec fn Store.has_enough_slots(self) -> Bool { @size() + @directory.room() <= @slots.size }
+
 pub spec fn Store.seats_everyone(self) -> Bool {
   @slots.size < 1 << 32 and every id, group in @directory.assignments() {
     (group >= 0) == (@seating(-1).seats[id] >= 0)
@@ -146,14 +175,45 @@ pub spec fn Store.has_dismissed(self, earlier: Store<Record>, handle: Handle) ->
     )
 }
 
+// Whether the same couriers are in the same slots as earlier, though maybe bound for other groups.
+pub spec fn Store.keeps_seats(self, earlier: Store<Record>) -> Bool {
+  @seating(-1) == earlier.seating(-1)
+    and identical(@roll(-1), earlier.roll(-1))
+    and @size() == earlier.size()
+    and @directory.room() == earlier.directory.room()
+    and @directory.group_limit() == earlier.directory.group_limit()
+}
+
 // Whether this is an earlier store, but for the group that the directory has for one courier.
 pub spec fn Store.has_reassigned(self, earlier: Store<Record>, handle: Handle, group: Int) -> Bool {
   earlier.directory.is_in_use(handle.id)
     and @directory.assignments() == earlier.directory.assignments().with_item_at(handle.id, group)
-    and @directory.room() == earlier.directory.room()
-    and @directory.group_limit() == earlier.directory.group_limit()
-    and @seating(-1) == earlier.seating(-1)
-    and identical(@roll(-1), earlier.roll(-1))
+    and @keeps_seats(earlier)
+}
+
+// What an admission does for each handle.
+pub proof fn Store.admits_one(
+  self,
+  earlier: Store<Record>,
+  handle: Handle,
+  record: Record,
+  group: Int,
+) {
+  require @has_admitted(earlier, handle, record, group)
+  claim earlier.record_of(handle) is none and not earlier.has_removed(handle)
+  claim identical(@record_of(handle), some(record)) and @number_of(handle) == group
+  claim every other: Handle {
+    @has_removed(other) == earlier.has_removed(other)
+      and (other == handle or @keeps(earlier, other))
+  }
+}
+
+// A handle that finds a record has an id that's in use.
+pub proof fn Store.reads_handle(self, handle: Handle) {
+  require @record_of(handle) is not none
+  claim @directory.is_in_use(handle.id)
+
+  @reads_id(-1, handle.id)
 }
 
 // What the models say about a slot that has a courier.
@@ -217,6 +277,10 @@ pub fn Store.new(capacity: u32, group_count: u32, slot_count: u32, blank: Record
   claim result.slots.size == slot_count and group_count <= result.directory.group_limit()
   claim result.directory.capacity() == capacity and result.directory.room() == capacity
   claim every group in result.directory.assignments() { group == -1 }
+  claim every handle: Handle {
+    result.record_of(handle) is none and not result.has_removed(handle)
+  }
+
   claim every slot in result.seating(-1).seats { slot == -1 }
 
   Store {
@@ -231,7 +295,8 @@ pub fn Store.find(self, handle: Handle) -> u32? {
   claim never panics
   claim (result is not none) == (@record_of(handle) is not none)
   claim if result is some(slot) {
-    @seating(-1).seats.get(handle.id) == slot
+    @directory.is_in_use(handle.id)
+      and @seating(-1).seats.get(handle.id) == slot
       and @slots[slot].handle == handle
       and identical(@record_of(handle), some(@slots[slot].record))
   }
