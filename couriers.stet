@@ -103,6 +103,7 @@ pub fn Fleet.new(setup: Setup, blank: Record) -> Fleet<Record> fails SetupError 
   spec groups = setup.zones * setup.statuses
 
   claim never panics
+  claim terminates
   claim succeeds
     == (setup.zones > 0
       and setup.statuses > 0
@@ -139,6 +140,7 @@ pub fn Fleet.new(setup: Setup, blank: Record) -> Fleet<Record> fails SetupError 
 pub fn Fleet.members(self, group: Group) -> [Courier<Record>] fails Refusal {
   claim never allocates
   claim never panics
+  claim terminates
   claim fails == not @has_group(group)
 
   // The slice has each of the group's couriers once, with the record that its handle finds.
@@ -175,6 +177,7 @@ pub fn Fleet.members(self, group: Group) -> [Courier<Record>] fails Refusal {
 pub fn Fleet.count(self, group: Group) -> Int fails Refusal {
   claim never allocates
   claim never panics
+  claim terminates
   claim fails == not @has_group(group)
   claim if succeeds { result == @layout.size_of(number_for(group, @statuses)) }
 
@@ -192,6 +195,7 @@ pub fn Fleet.has(self, handle: Handle) -> Bool {
   // These cover `get` too, which can't have claims of its own.
   claim never allocates
   claim never panics
+  claim terminates
   claim result == (@get(handle) is not none) and result == (@store.record_of(handle) is not none)
 
   @get(handle) is not none
@@ -201,6 +205,7 @@ pub fn Fleet.has(self, handle: Handle) -> Bool {
 pub fn Fleet.group_of(self, handle: Handle) -> Group? {
   claim never allocates
   claim never panics
+  claim terminates
   claim (result is not none) == @has(handle)
   claim result == group_for(@store.number_of(handle), @statuses)
 
@@ -213,6 +218,7 @@ pub fn Fleet.group_of(self, handle: Handle) -> Group? {
 pub fn Fleet.add(edit self, record: Record, group: Group) -> Handle fails Refusal {
   claim never allocates
   claim never panics
+  claim terminates
   claim (fails :no_such_group) == not @has_group(group)
   claim fails == (not @has_group(group) or (old self).room() == 0)
   claim never fails :no_such_courier
@@ -240,6 +246,7 @@ pub fn Fleet.add(edit self, record: Record, group: Group) -> Handle fails Refusa
 pub fn Fleet.remove(edit self, handle: Handle) -> Record? {
   claim never allocates
   claim never panics
+  claim terminates
   claim @get(handle) is none
   claim identical(result, (old self).get(handle))
   claim if result is none { identical(self, old self) }
@@ -268,6 +275,7 @@ pub fn Fleet.remove(edit self, handle: Handle) -> Record? {
 pub fn Fleet.move(edit self, handle: Handle, group: Group) -> ignorable Int fails Refusal {
   claim never allocates
   claim never panics
+  claim terminates
   claim match (old self).refusal_of(Change { courier: handle, to: group }) {
     some(reason) => fails given and given == reason
     none => succeeds
@@ -305,6 +313,7 @@ pub fn Fleet.move(edit self, handle: Handle, group: Group) -> ignorable Int fail
 pub fn Fleet.apply(edit self, changes: [Change]) -> ignorable Outcome fails BadChange {
   claim never allocates
   claim never panics
+  claim terminates
   claim succeeds == changes.all(change => (old self).refusal_of(change) is none)
   claim if fails bad {
     (old self).is_first_refused(changes, bad) and identical(self, old self)
@@ -335,6 +344,7 @@ pub fn Fleet.apply(edit self, changes: [Change]) -> ignorable Outcome fails BadC
 pub fn Fleet.add_all(edit self, arrivals: [Arrival<Record>]) -> ignorable Outcome fails BadChange {
   claim never allocates
   claim never panics
+  claim terminates
   claim succeeds
     == (arrivals.size <= (old self).room() and arrivals.all(each => @has_group(each.group)))
   claim if fails { identical(self, old self) }
@@ -370,6 +380,7 @@ pub fn Fleet.add_all(edit self, arrivals: [Arrival<Record>]) -> ignorable Outcom
 pub fn Fleet.restore_reserves(edit self) -> ignorable Int {
   claim never allocates
   claim never panics
+  claim terminates
   claim @keeps_records(old self) and every handle: Handle { @keeps(old self, handle) }
   claim result == @moves_since(old self)
 

@@ -158,6 +158,7 @@ pub inline fn Batch.admit<Record: Plain>(
   proved require store.has_enough_slots() and store.directory.room() > 0
   proved require layout.is_tight_before(waiting_group)
   claim never panics
+  claim terminates
   claim is_laid_out(layout, store) and layout.is_like(old layout)
   claim @is_staging(homes(layout, store), store.directory, layout.group_count())
   claim store.has_admitted(old store, result, record, group)
@@ -169,6 +170,7 @@ pub inline fn Batch.admit<Record: Plain>(
   proof has_room_for_one(layout, store)
   while not layout.has_room_beside(waiting_group) {
     invariant layout.is_tight_before(waiting_group)
+    decreases layout.group_count() - waiting_group
 
     waiting_group += 1
   }

@@ -416,6 +416,7 @@ pub fn Layout.moves_between(self, gap: u32, group: u32) -> Int {
 fn Layout.distance_to_room(self, group: u32) -> Int {
   proved require group < @group_count() and @has_room()
   claim never panics
+  claim terminates
   claim 0 <= result < @group_count()
   claim @room_in(group - result) > 0 or @room_in(group + 1 + result) > 0
   claim every gap in group + 1 - result..group + 1 + result { @room_in(gap) == 0 }

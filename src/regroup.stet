@@ -243,6 +243,7 @@ pub fn Regrouper.run<Record: Plain>(
 
   proved require @is_idle(layout) and batch.is_ready(layout, store) and @has_plan_for(groups)
   claim never panics
+  claim terminates
   claim @is_idle(layout) and layout.is_like(old layout)
   claim is_laid_out(layout, store) and homes(layout, store) == groups
   claim identical(store.roll(-1), (old store).roll(-1)) and store.keeps_groups(old store)
@@ -256,6 +257,7 @@ pub fn Regrouper.run<Record: Plain>(
     invariant identical(store.roll(-1), (old store).roll(-1)) and store.keeps_groups(old store)
     invariant moves == store.seating(-1).moves_since(start)
     invariant every earlier in 0..from { not @evicted.is_marked(earlier) }
+    decreases @evicted.limit() - from
 
     moves += @carry_from(slot, edit store, proof_only(start))
     from = slot + 1
@@ -423,6 +425,7 @@ fn Regrouper.carry_from<Record: Plain>(
   proved require @has_plan_for(groups) and @evicted.is_marked(first)
   proved require every group in groups { group < @cursors.size }
   claim never panics
+  claim terminates
   claim @is_under_way(store.seating(-1), start, groups) and store.seats_everyone()
   claim identical(store.roll(-1), (old store).roll(-1)) and store.keeps_groups(old store)
   claim result == store.seating(-1).moves_since(start) - earlier_moves
@@ -452,6 +455,8 @@ fn Regrouper.carry_from<Record: Plain>(
     invariant every slot in 0..@evicted.limit() {
       not @evicted.is_marked(slot) or slot != first and (old @evicted).is_marked(slot)
     }
+
+    decreases seating.seats.size - moves
 
     spec before = seating
     proof @finds_slot(seating, start, groups, id)
