@@ -207,6 +207,7 @@ pub fn Fleet.group_of(self, handle: Handle) -> Group? {
   claim never panics
   claim terminates
   claim (result is not none) == @has(handle)
+  claim if result is some(group) { @has_group(group) }
   claim result == group_for(@store.number_of(handle), @statuses)
 
   _ = try @store.find(handle)
@@ -314,6 +315,7 @@ pub fn Fleet.apply(edit self, changes: [Change]) -> ignorable Outcome fails BadC
   claim never allocates
   claim never panics
   claim terminates
+  claim never uses Regrouper.run except [carry_out]
   claim succeeds == changes.all(change => (old self).refusal_of(change) is none)
   claim if fails bad {
     (old self).is_first_refused(changes, bad) and identical(self, old self)
@@ -345,6 +347,7 @@ pub fn Fleet.add_all(edit self, arrivals: [Arrival<Record>]) -> ignorable Outcom
   claim never allocates
   claim never panics
   claim terminates
+  claim never uses Regrouper.run except [carry_out]
   claim succeeds
     == (arrivals.size <= (old self).room() and arrivals.all(each => @has_group(each.group)))
   claim if fails { identical(self, old self) }
@@ -383,6 +386,7 @@ pub fn Fleet.restore_reserves(edit self) -> ignorable Int {
   claim terminates
   claim @keeps_records(old self) and every handle: Handle { @keeps(old self, handle) }
   claim result == @moves_since(old self)
+  claim @layout.is_even()
 
   @batch.clear()
   _ = @regrouper.plan(@layout, @batch, @store)
@@ -541,12 +545,14 @@ fn carry_out<Record: Plain>(
     and regrouper.is_idle(layout)
     and layout.is_like(old layout)
 
-  // Chains take their estimate, less at most two moves for each courier who changes groups. A
-  // regroup takes fewer moves than that estimate.
+  // Each way takes at most its estimate, and falls short of it by at most two moves, or one, for
+  // each courier who changes groups. A regroup's estimate has to be the lower for it to be chosen.
   claim match result.method {
     :chains => by_chains - 2 * batch.size <= result.moves <= by_chains
-    :regroup => result.moves < by_chains
+    :regroup => result.moves <= regrouper.estimate(old layout, old store) < by_chains
+      and result.moves >= regrouper.estimate(old layout, old store) - batch.size
       and result.moves == store.seating(-1).moves_since((old store).seating(-1))
+      and layout.is_even()
   }
 
   // A regroup only runs once the chains have been estimated to take more moves than its plan.

@@ -137,6 +137,20 @@ pub spec fn Layout.is_tight_before(self, group: Int) -> Bool {
   group < @group_count() and (group == 0 or every gap in 0..group + 1 { @room_in(gap) <= 0 })
 }
 
+// Whether the gaps' sizes differ by at most one slot.
+pub spec fn Layout.is_even(self) -> Bool {
+  opaque
+  every gap in 0..@group_count() + 1 {
+    every other in 0..@group_count() + 1 { @room_in(gap) <= @room_in(other) + 1 }
+  }
+}
+
+// Shares that are rounded down from a running total differ by at most one.
+proof fn shares_evenly(total: Int, count: Int, at: Int) {
+  require total >= 0 and count > 0 and at >= 0
+  claim total / count <= total * (at + 1) / count - total * at / count <= total / count + 1
+}
+
 // Whether there are no gaps between the groups from `first` to `last`.
 pub spec fn Layout.is_packed(self, first: Int, last: Int) -> Bool {
   every group in first..last { @end_of(group) == @start_of(group + 1) }
@@ -215,10 +229,11 @@ pub fn Layout.spread(edit self, sizes: [u32]) {
   require sizes.size == @group_count()
   proved require sizes.sum() <= @slot_count()
   claim never panics
-  claim @is_like(old self)
+  claim @is_like(old self) and @is_even()
   claim every group, size in sizes { @size_of(group) == size }
 
   spare = u64(@edges[@edges.size - 1] - sizes.sum())
+  spec share = spare / (sizes.size + 1)
   var filled: u32 = 0
   for group, size in sizes {
     invariant @edges.size == old @edges.size and @edges[0] == 0
@@ -230,12 +245,19 @@ pub fn Layout.spread(edit self, sizes: [u32]) {
     }
 
     invariant every done in 0..group { @edges[2 * done + 2] == @edges[2 * done + 1] + sizes[done] }
+    invariant every gap in 0..group { share <= @edges[2 * gap + 1] - @edges[2 * gap] <= share + 1 }
 
     prove spare * group / (sizes.size + 1) <= spare * (group + 1) / (sizes.size + 1) <= spare
+    proof shares_evenly(spare, sizes.size + 1, group)
     prove filled + size <= sizes.sum()
     start = filled + u32(spare * u64(group + 1) / u64(sizes.size + 1))
     (@edges[2 * group + 1], @edges[2 * group + 2]) = (start, start + size)
     filled += size
+  }
+
+  proof shares_evenly(spare, sizes.size + 1, sizes.size)
+  prove every gap in 0..sizes.size + 1 {
+    share <= @edges[2 * gap + 1] - @edges[2 * gap] <= share + 1
   }
 
   for gap in 0..sizes.size + 1 {
@@ -251,6 +273,8 @@ pub fn Layout.spread(edit self, sizes: [u32]) {
 
     @open_gaps.set(u32(gap), @edges[2 * gap] < @edges[2 * gap + 1])
   }
+
+  prove every gap in 0..sizes.size + 1 { @room_in(gap) == @edges[2 * gap + 1] - @edges[2 * gap] }
 }
 
 pub fn Layout.copy_from(edit self, other: Layout) {

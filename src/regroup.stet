@@ -28,9 +28,9 @@ pub spec fn Regrouper.is_idle(self, layout: Layout) -> Bool {
   @planned.is_like(layout) and @evicted.is_clear() and @unsettled.is_clear()
 }
 
-// Whether each of the plan's spans is as large as its group is going to be.
+// Whether each of the plan's spans is as large as its group is going to be, with even gaps.
 pub spec fn Regrouper.has_plan_for(self, groups: [Int]) -> Bool {
-  are_sizes(@planned.shape().sizes, groups)
+  are_sizes(@planned.shape().sizes, groups) and @planned.is_even()
 }
 
 // The estimate of a regroup's moves: the couriers who change groups, or whose slot leaves their
@@ -244,7 +244,7 @@ pub fn Regrouper.run<Record: Plain>(
   proved require @is_idle(layout) and batch.is_ready(layout, store) and @has_plan_for(groups)
   claim never panics
   claim terminates
-  claim @is_idle(layout) and layout.is_like(old layout)
+  claim @is_idle(layout) and layout.is_like(old layout) and layout.is_even()
   claim is_laid_out(layout, store) and homes(layout, store) == groups
   claim identical(store.roll(-1), (old store).roll(-1)) and store.keeps_groups(old store)
   claim result == store.seating(-1).moves_since(start)
