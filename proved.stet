@@ -1,0 +1,116 @@
+// Laws about several calls, in a caller's terms. Each is a function that makes those calls. This
+// file has no "pub module" line, so the package's users can't import it.
+import ./couriers { Arrival, Change, Courier, Fleet, Group, Handle }
+
+// Anything that a caller can do to a fleet.
+pub type Call =
+  | add(Int, Group)
+  | add_all(List<Arrival<Int>>)
+  | remove(Handle)
+  | move(Handle, Group)
+  | apply(List<Change>)
+  | set_record(Handle, Int)
+  | restore_reserves
+
+// Editing a record through its handle changes that record, and nothing else that a caller can see.
+pub fn set_record(edit fleet: Fleet<Int>, handle: Handle, wanted: Int) {
+  claim never panics
+  claim fleet.get(handle) == if (old fleet).has(handle) { some(wanted) } else { none }
+  claim every other: Handle {
+    (other == handle or fleet.get(other) == (old fleet).get(other))
+      and fleet.group_of(other) == (old fleet).group_of(other)
+      and fleet.has_removed(other) == (old fleet).has_removed(other)
+  }
+
+  if edit fleet.get(handle) is some(record) { record = wanted }
+}
+
+// A removed courier's handle never finds anyone again, whatever calls come later.
+pub fn remove_then_call(edit fleet: Fleet<Int>, handle: Handle, calls: [Call]) {
+  claim if (old fleet).has(handle) { fleet.get(handle) is none and fleet.group_of(handle) is none }
+
+  if fleet.remove(handle) is none { return }
+  for call in calls {
+    invariant fleet.has_removed(handle)
+
+    make(edit fleet, call)
+  }
+}
+
+// No courier is lost or damaged. Whatever calls are made, its handle finds its record, until one
+// removes or edits it.
+pub fn call_others(edit fleet: Fleet<Int>, handle: Handle, calls: [Call]) {
+  claim if (old fleet).has(handle) { fleet.get(handle) == (old fleet).get(handle) }
+
+  for call in calls {
+    invariant if (old fleet).has(handle) { fleet.get(handle) == (old fleet).get(handle) }
+
+    if not replaces_record(call, handle) { make(edit fleet, call) }
+  }
+}
+
+// A scan of every group meets each courier exactly once, and never meets one who isn't in the
+// fleet.
+pub fn times_scanned(fleet: Fleet<Int>, handle: Handle) -> Int {
+  claim succeeds and result == Int(fleet.has(handle))
+
+  spec home = fleet.group_of(handle)
+  var times = 0
+  for zone in 0..fleet.zones {
+    invariant times == Int(home is some(group) and group.zone < zone)
+
+    for status in 0..fleet.statuses {
+      invariant times == Int(
+        home is some(group) and (group.zone < zone or group.zone == zone and group.status < status)
+      )
+
+      times += times_among(fleet.members(Group { zone, status }), handle)
+    }
+  }
+
+  times
+}
+
+fn times_among(found: [Courier<Int>], handle: Handle) -> Int {
+  proved require found.all_distinct(courier => courier.handle)
+  claim result == Int(found.any(courier => courier.handle == handle))
+
+  var times = 0
+  for at, courier in found {
+    invariant times == Int(found[..at].any(earlier => earlier.handle == handle))
+
+    times += Int(courier.handle == handle)
+  }
+
+  times
+}
+
+fn replaces_record(call: Call, handle: Handle) -> Bool {
+  match call {
+    :remove(named) | :set_record(named, _) => named == handle
+    else => false
+  }
+}
+
+// Makes a call, and carries on if it's refused.
+fn make(edit fleet: Fleet<Int>, call: Call) {
+  claim every handle: Handle {
+    fleet.has_removed(handle) or not (old fleet).has_removed(handle)
+  }
+
+  claim every handle: Handle {
+    if (old fleet).has(handle) and not replaces_record(call, handle) {
+      fleet.get(handle) == (old fleet).get(handle)
+    }
+  }
+
+  match call {
+    :add(record, group) => _ = fleet.add(record, group) catch _ { return }
+    :add_all(arrivals) => _ = fleet.add_all(arrivals) catch _ { return }
+    :remove(handle) => _ = fleet.remove(handle)
+    :move(handle, group) => _ = fleet.move(handle, group) catch _ { return }
+    :apply(changes) => _ = fleet.apply(changes) catch _ { return }
+    :set_record(handle, record) => set_record(edit fleet, handle, record)
+    :restore_reserves => fleet.restore_reserves()
+  }
+}
