@@ -157,11 +157,7 @@ pub fn Fleet.members(self, group: Group) -> [Courier<Record>] fails Refusal {
   claim if succeeds { result.size == @count(group) }
 
   number = @number_of(group)
-  proof {
-    fills_span(@layout, @store, number)
-    @finds_records()
-  }
-
+  proof fills_span(@layout, @store, number)
   span = @layout.span(number)
   found = @store.slots[span.start..span.end]
 
@@ -235,11 +231,7 @@ pub fn Fleet.add(edit self, record: Record, group: Group) -> Handle fails Refusa
   if @store.directory.room() == 0 { fail :full }
   handle = chain.admit(edit @layout, edit @store, record, number)
   @size += 1
-  proof {
-    @finds_records()
-    (old self).finds_records()
-  }
-
+  proof @finds_records()
   handle
 }
 
@@ -263,10 +255,6 @@ pub fn Fleet.remove(edit self, handle: Handle) -> Record? {
   record = copy @store.slots[slot].record
   chain.dismiss(edit @layout, edit @store, slot)
   @size -= 1
-  proof {
-    @finds_records()
-    (old self).finds_records()
-  }
 
   record
 }
@@ -300,11 +288,7 @@ pub fn Fleet.move(edit self, handle: Handle, group: Group) -> ignorable Int fail
   @store.set_group(handle, to)
   moves = chain.transfer(edit @layout, edit @store, slot, from, to)
   prove homes(@layout, @store) == @store.directory.assignments()
-  proof {
-    @finds_records()
-    (old self).finds_records()
-  }
-
+  proof @finds_records()
   moves
 }
 
@@ -333,10 +317,6 @@ pub fn Fleet.apply(edit self, changes: [Change]) -> ignorable Outcome fails BadC
   @check(changes)
   stage(changes, @statuses, edit @batch, @layout, edit @store)
   outcome = carry_out(edit @batch, edit @regrouper, edit @layout, edit @store)
-  proof {
-    @finds_records()
-    (old self).finds_records()
-  }
 
   outcome
 }
@@ -359,8 +339,6 @@ pub fn Fleet.add_all(edit self, arrivals: [Arrival<Record>]) -> ignorable Outcom
   }
 
   for position, arrival in arrivals {
-    invariant position <= @room() and arrivals[..position].all(each => @has_group(each.group))
-
     _ = @checked_number_of(arrival.group, position)
     if position == @store.directory.room() { fail BadChange { position, reason: :full } }
   }
@@ -436,9 +414,6 @@ fn Fleet.check(self, changes: [Change]) fails BadChange {
   claim if succeeds { are_checked(changes, @statuses, @layout, @store) }
 
   for position, change in changes {
-    invariant changes[..position].all(each => @refusal_of(each) is none)
-    invariant are_checked(changes[..position], @statuses, @layout, @store)
-
     if changes.get(position + 2 * lookahead) is some(later) { @store.prefetch_entry(later.courier) }
     if changes.get(position + lookahead) is some(later) { @store.prefetch_courier(later.courier) }
     _ = @checked_number_of(change.to, position)
@@ -468,9 +443,10 @@ fn stage<Record: Plain>(
   for position, change in changes {
     invariant batch.is_staging(lies_in, store.directory, layout.group_count())
     invariant store.keeps_seats(old store) and store.seats_everyone()
+
+    // A later change for a courier overwrites an earlier one.
     invariant has_staged(store, old store, changes[..position], statuses)
 
-    prove changes[..position + 1][..position] == changes[..position]
     proof store.reads_handle(change.courier)
     if changes.get(position + 2 * lookahead) is some(later) { store.prefetch_entry(later.courier) }
     batch.stage(edit store, change.courier, change.to.number(statuses), lies_in)
@@ -507,19 +483,17 @@ fn admit_all<Record: Plain>(
   var waiting_group: u32 = 0
   spec var handles: List<Handle> = []
   for position, arrival in arrivals {
-    invariant is_laid_out(layout, store)
-      and layout.is_like(old layout)
-      and layout.is_tight_before(waiting_group)
     invariant batch.is_staging(homes(layout, store), store.directory, layout.group_count())
     invariant store.size() == (old store).size() + position
     invariant store.directory.room() == (old store).directory.room() - position
+
+    // Each arrival so far has a new handle, which later admissions leave alone.
     invariant handles.size == position
       and have_arrived(store, old store, handles, arrivals, statuses)
 
     spec earlier = store
     group = arrival.group.number(statuses)
     _handle = batch.admit(edit layout, edit store, arrival.record, group, edit waiting_group)
-    proof store.admits_one(earlier, _handle, arrival.record, group)
     proof one_more_arrives(store, earlier, old store, handles, _handle, arrivals, statuses)
     spec handles = handles + [_handle]
   }
@@ -755,8 +729,6 @@ proof fn one_more_arrives<Record: Plain>(
   }
 
   claim have_arrived(store, start, handles + [handle], arrivals, statuses)
-
-  prove not handles.has(handle)
 }
 
 // `get` can't have claims, so this says what it returns.

@@ -43,8 +43,6 @@ pub fn call_others(edit fleet: Fleet<Int>, handle: Handle, calls: [Call]) {
   claim if (old fleet).has(handle) { fleet.get(handle) == (old fleet).get(handle) }
 
   for call in calls {
-    invariant if (old fleet).has(handle) { fleet.get(handle) == (old fleet).get(handle) }
-
     if not replaces_record(call, handle) { make(edit fleet, call) }
   }
 }
@@ -76,11 +74,7 @@ fn times_among(found: [Courier<Int>], handle: Handle) -> Int {
   claim result == Int(found.any(courier => courier.handle == handle))
 
   var times = 0
-  for at, courier in found {
-    invariant times == Int(found[..at].any(earlier => earlier.handle == handle))
-
-    times += Int(courier.handle == handle)
-  }
+  for courier in found { times += Int(courier.handle == handle) }
 
   times
 }

@@ -5,7 +5,7 @@ import ./directory { Directory, Handle }
 import ./group_list { GroupList }
 import ./layout { Layout, side_facing }
 import ./marks { Marks }
-import ./schedule { Schedule, Trip, are_sizes, position, pushes_trip }
+import ./schedule { Schedule, Trip, are_sizes, position }
 import ./store { Store }
 
 // How many transfers ahead a pass asks for a courier's entry in the directory.
@@ -129,7 +129,6 @@ pub fn Batch.stage<Record: Plain>(
 
   if not @staged.has(handle.id) {
     spec trip = Trip { id: handle.id, from: lies_in[handle.id] }
-    proof pushes_trip(@trips(), trip)
 
     // Nobody has two trips, so there's room for this one.
     proof pigeonhole_in_range(@trips() + [trip], each => each.id, 0, @ids.size)
@@ -169,6 +168,7 @@ pub inline fn Batch.admit<Record: Plain>(
 
   proof has_room_for_one(layout, store)
   while not layout.has_room_beside(waiting_group) {
+    // Admissions never open a gap, so the groups that were passed needn't be tried again.
     invariant layout.is_tight_before(waiting_group)
     decreases layout.group_count() - waiting_group
 
@@ -176,10 +176,7 @@ pub inline fn Batch.admit<Record: Plain>(
   }
 
   handle = chain.admit(edit layout, edit store, record, waiting_group)
-  prove @is_staging(homes(layout, store), store.directory, layout.group_count())
   @stage(edit store, handle, group, proof_only(homes(layout, store)))
-  prove store.directory.assignments()
-    == (old store).directory.assignments().with_item_at(handle.id, group)
   handle
 }
 
@@ -212,8 +209,6 @@ pub fn Batch.finish(edit self, directory: Directory, lies_in: Homes) {
     @staged.set(id, false)
     @ids[kept] = id
     @origins.set(kept, from)
-    prove trips_of(@ids, @origins.items(), kept) == staged.needed(at)
-    prove trips_of(@ids, @origins.items(), kept + 1) == staged.needed(at) + [staged.trips[at]]
     kept += Int(from != directory.group(id))
   }
 
@@ -247,7 +242,6 @@ pub fn Batch.chains_exceed<Record: Plain>(
   proof store.seating(-1).counts_groups(layout)
   var moves = 0
   for at in 0..@size {
-    invariant @rehearsal.group_count() == layout.group_count()
     invariant @rehearsal.shape() == plan.rehearse(layout.shape(), at).shape
     invariant 0 <= moves <= limit and moves == plan.rehearse(layout.shape(), at).moves
     invariant are_sizes(@rehearsal.shape().sizes, plan.homes_after(at))
@@ -280,10 +274,8 @@ inline fn rehearse(edit layout: Layout, from: u32, to: u32) -> Int {
       .with_item_at(to, before.sizes[to] + 1)
   claim result == before.trip_estimate(from, to) and 0 < result <= 1 << 32
 
-  proof before.bounds_trip(from, to)
   _ = layout.shrink(from, side_facing(from, to))
   spec left = layout.shape()
-  prove left == before.left(from, to) and layout.room_in(from + Int(to >= from)) > 0
   fills_hole = layout.span(from).size() > 0
   growth = layout.grow(to)
   proof layout.shape().same_filled_groups(left, min(growth.gap, to + 1), max(growth.gap, to))
@@ -306,11 +298,7 @@ fn Batch.longest_chains_fit<Record: Plain>(
   for at in 0..@size {
     invariant 0 <= moves <= limit and plan.rehearse(layout.shape(), at).moves <= moves
 
-    proof {
-      plan.takes_step(layout.group_count(), at)
-      plan.keeps_group_count(layout.shape(), at)
-    }
-
+    proof plan.keeps_group_count(layout.shape(), at)
     transfer = @transfer(at, store.directory)
     proof plan.rehearse(layout.shape(), at).shape.bounds_trip(transfer.from, transfer.to)
     moves += (Int(transfer.from) - Int(transfer.to)).abs() + 1

@@ -57,17 +57,7 @@ pub proof fn fills_span<Record: Plain>(layout: Layout, store: Store<Record>, gro
       and store.number_of(courier.handle) == group
       and identical(store.record_of(courier.handle), some(courier.record))
   } by {
-    prove layout.owner(start + at) == group
     store.reads_slot(-1, start + at)
-  }
-
-  prove every handle: Handle {
-    if store.number_of(handle) == group { found.any(courier => courier.handle == handle) }
-  } by {
-    store.reads_id(-1, handle.id)
-    slot = seating.seats[handle.id]
-    store.reads_slot(-1, slot)
-    prove found[slot - start].handle == handle
   }
 }
 
@@ -349,8 +339,6 @@ fn pass_from_back<Record: Plain>(
       layout.end_of(gap - 1) - 1,
       layout.end_of(group + at) - 1,
     )
-    invariant identical(store.roll(lifted), (old store).roll(lifted))
-      and store.keeps_groups(old store)
     invariant moves == store.seating(lifted).moves_since(before)
     invariant moves + layout.shape().filled_groups(group + 1, group + 1 + at)
       == layout.shape().filled_groups(group + 1, gap)
@@ -421,6 +409,5 @@ proof fn passes_group(
   claim after.moves_since(before) == earlier.moves_since(before) + 1
 
   id = earlier.tenants[next]
-  prove before.seats[id] == next
   after.recounts_moves(before, earlier, before, id)
 }

@@ -206,8 +206,6 @@ pub proof fn Layout.follows_slide(self, earlier: Layout, group: Int, gap: Int) {
   @owns_packed(first, last)
   prove every slot in 0..@slot_count() {
     if not (min(source, won) <= slot <= max(source, won)) { earlier.owner(slot) == @owner(slot) }
-  } by {
-    cases earlier.owner(slot) >= 0, @owner(slot) >= 0
   }
 }
 
@@ -236,7 +234,6 @@ pub fn Layout.spread(edit self, sizes: [u32]) {
   spec share = spare / (sizes.size + 1)
   var filled: u32 = 0
   for group, size in sizes {
-    invariant @edges.size == old @edges.size and @edges[0] == 0
     invariant @edges[@edges.size - 1] == (old self).slot_count()
     invariant filled == sizes[..group].sum()
     invariant @edges[2 * group] == filled + spare * group / (sizes.size + 1)
@@ -245,7 +242,6 @@ pub fn Layout.spread(edit self, sizes: [u32]) {
     }
 
     invariant every done in 0..group { @edges[2 * done + 2] == @edges[2 * done + 1] + sizes[done] }
-    invariant every gap in 0..group { share <= @edges[2 * gap + 1] - @edges[2 * gap] <= share + 1 }
 
     prove spare * group / (sizes.size + 1) <= spare * (group + 1) / (sizes.size + 1) <= spare
     proof shares_evenly(spare, sizes.size + 1, group)
@@ -451,7 +447,6 @@ fn Layout.distance_to_room(self, group: u32) -> Int {
 
   var skipped = 0
   while skipped < @group_count() {
-    invariant skipped >= 0
     invariant every gap in group + 1 - skipped..group + 1 + skipped {
       not @open_gaps.is_marked(gap)
     }

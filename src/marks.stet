@@ -89,14 +89,7 @@ pub fn Marks.add_range(edit self, start: u32, end: u32) {
     @is_marked(number) == (start <= number < end or (old self).is_marked(number))
   }
 
-  for added in start..end {
-    invariant @limit() == (old self).limit()
-    invariant every number in 0..@limit() {
-      @is_marked(number) == (start <= number < added or (old self).is_marked(number))
-    }
-
-    @add(added)
-  }
+  for added in start..end { @add(added) }
 }
 
 pub fn Marks.set(edit self, number: u32, is_marked: Bool) {
@@ -174,8 +167,6 @@ pub fn Marks.first_from(self, from: u32) -> u32? {
   rest = (try @words.get(from / 64)) >> (from % 64)
   if rest != 0 { return from + u32(rest.trailing_zeros()) }
   for at in Int(from / 64) + 1..@words.size {
-    invariant every number in from..64 * at { not @is_marked(number) }
-
     if @words[at] != 0 { return u32(at * 64 + Int(@words[at].trailing_zeros())) }
   }
 

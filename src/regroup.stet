@@ -8,7 +8,7 @@ import ./chain { homes, is_laid_out }
 import ./layout { Layout, Span }
 import ./marks { Marks }
 import ./schedule { are_sizes }
-import ./seating { Seating, counts_cover, counts_match, counts_split }
+import ./seating { Seating, counts_cover, counts_match }
 import ./store { Store }
 
 // The working memory. Between runs no slot is marked.
@@ -114,7 +114,6 @@ pub fn Regrouper.plan<Record: Plain>(
 
   count_sizes(edit @sizes, layout, batch, store)
   @planned.spread(@sizes)
-  prove @planned.shape().sizes == @sizes
 
   spec plan = batch.schedule(homes(layout, store), store.directory)
   spec seating = store.seating(-1)
@@ -161,9 +160,7 @@ fn count_sizes<Record: Plain>(
   claim never panics
   claim are_sizes(sizes, store.directory.assignments()) and sizes.sum() <= layout.slot_count()
 
-  proof layout.keeps_order()
   for group in 0..sizes.size {
-    invariant every done in 0..group { sizes[done] == layout.size_of(done) }
     invariant sizes[..group].sum() <= layout.end_of(group - 1)
 
     sizes[group] = u32(layout.span(u32(group)).size())
@@ -175,7 +172,6 @@ fn count_sizes<Record: Plain>(
     store.seating(-1).counts_groups(layout)
   }
 
-  prove sizes == layout.shape().sizes
   for at in 0..batch.size {
     invariant are_sizes(sizes, plan.homes_after(at)) and sizes.sum() <= layout.slot_count()
 
@@ -204,23 +200,11 @@ fn count_shifted(layout: Layout, planned: Layout, seating: ProofOnly<Seating>) -
     proof {
       seating.counts_slots(in_front.start, in_front.end)
       seating.counts_slots(behind.start, behind.end)
-      counts_split(
-        seating.seats,
-        slot => is_lost(layout, planned, group + 1, slot),
-        slot => is_lost(layout, planned, group, slot),
-        slot => in_front.start <= slot < in_front.end,
-        slot => behind.start <= slot < behind.end,
-      )
     }
 
     moves += in_front.size() + behind.size()
   }
 
-  proof count_same(
-    seating.seats,
-    slot => is_lost(layout, planned, layout.group_count(), slot),
-    slot => planned.owner(slot) != layout.owner(slot),
-  )
   moves
 }
 
@@ -305,13 +289,6 @@ proof fn bounds_moves(
   claim estimate
     <= end.moves_since(start) + ids.count(id => groups.get(id) != start.homes(layout).get(id))
 
-  counts_split(
-    ids,
-    id => is_displaced(start, layout, planned, groups, id),
-    id => end.has_moved(start, id),
-    id => is_displaced(start, layout, planned, groups, id) and not end.has_moved(start, id),
-    _ => false,
-  )
   counts_cover(
     ids,
     id => is_displaced(start, layout, planned, groups, id) and not end.has_moved(start, id),
@@ -368,9 +345,7 @@ fn Regrouper.mark_shifts(edit self, layout: Layout) {
   claim @has_shifts(layout, layout.group_count())
 
   for number in 0..@cursors.size {
-    invariant @evicted.limit() == @unsettled.limit() == (old @evicted).limit()
-      and @cursors.size == @sizes.size
-    invariant every done in 0..number { @cursors[done] == @planned.start_of(done) }
+    // The marks are for the groups so far.
     invariant @has_shifts(layout, number)
 
     group = u32(number)
@@ -434,7 +409,6 @@ fn Regrouper.carry_from<Record: Plain>(
   }
 
   spec first_id = store.seating(-1).tenants[first]
-  prove first_id >= 0
   proof {
     store.reads_slot(-1, first)
     store.lifts(first_id)
@@ -452,9 +426,6 @@ fn Regrouper.carry_from<Record: Plain>(
     invariant identical(store.roll_with(carried), (old store).roll(-1))
     invariant @is_under_way(seating, start, groups) and start.seats[id] == from
     invariant moves >= 0 and earlier_moves + moves + 1 == seating.moves_since(start)
-    invariant every slot in 0..@evicted.limit() {
-      not @evicted.is_marked(slot) or slot != first and (old @evicted).is_marked(slot)
-    }
 
     decreases seating.seats.size - moves
 

@@ -110,15 +110,6 @@ pub proof fn Schedule.resizes(self, at: Int, sizes: [Int]) {
   )
 
   @takes_step(sizes.size, at)
-  (id, before) = (@trips[at].id, @homes_after(at))
-  count_with(before, id, -1, home => home == from)
-  count_with(before, id, to, home => home == to)
-  prove every group in 0..sizes.size {
-    @homes_after(at + 1).count(home => home == group)
-      == sizes[group] + Int(group == to) - Int(group == from)
-  } by {
-    count_with(before, id, to, home => home == group)
-  }
 }
 
 // Each trip is for one more courier.
@@ -156,18 +147,6 @@ pub proof fn Schedule.keeps_group_count(self, start: Shape, count: Int) {
   if count > 0 { @keeps_group_count(start, count - 1) }
 }
 
-// A trip can be added for a courier who has none.
-pub proof fn pushes_trip(trips: [Trip], trip: Trip) {
-  require position(trips, trip.id) == -1
-  claim position(trips + [trip], trip.id) == trips.size
-  claim every id: Int {
-    id == trip.id or position(trips + [trip], id) == position(trips, id)
-  }
-
-  prove (trips + [trip])[trips.size] == trip
-  prove every at, earlier in trips { (trips + [trip])[at] == earlier }
-}
-
 // The trips, among the first few, that lead to another group.
 pub spec fn Schedule.needed(self, count: Int) -> [Trip] {
   opaque
@@ -198,6 +177,4 @@ pub proof fn Schedule.keeps_needed(self, group_count: Int, count: Int) {
 
   if count == 0 { return }
   @keeps_needed(group_count, count - 1)
-  trip = @trips[count - 1]
-  if @destination(trip) != trip.from { pushes_trip(@needed(count - 1), trip) }
 }

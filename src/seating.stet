@@ -87,16 +87,6 @@ pub proof fn Seating.counts_slots(self, start: Int, end: Int) {
   if start == end { return }
   last = end - 1
   @counts_slots(start, last)
-  if @tenants[last] >= 0 {
-    count_differs_at(
-      @seats,
-      @tenants[last],
-      slot => start <= slot < end,
-      slot => start <= slot < last,
-    )
-  } else {
-    count_same(@seats, slot => start <= slot < end, slot => start <= slot < last)
-  }
 }
 
 // Two lists have the same count, if their tests agree at each position.
@@ -115,7 +105,6 @@ pub proof fn Seating.counts_group(self, layout: Layout, group: Int) {
 
   (start, end) = (layout.start_of(group), layout.end_of(group))
   @counts_slots(start, end)
-  counts_match(@seats, slot => start <= slot < end, @homes(layout), home => home == group)
 }
 
 pub proof fn Seating.counts_groups(self, layout: Layout) {
@@ -136,7 +125,6 @@ pub proof fn Seating.leaves_room(self, layout: Layout) {
 
   end = layout.slot_count()
   @counts_slots(0, end)
-  counts_match(@seats, slot => 0 <= slot < end, @homes(layout), home => home >= 0)
   if not layout.has_room() {
     prove every group in 0..layout.group_count() + 1 {
       every slot in 0..layout.start_of(group) { layout.owner(slot) >= 0 }
@@ -206,21 +194,6 @@ pub proof fn counts_cover(xs: [Int], f: fn(Int) -> Bool, ys: [Int], g: fn(Int) -
   if xs.size > 0 { counts_cover(xs[..xs.size - 1], f, ys[..ys.size - 1], g) }
 }
 
-// A count can be split in three.
-pub proof fn counts_split(
-  xs: [Int],
-  whole: fn(Int) -> Bool,
-  f: fn(Int) -> Bool,
-  g: fn(Int) -> Bool,
-  h: fn(Int) -> Bool,
-) {
-  require every x in xs { Int(whole(x)) == Int(f(x)) + Int(g(x)) + Int(h(x)) }
-  decreases xs.size
-  claim xs.count(whole) == xs.count(f) + xs.count(g) + xs.count(h)
-
-  if xs.size > 0 { counts_split(xs[..xs.size - 1], whole, f, g, h) }
-}
-
 // A span that's as large as its group can't be full of that group's couriers while one has no slot.
 pub proof fn Seating.has_place_for(self, layout: Layout, groups: [Int], id: Int, group: Int) {
   require @seats.get(id) == -1
@@ -234,17 +207,7 @@ pub proof fn Seating.has_place_for(self, layout: Layout, groups: [Int], id: Int,
   }
 
   (start, end) = (layout.start_of(group), layout.end_of(group))
-  if every slot in start..end { groups.get(@tenants[slot]) == group } {
-    @counts_slots(start, end)
-    prove layout.shape().sizes[group] == end - start
-    count_with(groups, id, -1, each => each == group)
-    counts_cover(
-      @seats,
-      slot => start <= slot < end,
-      groups.with_item_at(id, -1),
-      each => each == group,
-    )
-  }
+  if every slot in start..end { groups.get(@tenants[slot]) == group } { @counts_slots(start, end) }
 }
 
 // If everyone is in the right span, and the spans are as large as their groups, they're full.
@@ -258,8 +221,6 @@ pub proof fn Seating.fills_exactly(self, layout: Layout, groups: [Int]) {
     every slot in layout.start_of(group)..layout.end_of(group) { @tenants[slot] >= 0 }
   } by {
     (start, end) = (layout.start_of(group), layout.end_of(group))
-    prove layout.shape().sizes[group] == end - start
     @counts_slots(start, end)
-    counts_match(@seats, seat => start <= seat < end, groups, each => each == group)
   }
 }

@@ -191,23 +191,6 @@ pub spec fn Store.has_reassigned(self, earlier: Store<Record>, handle: Handle, g
     and @keeps_seats(earlier)
 }
 
-// What an admission does for each handle.
-pub proof fn Store.admits_one(
-  self,
-  earlier: Store<Record>,
-  handle: Handle,
-  record: Record,
-  group: Int,
-) {
-  require @has_admitted(earlier, handle, record, group)
-  claim earlier.record_of(handle) is none and not earlier.has_removed(handle)
-  claim identical(@record_of(handle), some(record)) and @number_of(handle) == group
-  claim every other: Handle {
-    @has_removed(other) == earlier.has_removed(other)
-      and (other == handle or @keeps(earlier, other))
-  }
-}
-
 // A handle that finds a record has an id that's in use.
 pub proof fn Store.reads_handle(self, handle: Handle) {
   require @record_of(handle) is not none
