@@ -1,6 +1,8 @@
 // A set of small numbers, with a bit for each. Unlike the library's BitSet, it never grows, so it
 // can be used where nothing may be allocated.
 
+part proofs/marks
+
 pub type Marks { words: List<u64> }
 
 // The set has room for the numbers below this.
@@ -25,11 +27,6 @@ pub spec fn Marks.count(self) -> Int {
   range_list(0, @limit()).count(number => @is_marked(number))
 }
 
-pub proof fn Marks.has_a_marked_word(self) {
-  require @count() > 0
-  claim any block in 0..@limit() / 64 { @word(block) != 0 }
-}
-
 pub spec fn Marks.is_clear(self) -> Bool {
   every number in 0..@limit() { not @is_marked(number) }
 }
@@ -38,23 +35,6 @@ pub spec fn Marks.is_clear(self) -> Bool {
 pub spec fn Marks.follows(self, earlier: Marks, number: Int, is_marked: Bool) -> Bool {
   @limit() == earlier.limit() and @is_marked(number) == is_marked and every other in 0..@limit() {
     other == number or @is_marked(other) == earlier.is_marked(other)
-  }
-}
-
-pub proof fn Marks.count_after(self, earlier: Marks, number: Int, is_marked: Bool) {
-  require 0 <= number < @limit() and @follows(earlier, number, is_marked)
-  claim @count() == earlier.count() - Int(earlier.is_marked(number)) + Int(is_marked)
-
-  count_differs_at(range_list(0, @limit()), number, n => @is_marked(n), n => earlier.is_marked(n))
-}
-
-pub proof fn Marks.count_of_first(self, count: Int) {
-  require 0 <= count <= @limit()
-  require every number in 0..@limit() { @is_marked(number) == (number < count) }
-  claim @count() == count
-
-  prove every end in 0..=@limit() {
-    range_list(0, end).count(number => @is_marked(number)) == min(end, count)
   }
 }
 

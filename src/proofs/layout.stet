@@ -1,0 +1,61 @@
+// Lemmas about the order of a layout's spans, and what a slide does to them.
+part of layout
+
+// Shares that are rounded down from a running total differ by at most one.
+proof fn shares_evenly(total: Int, count: Int, at: Int) {
+  require total >= 0 and count > 0 and at >= 0
+  claim total / count <= total * (at + 1) / count - total * at / count <= total / count + 1
+}
+
+pub proof fn Layout.keeps_order(self) {
+  claim every later in -1..@group_count() + 1 {
+    every group in -1..later { @end_of(group) <= @start_of(later) }
+  }
+}
+
+// Groups that have no gaps between them have every slot from the first's start to the last's end.
+pub proof fn Layout.owns_packed(self, first: Int, last: Int) {
+  require 0 <= first <= last < @group_count() and @is_packed(first, last)
+  decreases last - first
+  claim every slot in @start_of(first)..@end_of(last) { first <= @owner(slot) <= last }
+
+  if first < last { @owns_packed(first, last - 1) }
+}
+
+// What a slide does to each slot. `source` is the one that the gap gave up, and `won` is the one
+// that the group gained.
+pub proof fn Layout.follows_slide(self, earlier: Layout, group: Int, gap: Int) {
+  spec source = if gap <= group { @start_of(gap) } else { @end_of(gap - 1) - 1 }
+  spec won = if gap <= group { @start_of(group) } else { @end_of(group) - 1 }
+  spec first = min(gap, group)
+  spec last = max(gap - 1, group)
+
+  require 0 <= group < @group_count() and 0 <= gap <= @group_count() and @is_like(earlier)
+  require @has_slid(earlier, group, gap) and earlier.is_nearest(gap, group)
+
+  claim @is_packed(first, last) and @owner(won) == group and @owner(source) >= 0
+  claim if gap <= group { source <= won } else { won <= source }
+  claim every slot in 0..@slot_count() {
+    if slot == source {
+      earlier.owner(slot) == -1
+    } else if source < slot <= won {
+      earlier.owner(slot) == @owner(slot - 1)
+        and gap <= earlier.owner(slot) < group
+        and @owner(slot) >= 0
+    } else if won <= slot < source {
+      earlier.owner(slot) == @owner(slot + 1)
+        and group < earlier.owner(slot) < gap
+        and @owner(slot) >= 0
+    } else {
+      earlier.owner(slot) == @owner(slot)
+    }
+  }
+
+  prove every other in first..last { earlier.room_in(other + 1) == 0 }
+  @keeps_order()
+  earlier.keeps_order()
+  @owns_packed(first, last)
+  prove every slot in 0..@slot_count() {
+    if not (min(source, won) <= slot <= max(source, won)) { earlier.owner(slot) == @owner(slot) }
+  }
+}

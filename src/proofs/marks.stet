@@ -1,0 +1,24 @@
+// Lemmas about how many numbers are marked.
+part of marks
+
+pub proof fn Marks.has_a_marked_word(self) {
+  require @count() > 0
+  claim any block in 0..@limit() / 64 { @word(block) != 0 }
+}
+
+pub proof fn Marks.count_after(self, earlier: Marks, number: Int, is_marked: Bool) {
+  require 0 <= number < @limit() and @follows(earlier, number, is_marked)
+  claim @count() == earlier.count() - Int(earlier.is_marked(number)) + Int(is_marked)
+
+  count_differs_at(range_list(0, @limit()), number, n => @is_marked(n), n => earlier.is_marked(n))
+}
+
+pub proof fn Marks.count_of_first(self, count: Int) {
+  require 0 <= count <= @limit()
+  require every number in 0..@limit() { @is_marked(number) == (number < count) }
+  claim @count() == count
+
+  prove every end in 0..=@limit() {
+    range_list(0, end).count(number => @is_marked(number)) == min(end, count)
+  }
+}
