@@ -76,18 +76,27 @@ A scan takes 2 to 3 ns for each courier. In a fleet of over 32,768, `members` st
 Apart from the records, a fleet takes about 21 bytes for each courier, 8 for each spare slot, and 32 for each group. Six of a courier's bytes are for batches, and are only touched as far as the largest batch needs. With over 65,536 groups, a courier takes 4 bytes more.
 
 ## What's proved
-- No method of a fleet allocates.
-- A batch is regrouped only after its chains were estimated to take more moves than the regroup's plan. That the two estimates are right is only tested.
-- An `add`, a `move` or an `apply` that fails changes nothing, and nor does a `remove` that returns none.
+These hold for a fleet of any size, after any series of calls. The claims are in couriers.stet, and those about several calls are in proved.stet.
 
-The proofs are checked for particular record types, such as Int.
+- **Slices.** Each courier is in exactly one group's slice, once, and that's the group that it was last given. A slice has nobody else, and `count` is its size.
+- **Handles.** A handle finds its courier, with its record intact, until the courier is removed. From then on it finds nobody, and it's never given out again. Editing a record through its handle changes no other record, and nobody's group.
+- **What each call does.** `add` and `add_all` give each arrival a new handle, which finds its record in its group. `remove` returns the courier's record. `move` and `apply` put each courier that they name in the last group given for it. None of them changes anyone else's record or group, and nor does `restore_reserves`, which leaves gaps that differ by at most one slot.
+- **Refusals.** A call is refused just when its group doesn't exist, its courier isn't in the fleet, or there's no room. The room is the capacity, less the couriers and any retired ids. A refused call changes nothing, and nor does a `remove` that returns none. A refused batch reports its first bad item.
+- **Moves.** `move` returns how many couriers ended up in other slots. Apart from the courier itself, that's at most one for each boundary between the two groups.
+- **Batches.** A batch is regrouped only if the regroup's estimate is lower than the chains'. Neither estimate is ever too low. For each courier who has to change groups, the chains' is at most two moves too high, and the regroup's at most one. So chains that would have been slightly cheaper can still lose.
+- **No call panics or runs forever,** and only `Fleet.new` allocates. The compiler still keeps run-time checks on many indexes and sums, but none can fail.
+
+The proofs rest on claims that keep the tuned parts in step: the open gaps' bits with the edges (src/layout.stet), and the free ids' bits with their count and their stack of blocks (src/directory.stet). The plain models that the claims use are in src/shape.stet, src/seating.stet and src/schedule.stet.
+
+### Where the proofs stop
+- They're checked for particular record types: Int, and those of the demo and the benchmarks. A program that imports the package proves some of the claims again for its own type, which adds about 20 s to its first `stet prove`. The laws in proved.stet are just for Int.
+- Nothing ties a handle to its fleet, so one from another fleet may find a courier.
+- Moves are counted by comparing each courier's slot before and after a chain or a regroup. The proofs say nothing about time, or about how much memory `Fleet.new` takes, and it can run out.
+- The claims about estimates are on `carry_out`, the one function that makes a batch for `apply` and `add_all`. That those two pass its `Outcome` on unchanged is only tested.
 
 ## What's only tested
-The package is compared with a plain list on generated steps, and on a million couriers, to test that:
-- Each courier is in exactly one slice, which is its group's.
-- A handle finds its courier after any move. Once that courier is removed it finds nothing, and never a later one.
-- A change moves the courier, and at most one record for each boundary that it crosses.
+- The order within each slice, and which end of a group gives up a slot on `remove`. tests/plain.tests has a plain version of the chains and the regroup. On generated runs, the package has to put each courier in the same place as that does, and report the same methods and moves.
+- That a batch does get regrouped when that's estimated to be cheaper, and its chains would take more moves than there are groups.
+- Which reason `Fleet.new`, `members` and `count` give when they fail, and the failures' messages.
 
-tests/plain.tests has a plain version of the chains and the regroup. On generated runs, the package has to put each courier in the same place as that does, and report the same methods and moves.
-
-Other tests run batches in both ways, and check that the estimate for chains is never too low and at most two moves too high for each courier, and that a regroup's is never too low and at most one too high. They also check that a refused `add_all` adds nobody. Indexes and arithmetic that the compiler can't prove safe are checked at run time.
+Tests also check the proved rules from outside. tests/model.tests compares the package with a plain list on generated steps, which include removed couriers' handles, groups that don't exist and edits through a handle. test/million.stet runs a million couriers through every kind of change.
