@@ -29,8 +29,8 @@ pub fn admit<Record: Plain>(
   record: Record,
   group: u32,
 ) -> Handle {
-  proved require is_laid_out(layout, store) and group < layout.group_count()
-  proved require store.has_enough_slots() and store.directory.room() > 0
+  require group < layout.group_count() and store.directory.room() > 0
+  proved require is_laid_out(layout, store) and store.has_enough_slots()
   claim never panics
   claim is_laid_out(layout, store) and layout.is_like(old layout)
   claim store.has_admitted(old store, result, record, group)
