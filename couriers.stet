@@ -536,6 +536,12 @@ fn carry_out<Record: Plain>(
     last Regrouper.plan returned planned and last Batch.chains_exceed(limit: planned) returned true
   }
 
+  // A large batch goes straight to a regroup. No chain is run or rehearsed for it, since one can
+  // pass any number of empty groups, which takes time but no moves.
+  claim if (old batch).is_large(old layout, old store) {
+    result.method is :regroup and Layout.grow never called
+  }
+
   // Planning a regroup visits every group, which would cost a small batch more than it could save.
   if batch.chains_exceed(layout, store, layout.group_count()) {
     planned = regrouper.plan(layout, batch, store)

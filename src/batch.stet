@@ -76,6 +76,13 @@ pub spec fn Batch.chain_estimate<Record: Plain>(self, layout: Layout, store: Sto
   @schedule(homes(layout, store), store.directory).chain_estimate(layout.shape())
 }
 
+// Whether twice the transfers outnumber the couriers, and the groups too, by more than the number
+// of groups that aren't empty.
+pub spec fn Batch.is_large<Record: Plain>(self, layout: Layout, store: Store<Record>) -> Bool {
+  filled = layout.shape().filled_groups(0, layout.group_count())
+  2 * @size > max(store.size(), layout.group_count()) + filled
+}
+
 pub fn Batch.new(capacity: u32, layout: Layout) -> Batch {
   claim result.is_idle(capacity, layout.group_count())
 
