@@ -7,7 +7,7 @@ pub module
 
 part proofs/couriers
 
-import ./src/batch { Batch, Homes }
+import ./src/batch { Batch, Homes, rehearse }
 import ./src/chain { fills_span, homes, is_laid_out }
 import ./src/directory
 import ./src/layout { Layout }
@@ -539,8 +539,10 @@ fn carry_out<Record: Plain>(
   // A large batch goes straight to a regroup. No chain is run or rehearsed for it, since one can
   // pass any number of empty groups, which takes time but no moves.
   claim if (old batch).is_large(old layout, old store) {
-    result.method is :regroup and Layout.grow never called
+    result.method is :regroup and rehearse never called and Batch.run_chains never called
   }
+
+  claim never uses Layout.grow except [rehearse, Batch.run_chains]
 
   // Planning a regroup visits every group, which would cost a small batch more than it could save.
   if batch.chains_exceed(layout, store, layout.group_count()) {

@@ -240,13 +240,25 @@ pub fn Batch.chains_exceed<Record: Plain>(
   claim never panics
   claim @rehearsal.group_count() == layout.group_count()
   claim result == (plan.chain_estimate(layout.shape()) > limit)
+  claim if 2 * @size - layout.shape().filled_groups(0, layout.group_count()) > limit {
+    result and rehearse never called
+  }
+
+  proof store.seating(-1).counts_groups(layout)
+  proof plan.has_lowest_estimate(layout.shape())
 
   // Copying the boundaries can be skipped if even the longest possible chains are within the limit.
   if @longest_chains_fit(layout, store, limit) { return false }
 
+  // The rehearsal takes time for each empty group that a chain passes, so it's also skipped if even
+  // the shortest chains are over the limit. The estimate is at least two moves for each courier,
+  // apart from the last to leave a group. The first test saves a small batch from counting those.
+  if 2 * @size > limit and 2 * @size - layout.count_filled(0, u32(layout.group_count())) > limit {
+    return true
+  }
+
   @rehearsal.copy_from(layout)
   proof plan.has_ends(layout.group_count())
-  proof store.seating(-1).counts_groups(layout)
   var moves = 0
   for at in 0..@size {
     invariant @rehearsal.shape() == plan.rehearse(layout.shape(), at).shape
@@ -269,7 +281,7 @@ pub fn Batch.chains_exceed<Record: Plain>(
 }
 
 // Moves the boundaries as a chain would, and returns the estimate of its moves.
-inline fn rehearse(edit layout: Layout, from: u32, to: u32) -> Int {
+pub inline fn rehearse(edit layout: Layout, from: u32, to: u32) -> Int {
   spec before = (old layout).shape()
 
   proved require max(from, to) < layout.group_count() and from != to and before.sizes[from] > 0

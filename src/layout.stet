@@ -363,16 +363,24 @@ pub fn Layout.moves_between(self, gap: u32, group: u32) -> Int {
   claim never panics
   claim result == @shape().moves_between(gap, group)
 
-  first = min(gap, group + 1)
-  edges = @edges_of(first, max(gap, group))
-  var moves = 0
-  for at in 0..edges.size / 2 {
-    invariant moves == @shape().filled_groups(first, first + at)
+  @count_filled(min(gap, group + 1), max(gap, group))
+}
 
-    moves += Int(edges[2 * at] != edges[2 * at + 1])
+// How many of the groups in first..end have a courier.
+pub fn Layout.count_filled(self, first: u32, end: u32) -> Int {
+  proved require first <= end <= @group_count()
+  claim never panics
+  claim result == @shape().filled_groups(first, end)
+
+  edges = @edges_of(first, end)
+  var filled = 0
+  for at in 0..edges.size / 2 {
+    invariant filled == @shape().filled_groups(first, first + at)
+
+    filled += Int(edges[2 * at] != edges[2 * at + 1])
   }
 
-  moves
+  filled
 }
 
 // How many groups lie between this one and the nearest gap that isn't empty.

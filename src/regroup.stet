@@ -85,6 +85,7 @@ pub fn Regrouper.plan<Record: Plain>(
   claim never panics
   claim @is_idle(layout) and @has_plan_for(store.directory.assignments())
   claim result == @estimate(layout, store) and 0 <= result < 1 << 32
+  claim result <= store.size()
 
   count_sizes(edit @sizes, layout, batch, store)
   @planned.spread(@sizes)
@@ -120,6 +121,12 @@ pub fn Regrouper.plan<Record: Plain>(
     moves += Int(@planned.span(transfer.from).has(transfer.slot))
   }
 
+  proof counts_cover(
+    ids,
+    id => is_displaced(seating, layout, @planned, plan.groups, id),
+    plan.groups,
+    group => group >= 0,
+  )
   moves
 }
 

@@ -1,5 +1,6 @@
 // A plain model of a batch, for claims: who has to go where, in which order, and what chains for
 // that are estimated to cost.
+import ./seating { counts_cover }
 import ./shape { Shape }
 
 pub spec data Trip { id: Int, from: Int }
@@ -145,6 +146,60 @@ pub proof fn Schedule.keeps_group_count(self, start: Shape, count: Int) {
   claim @rehearse(start, count).shape.gaps.size == start.gaps.size
 
   if count > 0 { @keeps_group_count(start, count - 1) }
+}
+
+// Whether a trip at this position or later starts in a group.
+spec fn Schedule.leaves(self, group: Int, at: Int) -> Bool {
+  any later, trip in @trips { later >= at and trip.from == group }
+}
+
+// A trip's estimate is at least two moves unless it empties its group, and then no later trip
+// starts there. So that happens at most once for each group that's filled at the start.
+pub proof fn Schedule.has_lowest_estimate(self, start: Shape) {
+  spec count = start.sizes.size
+
+  require @is_final(count) and start.gaps.size == count + 1 and are_sizes(start.sizes, @homes)
+
+  claim @chain_estimate(start) >= 2 * @trips.size - start.filled_groups(0, count)
+
+  groups = range_list(0, count)
+  @has_ends(count)
+  @bounds_later_trips(start, 0)
+  start.counts_filled_groups(count)
+  prove every trip in @trips { start.size_of(trip.from) > 0 }
+  counts_cover(groups, group => @leaves(group, 0), groups, group => start.size_of(group) > 0)
+}
+
+// The same, for the trips from this position on.
+proof fn Schedule.bounds_later_trips(self, start: Shape, at: Int) {
+  spec count = start.sizes.size
+
+  require @is_final(count) and start.gaps.size == count + 1 and 0 <= at <= @trips.size
+  require are_sizes(@rehearse(start, at).shape.sizes, @homes_after(at))
+  decreases @trips.size - at
+
+  claim @chain_estimate(start) - @rehearse(start, at).moves
+    >= 2 * (@trips.size - at) - range_list(0, count).count(group => @leaves(group, at))
+
+  if at == @trips.size { return }
+  before = @rehearse(start, at).shape
+  (from, to) = (@trips[at].from, @destination(@trips[at]))
+  @keeps_group_count(start, at)
+  @takes_step(count, at)
+  @resizes(at, before.sizes)
+  before.resizes(from, to)
+  @bounds_later_trips(start, at + 1)
+  prove every later in at + 1..@trips.size {
+    @homes_after(at + 1)[@trips[later].id] == @trips[later].from
+  }
+
+  prove if @leaves(from, at + 1) { before.sizes[from] > 1 }
+  count_differs_at(
+    range_list(0, count),
+    from,
+    group => @leaves(group, at),
+    group => @leaves(group, at + 1),
+  )
 }
 
 // The trips, among the first few, that lead to another group.
