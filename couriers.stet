@@ -112,6 +112,9 @@ pub fn Fleet.new(setup: Setup, blank: Record) -> Fleet<Record> fails SetupError 
       and setup.capacity >= 0
       and setup.reserve >= 0
       and max(groups, groups * setup.reserve + setup.capacity) < 1 << 32)
+  claim (fails :no_groups) == (min(setup.zones, setup.statuses) <= 0)
+  claim (fails :negative_size)
+    == (min(setup.zones, setup.statuses) > 0 and min(setup.capacity, setup.reserve) < 0)
   claim if succeeds {
     result.zones == setup.zones
       and result.statuses == setup.statuses
@@ -143,7 +146,7 @@ pub fn Fleet.members(self, group: Group) -> [Courier<Record>] fails Refusal {
   claim never allocates
   claim never panics
   claim terminates
-  claim fails == not @has_group(group)
+  claim if @has_group(group) { succeeds } else { fails :no_such_group }
 
   // The slice has each of the group's couriers once, with the record that its handle finds.
   claim if succeeds {
@@ -176,7 +179,7 @@ pub fn Fleet.count(self, group: Group) -> Int fails Refusal {
   claim never allocates
   claim never panics
   claim terminates
-  claim fails == not @has_group(group)
+  claim if @has_group(group) { succeeds } else { fails :no_such_group }
   claim if succeeds { result == @layout.size_of(number_for(group, @statuses)) }
 
   @layout.span(@number_of(group)).size()
@@ -302,6 +305,7 @@ pub fn Fleet.apply(edit self, changes: [Change]) -> ignorable Outcome fails BadC
   claim never panics
   claim terminates
   claim never uses Regrouper.run except [carry_out]
+  claim if succeeds { carry_out returned result }
   claim succeeds == changes.all(change => (old self).refusal_of(change) is none)
   claim if fails bad {
     (old self).is_first_refused(changes, bad) and identical(self, old self)
@@ -330,6 +334,7 @@ pub fn Fleet.add_all(edit self, arrivals: [Arrival<Record>]) -> ignorable Outcom
   claim never panics
   claim terminates
   claim never uses Regrouper.run except [carry_out]
+  claim if succeeds { carry_out returned result }
   claim succeeds
     == (arrivals.size <= (old self).room() and arrivals.all(each => @has_group(each.group)))
   claim if fails { identical(self, old self) }
@@ -529,6 +534,12 @@ fn carry_out<Record: Plain>(
       and result.moves >= regrouper.estimate(old layout, old store) - batch.size
       and result.moves == store.seating(-1).moves_since((old store).seating(-1))
       and layout.is_even()
+  }
+
+  // Chains are only kept if their estimate is no higher, or is too low to be worth a plan.
+  claim if result.method is :chains and by_chains > layout.group_count() {
+    regrouper.has_plan_for(store.directory.assignments())
+      and by_chains <= regrouper.estimate(old layout, old store)
   }
 
   // A regroup only runs once the chains have been estimated to take more moves than its plan.
