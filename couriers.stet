@@ -449,6 +449,8 @@ fn stage<Record: Plain>(
   batch.clear()
   for position, change in changes {
     invariant batch.is_staging(lies_in, store.directory, layout.group_count())
+
+    // Staging moves nobody.
     invariant store.keeps_seats(old store) and store.seats_everyone()
 
     // A later change for a courier overwrites an earlier one.

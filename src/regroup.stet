@@ -95,12 +95,6 @@ pub fn Regrouper.plan<Record: Plain>(
   spec ids = range_list(0, seating.seats.size)
   var moves = count_shifted(layout, @planned, proof_only(seating))
   proof plan.has_ends(layout.group_count())
-  proof counts_match(
-    seating.seats,
-    slot => @planned.owner(slot) != layout.owner(slot),
-    ids,
-    id => is_displaced(seating, layout, @planned, plan.homes, id),
-  )
 
   // Those who are outside their old group's new span have been counted already.
   for at in 0..batch.size {
@@ -156,10 +150,7 @@ fn count_sizes<Record: Plain>(
   for at in 0..batch.size {
     invariant are_sizes(sizes, plan.homes_after(at)) and sizes.sum() <= layout.slot_count()
 
-    proof {
-      plan.takes_step(sizes.size, at)
-      plan.resizes(at, sizes)
-    }
+    proof { plan.takes_step(sizes.size, at) }
 
     transfer = batch.transfer(at, store.directory)
     sizes[transfer.from] -= 1

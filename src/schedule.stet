@@ -1,6 +1,5 @@
 // A plain model of a batch, for claims: who has to go where, in which order, and what chains for
 // that are estimated to cost.
-import ./seating { counts_cover }
 import ./shape { Shape }
 
 pub spec data Trip { id: Int, from: Int }
@@ -162,12 +161,8 @@ pub proof fn Schedule.has_lowest_estimate(self, start: Shape) {
 
   claim @chain_estimate(start) >= 2 * @trips.size - start.filled_groups(0, count)
 
-  groups = range_list(0, count)
-  @has_ends(count)
   @bounds_later_trips(start, 0)
-  start.counts_filled_groups(count)
   prove every trip in @trips { start.size_of(trip.from) > 0 }
-  counts_cover(groups, group => @leaves(group, 0), groups, group => start.size_of(group) > 0)
 }
 
 // The same, for the trips from this position on.
@@ -186,7 +181,6 @@ proof fn Schedule.bounds_later_trips(self, start: Shape, at: Int) {
   (from, to) = (@trips[at].from, @destination(@trips[at]))
   @keeps_group_count(start, at)
   @takes_step(count, at)
-  @resizes(at, before.sizes)
   before.resizes(from, to)
   @bounds_later_trips(start, at + 1)
   prove every later in at + 1..@trips.size {

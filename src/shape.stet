@@ -70,14 +70,6 @@ pub proof fn Shape.same_filled_groups(self, other: Shape, first: Int, end: Int) 
   if first < end { @same_filled_groups(other, first, end - 1) }
 }
 
-pub proof fn Shape.counts_filled_groups(self, end: Int) {
-  require end >= 0
-  decreases end
-  claim @filled_groups(0, end) == range_list(0, end).count(group => @size_of(group) > 0)
-
-  if end > 0 { @counts_filled_groups(end - 1) }
-}
-
 // A vacancy takes one move to cross a group, unless that's empty.
 pub spec fn Shape.moves_between(self, gap: Int, group: Int) -> Int {
   @filled_groups(min(gap, group + 1), max(gap, group))
@@ -109,23 +101,11 @@ pub proof fn Shape.finds_nearest(self, group: Int, distance: Int, open: Int) {
   if distance < groups_between(group, open) { @finds_nearest(group, distance + 1, open) }
 }
 
-// A search finds a gap that has room, if there's one to find.
-proof fn Shape.finds_room(self, group: Int, distance: Int, open: Int) {
-  require 0 <= group < @gaps.size
-  require @room_in(open) > 0 and 0 <= distance <= groups_between(group, open)
-  decreases groups_between(group, open) - distance
-  claim @room_in(@nearest_gap(group, distance)) > 0
-
-  if distance < groups_between(group, open) { @finds_room(group, distance + 1, open) }
-}
-
 // A trip takes one from its old group's size, and adds one to the new one's.
 pub proof fn Shape.resizes(self, from: Int, to: Int) {
   require 0 <= from < @sizes.size < @gaps.size and 0 <= to < @sizes.size and to != from
   claim @after_trip(from, to).sizes
     == @sizes.with_item_at(from, @sizes[from] - 1).with_item_at(to, @sizes[to] + 1)
-
-  @left(from, to).finds_room(to, 0, from + Int(to >= from))
 }
 
 // A trip leaves a vacancy beside its old group, so its chain never reaches as far as that group.

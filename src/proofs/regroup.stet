@@ -54,13 +54,6 @@ proof fn bounds_moves(
   claim end.moves_since(start) <= estimate
   claim estimate
     <= end.moves_since(start) + ids.count(id => groups.get(id) != start.homes(layout).get(id))
-
-  counts_cover(
-    ids,
-    id => is_displaced(start, layout, planned, groups, id) and not end.has_moved(start, id),
-    ids,
-    id => groups.get(id) != start.homes(layout).get(id),
-  )
 }
 
 // Whether the marks are just those for the shifts of the first few groups.
