@@ -1,6 +1,19 @@
 # Notes
 
 ## Open questions about the spec
+- May a batch be regrouped to save time, when chains would take fewer moves? Here it isn't (rule 4).
+  But a chain takes time for each empty group that it passes, so sending 400,000 couriers to one of
+  a million empty groups takes 6 to 15 s. Counting a move for every boundary, even an empty group's,
+  would bound that time, but the estimate could then be far above the real moves.
+- How close does the chains' estimate have to be? Here it doesn't look at where a courier is in its
+  slice. So sending a slice, in order, to the group in front of it can be regrouped in 252 moves
+  where chains would take none. An exact estimate would have to rehearse the records' moves too.
+- Should a handle from another fleet be refused? Here it isn't, and it may find, move or remove the
+  wrong courier. Refusing it needs a tag for each fleet, which the caller would have to supply, and
+  which makes either every handle larger or the ids retire sooner.
+- May the capacity ever fall? Here it does when an id is retired (see the last rule). A freed id is
+  soon used again, so a minute of nothing but adding and removing one courier retires one. A 64-bit
+  generation would prevent that, but makes each slot larger.
 - The spec doesn't say what a courier's record holds, or which statuses there are. The caller
   chooses both: a record is any plain value, and zones and statuses are numbered from 0.
 - It doesn't say whether a batch can add and remove couriers. Here one kind of batch changes groups,

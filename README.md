@@ -54,7 +54,7 @@ Groups lie in order of zone and then status, with gaps of empty slots between th
     a b | e c d | . f g     e crosses its group
     a b | e c d | x f g     x takes the vacancy
 
-**A batch** is first rehearsed on a copy of the boundaries, to estimate what its chains would take. If that's more moves than there are groups, a counting regroup is planned too, and it's used if it's estimated to take fewer moves. A regroup works in place, moves each courier at most once, and leaves the reserves evenly spread.
+**A batch** is first rehearsed on a copy of the boundaries, to estimate what its chains would take, unless its size and its distances already settle that. If that's more moves than there are groups, a counting regroup is planned too, and it's used if it's estimated to take fewer moves. A regroup works in place, moves each courier at most once, and leaves the reserves evenly spread.
 
 A steady drift toward some zones uses up the reserves there, and chains then get long. A single change never regroups, so send such changes in large batches, raise `reserve`, or call `restore_reserves` when `move` starts to return large numbers.
 
@@ -71,6 +71,11 @@ Below are times for each change, from `stet build bench/main.stet -o tmp/bench`,
 | To any group | 160 ns, 2 moves | 85 ns, 2 moves | 100 ns, 0.9 moves |
 | A rush, with half going to 6% of the zones | 5 µs, 955 moves | 5 µs, 609 moves | 100 ns, 1 move |
 
+Some work takes time but no moves, and so doesn't sway the choice of method. It matters with far more groups or couriers than that:
+- A chain takes time for each empty group that it passes. Sending 40,000 couriers to one of 100,000 empty groups takes 0.1 s, and 400,000 to one of a million takes 6 to 15 s. A batch that goes straight to a regroup (see below) avoids this.
+- A batch of only a few distant changes copies the boundaries, which takes 20 µs for 100,000 groups. Use `move` for those.
+- A regroup reads a bit for each slot, however few couriers it moves. That takes about 15 µs for a million.
+
 A scan takes 2 to 3 ns for each courier. In a fleet of over 32,768, `members` starts to load up to 1,024 of the slice's couriers into the cache, which can take a microsecond. So call it once for each scan, and use `count` if you only want the size.
 
 Apart from the records, a fleet takes about 21 bytes for each courier, 8 for each spare slot, and 32 for each group. Six of a courier's bytes are for batches, and are only touched as far as the largest batch needs. With over 65,536 groups, a courier takes 4 bytes more.
@@ -81,22 +86,22 @@ These hold for a fleet of any size, after any series of calls. The claims are in
 - **Slices.** Each courier is in exactly one group's slice, once, and that's the group that it was last given. A slice has nobody else, and `count` is its size.
 - **Handles.** A handle finds its courier, with its record intact, until the courier is removed. From then on it finds nobody, and it's never given out again. Editing a record through its handle changes no other record, and nobody's group.
 - **What each call does.** `add` and `add_all` give each arrival a new handle, which finds its record in its group. `remove` returns the courier's record. `move` and `apply` put each courier that they name in the last group given for it. None of them changes anyone else's record or group, and nor does `restore_reserves`, which leaves gaps that differ by at most one slot.
-- **Refusals.** A call is refused just when its group doesn't exist, its courier isn't in the fleet, or there's no room. The room is the capacity, less the couriers and any retired ids. A refused call changes nothing, and nor does a `remove` that returns none. A refused batch reports its first bad item.
+- **Refusals.** A call is refused just when its group doesn't exist, its courier isn't in the fleet, or there's no room. The room is the capacity, less the couriers and any retired ids, which are those that 2^32 - 1 couriers have used. The failure gives the reason. A refused call changes nothing, and nor does a `remove` that returns none. A refused batch reports its first bad item.
 - **Moves.** `move` returns how many couriers ended up in other slots. Apart from the courier itself, that's at most one for each boundary between the two groups.
-- **Batches.** A batch is regrouped only if the regroup's estimate is lower than the chains'. Neither estimate is ever too low. For each courier who has to change groups, the chains' is at most two moves too high, and the regroup's at most one. So chains that would have been slightly cheaper can still lose.
+- **Batches.** A batch is regrouped just when the chains' estimate is higher than both the regroup's and the number of groups. Neither estimate is ever too low. For each courier who has to change groups, the chains' is at most two moves too high, and the regroup's at most one. So a regroup can win over chains that would have taken far fewer moves, or none.
+- **Large batches.** If the couriers who change groups outnumber half the fleet plus the number of groups, the batch goes straight to a regroup, and no chain is run or rehearsed. For `add_all`, that counts the arrivals whose group has no empty slot beside it.
 - **No call panics or runs forever,** and only `Fleet.new` allocates. The compiler still keeps run-time checks on many indexes and sums, but none can fail.
 
 The proofs rest on claims that keep the tuned parts in step: the open gaps' bits with the edges (src/layout.stet), and the free ids' bits with their count and their stack of blocks (src/directory.stet). The plain models that the claims use are in src/shape.stet, src/seating.stet and src/schedule.stet.
 
 ### Where the proofs stop
 - They're checked for particular record types: Int, and those of the demo and the benchmarks. A program that imports the package proves some of the claims again for its own type, which adds about 20 s to its first `stet prove`. The laws in proved.stet are just for Int.
-- Nothing ties a handle to its fleet, so one from another fleet may find a courier.
-- Moves are counted by comparing each courier's slot before and after a chain or a regroup. The proofs say nothing about time, or about how much memory `Fleet.new` takes, and it can run out.
-- The claims about estimates are on `carry_out`, the one function that makes a batch for `apply` and `add_all`. That those two pass its `Outcome` on unchanged is only tested.
+- Nothing ties a handle to its fleet, so one from another fleet may find, move or remove the wrong courier. The same goes for a copy of a fleet, with handles given out after it was made.
+- Moves are counted by comparing each courier's slot before and after a chain or a regroup. The proofs say nothing about time, or about how much memory `Fleet.new` takes, and running out stops the program.
 
 ## What's only tested
 - The order within each slice, and which end of a group gives up a slot on `remove`. tests/plain.tests has a plain version of the chains and the regroup. On generated runs, the package has to put each courier in the same place as that does, and report the same methods and moves.
-- That a batch does get regrouped when that's estimated to be cheaper, and its chains would take more moves than there are groups.
-- Which reason `Fleet.new`, `members` and `count` give when they fail, and the failures' messages.
+- How many records `add` and `remove` move, and the exact number that a batch reports for its chains. The same plain version checks those.
+- The failures' messages.
 
-Tests also check the proved rules from outside. tests/model.tests compares the package with a plain list on generated steps, which include removed couriers' handles, groups that don't exist and edits through a handle. test/million.stet runs a million couriers through every kind of change.
+Tests also check the proved rules from outside. tests/model.tests compares the package with a plain list on generated steps, which include removed couriers' handles, groups that don't exist and edits through a handle. test/million.stet runs a million couriers through every kind of change, and test/depot.stet times batches that send them all to one group.
