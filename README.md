@@ -89,7 +89,7 @@ These hold for a fleet of any size, after any series of calls. The claims are in
 - **Refusals.** A call is refused just when its group doesn't exist, its courier isn't in the fleet, or there's no room. The room is the capacity, less the couriers and any retired ids, which are those that 2^32 - 1 couriers have used. The failure gives the reason. A refused call changes nothing, and nor does a `remove` that returns none. A refused batch reports its first bad item.
 - **Moves.** `move` returns how many couriers ended up in other slots. Apart from the courier itself, that's at most one for each boundary between the two groups.
 - **Batches.** A batch is regrouped just when the chains' estimate is higher than both the regroup's and the number of groups. Neither estimate is ever too low. For each courier who has to change groups, the chains' is at most two moves too high, and the regroup's at most one. So a regroup can win over chains that would have taken far fewer moves, or none.
-- **Large batches.** If the couriers who change groups outnumber half the fleet plus the number of groups, the batch goes straight to a regroup, and no chain is run or rehearsed. For `add_all`, that counts the arrivals whose group has no empty slot beside it.
+- **Large batches.** If the couriers who change groups outnumber half the fleet plus the number of groups, the batch goes straight to a regroup, and no chain is run or rehearsed.
 - **No call panics or runs forever,** and only `Fleet.new` allocates. The compiler still keeps run-time checks on many indexes and sums, but none can fail.
 
 The proofs rest on claims that keep the tuned parts in step: the open gaps' bits with the edges (src/layout.stet), and the free ids' bits with their count and their stack of blocks (src/directory.stet). The plain models that the claims use are in src/shape.stet, src/seating.stet and src/schedule.stet.
@@ -102,6 +102,7 @@ The proofs rest on claims that keep the tuned parts in step: the open gaps' bits
 ## What's only tested
 - The order within each slice, and which end of a group gives up a slot on `remove`. tests/plain.tests has a plain version of the chains and the regroup. On generated runs, the package has to put each courier in the same place as that does, and report the same methods and moves.
 - How many records `add` and `remove` move, and the exact number that a batch reports for its chains. The same plain version checks those.
+- That `add_all` makes one batch of the arrivals whose group has no empty slot beside it, and doesn't start a chain for each. The rules on batches are proved of that batch.
 - The failures' messages.
 
 Tests also check the proved rules from outside. tests/model.tests compares the package with a plain list on generated steps, which include removed couriers' handles, groups that don't exist and edits through a handle. test/million.stet runs a million couriers through every kind of change, and test/depot.stet times batches that send them all to one group.
