@@ -1,25 +1,7 @@
 # Notes
 
 ## Open questions about the spec
-- May a batch be regrouped to save time, when chains would take fewer moves? Here it isn't (rule 4).
-  But a chain takes time for each empty group that it passes, so sending 400,000 couriers to one of
-  a million empty groups takes 6 to 15 s. Counting a move for every boundary, even an empty group's,
-  would bound that time, but the estimate could then be far above the real moves.
-- How close does the chains' estimate have to be? Here it doesn't look at where a courier is in its
-  slice. So sending a slice, in order, to the group in front of it can be regrouped in 252 moves
-  where chains would take none. An exact estimate would have to rehearse the records' moves too.
-- Should a handle from another fleet be refused? Here it isn't, and it may find, move or remove the
-  wrong courier. Refusing it needs a tag for each fleet, which the caller would have to supply, and
-  which makes either every handle larger or the ids retire sooner.
-- May the capacity ever fall? Here it does when an id is retired (see the last rule). A freed id is
-  soon used again, so a minute of nothing but adding and removing one courier retires one. A 64-bit
-  generation would prevent that, but makes each slot larger.
-- The spec doesn't say what a courier's record holds, or which statuses there are. The caller
-  chooses both: a record is any plain value, and zones and statuses are numbered from 0.
-- It doesn't say whether a batch can add and remove couriers. Here one kind of batch changes groups,
-  another adds couriers, and removals are made one at a time, since they never start a chain.
-- It doesn't say whether single changes should ever regroup. Here they don't, so that each stays
-  within rule 3, and the caller can restore the reserves.
+None.
 
 ## Rules that must always hold
 1. Each courier is in exactly one group's slice: that of the zone and status that I last gave it.
@@ -29,7 +11,11 @@
    and its new one.
 4. A batch is regrouped wholesale only when that's estimated to take fewer moves.
 5. Nothing is allocated after setup.
-6. A call that's refused changes nothing.
+6. A call that's refused changes nothing, in the fleet or in my space for answers.
+7. A mixed batch of joins, leaves and changes happens whole or not at all, and everyone ends with the
+   record and group that its steps give, as if they were made one at a time, in order.
+8. Each handle that a mixed batch returns is new, and finds its own joiner. A leaver's handle never
+   finds anyone again.
 
 ## Other rules
 - If a batch names a courier more than once, its last change counts, and the courier makes one trip.
@@ -40,3 +26,19 @@
 - A fleet has fewer than 2^32 groups, and fewer than 2^32 slots, counting the reserves.
 - After 2^32 - 1 couriers have used one handle's id and been removed, the id is retired, and the
   capacity falls by one. Otherwise an old handle could find a new courier.
+- A mixed batch needs space for one answer for each step, even a change, whose answer is nothing.
+  An answer has its step's position, and any space beyond the last is left alone.
+- A mixed batch's room is judged on all of it. Each leaver makes room for one joiner, wherever the two
+  stand, unless its id is retired.
+- A mixed batch is refused first for too little space. Next, it's refused at the first step whose
+  group doesn't exist, or else whose courier isn't in the fleet or left at an earlier step. Last,
+  it's refused as full, at the first join that doesn't fit once all the leavers are counted.
+- A mixed batch gets one choice between chains and a regroup. A courier who's changed and then leaves
+  makes no trip.
+- A mixed batch's moves leave out taking a leaver out and first writing a joiner, and count every
+  other shift of a record, such as one that closes up behind a leaver.
+- In a mixed batch, changes alone get the method and moves that `apply` gives them, and leaves alone
+  take at most one move each. A regroup takes at most one move for each leaver, and one for each
+  courier in the fleet afterwards.
+- A small mixed batch doesn't visit every courier. Small or large, it takes about as long as the
+  separate calls, or less.
