@@ -5,12 +5,13 @@
 
 pub module
 
-part proofs/couriers
+part src/shift, proofs/couriers
 
 import ./src/batch { Batch, Homes, rehearse }
 import ./src/chain { fills_span, homes, is_laid_out }
-import ./src/directory
+import ./src/directory { id_of }
 import ./src/layout { Layout }
+import ./src/marks { Marks }
 import ./src/regroup { Regrouper }
 import ./src/store { Store, is_last_of_id }
 
@@ -64,7 +65,22 @@ pub data Arrival<Record: Plain> { record: Record, group: Group }
 // One item of a batch.
 pub data Change { courier: Handle, to: Group }
 
-// The first change of a batch that was refused, counting from 0.
+// One item of a mixed batch.
+pub type Step<Record: Plain> = leave(Handle) | change(Handle, Group)
+
+// What a step gave. A change gives nothing, which also serves to fill a new space for answers.
+pub type Answer<Record: Plain> = nothing | left(Record)
+
+// A mixed batch needs space for an answer to each of its steps.
+pub data TooLittleSpace { needed: Int, given: Int }
+
+TooLittleSpace is Shown {
+  fn text(self) -> Text {
+    "the batch needs space for {@needed} answers, but was given {@given}"
+  }
+}
+
+// The first item of a batch that was refused, counting from 0.
 pub data BadChange { position: Int, reason: Refusal }
 
 BadChange is Shown {
@@ -83,6 +99,7 @@ pub type Fleet<Record: Plain> {
   store: Store<Record>,
   batch: Batch,
   regrouper: Regrouper,
+  leavers: Marks,  // While a mixed batch is being checked, the ids of those who have left so far.
 }
   claim @zones > 0 and @statuses > 0 and @layout.group_count() == @zones * @statuses
   // Each courier has a slot in the span of the group that it was last given, and those fill the
@@ -91,6 +108,7 @@ pub type Fleet<Record: Plain> {
   claim @size == @store.size() and @store.has_enough_slots()
   claim @batch.is_idle(@store.directory.capacity(), @layout.group_count())
   claim @regrouper.is_idle(@layout)
+  claim @leavers.is_clear() and @store.directory.capacity() <= @leavers.limit()
   // A handle finds its courier until that's removed, and then it never finds anyone again.
   claim every pub method except [get] {
     @zones == old @zones and @statuses == old @statuses and every handle: Handle {
@@ -137,6 +155,7 @@ pub fn Fleet.new(setup: Setup, blank: Record) -> Fleet<Record> fails SetupError 
     store: Store.new(u32(setup.capacity), group_count, slot_count, blank),
     batch: Batch.new(u32(setup.capacity), boundaries),
     regrouper: Regrouper.new(group_count, slot_count),
+    leavers: Marks.new(setup.capacity),
   }
 }
 
@@ -258,7 +277,7 @@ pub fn Fleet.remove(edit self, handle: Handle) -> Record? {
 
   slot = try @store.find(handle)
   record = copy @store.slots[slot].record
-  chain.dismiss(edit @layout, edit @store, slot)
+  _ = chain.dismiss(edit @layout, edit @store, slot)
   @size -= 1
 
   record
@@ -362,6 +381,28 @@ pub fn Fleet.add_all(edit self, arrivals: [Arrival<Record>]) -> ignorable Outcom
   outcome
 }
 
+// Makes a mixed batch of steps, or none of them if any is refused, and puts what each step gave at
+// the same position in `answers`. The result is as if the steps were made one at a time, in order.
+pub fn Fleet.change_shift(
+  edit self,
+  steps: [Step<Record>],
+  edit answers: [Answer<Record>],
+) -> ignorable Outcome fails TooLittleSpace | BadChange {
+  claim never allocates
+
+  if answers.size < steps.size {
+    fail TooLittleSpace { needed: steps.size, given: answers.size }
+  }
+
+  check_steps(steps, @zones, @statuses, @store, edit @leavers)
+
+  (left, closed_up) = dismiss_leavers(steps, edit answers, edit @layout, edit @store)
+  stage_changes(steps, @statuses, edit @batch, @layout, edit @store)
+  outcome = carry_out(edit @batch, edit @regrouper, edit @layout, edit @store)
+  @size -= left
+  Outcome { ..outcome, moves: closed_up + outcome.moves }
+}
+
 // Spreads the empty slots evenly between the groups again, and returns how many records changed
 // slots. Chains get longer as a steady drift uses up the reserves in one part of the array, and
 // this makes them short again. No courier changes groups, or is moved more than once.
@@ -384,6 +425,10 @@ pub fn Fleet.restore_reserves(edit self) -> ignorable Int {
   moves
 }
 
+fn Group.exists(self, zones: u32, statuses: u32) -> Bool {
+  0 <= @zone < zones and 0 <= @status < statuses
+}
+
 // A group's position among all the groups.
 fn Group.number(self, statuses: u32) -> u32 {
   proved require is_among(self, statuses, 1 << 32)
@@ -404,7 +449,7 @@ fn Fleet.number_of(self, group: Group) -> u32 fails Refusal {
       and is_among(group, @statuses, @layout.group_count())
   }
 
-  if not (0 <= group.zone < @zones and 0 <= group.status < @statuses) { fail :no_such_group }
+  if not group.exists(@zones, @statuses) { fail :no_such_group }
   group.number(@statuses)
 }
 

@@ -45,8 +45,8 @@ pub fn admit<Record: Plain>(
   store.admit(record, slot, group)
 }
 
-// Takes the courier in a slot out of the fleet.
-pub fn dismiss<Record: Plain>(edit layout: Layout, edit store: Store<Record>, slot: u32) {
+// Takes the courier in a slot out of the fleet, and returns how many records moved to close up.
+pub fn dismiss<Record: Plain>(edit layout: Layout, edit store: Store<Record>, slot: u32) -> Int {
   spec leaving = (old store).slots[slot].handle
 
   proved require is_laid_out(layout, store) and layout.owner(slot) >= 0
@@ -61,15 +61,10 @@ pub fn dismiss<Record: Plain>(edit layout: Layout, edit store: Store<Record>, sl
   proof store.lifts(leaving.id)
   handle = copy store.slots[slot].handle
   group = store.group_of(handle)
-  _ = vacate(
-    edit layout,
-    edit store,
-    slot,
-    group,
-    layout.tighter_side(group),
-    proof_only(handle.id),
-  )
+  moves =
+    vacate(edit layout, edit store, slot, group, layout.tighter_side(group), proof_only(handle.id))
   store.revoke(handle)
+  moves
 }
 
 // Takes the courier in a slot to another group, and returns how many records changed slots.

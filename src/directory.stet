@@ -15,6 +15,9 @@ pub type Handle {
 
 pub Handle is Equal
 
+// This isn't a method, since the package's users could then call it.
+pub fn id_of(handle: Handle) -> u32 { handle.id }
+
 // The handle in a slot that has never been used. It finds nothing.
 pub const nobody = Handle { id: 0, generation: last_generation }
 

@@ -1,0 +1,82 @@
+// The passes that a mixed batch makes over its steps. The first checks them all, and each of the
+// others makes the steps of one kind. They take a fleet's parts, since it isn't whole in between.
+part of couriers
+
+// Fails if any step is refused. Nobody is marked as a leaver before or after it.
+fn check_steps<Record: Plain>(
+  steps: [Step<Record>],
+  zones: u32,
+  statuses: u32,
+  store: Store<Record>,
+  edit leavers: Marks,
+) fails BadChange {
+  for position, step in steps {
+    if step.refusal(zones, statuses, store, leavers) is some(reason) {
+      unmark_leavers(steps[..position], edit leavers)
+      fail BadChange { position, reason }
+    }
+
+    if step is :leave(handle) { leavers.add(id_of(handle)) }
+  }
+
+  unmark_leavers(steps, edit leavers)
+}
+
+// Why a step is refused, if it comes after those of these leavers.
+fn Step.refusal(self, zones: u32, statuses: u32, store: Store<Record>, leavers: Marks) -> Refusal? {
+  match self {
+    :change(_, group) if not group.exists(zones, statuses) => :no_such_group
+    :leave(handle) | :change(handle, _) => {
+      if store.find(handle) is none or leavers.has(id_of(handle)) { :no_such_courier } else { none }
+    }
+  }
+}
+
+// Clearing all of the marks would take a small batch too long.
+fn unmark_leavers<Record: Plain>(steps: [Step<Record>], edit leavers: Marks) {
+  for step in steps {
+    if step is :leave(handle) { leavers.set(id_of(handle), false) }
+  }
+}
+
+// Takes out the leavers, answers their steps with their records, and blanks the other steps'
+// answers. Returns how many left, and how many moves it took to close up behind them.
+fn dismiss_leavers<Record: Plain>(
+  steps: [Step<Record>],
+  edit answers: [Answer<Record>],
+  edit layout: Layout,
+  edit store: Store<Record>,
+) -> (Int, Int) {
+  var left = 0, moves = 0
+  for position, step in steps {
+    if step is :leave(handle) {
+      slot = store.find(handle) else panic("a leaver was checked to be in the fleet")
+      answers[position] = :left(store.slots[slot].record)
+      moves += chain.dismiss(edit layout, edit store, slot)
+      left += 1
+    } else {
+      answers[position] = :nothing
+    }
+  }
+
+  (left, moves)
+}
+
+// Fills the batch with the changes of those who haven't left.
+fn stage_changes<Record: Plain>(
+  steps: [Step<Record>],
+  statuses: u32,
+  edit batch: Batch,
+  layout: Layout,
+  edit store: Store<Record>,
+) {
+  lies_in: Homes = proof_only(homes(layout, store))
+  batch.clear()
+  for step in steps {
+    if step is :change(handle, group) and store.find(handle) is not none {
+      batch.stage(edit store, handle, group.number(statuses), lies_in)
+    }
+  }
+
+  batch.finish(store.directory, lies_in)
+}
