@@ -9,7 +9,7 @@ part src/shift, proofs/couriers
 
 import ./src/batch { Batch, Homes, rehearse }
 import ./src/chain { fills_span, homes, is_laid_out }
-import ./src/directory { id_of }
+import ./src/directory { id_of, retires_id }
 import ./src/layout { Layout }
 import ./src/marks { Marks }
 import ./src/regroup { Regrouper }
@@ -66,10 +66,10 @@ pub data Arrival<Record: Plain> { record: Record, group: Group }
 pub data Change { courier: Handle, to: Group }
 
 // One item of a mixed batch.
-pub type Step<Record: Plain> = leave(Handle) | change(Handle, Group)
+pub type Step<Record: Plain> = join(Record, Group) | leave(Handle) | change(Handle, Group)
 
 // What a step gave. A change gives nothing, which also serves to fill a new space for answers.
-pub type Answer<Record: Plain> = nothing | left(Record)
+pub type Answer<Record: Plain> = nothing | joined(Handle) | left(Record)
 
 // A mixed batch needs space for an answer to each of its steps.
 pub data TooLittleSpace { needed: Int, given: Int }
@@ -382,7 +382,8 @@ pub fn Fleet.add_all(edit self, arrivals: [Arrival<Record>]) -> ignorable Outcom
 }
 
 // Makes a mixed batch of steps, or none of them if any is refused, and puts what each step gave at
-// the same position in `answers`. The result is as if the steps were made one at a time, in order.
+// the same position in `answers`. The result is as if the steps were made one at a time, in order,
+// except that a leaver makes room for a joiner wherever the two stand.
 pub fn Fleet.change_shift(
   edit self,
   steps: [Step<Record>],
@@ -396,10 +397,13 @@ pub fn Fleet.change_shift(
 
   check_steps(steps, @zones, @statuses, @store, edit @leavers)
 
+  // The leavers go first, to make room. The joiners' trips come before the changes', since a joiner
+  // who's waiting holds a slot of another group's reserve, which would lengthen the chains there.
   (left, closed_up) = dismiss_leavers(steps, edit answers, edit @layout, edit @store)
+  joined = admit_joiners(steps, edit answers, @statuses, edit @batch, edit @layout, edit @store)
   stage_changes(steps, @statuses, edit @batch, @layout, edit @store)
   outcome = carry_out(edit @batch, edit @regrouper, edit @layout, edit @store)
-  @size -= left
+  @size += joined - left
   Outcome { ..outcome, moves: closed_up + outcome.moves }
 }
 

@@ -291,3 +291,26 @@ test "if one arrival is refused, none is added" {
   expect fleet.add_all([good, good, good]) fails BadChange { position: 2, reason: :full }
   expect fleet == before
 }
+
+test "a leaver whose id is retired makes no room for a joiner" {
+  var fleet = small_fleet(2), answers = List<Answer<Int>>.filled(4, :nothing)
+  directory.wear_out(edit fleet.store.directory, 0)
+  ann = fleet.add(10, group(0, 0))
+  bo = fleet.add(20, group(0, 0))
+  before = copy fleet
+  join: Step<Int> = :join(30, group(1, 0))
+  expect fleet.change_shift([:leave(ann), join], edit answers) fails BadChange {
+    position: 1,
+    reason: :full,
+  }
+
+  expect fleet.change_shift([join, join, :leave(ann), :leave(bo)], edit answers) fails BadChange {
+    position: 1,
+    reason: :full,
+  }
+
+  expect fleet == before
+  fleet.change_shift([:change(ann, group(2, 1)), join, :leave(ann), :leave(bo)], edit answers)
+  expect records_in(fleet, 1, 0) == [30] and fleet.size == 1 and not fleet.has(ann)
+  expect fleet.add(40, group(0, 0)) fails :full
+}

@@ -15,8 +15,11 @@ pub type Handle {
 
 pub Handle is Equal
 
-// This isn't a method, since the package's users could then call it.
+// These two aren't methods, since the package's users could then call them.
 pub fn id_of(handle: Handle) -> u32 { handle.id }
+
+// Whether revoking this handle retires its id, and so makes no room.
+pub fn retires_id(handle: Handle) -> Bool { handle.generation == last_generation - 1 }
 
 // The handle in a slot that has never been used. It finds nothing.
 pub const nobody = Handle { id: 0, generation: last_generation }

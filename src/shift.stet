@@ -2,7 +2,8 @@
 // others makes the steps of one kind. They take a fleet's parts, since it isn't whole in between.
 part of couriers
 
-// Fails if any step is refused. Nobody is marked as a leaver before or after it.
+// Fails if any step is refused, or the joiners don't fit. Nobody is marked as a leaver before or
+// after it.
 fn check_steps<Record: Plain>(
   steps: [Step<Record>],
   zones: u32,
@@ -10,22 +11,42 @@ fn check_steps<Record: Plain>(
   store: Store<Record>,
   edit leavers: Marks,
 ) fails BadChange {
+  var room = store.directory.room(), joins = 0
   for position, step in steps {
     if step.refusal(zones, statuses, store, leavers) is some(reason) {
       unmark_leavers(steps[..position], edit leavers)
       fail BadChange { position, reason }
     }
 
-    if step is :leave(handle) { leavers.add(id_of(handle)) }
+    joins += Int(step is :join(_, _))
+    if step is :leave(handle) {
+      leavers.add(id_of(handle))
+      room += Int(not retires_id(handle))
+    }
   }
 
   unmark_leavers(steps, edit leavers)
+  if joins > room {
+    fail BadChange { position: first_join_beyond(steps, room), reason: :full }
+  }
+}
+
+// The position of the first join that there's no room for.
+fn first_join_beyond<Record: Plain>(steps: [Step<Record>], room: Int) -> Int {
+  var joins = 0
+  for position, step in steps {
+    joins += Int(step is :join(_, _))
+    if joins > room { return position }
+  }
+
+  panic("the joins were counted, and there are too many")
 }
 
 // Why a step is refused, if it comes after those of these leavers.
 fn Step.refusal(self, zones: u32, statuses: u32, store: Store<Record>, leavers: Marks) -> Refusal? {
   match self {
-    :change(_, group) if not group.exists(zones, statuses) => :no_such_group
+    :join(_, group) | :change(_, group) if not group.exists(zones, statuses) => :no_such_group
+    :join(_, _) => none
     :leave(handle) | :change(handle, _) => {
       if store.find(handle) is none or leavers.has(id_of(handle)) { :no_such_courier } else { none }
     }
@@ -62,7 +83,31 @@ fn dismiss_leavers<Record: Plain>(
   (left, moves)
 }
 
-// Fills the batch with the changes of those who haven't left.
+// Adds the joiners, answers their steps with their handles, and starts the batch with those who
+// have yet to be moved. Returns how many joined.
+fn admit_joiners<Record: Plain>(
+  steps: [Step<Record>],
+  edit answers: [Answer<Record>],
+  statuses: u32,
+  edit batch: Batch,
+  edit layout: Layout,
+  edit store: Store<Record>,
+) -> Int {
+  batch.clear()
+  var joined = 0, waiting_group: u32 = 0
+  for position, step in steps {
+    :join(record, group) = step else continue
+    number = group.number(statuses)
+    handle = batch.admit(edit layout, edit store, record, number, edit waiting_group)
+    answers[position] = :joined(handle)
+    joined += 1
+  }
+
+  joined
+}
+
+// Finishes the batch with the changes of those who haven't left. A joiner may have a leaver's id by
+// now, so it takes the whole handle to tell.
 fn stage_changes<Record: Plain>(
   steps: [Step<Record>],
   statuses: u32,
@@ -71,7 +116,6 @@ fn stage_changes<Record: Plain>(
   edit store: Store<Record>,
 ) {
   lies_in: Homes = proof_only(homes(layout, store))
-  batch.clear()
   for step in steps {
     if step is :change(handle, group) and store.find(handle) is not none {
       batch.stage(edit store, handle, group.number(statuses), lies_in)

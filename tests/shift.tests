@@ -29,6 +29,66 @@ fn Office.is_as_it_began(self) -> Bool {
     and @answers.all(answer => answer is :nothing)
 }
 
+fn Office.joiner(self, position: Int) -> Handle {
+  :joined(handle) = @answers[position] else panic("step {position} gave no handle")
+  handle
+}
+
+test "each step gets its own answer, even if records are equal" {
+  var office = Office.new(capacity: 5)
+  (ann, bo) = (office.ann, office.bo)
+  if edit office.fleet.get(ann) is some(record) { record = 11 }
+  office.run([
+    :join(40, group(1, 0)),
+    :leave(ann),
+    :change(bo, group(0, 1)),
+    :join(40, group(0, 0)),
+  ])
+  (first, second) = (office.joiner(0), office.joiner(3))
+  expect office.answers[1] == :left(11)
+  expect office.finds(first, 40, group(1, 0)) and office.finds(second, 40, group(0, 0))
+
+  if edit office.fleet.get(first) is some(record) { record = 41 }
+  expect office.fleet.get(first) == 41 and office.fleet.get(second) == 40
+  expect office.finds(bo, 20, group(0, 1)) and not office.fleet.has(ann) and office.fleet.size == 3
+}
+
+test "a full fleet can be wholly replaced, with the joins first" {
+  var office = Office.new(capacity: 2, reserve: 0)
+  (ann, bo) = (office.ann, office.bo)
+  office.run([:join(30, group(1, 1)), :join(40, group(0, 1)), :leave(bo), :leave(ann)])
+  (first, second) = (office.joiner(0), office.joiner(1))
+  expect office.answers[2..4] == [:left(20), :left(10)]
+  expect office.finds(first, 30, group(1, 1)) and office.finds(second, 40, group(0, 1))
+  expect [ann, bo].all(gone => gone != first and gone != second and not office.fleet.has(gone))
+  expect office.fleet.size == 2
+}
+
+test "a leaver's change doesn't reach the joiner who takes its place" {
+  var office = Office.new(capacity: 2)
+  office.run([:change(office.ann, group(1, 0)), :leave(office.ann), :join(30, group(0, 1))])
+  expect office.finds(office.joiner(2), 30, group(0, 1))
+}
+
+test "a mixed batch is full at the first join that doesn't fit, unless a step is bad" {
+  var office = Office.new(capacity: 3)
+  steps: List<Step<Int>> = [
+    :join(30, group(0, 0)),
+    :join(40, group(0, 0)),
+    :change(office.bo, group(0, 1)),
+    :join(50, group(0, 0)),
+  ]
+
+  expect office.run(steps + [:leave(office.ann)]) fails BadChange { position: 3, reason: :full }
+  expect office.is_as_it_began()
+  expect office.run(steps + [:change(office.ann, group(2, 0))]) fails BadChange {
+    position: 4,
+    reason: :no_such_group,
+  }
+
+  expect office.is_as_it_began()
+}
+
 test "a courier who left at an earlier step isn't in the fleet" {
   var office = Office.new(capacity: 5)
   (ann, bo) = (office.ann, office.bo)
@@ -78,6 +138,15 @@ test "a space that's used again has this batch's answers, and keeps any beyond t
   office.answers.fill(:left(7))
   office.run([:change(office.bo, group(0, 1)), :leave(office.ann)])
   expect office.answers == [:nothing, :left(10), :left(7)]
+}
+
+test "too little space is refused before a bad step is" {
+  var office = Office.new(capacity: 5, space: 1)
+  expect office.run([:join(30, group(0, 0)), :join(40, group(9, 9))]) fails TooLittleSpace { .. }
+  expect office.is_as_it_began()
+
+  office.run([:join(30, group(0, 0))])
+  expect office.fleet.get(office.joiner(0)) == 30
 }
 
 test "a change needs space for its answer too" {
