@@ -314,3 +314,16 @@ test "a leaver whose id is retired makes no room for a joiner" {
   expect records_in(fleet, 1, 0) == [30] and fleet.size == 1 and not fleet.has(ann)
   expect fleet.add(40, group(0, 0)) fails :full
 }
+
+test "a mixed batch of changes alone does just what `apply` does" (
+  picks: List<(Who, Number)>,
+  spare: Bool,
+) {
+  (start, handles) = even_fleet(reserve: Int(spare))
+  changes = picks.map(((who, number)) => change(handles[who], number / 2, number % 2))
+  steps = changes.map(each => Step<Int>.change(each.courier, each.to))
+  var mixed = copy start, plain = copy start
+  var answers = List<Answer<Int>>.filled(steps.size, :nothing)
+  expect mixed.change_shift(steps, edit answers) == plain.apply(changes)
+  expect mixed == plain
+}

@@ -1,5 +1,5 @@
 // Compares the package with a plain list of couriers, using only what a caller can see.
-import couriers { Arrival, BadChange, Change, Fleet, Group, Handle, Refusal, Setup }
+import couriers { Answer, Arrival, BadChange, Change, Fleet, Group, Handle, Refusal, Setup }
 import random
 
 data Member { handle: Handle, record: Int, group: Group }
@@ -160,6 +160,102 @@ fn Pair.use_missing_group(edit self, choice: Int, picks: [(Int, Int)]) {
   expect @slices() == before
 }
 
+// What a step of a mixed batch is made from. Two picks may name one courier.
+type Pick =
+  | join(u8)
+  | leave(u8)
+  | change(u8, u8)
+  | join_missing_group(u8)
+  | change_to_missing_group(u8, u8)
+  | leave_removed(u8)
+
+fn Pair.step_for(self, pick: Pick, record: Int) -> couriers.Step<Int>? {
+  handles = @members.map(member => member.handle)
+  match pick {
+    :join(choice) => :join(record, @group_at(choice))
+    :leave(who) => :leave(try one_of(handles, who))
+    :change(who, choice) => :change(try one_of(handles, who), @group_at(choice))
+    :join_missing_group(choice) => :join(record, @missing_group(choice))
+    :change_to_missing_group(who, choice) => {
+      :change(try one_of(handles + @removed, who), @missing_group(choice))
+    }
+    :leave_removed(who) => :leave(try one_of(@removed, who))
+  }
+}
+
+fn one_of(handles: [Handle], who: Int) -> Handle? { handles.get(who % max(handles.size, 1)) }
+
+fn Pair.has_group(self, group: Group) -> Bool {
+  0 <= group.zone < @setup.zones and 0 <= group.status < @setup.statuses
+}
+
+fn Pair.refusal_of(self, steps: [couriers.Step<Int>]) -> BadChange? {
+  var staying = @members.map(member => member.handle), joins = List<Int>()
+  for position, step in steps {
+    if step is :join(_, group) | :change(_, group) and not @has_group(group) {
+      return BadChange { position, reason: :no_such_group }
+    }
+
+    if step is :leave(handle) | :change(handle, _) and not staying.has(handle) {
+      return BadChange { position, reason: :no_such_courier }
+    }
+
+    if step is :leave(handle) { staying.retain(other => other != handle) }
+    if step is :join(_, _) { joins.push(position) }
+  }
+
+  BadChange { position: try joins.get(@setup.capacity - staying.size), reason: :full }
+}
+
+// The plain list takes the steps one at a time. If the batch is refused, it's tried again without
+// the step that was blamed, so that one list of picks meets several refusals and then succeeds.
+fn Pair.change_shift(edit self, picks: [Pick]) {
+  var steps = List<couriers.Step<Int>>()
+  for pick in picks {
+    if @step_for(pick, @next_record) is some(step) { steps.push(step) }
+    @next_record += 1
+  }
+
+  stale = List<Answer<Int>>.filled(steps.size, :left(-1))
+  var answers = copy stale
+  before = @slices()
+  while @refusal_of(steps) is some(refusal) {
+    expect @fleet.change_shift(steps, edit answers) fails BadChange(given) and given == refusal
+    expect @slices() == before and answers == stale
+    _ = steps.remove(refusal.position)
+  }
+
+  outcome = @fleet.change_shift(steps, edit answers)
+  for position, step in steps { @take_step(step, answers[position]) }
+  expect answers[steps.size..] == stale[steps.size..]
+
+  leaves = steps.count(step => step is :leave(_))
+  if leaves == steps.size { expect outcome.moves <= leaves }
+  if outcome.method is :regroup { expect outcome.moves <= leaves + @members.size }
+}
+
+fn Pair.take_step(edit self, step: couriers.Step<Int>, answer: Answer<Int>) {
+  match step {
+    :join(record, group) => {
+      :joined(handle) = answer else panic("a join gave no handle")
+      expect not @removed.has(handle) and @members.all(member => member.handle != handle)
+      @members.push(Member { handle, record, group })
+    }
+    :leave(handle) => {
+      expect answer == :left(@members.swap_remove(@position_of(handle)).record)
+      @removed.push(handle)
+    }
+    :change(handle, group) => {
+      expect answer is :nothing
+      @members[@position_of(handle)].group = group
+    }
+  }
+}
+
+fn Pair.position_of(self, handle: Handle) -> Int {
+  @members.find_where(member => member.handle == handle) else panic("a step wasn't refused")
+}
+
 fn Pair.expect_agreement(self) {
   expect @fleet.size == @members.size
   for number in 0..@group_count() {
@@ -187,6 +283,7 @@ type Step =
   | remove(u8)
   | move(u8, u8)
   | batch(List<(u8, u8)>)
+  | mixed_batch(List<Pick>)
   | restore_reserves
   | edit_record(u8)
   | use_removed(u8, List<(u8, u8)>)
@@ -215,6 +312,7 @@ test "any steps leave a small fleet in agreement with a plain list" (
       :remove(who) => pair.remove(who)
       :move(who, group) => pair.move(who, group)
       :batch(picks) => pair.apply(widened(picks))
+      :mixed_batch(picks) => pair.change_shift(picks)
       :restore_reserves => pair.restore_reserves()
       :edit_record(who) => pair.edit_record(who)
       :use_removed(who, picks) => pair.use_removed(who, widened(picks))
@@ -253,6 +351,27 @@ test "a long run leaves a crowded fleet in agreement with a plain list" {
     }
 
     if round % 70 == 69 { pair.restore_reserves() }
+    pair.expect_agreement()
+  }
+}
+
+test "many shift changes leave a crowded fleet in agreement with a plain list" {
+  var rng = random.new(each(1, 2))
+  var pair = Pair.new(Setup { zones: 5, statuses: 3, capacity: 100, reserve: each(0, 1, 5) })
+  for round in 0..40 {
+    spread = if round % 3 == 0 { 2 } else { 15 }
+    pair.change_shift(List<Pick>.filled_by(1 << rng.below(9), _ => {
+      (who, choice) = (u8(rng.below(256)), u8(round + rng.below(spread)))
+      match rng.below(40) {
+        0 => :leave_removed(who)
+        1 => :join_missing_group(who)
+        2 => :change_to_missing_group(who, choice)
+        3..=14 => :join(choice)
+        15..=26 => :leave(who)
+        else => :change(who, choice)
+      }
+    }))
+
     pair.expect_agreement()
   }
 }

@@ -1,6 +1,6 @@
 // Compares the package with a plain version of its method, which looks at one slot at a time. The
 // two have to put every courier in the same place, and report the same methods and moves.
-import couriers { Arrival, Change, Fleet, Group, Handle, Outcome, Setup }
+import couriers { Answer, Arrival, Change, Fleet, Group, Handle, Outcome, Setup, Step }
 import random { Rng }
 
 // A courier is a number, which is also its record in the real fleet. Group g has the slots from
@@ -77,7 +77,7 @@ fn PlainFleet.insert(edit self, courier: Int, group: Int) -> ignorable Int {
   moves
 }
 
-fn PlainFleet.remove(edit self, courier: Int) {
+fn PlainFleet.remove(edit self, courier: Int) -> ignorable Int {
   (group, slot) = @find(courier)
   @vacate(group, slot, at_front: @gap(group) < @gap(group + 1))
 }
@@ -149,6 +149,12 @@ fn PlainFleet.apply(edit self, wanted: [Trip]) -> Outcome {
 }
 
 fn PlainFleet.add_all(edit self, arrivals: [Trip]) -> Outcome {
+  @admit(arrivals)
+  @apply(arrivals)
+}
+
+// Puts each arrival in its own group if that has room beside it, or else in the first that has.
+fn PlainFleet.admit(edit self, arrivals: [Trip]) {
   var waiting_group = 0
   for arrival in arrivals {
     if @gap(arrival.to) + @gap(arrival.to + 1) > 0 {
@@ -158,8 +164,14 @@ fn PlainFleet.add_all(edit self, arrivals: [Trip]) -> Outcome {
       @insert(arrival.courier, waiting_group)
     }
   }
+}
 
-  @apply(arrivals)
+fn PlainFleet.change_shift(edit self, leavers: [Int], joins: [Trip], changes: [Trip]) -> Outcome {
+  var closed_up = 0
+  for courier in leavers { closed_up += @remove(courier) }
+  @admit(joins)
+  outcome = @apply(joins + changes.filter(trip => not leavers.has(trip.courier)))
+  Outcome { method: outcome.method, moves: closed_up + outcome.moves }
 }
 
 fn group(number: Int) -> Group { Group { zone: number / 2, status: number % 2 } }
@@ -232,6 +244,39 @@ fn expect_same_run(seed: Int, zones: Int, capacity: Int, reserve: Int, rounds: I
   _ = compare(fleet, plain)
 }
 
+// Makes shift changes of all sizes. Some of them lack one kind of step, or two.
+fn expect_same_shifts(seed: Int, zones: Int, capacity: Int, reserve: Int, rounds: Int) {
+  count = 2 * zones
+  var rng = random.new(seed), hired = 0, answers = List<Answer<Int>>.filled(256, :nothing)
+  var fleet = Fleet<Int>.new(Setup { zones, statuses: 2, capacity, reserve }, -1)
+  var plain = PlainFleet.new(count, capacity + count * reserve)
+  for round in 0..rounds {
+    handles = compare(fleet, plain)
+    kinds = List.filled_by(4, _ => rng.below(3))
+    var staying = handles.keys(), steps = List<Step<Int>>()
+    var leavers = List<Int>(), joins = List<Trip>(), changes = List<Trip>()
+    for _ in 0..1 << rng.below(9) {
+      (kind, to) = (kinds[rng.below(4)], busy_group(edit rng, count, round))
+      if kind == 0 and staying.size + joins.size < capacity {
+        steps.push(:join(hired, group(to)))
+        joins.push(Trip { courier: hired, to })
+        hired += 1
+      } else if kind == 1 and not staying.is_empty() and leavers.size <= capacity / 4 {
+        courier = staying.swap_remove(rng.below(staying.size))
+        steps.push(:leave(handles[courier]))
+        leavers.push(courier)
+      } else if kind == 2 and rng.choice(staying) is some(courier) {
+        steps.push(:change(handles[courier], group(to)))
+        changes.push(Trip { courier, to })
+      }
+    }
+
+    expect fleet.change_shift(steps, edit answers) == plain.change_shift(leavers, joins, changes)
+  }
+
+  _ = compare(fleet, plain)
+}
+
 type Zones = Int where 1 <= it <= 5
 type Capacity = Int where 0 <= it <= 20
 type Reserve = Int where 0 <= it <= 2
@@ -248,4 +293,18 @@ test "a small fleet makes the plain version's moves" (
 test "a fleet with long chains makes the plain version's moves" {
   set_time_limit(120s)
   expect_same_run(seed: 1, zones: each(32, 100), capacity: 300, reserve: each(0, 1), rounds: 100)
+}
+
+test "a small fleet's shift changes make the plain version's moves" (
+  seed: u16,
+  zones: Zones,
+  capacity: Capacity,
+  reserve: Reserve,
+) {
+  expect_same_shifts(seed, zones, capacity, reserve, rounds: 10)
+}
+
+test "shift changes with long chains make the plain version's moves" {
+  set_time_limit(120s)
+  expect_same_shifts(seed: 1, zones: 32, capacity: 300, reserve: each(0, 1), rounds: 60)
 }
