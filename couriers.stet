@@ -397,11 +397,11 @@ pub fn Fleet.change_shift(
 
   check_steps(steps, @zones, @statuses, @store, edit @leavers)
 
-  // The leavers go first, to make room. The joiners' trips come before the changes', since a joiner
-  // who's waiting holds a slot of another group's reserve, which would lengthen the chains there.
+  // The leavers go first, to make room. The joiners' trips go last, since joiners often take the
+  // places of those who change groups, and their chains are shorter once those have gone.
   (left, closed_up) = dismiss_leavers(steps, edit answers, edit @layout, edit @store)
-  joined = admit_joiners(steps, edit answers, @statuses, edit @batch, edit @layout, edit @store)
   stage_changes(steps, @statuses, edit @batch, @layout, edit @store)
+  joined = admit_joiners(steps, edit answers, @statuses, edit @batch, edit @layout, edit @store)
   outcome = carry_out(edit @batch, edit @regrouper, edit @layout, edit @store)
   @size += joined - left
   Outcome { ..outcome, moves: closed_up + outcome.moves }

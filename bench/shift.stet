@@ -9,7 +9,7 @@ const zones = 1000
 const statuses = 4
 
 // Each time is the best of this many runs.
-const runs = 5
+const runs = 9
 
 data Position { x: i32, y: i32 }
 
@@ -49,18 +49,38 @@ fn Work.new(edit rng: Rng, handles: [Handle], mix: Mix, first_zones: Int) -> Wor
 
     named += mix.leaves + mix.changes
     rng.shuffle(edit steps)
-    work.steps.extend(steps)
-  }
-
-  for step in copy work.steps {
-    match step {
-      :join(record, group) => work.arrivals.push(Arrival { record, group })
-      :leave(handle) => work.leavers.push(handle)
-      :change(courier, to) => work.changes.push(Change { courier, to })
-    }
+    work.add(steps)
   }
 
   work
+}
+
+// In each zone, some who are resting leave, as many who are free go to rest, and as many join.
+fn Work.rotation(edit rng: Rng, fleet: Fleet<Position>, each: Int) -> Work {
+  var steps = List<Step<Position>>()
+  for zone in 0..zones {
+    (free, resting) = (Group { zone, status: 0 }, Group { zone, status: 2 })
+    for courier in fleet.members(resting)[..each] { steps.push(:leave(courier.handle)) }
+    for courier in fleet.members(free)[..each] { steps.push(:change(courier.handle, resting)) }
+    for _ in 0..each { steps.push(:join(origin, free)) }
+  }
+
+  rng.shuffle(edit steps)
+  count = each * zones
+  var work = Work { mix: Mix { leaves: count, changes: count, joins: count }, batches: 1 }
+  work.add(steps)
+  work
+}
+
+fn Work.add(edit self, steps: [Step<Position>]) {
+  @steps.extend(steps)
+  for step in steps {
+    match step {
+      :join(record, group) => @arrivals.push(Arrival { record, group })
+      :leave(handle) => @leavers.push(handle)
+      :change(courier, to) => @changes.push(Change { courier, to })
+    }
+  }
 }
 
 fn Work.run_mixed(self, edit fleet: Fleet<Position>, edit answers: [Answer<Position>]) {
@@ -115,6 +135,10 @@ fn main() {
       mix = Mix { leaves: each, changes: each, joins: each }
       report(title, fleet, Work.new(edit rng, handles, mix, first_zones))
     }
+  }
+
+  for each in [1, 20, 100] {
+    report("rotation", fleet, Work.rotation(edit rng, fleet, each))
   }
 
   for each in [1, 1000, 300_000] {

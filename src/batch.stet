@@ -187,6 +187,25 @@ pub inline fn Batch.admit<Record: Plain>(
   handle
 }
 
+// The same, but the courier waits near its group if it can. Leavers make room all over the array,
+// and waiting at the front would use up what the changes there need.
+pub inline fn Batch.admit_nearby<Record: Plain>(
+  edit self,
+  edit layout: Layout,
+  edit store: Store<Record>,
+  record: Record,
+  group: u32,
+  edit waiting_group: u32,
+) -> Handle {
+  if not layout.has_room_beside(group) and layout.room_near(group) is some(near) {
+    handle = chain.admit(edit layout, edit store, record, near)
+    @stage(edit store, handle, group, proof_only(homes(layout, store)))
+    return handle
+  }
+
+  @admit(edit layout, edit store, record, group, edit waiting_group)
+}
+
 // Drops the transfers that would leave a courier in its group. Nothing more can be staged after it.
 pub fn Batch.finish(edit self, directory: Directory, lies_in: Homes) {
   spec group_count = (old @rehearsal).group_count()

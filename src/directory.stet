@@ -165,6 +165,14 @@ pub fn Directory.candidate(self, handle: Handle) -> u32? {
   if @free_ids.has(handle.id) { none } else { slot }
 }
 
+pub fn Directory.has(self, id: u32) -> Bool {
+  proved require id < @capacity()
+  claim never panics
+  claim result == @is_in_use(id)
+
+  not @free_ids.has(id) and @slots[id] != last_generation
+}
+
 pub fn Directory.slot(self, id: u32) -> u32 {
   proved require @is_in_use(id)
   claim never panics

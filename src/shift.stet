@@ -83,7 +83,25 @@ fn dismiss_leavers<Record: Plain>(
   (left, moves)
 }
 
-// Adds the joiners, answers their steps with their handles, and starts the batch with those who
+// Starts the batch with the changes of those who haven't left. Nobody has joined yet, so their ids
+// are enough to tell.
+fn stage_changes<Record: Plain>(
+  steps: [Step<Record>],
+  statuses: u32,
+  edit batch: Batch,
+  layout: Layout,
+  edit store: Store<Record>,
+) {
+  batch.clear()
+  lies_in: Homes = proof_only(homes(layout, store))
+  for step in steps {
+    if step is :change(handle, group) and store.directory.has(id_of(handle)) {
+      batch.stage(edit store, handle, group.number(statuses), lies_in)
+    }
+  }
+}
+
+// Adds the joiners, answers their steps with their handles, and finishes the batch with those who
 // have yet to be moved. Returns how many joined.
 fn admit_joiners<Record: Plain>(
   steps: [Step<Record>],
@@ -93,34 +111,15 @@ fn admit_joiners<Record: Plain>(
   edit layout: Layout,
   edit store: Store<Record>,
 ) -> Int {
-  batch.clear()
   var joined = 0, waiting_group: u32 = 0
   for position, step in steps {
     :join(record, group) = step else continue
     number = group.number(statuses)
-    handle = batch.admit(edit layout, edit store, record, number, edit waiting_group)
+    handle = batch.admit_nearby(edit layout, edit store, record, number, edit waiting_group)
     answers[position] = :joined(handle)
     joined += 1
   }
 
+  batch.finish(store.directory, proof_only(homes(layout, store)))
   joined
-}
-
-// Finishes the batch with the changes of those who haven't left. A joiner may have a leaver's id by
-// now, so it takes the whole handle to tell.
-fn stage_changes<Record: Plain>(
-  steps: [Step<Record>],
-  statuses: u32,
-  edit batch: Batch,
-  layout: Layout,
-  edit store: Store<Record>,
-) {
-  lies_in: Homes = proof_only(homes(layout, store))
-  for step in steps {
-    if step is :change(handle, group) and store.find(handle) is not none {
-      batch.stage(edit store, handle, group.number(statuses), lies_in)
-    }
-  }
-
-  batch.finish(store.directory, lies_in)
 }

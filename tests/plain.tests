@@ -166,11 +166,24 @@ fn PlainFleet.admit(edit self, arrivals: [Trip]) {
   }
 }
 
+// The nearest group that has room beside it, of those that are fewer than 64 groups away.
+fn PlainFleet.room_near(self, group: Int) -> Int? {
+  for distance in 0..64 {
+    if @gap(group + 1 + distance) > 0 { return group + distance }
+    if @gap(group - distance) > 0 { return group - distance }
+  }
+
+  none
+}
+
 fn PlainFleet.change_shift(edit self, leavers: [Int], joins: [Trip], changes: [Trip]) -> Outcome {
   var closed_up = 0
   for courier in leavers { closed_up += @remove(courier) }
-  @admit(joins)
-  outcome = @apply(joins + changes.filter(trip => not leavers.has(trip.courier)))
+  for join in joins {
+    if @room_near(join.to) is some(near) { @insert(join.courier, near) } else { @admit([join]) }
+  }
+
+  outcome = @apply(changes.filter(trip => not leavers.has(trip.courier)) + joins)
   Outcome { method: outcome.method, moves: closed_up + outcome.moves }
 }
 
@@ -306,5 +319,5 @@ test "a small fleet's shift changes make the plain version's moves" (
 
 test "shift changes with long chains make the plain version's moves" {
   set_time_limit(120s)
-  expect_same_shifts(seed: 1, zones: 32, capacity: 300, reserve: each(0, 1), rounds: 60)
+  expect_same_shifts(seed: 1, zones: each(32, 100), capacity: 300, reserve: each(0, 1), rounds: 60)
 }
