@@ -13,6 +13,7 @@ import ./src/directory { id_of, retires_id }
 import ./src/layout { Layout }
 import ./src/marks { Marks }
 import ./src/regroup { Regrouper }
+import ./src/sieve { Sieve }
 import ./src/store { Store, is_last_of_id }
 
 // How many items ahead a batch asks for the memory that it's going to need.
@@ -99,7 +100,7 @@ pub type Fleet<Record: Plain> {
   store: Store<Record>,
   batch: Batch,
   regrouper: Regrouper,
-  leavers: Marks,  // While a mixed batch is being checked, the ids of those who have left so far.
+  leavers: Marks,  // The ids of those who leave in the mixed batch that's under way.
 }
   claim @zones > 0 and @statuses > 0 and @layout.group_count() == @zones * @statuses
   // Each courier has a slot in the span of the group that it was last given, and those fill the
@@ -399,8 +400,8 @@ pub fn Fleet.change_shift(
 
   // The leavers go first, to make room. The joiners' trips go last, since joiners often take the
   // places of those who change groups, and their chains are shorter once those have gone.
-  (left, closed_up) = dismiss_leavers(steps, edit answers, edit @layout, edit @store)
-  stage_changes(steps, @statuses, edit @batch, @layout, edit @store)
+  (left, closed_up) = dismiss_leavers(steps, edit answers, edit @layout, edit @store, edit @leavers)
+  stage_changes(steps, edit answers, @statuses, edit @batch, @layout, edit @store)
   joined = admit_joiners(steps, edit answers, @statuses, edit @batch, edit @layout, edit @store)
   outcome = carry_out(edit @batch, edit @regrouper, edit @layout, edit @store)
   @size += joined - left
