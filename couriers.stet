@@ -5,7 +5,7 @@
 
 pub module
 
-part src/shift, proofs/couriers
+part src/shift, proofs/couriers, proofs/shift
 
 import ./src/batch { Batch, Homes, rehearse }
 import ./src/chain { fills_span, homes, is_laid_out }
@@ -390,7 +390,40 @@ pub fn Fleet.change_shift(
   steps: [Step<Record>],
   edit answers: [Answer<Record>],
 ) -> ignorable Outcome fails TooLittleSpace | BadChange {
+  spec joins = count_joins(steps)
+  spec leaves = count_leaves(steps)
+
   claim never allocates
+  claim never panics
+  claim terminates
+  claim (fails TooLittleSpace(_)) == (answers.size < steps.size)
+  claim succeeds
+    == (answers.size >= steps.size
+      and (old self).accepts_first(steps, steps.size)
+      and joins <= (old self).room() + room_made(steps))
+  claim if fails BadChange(bad) { (old self).is_refused_at(steps, bad) }
+  claim if fails {
+    identical(self, old self) and identical(answers, old answers)
+  }
+
+  claim if succeeds {
+    @has_made_steps(old self, steps, answers)
+      and identical(answers[steps.size..], (old answers)[steps.size..])
+      and @size == old @size + joins - leaves
+      and @room() == (old self).room() + room_made(steps) - joins
+  }
+
+  // There's one choice of method, which is made as it is for any other batch.
+  claim never uses Regrouper.run except [carry_out]
+  claim carry_out.calls.size <= 1
+  claim if succeeds {
+    last carry_out returned chosen
+      and result.method == chosen.method
+      and chosen.moves <= result.moves <= chosen.moves + leaves
+  }
+
+  claim if succeeds and leaves == steps.size { result.moves <= leaves }
+  claim if succeeds and result.method is :regroup { result.moves <= leaves + @size }
 
   if answers.size < steps.size {
     fail TooLittleSpace { needed: steps.size, given: answers.size }
@@ -588,6 +621,9 @@ fn carry_out<Record: Plain>(
       and layout.is_even()
   }
 
+  claim 0 <= result.moves < 1 << 32 and (result.method is :chains or result.moves <= store.size())
+  claim if (old batch).size == 0 { result.method is :chains and result.moves == 0 }
+
   // Chains are only kept if their estimate is no higher, or is too low to be worth a plan.
   claim if result.method is :chains and by_chains > layout.group_count() {
     regrouper.has_plan_for(store.directory.assignments())
@@ -709,6 +745,148 @@ pub spec fn Fleet.is_first_turned_away(self, arrivals: [Arrival<Record>], bad: B
 pub spec fn last_given(changes: [Change], handle: Handle) -> Group? {
   last = try changes.last()
   if last.courier == handle { last.to } else { last_given(changes[..changes.size - 1], handle) }
+}
+
+pub spec fn count_joins<Record: Plain>(steps: [Step<Record>]) -> Int {
+  steps.count(step => step is :join(_, _))
+}
+
+pub spec fn count_leaves<Record: Plain>(steps: [Step<Record>]) -> Int {
+  steps.count(step => step is :leave(_))
+}
+
+// How many joiners the leavers make room for.
+pub spec fn room_made<Record: Plain>(steps: [Step<Record>]) -> Int {
+  steps.count(step => step is :leave(handle) and not is_last_of_id(handle))
+}
+
+// The position of the first step at which a courier leaves, or the number of steps if there's none.
+pub spec fn leaves_at<Record: Plain>(steps: [Step<Record>], handle: Handle) -> Int {
+  opaque
+
+  claim 0 <= result <= steps.size
+  claim result == steps.size or steps[result] is :leave(leaver) and leaver == handle
+  claim every at, step in steps {
+    if step is :leave(leaver) and leaver == handle { result <= at }
+  }
+
+  steps.find_where(step => step is :leave(leaver) and leaver == handle) else steps.size
+}
+
+// The group in the last change that names a courier, among the first few steps.
+pub spec fn last_change<Record: Plain>(
+  steps: [Step<Record>],
+  count: Int,
+  handle: Handle,
+) -> Group? {
+  decreases count
+
+  step = try steps.get(count - 1)
+  if step is :change(courier, group) and courier == handle { return group }
+  last_change(steps, count - 1, handle)
+}
+
+// Why the step at a position would be refused, apart from room.
+pub spec fn Fleet.refusal_at(self, steps: [Step<Record>], position: Int) -> Refusal? {
+  step = try steps.get(position)
+  if step is :join(_, group) | :change(_, group) and not @has_group(group) { return :no_such_group }
+  if step is :leave(handle) | :change(handle, _) {
+    if not @has(handle) or leaves_at(steps, handle) < position { return :no_such_courier }
+  }
+
+  none
+}
+
+pub spec fn Fleet.accepts_first(self, steps: [Step<Record>], count: Int) -> Bool {
+  every position in 0..count { @refusal_at(steps, position) is none }
+}
+
+// Whether this is the first bad step, or there's none and it's the first join that doesn't fit.
+pub spec fn Fleet.is_refused_at(self, steps: [Step<Record>], bad: BadChange) -> Bool {
+  0 <= bad.position < steps.size
+    and if bad.reason is :full {
+      @accepts_first(steps, steps.size)
+        and steps[bad.position] is :join(_, _)
+        and count_joins(steps[..bad.position]) == @room() + room_made(steps)
+    } else {
+      @accepts_first(steps, bad.position) and @refusal_at(steps, bad.position) == bad.reason
+    }
+}
+
+// Whether each step has been made and answered, and nothing else has happened to anyone.
+pub spec fn Fleet.has_made_steps(
+  self,
+  earlier: Fleet<Record>,
+  steps: [Step<Record>],
+  answers: [Answer<Record>],
+) -> Bool {
+  steps.size <= answers.size
+    and (every at, step in steps { @has_answered(earlier, step, answers[at]) })
+    and have_own_handles(steps, answers, steps.size)
+    and every handle: Handle {
+      if earlier.has(handle) {
+        leaves_at(steps, handle) < steps.size
+          or identical(@get(handle), earlier.get(handle))
+            and @group_of(handle)
+              == (last_change(steps, steps.size, handle) else earlier.group_of(handle))
+      } else {
+        not @has(handle) or is_joiner(steps, answers, steps.size, handle)
+      }
+    }
+}
+
+// A join gives a new handle that finds its joiner, and a leave gives its own courier's record.
+pub spec fn Fleet.has_answered(
+  self,
+  earlier: Fleet<Record>,
+  step: Step<Record>,
+  answer: Answer<Record>,
+) -> Bool {
+  match step {
+    :join(record, group) =>
+      answer is :joined(handle) and @has_added(earlier, handle, Arrival { record, group })
+    :leave(handle) => answer is :left(record)
+      and identical(earlier.get(handle), some(record))
+      and @has_removed(handle)
+    :change(_, _) => answer is :nothing
+  }
+}
+
+// The handle that the step at a position was given, if it's a join.
+pub spec fn joiner_at<Record: Plain>(
+  steps: [Step<Record>],
+  answers: [Answer<Record>],
+  at: Int,
+) -> Handle? {
+  if steps.get(at) is some(:join(_, _)) and answers.get(at) is some(:joined(handle)) {
+    handle
+  } else {
+    none
+  }
+}
+
+// Whether one of the first few steps is a join that was given this handle.
+pub spec fn is_joiner<Record: Plain>(
+  steps: [Step<Record>],
+  answers: [Answer<Record>],
+  count: Int,
+  handle: Handle,
+) -> Bool {
+  any at in 0..count { joiner_at(steps, answers, at) == handle }
+}
+
+// Whether no two joins among the first few steps were given the same handle.
+pub spec fn have_own_handles<Record: Plain>(
+  steps: [Step<Record>],
+  answers: [Answer<Record>],
+  count: Int,
+) -> Bool {
+  every later in 0..count {
+    every at in 0..later {
+      joiner_at(steps, answers, at) is none
+        or joiner_at(steps, answers, at) != joiner_at(steps, answers, later)
+    }
+  }
 }
 
 // A group's position among all the groups, and the group that's at a position.

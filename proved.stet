@@ -1,6 +1,6 @@
 // Laws about several calls, in a caller's terms. Each is a function that makes those calls. This
 // file has no "pub module" line, so the package's users can't import it.
-import ./couriers { Arrival, Change, Courier, Fleet, Group, Handle }
+import ./couriers { Answer, Arrival, Change, Courier, Fleet, Group, Handle, Step }
 
 // Anything that a caller can do to a fleet.
 pub type Call =
@@ -9,6 +9,7 @@ pub type Call =
   | remove(Handle)
   | move(Handle, Group)
   | apply(List<Change>)
+  | change_shift(List<Step<Int>>, List<Answer<Int>>)
   | set_record(Handle, Int)
   | restore_reserves
 
@@ -32,6 +33,29 @@ pub fn remove_then_call(edit fleet: Fleet<Int>, handle: Handle, calls: [Call]) {
   if fleet.remove(handle) is none { return }
   for call in calls {
     invariant fleet.has_removed(handle)
+
+    make(edit fleet, call)
+  }
+}
+
+// Nor does the handle of one who left in a mixed batch.
+pub fn leave_then_call(
+  edit fleet: Fleet<Int>,
+  steps: [Step<Int>],
+  edit answers: [Answer<Int>],
+  calls: [Call],
+) {
+  claim if succeeds {
+    every step in steps {
+      if step is :leave(handle) { fleet.get(handle) is none and fleet.group_of(handle) is none }
+    }
+  }
+
+  fleet.change_shift(steps, edit answers)
+  for call in calls {
+    invariant every step in steps {
+      if step is :leave(handle) { fleet.has_removed(handle) }
+    }
 
     make(edit fleet, call)
   }
@@ -82,6 +106,7 @@ fn times_among(found: [Courier<Int>], handle: Handle) -> Int {
 fn replaces_record(call: Call, handle: Handle) -> Bool {
   match call {
     :remove(named) | :set_record(named, _) => named == handle
+    :change_shift(steps, _) => steps.any(step => step is :leave(named) and named == handle)
     else => false
   }
 }
@@ -104,6 +129,10 @@ fn make(edit fleet: Fleet<Int>, call: Call) {
     :remove(handle) => _ = fleet.remove(handle)
     :move(handle, group) => _ = fleet.move(handle, group) catch _ { return }
     :apply(changes) => _ = fleet.apply(changes) catch _ { return }
+    :change_shift(steps, space) => {
+      var answers = copy space
+      _ = fleet.change_shift(steps, edit answers) catch _ { return }
+    }
     :set_record(handle, record) => set_record(edit fleet, handle, record)
     :restore_reserves => fleet.restore_reserves()
   }

@@ -197,8 +197,20 @@ pub inline fn Batch.admit_nearby<Record: Plain>(
   group: u32,
   edit waiting_group: u32,
 ) -> Handle {
+  proved require is_laid_out(layout, store) and group < layout.group_count()
+  proved require @is_staging(homes(layout, store), store.directory, layout.group_count())
+  proved require store.has_enough_slots() and store.directory.room() > 0
+  proved require layout.is_tight_before(waiting_group)
+  claim never panics
+  claim terminates
+  claim is_laid_out(layout, store) and layout.is_like(old layout)
+  claim @is_staging(homes(layout, store), store.directory, layout.group_count())
+  claim store.has_admitted(old store, result, record, group)
+    and store.size() == (old store).size() + 1
+  claim layout.is_tight_before(waiting_group)
+
   if not layout.has_room_beside(group) and layout.room_near(group) is some(near) {
-    handle = chain.admit(edit layout, edit store, record, near)
+    handle = chain.admit(edit layout, edit store, record, u32(near))
     @stage(edit store, handle, group, proof_only(homes(layout, store)))
     return handle
   }
@@ -214,7 +226,7 @@ pub fn Batch.finish(edit self, directory: Directory, lies_in: Homes) {
   proved require @is_staging(lies_in, directory, group_count)
   claim never panics
   claim @is_idle(directory.capacity(), group_count)
-  claim @schedule(lies_in, directory).is_final(group_count)
+  claim @schedule(lies_in, directory).is_final(group_count) and @size <= old @size
 
   var kept = 0
   for at in 0..@size {
@@ -361,6 +373,7 @@ pub fn Batch.run_chains<Record: Plain>(
   claim homes(layout, store) == store.directory.assignments()
   claim identical(store.roll(-1), (old store).roll(-1)) and store.keeps_groups(old store)
   claim plan.chain_estimate(start) - 2 * @size <= result <= plan.chain_estimate(start)
+  claim result >= 0
 
   proof plan.has_ends(layout.group_count())
   var moves = 0

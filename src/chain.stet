@@ -56,6 +56,7 @@ pub fn dismiss<Record: Plain>(edit layout: Layout, edit store: Store<Record>, sl
   claim store.has_dismissed(old store, leaving)
   claim store.size() == (old store).size() - 1
   claim homes(layout, store) == store.directory.assignments()
+  claim 0 <= result <= 1
 
   proof store.reads_slot(-1, slot)
   proof store.lifts(leaving.id)

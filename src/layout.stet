@@ -274,15 +274,16 @@ pub fn Layout.has_room_beside(self, group: u32) -> Bool {
 }
 
 // The nearest group that has room beside it, if that's fewer than 64 groups away.
-pub fn Layout.room_near(self, group: u32) -> u32? {
+pub fn Layout.room_near(self, group: u32) -> Int? {
   proved require group < @group_count()
   claim never panics
-  claim if result is some(near) { near < @group_count() }
+  claim if result is some(near) { 0 <= near < @group_count() }
 
+  prove every gap in @group_count() + 1..@open_gaps.limit() { not @open_gaps.is_marked(gap) }
   in_front = @open_gaps.unmarked_below(Int(group) + 1)
   behind = @open_gaps.unmarked_from(Int(group) + 1)
   if min(in_front, behind) == 64 { return none }
-  u32(if in_front < behind { group - in_front } else { group + behind })
+  if in_front < behind { group - in_front } else { group + behind }
 }
 
 // The side of a group that has less room, and so has more use for a slot that the group gives up.

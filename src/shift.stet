@@ -15,9 +15,43 @@ fn check_steps<Record: Plain>(
   store: Store<Record>,
   edit leavers: Marks,
 ) fails BadChange {
+  spec room_in_all = store.directory.room() + room_made(steps)
+
+  proved require store.seats_everyone()
+  proved require leavers.is_clear() and store.directory.capacity() <= leavers.limit()
+  claim never panics
+  claim terminates
+  claim succeeds
+    == (are_accepted(steps, steps.size, zones, statuses, store)
+      and count_joins(steps) <= room_in_all)
+  claim if fails bad {
+    0 <= bad.position < steps.size
+      and if bad.reason is :full {
+        are_accepted(steps, steps.size, zones, statuses, store)
+          and steps[bad.position] is :join(_, _)
+          and count_joins(steps[..bad.position]) == room_in_all
+      } else {
+        are_accepted(steps, bad.position, zones, statuses, store)
+          and step_refusal(steps, bad.position, zones, statuses, store) == bad.reason
+      }
+  }
+
+  claim if fails { identical(leavers, old leavers) }
+  claim leavers.limit() == (old leavers).limit() and marks_only(leavers, steps, 0, steps.size)
+
   var room = store.directory.room(), joins = 0
   var far = Scout.new(2 * lookahead), near = Scout.new(lookahead)
   for position, step in steps {
+    invariant far.sieve.sifts(steps, names_courier) and near.sieve.sifts(steps, names_courier)
+    invariant joins == count_joins(steps[..position])
+    invariant room == store.directory.room() + room_made(steps[..position])
+    invariant are_accepted(steps, position, zones, statuses, store)
+    invariant leavers.limit() == (old leavers).limit() and marks_only(leavers, steps, 0, position)
+    invariant every handle: Handle {
+      store.record_of(handle) is none
+        or leavers.is_marked(id_of(handle)) == (leaves_at(steps, handle) < position)
+    }
+
     if names_courier(step) {
       far.advance(steps, names_courier, later => store.prefetch_entry(later))
       near.advance(steps, names_courier, later => store.prefetch_courier(later))
@@ -25,6 +59,7 @@ fn check_steps<Record: Plain>(
 
     if step.refusal(zones, statuses, store, leavers) is some(reason) {
       unmark_leavers(steps[..position], edit leavers)
+      proof leavers.is_the_clear_set(old leavers)
       fail BadChange { position, reason }
     }
 
@@ -37,15 +72,22 @@ fn check_steps<Record: Plain>(
 
   if joins > room {
     unmark_leavers(steps, edit leavers)
-
+    proof leavers.is_the_clear_set(old leavers)
     fail BadChange { position: first_join_beyond(steps, room), reason: :full }
   }
 }
 
 // The position of the first join that there's no room for.
 fn first_join_beyond<Record: Plain>(steps: [Step<Record>], room: Int) -> Int {
+  proved require 0 <= room < count_joins(steps)
+  claim never panics
+  claim 0 <= result < steps.size and steps[result] is :join(_, _)
+  claim count_joins(steps[..result]) == room
+
   var joins = 0
   for position, step in steps {
+    invariant joins == count_joins(steps[..position]) <= room
+
     joins += Int(is_join(step))
     if joins > room { return position }
   }
@@ -55,6 +97,8 @@ fn first_join_beyond<Record: Plain>(steps: [Step<Record>], room: Int) -> Int {
 
 // Why a step is refused, if it comes after those of these leavers.
 fn Step.refusal(self, zones: u32, statuses: u32, store: Store<Record>, leavers: Marks) -> Refusal? {
+  proved require store.seats_everyone() and store.directory.capacity() <= leavers.limit()
+
   match self {
     :join(_, group) | :change(_, group) if not group.exists(zones, statuses) => :no_such_group
     :join(_, _) => none
@@ -66,7 +110,18 @@ fn Step.refusal(self, zones: u32, statuses: u32, store: Store<Record>, leavers: 
 
 // Clearing all of the marks would take a small batch too long.
 fn unmark_leavers<Record: Plain>(steps: [Step<Record>], edit leavers: Marks) {
-  for step in steps {
+  proved require marks_only(leavers, steps, 0, steps.size)
+  proved require every step in steps {
+    if step is :leave(handle) { id_of(handle) < leavers.limit() }
+  }
+
+  claim never panics
+  claim leavers.is_clear() and leavers.limit() == (old leavers).limit()
+
+  for _position, step in steps {
+    invariant leavers.limit() == (old leavers).limit()
+    invariant marks_only(leavers, steps, _position, steps.size)
+
     if step is :leave(handle) { leavers.set(id_of(handle), false) }
   }
 }
@@ -80,9 +135,42 @@ fn dismiss_leavers<Record: Plain>(
   edit store: Store<Record>,
   edit leavers: Marks,
 ) -> (Int, Int) {
+  proved require is_laid_out(layout, store)
+    and homes(layout, store) == store.directory.assignments()
+  proved require steps.size <= answers.size and are_valid(steps, store)
+  proved require store.directory.capacity() <= leavers.limit()
+    and marks_only(leavers, steps, 0, steps.size)
+  claim never panics
+  claim terminates
+  claim is_laid_out(layout, store) and homes(layout, store) == store.directory.assignments()
+  claim layout.is_like(old layout)
+    and store.directory.capacity() == (old store).directory.capacity()
+  claim leavers.is_clear() and leavers.limit() == (old leavers).limit()
+  claim have_left(store, old store, steps, steps.size)
+  claim answers_leaves(answers, old answers, old store, steps, steps.size)
+  claim store.size() == (old store).size() - count_leaves(steps)
+  claim store.directory.room() == (old store).directory.room() + room_made(steps)
+  claim 0 <= result.1 <= result.0 == count_leaves(steps)
+
   var left = 0, moves = 0, sieve = Sieve.new()
+  spec var done = 0
   var far = Scout.new(2 * lookahead), near = Scout.new(lookahead)
   while sieve.next(steps, is_leave) is some(position) {
+    invariant sieve.sifts(steps, is_leave) and done == sieve.passed
+    invariant far.sieve.sifts(steps, is_leave) and near.sieve.sifts(steps, is_leave)
+    invariant is_laid_out(layout, store) and homes(layout, store) == store.directory.assignments()
+    invariant layout.is_like(old layout)
+      and store.directory.capacity() == (old store).directory.capacity()
+    invariant leavers.limit() == (old leavers).limit()
+      and marks_only(leavers, steps, sieve.passed, steps.size)
+    invariant have_left(store, old store, steps, sieve.passed)
+    invariant answers_leaves(answers, old answers, old store, steps, sieve.passed)
+    invariant store.size() == (old store).size() - left
+    invariant store.directory.room()
+      == (old store).directory.room() + room_made(steps[..sieve.passed])
+    invariant 0 <= moves <= left == count_leaves(steps[..sieve.passed])
+    decreases steps.size - sieve.passed
+
     far.advance(steps, is_leave, later => store.prefetch_entry(later))
     near.advance(steps, is_leave, later => store.prefetch_courier(later))
     :leave(handle) = steps[position] else panic("the sieve finds leaves")
@@ -91,6 +179,8 @@ fn dismiss_leavers<Record: Plain>(
     moves += chain.dismiss(edit layout, edit store, slot)
     leavers.set(id_of(handle), false)
     left += 1
+    proof skips_to_leave(steps, done, position)
+    spec done = position + 1
   }
 
   (left, moves)
@@ -106,17 +196,47 @@ fn stage_changes<Record: Plain>(
   layout: Layout,
   edit store: Store<Record>,
 ) {
+  proved require is_laid_out(layout, store)
+    and homes(layout, store) == store.directory.assignments()
+  proved require batch.is_idle(store.directory.capacity(), layout.group_count())
+  proved require steps.size <= answers.size and have_groups(steps, statuses, layout.group_count())
+  proved require every step in steps {
+    if step is :change(handle, _) { is_told_by_id(store, handle) }
+  }
+
+  claim never panics
+  claim terminates
+  claim is_laid_out(layout, store) and store.keeps_seats(old store)
+  claim batch.is_staging(homes(layout, store), store.directory, layout.group_count())
+  claim batch.size == 0 or any step in steps { step is :change(_, _) }
+  claim have_changed(store, old store, steps, steps.size, statuses)
+  claim answers_changes(answers, old answers, steps, steps.size)
+
   batch.clear()
   lies_in: Homes = proof_only(homes(layout, store))
   var sieve = Sieve.new(), scout = Scout.new(2 * lookahead)
+  spec var done = 0
   while sieve.next(steps, is_change) is some(position) {
+    invariant sieve.sifts(steps, is_change) and scout.sieve.sifts(steps, is_change)
+    invariant done == sieve.passed
+    invariant batch.is_staging(lies_in, store.directory, layout.group_count())
+    invariant batch.size == 0 or any step in steps { step is :change(_, _) }
+    invariant store.keeps_seats(old store) and store.seats_everyone()
+    invariant have_changed(store, old store, steps, sieve.passed, statuses)
+    invariant answers_changes(answers, old answers, steps, sieve.passed)
+    decreases steps.size - sieve.passed
+
     scout.advance(steps, is_change, later => store.prefetch_entry(later))
     :change(handle, group) = steps[position] else panic("the sieve finds changes")
     answers[position] = :nothing
+    proof skips_other_steps(steps, done, position)
+    spec done = position + 1
     if store.directory.has(id_of(handle)) {
       batch.stage(edit store, handle, group.number(statuses), lies_in)
     }
   }
+
+  proof skips_other_steps(steps, done, steps.size)
 }
 
 // Adds the joiners, answers their steps with their handles, and finishes the batch with those who
@@ -129,8 +249,36 @@ fn admit_joiners<Record: Plain>(
   edit layout: Layout,
   edit store: Store<Record>,
 ) -> Int {
+  proved require is_laid_out(layout, store)
+    and store.has_enough_slots()
+    and layout.group_count() > 0
+  proved require batch.is_staging(homes(layout, store), store.directory, layout.group_count())
+  proved require steps.size <= answers.size and have_groups(steps, statuses, layout.group_count())
+  proved require count_joins(steps) <= store.directory.room()
+  claim never panics
+  claim terminates
+  claim batch.is_ready(layout, store) and layout.is_like(old layout)
+  claim store.directory.capacity() == (old store).directory.capacity()
+  claim result == count_joins(steps) and (result > 0 or batch.size <= (old batch).size)
+  claim store.size() == (old store).size() + result
+  claim store.directory.room() == (old store).directory.room() - result
+  claim have_joined(store, old store, steps, answers, steps.size, statuses)
+  claim keeps_other_answers(answers, old answers, steps)
+
   var joined = 0, waiting_group: u32 = 0, sieve = Sieve.new()
   while sieve.next(steps, is_join) is some(position) {
+    invariant sieve.sifts(steps, is_join) and joined == count_joins(steps[..sieve.passed])
+    invariant is_laid_out(layout, store) and layout.is_like(old layout)
+    invariant layout.is_tight_before(waiting_group)
+    invariant batch.is_staging(homes(layout, store), store.directory, layout.group_count())
+    invariant joined > 0 or batch.size == (old batch).size
+    invariant store.directory.capacity() == (old store).directory.capacity()
+    invariant store.size() == (old store).size() + joined
+    invariant store.directory.room() == (old store).directory.room() - joined
+    invariant have_joined(store, old store, steps, answers, sieve.passed, statuses)
+    invariant keeps_other_answers(answers, old answers, steps)
+    decreases steps.size - sieve.passed
+
     :join(record, group) = steps[position] else panic("the sieve finds joins")
     number = group.number(statuses)
     handle = batch.admit_nearby(edit layout, edit store, record, number, edit waiting_group)
@@ -154,7 +302,13 @@ inline fn Scout.advance<Record: Plain>(
   is_wanted: fn(Step<Record>) -> Bool,
   prefetch: fn(Handle),
 ) {
+  proved require @sieve.sifts(steps, is_wanted)
+  claim never panics
+  claim @sieve.sifts(steps, is_wanted)
+
   for _ in 0..replace(edit @stride, 1) {
+    invariant @sieve.sifts(steps, is_wanted)
+
     position = @sieve.next(steps, is_wanted) else return
     if steps[position] is :leave(handle) | :change(handle, _) { prefetch(handle) }
   }

@@ -9,20 +9,47 @@ pub type Sieve {
   bits: u64,  // For the items in passed..tested, with the first one's in the lowest bit.
 }
 
+// Whether the sieve is for these items and this test.
+pub spec fn Sieve.sifts<Item: Exact>(self, items: [Item], is_wanted: fn(Item) -> Bool) -> Bool {
+  @passed <= @tested <= min(@passed + 64, items.size) and every at in @passed..@passed + 64 {
+    has_bit(@bits, at - @passed) == (at < @tested and is_wanted(items[at]))
+  }
+}
+
 pub fn Sieve.new() -> Sieve { Sieve { passed: 0, tested: 0, bits: 0 } }
 
-// Returns the position of the next item that's wanted. Each call has to be for the same items and
-// the same test.
+// Returns the position of the next item that's wanted.
 pub inline fn Sieve.next<Item: Plain>(
   edit self,
   items: [Item],
   is_wanted: fn(Item) -> Bool,
 ) -> Int? {
+  proved require @sifts(items, is_wanted)
+  claim never panics
+  claim terminates
+  claim @sifts(items, is_wanted) and old @passed <= @passed <= items.size
+  claim match result {
+    some(found) => old @passed <= found == @passed - 1 and is_wanted(items[found])
+    none => @passed == items.size
+  }
+
+  claim every at in old @passed..(result else items.size) { not is_wanted(items[at]) }
+
   while @bits == 0 {
+    invariant @sifts(items, is_wanted) and old @passed <= @passed
+    invariant every at in old @passed..@passed { not is_wanted(items[at]) }
+    decreases items.size - @tested
+
     @passed = @tested
     if @passed == items.size { return none }
     @tested = min(@passed + 64, items.size)
-    for at, item in items[@passed..@tested] { @bits |= u64(is_wanted(item)) << at }
+    for at, item in items[@passed..@tested] {
+      invariant every other in @passed..@passed + 64 {
+        has_bit(@bits, other - @passed) == (other < @passed + at and is_wanted(items[other]))
+      }
+
+      @bits |= u64(is_wanted(item)) << at
+    }
   }
 
   skipped = @bits.trailing_zeros()

@@ -22,3 +22,13 @@ pub proof fn Marks.count_of_first(self, count: Int) {
     range_list(0, end).count(number => @is_marked(number)) == min(end, count)
   }
 }
+
+pub proof fn Marks.is_the_clear_set(self, other: Marks) {
+  require @is_clear() and other.is_clear() and @limit() == other.limit()
+  claim identical(self, other)
+
+  prove every block, word in @words { word == 0 and other.words[block] == 0 } by {
+    prove not @is_marked(64 * block + word.trailing_zeros())
+    prove not other.is_marked(64 * block + other.words[block].trailing_zeros())
+  }
+}
