@@ -1,5 +1,5 @@
 // A dispatcher that gives each order to the nearest free courier in its zone.
-import couriers { Change, Fleet, Group, Handle, Setup }
+import couriers { Answer, Change, Fleet, Group, Handle, Setup, Step }
 
 type Zone = harbor | old_town | hills
 type Status = free | busy | resting
@@ -31,9 +31,33 @@ fn print_groups(fleet: Fleet<Rider>) {
   }
 }
 
+// The fleet is full, but the two who sign off make room for the two who sign on.
+fn change_shift(edit fleet: Fleet<Rider>, handles: [Handle], edit answers: [Answer<Rider>]) {
+  steps: [Step<Rider>; 5] = [
+    :join(Rider { badge: 13, x: 1, y: 1 }, group(:harbor, :free)),
+    :join(Rider { badge: 14, x: 5, y: 2 }, group(:hills, :free)),
+    :leave(handles[0]),
+    :change(handles[1], group(:old_town, :free)),
+    :leave(handles[2]),
+  ]
+
+  fleet.change_shift(steps, edit answers)
+  for answer in answers[..steps.size] {
+    match answer {
+      :joined(handle) => {
+        rider = fleet.get(handle) else panic("a joiner's handle finds it")
+        Console.print("Courier {rider.badge} signs on.")
+      }
+      :left(rider) => Console.print("Courier {rider.badge} signs off.")
+      :nothing => {}
+    }
+  }
+}
+
 fn main() {
   setup = Setup { zones: Zone.all.size, statuses: Status.all.size, capacity: 12, reserve: 1 }
   var fleet = Fleet<Rider>.new(setup, blank: Rider { badge: 0, x: 0, y: 0 })
+  var answers = List<Answer<Rider>>.filled(20, :nothing)  // For any shift change of up to 20 steps.
   var handles = List<Handle>()
   for badge in 1..=12 {
     rider = Rider { badge, x: badge * 7 % 10, y: badge * 3 % 10 }
@@ -54,5 +78,9 @@ fn main() {
 
   outcome = fleet.apply(handles.map(courier => Change { courier, to: group(:old_town, :resting) }))
   Console.print("Everyone goes to lunch, by {outcome.method.name}, in {outcome.moves} moves.")
+  print_groups(fleet)
+
+  Console.print("The shift changes.")
+  change_shift(edit fleet, handles, edit answers)
   print_groups(fleet)
 }

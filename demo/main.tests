@@ -7,3 +7,12 @@ test "the nearest free courier takes the order, and everyone ends up at lunch" {
   expect code == 0 and printed.contains("Courier 6 takes an order.")
   expect printed.contains("resting [1, 2, 3, 4, 5, 6, 7, 8, 9, 10, 11, 12]")
 }
+
+test "two couriers sign on in place of two who sign off" {
+  var stdout = FakeStdout.new()
+  code = with Console = edit stdout, Log = FakeLog.new() { main() }
+  printed = stdout.out.utf8_lossy()
+  expect code == 0 and printed.contains("Courier 14 signs on.\nCourier 1 signs off.")
+  expect printed.contains("free [13]") and printed.contains("free [2]")
+  expect printed.contains("resting [4, 5, 6, 7, 8, 9, 10, 11, 12]")
+}
