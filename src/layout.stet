@@ -279,7 +279,6 @@ pub fn Layout.room_near(self, group: u32) -> Int? {
   claim never panics
   claim if result is some(near) { 0 <= near < @group_count() }
 
-  prove every gap in @group_count() + 1..@open_gaps.limit() { not @open_gaps.is_marked(gap) }
   in_front = @open_gaps.unmarked_below(Int(group) + 1)
   behind = @open_gaps.unmarked_from(Int(group) + 1)
   if min(in_front, behind) == 64 { return none }

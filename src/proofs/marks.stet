@@ -23,12 +23,16 @@ pub proof fn Marks.count_of_first(self, count: Int) {
   }
 }
 
+// There's only one clear set of each size, so clearing the marks that were added undoes them.
 pub proof fn Marks.is_the_clear_set(self, other: Marks) {
   require @is_clear() and other.is_clear() and @limit() == other.limit()
   claim identical(self, other)
 
   prove every block, word in @words { word == 0 and other.words[block] == 0 } by {
+    // A word that isn't 0 would have a lowest bit, and so a mark.
     prove not @is_marked(64 * block + word.trailing_zeros())
+
+    // The same goes for the other set.
     prove not other.is_marked(64 * block + other.words[block].trailing_zeros())
   }
 }
