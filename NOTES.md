@@ -1,7 +1,11 @@
 # Notes
 
 ## Open questions about the spec
-None.
+- Must a mixed batch keep up with the separate calls in their best order, whatever its steps? Here
+  each joiner takes a slot before any change is made. So where thousands of joiners need the slots
+  that the changes free, far from the leavers, the batch can be regrouped, and take ten times as long
+  as `apply` and then `add_all`. Curing that needs a second kind of estimate, for joiners who have no
+  slot yet.
 
 ## Rules that must always hold
 1. Each courier is in exactly one group's slice: that of the zone and status that I last gave it.

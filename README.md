@@ -40,9 +40,44 @@ A record is any plain value of yours: one that holds no Text, List or borrow. Zo
 | `move(handle, group)` | Changes a courier's group, and returns how many records changed slots. |
 | `apply(changes)` | Makes a batch of changes, and returns the method and the number of moves. |
 | `add_all(arrivals)` | Adds a batch of couriers, whose handles are then in the slices. Use it to load a fleet. |
+| `change_shift(steps, edit answers)` | Makes a mixed batch of joins, leaves and changes. See below. |
 | `restore_reserves()` | Spreads the empty slots evenly again. |
 
 A call fails if its group doesn't exist, if the fleet is full, or if it moves a courier who was removed. Use a handle only with the fleet that it came from.
+
+The capacity can fall. Once 2^32 - 1 couriers have used one handle's id, the id is retired, so that no old handle finds a new courier. A freed id is soon used again, so a minute of nothing but adding and removing one courier retires one.
+
+## Changing shifts
+`change_shift` takes one list of steps, in any order, and makes all of them or none. What each step gives goes at the same position in a space of yours, which you can set up once, as long as your longest batch.
+
+```stet
+import city/couriers { Answer, Fleet, Group, Setup, Step }
+
+data Rider { badge: Int }
+
+fn main() {
+  (free, busy) = (Group { zone: 0, status: 0 }, Group { zone: 0, status: 1 })
+  var fleet = Fleet<Rider>.new(Setup { zones: 1, statuses: 2, capacity: 2 }, Rider { badge: 0 })
+  var answers = List<Answer<Rider>>.filled(100, :nothing)
+  ann = fleet.add(Rider { badge: 1 }, free)
+  bo = fleet.add(Rider { badge: 2 }, busy)
+
+  // The fleet is full, but Ann's leaving makes room.
+  steps: [Step<Rider>; 3] = [:join(Rider { badge: 3 }, free), :leave(ann), :change(bo, free)]
+  outcome = fleet.change_shift(steps, edit answers)
+  Console.print("made by {outcome.method.name}, in {outcome.moves} moves")
+
+  if answers[0] is :joined(handle) { fleet.move(handle, busy) }
+  if answers[1] is :left(rider) { Console.print("courier {rider.badge} signed off") }
+}
+```
+
+The result is as if the steps were made one at a time, in order, except that each leaver makes room for one joiner wherever the two stand, unless its id is retired. A refused batch changes nothing, in the fleet or in `answers`. It fails with the first of these that applies:
+1. `TooLittleSpace`, if `answers` is shorter than `steps`. A change needs an answer too, which is `:nothing`.
+2. `BadChange`, with the position of the first step whose group doesn't exist, or else whose courier isn't in the fleet. One who left at an earlier step isn't.
+3. `BadChange` with the reason `:full`, at the first join that doesn't fit once all the leavers are counted.
+
+Taking a leaver out and first writing a joiner aren't moves. Every other shift of a record is, such as one that closes up behind a leaver.
 
 ## How it works
 Groups lie in order of zone and then status, with gaps of empty slots between them. The array has `reserve` spare slots for each group (4 by default), beyond the capacity.
@@ -55,6 +90,8 @@ Groups lie in order of zone and then status, with gaps of empty slots between th
     a b | e c d | x f g     x takes the vacancy
 
 **A batch** is first rehearsed on a copy of the boundaries, to estimate what its chains would take, unless its size and its distances already settle that. If that's more moves than there are groups, a counting regroup is planned too, and it's used if it's estimated to take fewer moves. A regroup works in place, moves each courier at most once, and leaves the reserves evenly spread.
+
+**A mixed batch** checks all its steps, and takes out the leavers. It then writes each joiner into its group, or if that has no empty slot beside it, into one that has. The changes, and the trips of the joiners who had to wait, are then made as one batch, with one choice of method.
 
 A steady drift toward some zones uses up the reserves there, and chains then get long. A single change never regroups, so send such changes in large batches, raise `reserve`, or call `restore_reserves` when `move` starts to return large numbers.
 
@@ -71,6 +108,19 @@ Below are times for each change, from `stet build bench/main.stet -o tmp/bench`,
 | To any group | 160 ns, 2 moves | 85 ns, 2 moves | 100 ns, 0.9 moves |
 | A rush, with half going to 6% of the zones | 5 µs, 955 moves | 5 µs, 609 moves | 100 ns, 1 move |
 
+Below are times for each step of a shift change, from bench/shift.stet, with the same fleet when it's full. A third of the steps are of each kind, and they're shuffled. The second time is for separate calls: `remove` for each leaver, `apply` and `add_all`. It leaves out sorting the steps by kind, and scanning for the joiners' handles.
+
+| The shift change | 3 steps | 3,000 steps | A large batch |
+|-|-|-|-|
+| To any group | 135 ns, 120 ns | 70 ns, 60 ns | 900,000 steps: 85 ns, 65 ns |
+| A rush, with all going to 6% of the zones | 3.7 µs, 3.4 µs | 3.5 µs, 3.1 µs | 900,000 steps: 110 ns, 125 ns |
+| In each zone, joiners replace those who go to rest | | 80 ns, 70 ns | 300,000 steps: 90 ns, 65 ns |
+
+A mixed batch can be slower than that, beside separate calls:
+- A batch of just one leave or one join takes two or three times as long as `remove` or `add_all`, which is up to 200 ns more.
+- Each joiner needs a slot before any change is made. If thousands of them need the very slots that the changes are going to free, far from where the leavers were, the batch may be regrouped where `apply` and then `add_all` wouldn't be. One of 45,000 steps took 18 ms, against 2 ms.
+- The method goes by moves and not by time, and a regroup's moves are slower than a long chain's. So a batch that's just large enough to be regrouped can take four times as long as its parts would by chains.
+
 Some work takes time but no moves, and so doesn't sway the choice of method. It matters with far more groups or couriers than that:
 - A chain takes time for each empty group that it passes. Sending 40,000 couriers to one of 100,000 empty groups takes 0.1 s, and 400,000 to one of a million takes 6 to 15 s. A batch that goes straight to a regroup (see below) avoids this.
 - A batch of only a few distant changes copies the boundaries, which takes 20 µs for 100,000 groups. Use `move` for those.
@@ -86,16 +136,17 @@ These hold for a fleet of any size, after any series of calls. The claims are in
 - **Slices.** Each courier is in exactly one group's slice, once, and that's the group that it was last given. A slice has nobody else, and `count` is its size.
 - **Handles.** A handle finds its courier, with its record intact, until the courier is removed. From then on it finds nobody, and it's never given out again. Editing a record through its handle changes no other record, and nobody's group.
 - **What each call does.** `add` and `add_all` give each arrival a new handle, which finds its record in its group. `remove` returns the courier's record. `move` and `apply` put each courier that they name in the last group given for it. None of them changes anyone else's record or group, and nor does `restore_reserves`, which leaves gaps that differ by at most one slot.
-- **Refusals.** A call is refused just when its group doesn't exist, its courier isn't in the fleet, or there's no room. The room is the capacity, less the couriers and any retired ids, which are those that 2^32 - 1 couriers have used. The failure gives the reason. A refused call changes nothing, and nor does a `remove` that returns none. A refused batch reports its first bad item.
+- **Refusals.** A call is refused just when its group doesn't exist, its courier isn't in the fleet, there's no room, or there's too little space for its answers. The room is the capacity, less the couriers and any retired ids, which are those that 2^32 - 1 couriers have used. The failure gives the reason. A refused call changes nothing, and nor does a `remove` that returns none. A refused batch reports its first bad item, which for a mixed batch goes by the order under "Changing shifts".
+- **Mixed batches.** Each join gives a new handle of its own, which finds its record in its group. Each leave gives its own courier's record, and that handle never finds anyone again. Everyone else keeps their record, and ends in the group of their last change, if they have one. Nobody else appears, and the answers beyond the last step are left alone. The method is chosen once, by the rules on batches below. Leaves alone report at most one move each, and a regroup at most one for each leaver and one for each courier afterwards.
 - **Moves.** `move` returns how many couriers ended up in other slots. Apart from the courier itself, that's at most one for each boundary between the two groups.
 - **Batches.** A batch is regrouped just when the chains' estimate is higher than both the regroup's and the number of groups. Neither estimate is ever too low. For each courier who has to change groups, the chains' is at most two moves too high, and the regroup's at most one. So a regroup can win over chains that would have taken far fewer moves, or none.
 - **Large batches.** If the couriers who change groups outnumber half the fleet plus the number of groups, the batch goes straight to a regroup, and no chain is run or rehearsed.
 - **No call panics or runs forever,** and only `Fleet.new` allocates. The compiler still keeps run-time checks on many indexes and sums, but none can fail.
 
-The proofs rest on claims that keep the tuned parts in step: the open gaps' bits with the edges (src/layout.stet), and the free ids' bits with their count and their stack of blocks (src/directory.stet). The plain models that the claims use are in src/shape.stet, src/seating.stet and src/schedule.stet.
+The proofs rest on claims that keep the tuned parts in step: the open gaps' bits with the edges (src/layout.stet), and the free ids' bits with their count and their stack of blocks (src/directory.stet). A mixed batch also rests on claims about its passes (src/shift.stet) and how they find their steps (src/sieve.stet). The plain models that the claims use are in src/shape.stet, src/seating.stet and src/schedule.stet.
 
 ### Where the proofs stop
-- They're checked for particular record types: Int, and those of the demo and the benchmarks. A program that imports the package proves some of the claims again for its own type, which adds about 20 s to its first `stet prove`. The laws in proved.stet are just for Int.
+- They're checked for particular record types: Int, and those of the demo and the benchmarks. A program that imports the package proves some of the claims again for its own type, which adds 20 to 35 s to its first `stet prove`. The laws in proved.stet are just for Int.
 - Nothing ties a handle to its fleet, so one from another fleet may find, move or remove the wrong courier. The same goes for a copy of a fleet, with handles given out after it was made.
 - Moves are counted by comparing each courier's slot before and after a chain or a regroup. The proofs say nothing about time, or about how much memory `Fleet.new` takes, and running out stops the program.
 
@@ -103,6 +154,7 @@ The proofs rest on claims that keep the tuned parts in step: the open gaps' bits
 - The order within each slice, and which end of a group gives up a slot on `remove`. tests/plain.tests has a plain version of the chains and the regroup. On generated runs, the package has to put each courier in the same place as that does, and report the same methods and moves.
 - How many records `add` and `remove` move, and the exact number that a batch reports for its chains. The same plain version checks those.
 - That `add_all` makes one batch of the arrivals whose group has no empty slot beside it, and doesn't start a chain for each. The rules on batches are proved of that batch.
-- The failures' messages.
+- Which trips a mixed batch makes, and in what order, where its joiners wait, and the exact number of moves that it reports. The rules on batches are proved of those trips, and the same plain version checks the rest. couriers.tests checks that changes alone do just what `apply` does.
+- The failures' messages, and the two numbers in a `TooLittleSpace`.
 
-Tests also check the proved rules from outside. tests/model.tests compares the package with a plain list on generated steps, which include removed couriers' handles, groups that don't exist and edits through a handle. test/million.stet runs a million couriers through every kind of change, and test/depot.stet times batches that send them all to one group.
+Tests also check the proved rules from outside. tests/model.tests compares the package with a plain list on generated steps, which include removed couriers' handles, groups that don't exist and edits through a handle. test/million.stet runs a million couriers through every kind of change, test/shift_change.stet through a mixed batch of 900,000 steps, and test/depot.stet times batches that send them all to one group.
