@@ -164,7 +164,7 @@ spec fn keeps_other_answers<Record: Plain>(
   }
 }
 
-// Steps that aren't leaves make no room.
+// Steps that aren't leaves add nothing to the leavers, or to the room that they make.
 proof fn skips_to_leave<Record: Plain>(steps: [Step<Record>], first: Int, position: Int) {
   require 0 <= first <= position < steps.size
   require every at in first..position { steps[at] is not :leave(_) }
@@ -172,6 +172,8 @@ proof fn skips_to_leave<Record: Plain>(steps: [Step<Record>], first: Int, positi
   claim room_made(steps[..position + 1])
     == room_made(steps[..first])
       + Int(steps[position] is :leave(handle) and not is_last_of_id(handle))
+  claim count_leaves(steps[..position + 1])
+    == count_leaves(steps[..first]) + Int(steps[position] is :leave(_))
 
   if first < position { skips_to_leave(steps, first + 1, position) }
 }

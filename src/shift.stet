@@ -176,6 +176,9 @@ fn dismiss_leavers<Record: Plain>(
     :leave(handle) = steps[position] else panic("the sieve finds leaves")
     slot = store.find(handle) else panic("a leaver was checked to be in the fleet")
     answers[position] = :left(store.slots[slot].record)
+
+    // This saves a long search, which each program that imports the package would repeat.
+    proof store.reads_slot(-1, slot)
     moves += chain.dismiss(edit layout, edit store, slot)
     leavers.set(id_of(handle), false)
     left += 1
