@@ -1,16 +1,15 @@
 # Notes
 
 ## Open questions about the spec
-- Must a mixed batch keep up with the separate calls in their best order, whatever its steps? Here
-  each joiner takes a slot before any change is made. So where thousands of joiners need the slots
-  that the changes free, far from the leavers, the batch can be regrouped, and take ten times as long
-  as `apply` and then `add_all`. Curing that needs a second kind of estimate, for joiners who have no
-  slot yet.
+- Must emptying give back the capacity that retired ids have cost? The ticket asks for the capacity
+  that was set up, but using a retired id again would let an old handle find a new courier, against
+  rules 2 and 8. So here it stays retired, and the fleet is full one courier sooner for each. Having
+  both would take a wider handle, and so more memory for each courier and slower scans.
 
 ## Rules that must always hold
 1. Each courier is in exactly one group's slice: that of the zone and status that I last gave it.
 2. My handle finds my courier, with its record intact, after any move. Once the courier is removed,
-   the handle finds nobody.
+   alone or by emptying the fleet, the handle finds nobody.
 3. A change moves the courier, and at most one other record for each boundary between its old group
    and its new one.
 4. A batch is regrouped wholesale only when that's estimated to take fewer moves.
@@ -20,6 +19,9 @@
    record and group that its steps give, as if they were made one at a time, in order.
 8. Each handle that a mixed batch returns is new, and finds its own joiner. A leaver's handle never
    finds anyone again.
+9. After emptying, nobody is in any slice, and the number returned is the size just before.
+10. How things went before emptying makes no difference to the slices, methods or moves after it,
+    except that a retired id still leaves room for one courier fewer.
 
 ## Other rules
 - If a batch names a courier more than once, its last change counts, and the courier makes one trip.
@@ -45,4 +47,11 @@
   take at most one move each. A regroup takes at most one move for each leaver, and one for each
   courier in the fleet afterwards.
 - A small mixed batch doesn't visit every courier. Small or large, it takes about as long as the
-  separate calls, or less.
+  separate calls, or less, apart from three cases that README.md has to tell users about: a batch of
+  just one leave or join, one whose joiners need the slots that its changes free, and one that's just
+  large enough to be regrouped.
+- Emptying is never refused. It keeps the zones, statuses, capacity and reserve, and puts the reserves
+  back where a new fleet has them. The same calls then get the same refusals as in a new fleet, unless
+  an id has been retired.
+- Emptying counts as one removal for each id that's in use, and doesn't wear out any other.
+- Emptying a full fleet is quicker than removing its couriers one by one.
