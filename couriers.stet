@@ -463,6 +463,16 @@ pub fn Fleet.restore_reserves(edit self) -> ignorable Int {
   moves
 }
 
+// Takes everyone out, and returns how many that was. The fleet then goes on as a new one would,
+// except that an old handle never finds anyone again, and so a retired id stays retired.
+pub fn Fleet.clear(edit self) -> ignorable Int {
+  claim never allocates
+
+  chain.dismiss_all(@layout, edit @store)
+  @regrouper.empty_groups(edit @layout)
+  replace(edit @size, 0)
+}
+
 fn Group.exists(self, zones: u32, statuses: u32) -> Bool {
   0 <= @zone < zones and 0 <= @status < statuses
 }

@@ -327,3 +327,24 @@ test "a mixed batch of changes alone does just what `apply` does" (
   expect mixed.change_shift(steps, edit answers) == plain.apply(changes)
   expect mixed == plain
 }
+
+test "emptying doesn't bring back a retired id, and retires one whose last courier it takes out" {
+  var fleet = small_fleet(2)
+  oldest = fleet.add(10, group(0, 0))
+  fleet.clear()
+  directory.wear_out(edit fleet.store.directory, id_of(oldest))
+  last = fleet.add(20, group(0, 0))
+  if each(false, true) { _ = fleet.remove(last) }
+  fleet.clear()
+
+  newcomer = fleet.add(30, group(0, 0))
+  expect fleet.get(newcomer) == 30 and not fleet.has(oldest) and not fleet.has(last)
+  expect fleet.add(40, group(0, 0)) fails :full
+}
+
+test "emptying doesn't wear out the ids that aren't in use" {
+  var fleet = small_fleet(each(0, 1, 100), reserve: each(0, 3))
+  before = copy fleet
+  fleet.clear()
+  expect fleet == before
+}

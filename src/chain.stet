@@ -68,6 +68,14 @@ pub fn dismiss<Record: Plain>(edit layout: Layout, edit store: Store<Record>, sl
   moves
 }
 
+// Takes every courier out of the store. Nothing closes up, so the caller has to empty the spans.
+pub fn dismiss_all<Record: Plain>(layout: Layout, edit store: Store<Record>) {
+  for group in 0..layout.group_count() {
+    span = layout.span(u32(group))
+    for slot in span.start..span.end { store.revoke(store.slots[slot].handle) }
+  }
+}
+
 // Takes the courier in a slot to another group, and returns how many records changed slots.
 //
 // The vacancy is left on the side that faces the new group, so the chain never has to reach farther
