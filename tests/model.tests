@@ -90,6 +90,12 @@ fn Pair.apply(edit self, picks: [(Int, Int)]) {
 
 fn Pair.restore_reserves(edit self) { expect @fleet.restore_reserves() <= @members.size }
 
+fn Pair.clear(edit self) {
+  expect @fleet.clear() == @members.size
+  @removed.extend(@members.map(member => member.handle))
+  @members.clear()
+}
+
 fn Pair.edit_record(edit self, who: Int) {
   if @members.is_empty() { return }
   at = who % @members.size
@@ -285,6 +291,7 @@ type Step =
   | batch(List<(u8, u8)>)
   | mixed_batch(List<Pick>)
   | restore_reserves
+  | clear
   | edit_record(u8)
   | use_removed(u8, List<(u8, u8)>)
   | use_missing_group(u8, List<(u8, u8)>)
@@ -314,6 +321,7 @@ test "any steps leave a small fleet in agreement with a plain list" (
       :batch(picks) => pair.apply(widened(picks))
       :mixed_batch(picks) => pair.change_shift(picks)
       :restore_reserves => pair.restore_reserves()
+      :clear => pair.clear()
       :edit_record(who) => pair.edit_record(who)
       :use_removed(who, picks) => pair.use_removed(who, widened(picks))
       :use_missing_group(group, picks) => pair.use_missing_group(group, widened(picks))
@@ -372,6 +380,21 @@ test "many shift changes leave a crowded fleet in agreement with a plain list" {
       }
     }))
 
+    pair.expect_agreement()
+  }
+}
+
+test "a crowded fleet that's emptied each night stays in agreement with a plain list" {
+  var rng = random.new(1)
+  var pair = Pair.new(Setup { zones: 5, statuses: 3, capacity: 150, reserve: each(0, 5) })
+  for crowd in [150, 70, 1, 150, 129, 150] {
+    pair.add_all(List.filled_by(crowd, _ => rng.below(4) * rng.below(5)))
+    pair.add(rng.below(15))
+    pair.use_removed(rng.below(1000), [])
+    for _ in 0..rng.below(40) { pair.remove(rng.below(150)) }
+    pair.expect_agreement()
+
+    pair.clear()
     pair.expect_agreement()
   }
 }

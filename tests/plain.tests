@@ -211,11 +211,11 @@ fn busy_group(edit rng: Rng, count: Int, round: Int) -> Int {
   if round / 30 % 2 == 0 { number } else { count - 1 - number }
 }
 
-fn expect_same_run(seed: Int, zones: Int, capacity: Int, reserve: Int, rounds: Int) {
-  count = 2 * zones
+// The fleet has to be new or emptied, here and below. The plain version always starts out new.
+fn expect_same_run(edit fleet: Fleet<Int>, setup: Setup, seed: Int, rounds: Int) {
+  (count, capacity) = (2 * setup.zones, setup.capacity)
   var rng = random.new(seed), hired = 0
-  var fleet = Fleet<Int>.new(Setup { zones, statuses: 2, capacity, reserve }, -1)
-  var plain = PlainFleet.new(count, capacity + count * reserve)
+  var plain = PlainFleet.new(count, capacity + count * setup.reserve)
   for round in 0..=rounds {
     handles = compare(fleet, plain)
     couriers = handles.keys()
@@ -258,11 +258,10 @@ fn expect_same_run(seed: Int, zones: Int, capacity: Int, reserve: Int, rounds: I
 }
 
 // Makes shift changes of all sizes. Some of them lack one kind of step, or two.
-fn expect_same_shifts(seed: Int, zones: Int, capacity: Int, reserve: Int, rounds: Int) {
-  count = 2 * zones
+fn expect_same_shifts(edit fleet: Fleet<Int>, setup: Setup, seed: Int, rounds: Int) {
+  (count, capacity) = (2 * setup.zones, setup.capacity)
   var rng = random.new(seed), hired = 0, answers = List<Answer<Int>>.filled(256, :nothing)
-  var fleet = Fleet<Int>.new(Setup { zones, statuses: 2, capacity, reserve }, -1)
-  var plain = PlainFleet.new(count, capacity + count * reserve)
+  var plain = PlainFleet.new(count, capacity + count * setup.reserve)
   for round in 0..rounds {
     handles = compare(fleet, plain)
     kinds = List.filled_by(4, _ => rng.below(3))
@@ -300,12 +299,16 @@ test "a small fleet makes the plain version's moves" (
   capacity: Capacity,
   reserve: Reserve,
 ) {
-  expect_same_run(seed, zones, capacity, reserve, rounds: 20)
+  setup = Setup { zones, statuses: 2, capacity, reserve }
+  var fleet = Fleet<Int>.new(setup, -1)
+  expect_same_run(edit fleet, setup, seed, rounds: 20)
 }
 
 test "a fleet with long chains makes the plain version's moves" {
   set_time_limit(120s)
-  expect_same_run(seed: 1, zones: each(32, 100), capacity: 300, reserve: each(0, 1), rounds: 100)
+  setup = Setup { zones: each(32, 100), statuses: 2, capacity: 300, reserve: each(0, 1) }
+  var fleet = Fleet<Int>.new(setup, -1)
+  expect_same_run(edit fleet, setup, seed: 1, rounds: 100)
 }
 
 test "a small fleet's shift changes make the plain version's moves" (
@@ -314,10 +317,43 @@ test "a small fleet's shift changes make the plain version's moves" (
   capacity: Capacity,
   reserve: Reserve,
 ) {
-  expect_same_shifts(seed, zones, capacity, reserve, rounds: 10)
+  setup = Setup { zones, statuses: 2, capacity, reserve }
+  var fleet = Fleet<Int>.new(setup, -1)
+  expect_same_shifts(edit fleet, setup, seed, rounds: 10)
 }
 
 test "shift changes with long chains make the plain version's moves" {
   set_time_limit(120s)
-  expect_same_shifts(seed: 1, zones: each(32, 100), capacity: 300, reserve: each(0, 1), rounds: 60)
+  setup = Setup { zones: each(32, 100), statuses: 2, capacity: 300, reserve: each(0, 1) }
+  var fleet = Fleet<Int>.new(setup, -1)
+  expect_same_shifts(edit fleet, setup, seed: 1, rounds: 60)
+}
+
+// Each of the two kinds of day follows each kind once.
+fn expect_same_days(setup: Setup, seed: Int, rounds: Int) {
+  var fleet = Fleet<Int>.new(setup, -1)
+  for day, has_shifts in [false, false, true, true, false] {
+    if has_shifts {
+      expect_same_shifts(edit fleet, setup, seed + day, rounds)
+    } else {
+      expect_same_run(edit fleet, setup, seed + day, rounds)
+    }
+
+    fleet.clear()
+  }
+}
+
+test "a small fleet that's been emptied makes the moves of a new plain version" (
+  seed: u16,
+  zones: Zones,
+  capacity: Capacity,
+  reserve: Reserve,
+) {
+  expect_same_days(Setup { zones, statuses: 2, capacity, reserve }, seed, rounds: 6)
+}
+
+test "a fleet that's been emptied after long chains makes the moves of a new plain version" {
+  set_time_limit(120s)
+  setup = Setup { zones: each(32, 100), statuses: 2, capacity: 300, reserve: each(0, 1) }
+  expect_same_days(setup, seed: 1, rounds: 15)
 }
