@@ -117,6 +117,8 @@ pub type Fleet<Record: Plain> {
         and (@has_issued(handle) or not (old self).has_issued(handle))
     }
   }
+  // The array keeps the slots that were set up for the capacity and the reserves.
+  claim every pub method except [get] { @is_like(old self) }
 
 // Allocates all the memory that the fleet will use. `blank` fills the empty slots, and is never
 // seen.
@@ -141,6 +143,8 @@ pub fn Fleet.new(setup: Setup, blank: Record) -> Fleet<Record> fails SetupError 
       and result.room() == setup.capacity
       and every handle: Handle { not result.has_issued(handle) }
   }
+
+  claim if succeeds { result.layout.is_as_new() }
 
   if setup.zones < 1 or setup.statuses < 1 { fail :no_groups }
   if setup.capacity < 0 or setup.reserve < 0 { fail :negative_size }
@@ -467,6 +471,15 @@ pub fn Fleet.restore_reserves(edit self) -> ignorable Int {
 // except that an old handle never finds anyone again, and so a retired id stays retired.
 pub fn Fleet.clear(edit self) -> ignorable Int {
   claim never allocates
+  claim never panics
+  claim terminates
+  claim succeeds and result == old @size and @size == 0
+  claim every handle: Handle {
+    not @has(handle) and @has_removed(handle) == (old self).has_issued(handle)
+  }
+
+  claim @room() == (old self).room() + (old self).room_held()
+  claim @layout.is_as_new()
 
   chain.dismiss_all(@layout, edit @store)
   @regrouper.empty_groups(edit @layout)
@@ -676,6 +689,17 @@ pub spec fn Fleet.boundaries_between(self, a: Group, b: Group) -> Int {
 
 // How many more couriers the fleet can take.
 pub spec fn Fleet.room(self) -> Int { @store.directory.room() }
+
+// How much room the couriers would make by leaving. One who's the last of its id makes none.
+pub spec fn Fleet.room_held(self) -> Int { @store.room_held() }
+
+// Whether two fleets have the same number of groups and slots.
+pub spec fn Fleet.is_like(self, other: Fleet<Record>) -> Bool { @layout.is_like(other.layout) }
+
+// Whether each group, and each gap of empty slots, is as large in one fleet as in the other.
+pub spec fn Fleet.has_shape_of(self, other: Fleet<Record>) -> Bool {
+  @layout.shape() == other.layout.shape()
+}
 
 // Whether this is the handle of a courier who has been removed.
 pub spec fn Fleet.has_removed(self, handle: Handle) -> Bool {

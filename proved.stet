@@ -1,6 +1,6 @@
 // Laws about several calls, in a caller's terms. Each is a function that makes those calls. This
 // file has no "pub module" line, so the package's users can't import it.
-import ./couriers { Answer, Arrival, Change, Courier, Fleet, Group, Handle, Step }
+import ./couriers { Answer, Arrival, Change, Courier, Fleet, Group, Handle, Setup, Step }
 
 // Anything that a caller can do to a fleet.
 pub type Call =
@@ -12,6 +12,7 @@ pub type Call =
   | change_shift(List<Step<Int>>, List<Answer<Int>>)
   | set_record(Handle, Int)
   | restore_reserves
+  | clear
 
 // Editing a record through its handle changes that record, and nothing else that a caller can see.
 pub fn set_record(edit fleet: Fleet<Int>, handle: Handle, wanted: Int) {
@@ -61,8 +62,46 @@ pub fn leave_then_call(
   }
 }
 
+// Nor does any handle that was given out before the fleet was emptied.
+pub fn clear_then_call(edit fleet: Fleet<Int>, handle: Handle, calls: [Call]) {
+  claim if (old fleet).has_issued(handle) {
+    fleet.get(handle) is none and fleet.group_of(handle) is none
+  }
+
+  fleet.clear()
+  for call in calls {
+    invariant if (old fleet).has_issued(handle) { fleet.has_removed(handle) }
+
+    make(edit fleet, call)
+  }
+}
+
+// After emptying, every group still exists, and nobody is in its slice.
+pub fn clear_then_scan(edit fleet: Fleet<Int>, group: Group) -> Bool {
+  claim if (old fleet).has_group(group) { succeeds and result }
+
+  fleet.clear()
+  fleet.members(group).is_empty() and fleet.count(group) == 0
+}
+
+// However the day went, emptying puts every group and every reserve back where it began.
+pub fn call_then_clear(setup: Setup, calls: [Call]) -> ProofOnly<Bool> {
+  claim if succeeds { result }
+
+  new = Fleet<Int>.new(setup, 0)
+  var fleet = copy new
+  for call in calls {
+    invariant fleet.is_like(new)
+
+    make(edit fleet, call)
+  }
+
+  fleet.clear()
+  proof_only(fleet.has_shape_of(new))
+}
+
 // No courier is lost or damaged. Whatever calls are made, its handle finds its record, until one
-// removes or edits it.
+// removes it, edits it or empties the fleet.
 pub fn call_others(edit fleet: Fleet<Int>, handle: Handle, calls: [Call]) {
   claim if (old fleet).has(handle) { fleet.get(handle) == (old fleet).get(handle) }
 
@@ -107,12 +146,14 @@ fn replaces_record(call: Call, handle: Handle) -> Bool {
   match call {
     :remove(named) | :set_record(named, _) => named == handle
     :change_shift(steps, _) => steps.any(step => step is :leave(named) and named == handle)
+    :clear => true
     else => false
   }
 }
 
 // Makes a call, and carries on if it's refused.
 fn make(edit fleet: Fleet<Int>, call: Call) {
+  claim fleet.is_like(old fleet)
   claim every handle: Handle {
     fleet.has_removed(handle) or not (old fleet).has_removed(handle)
   }
@@ -135,5 +176,6 @@ fn make(edit fleet: Fleet<Int>, call: Call) {
     }
     :set_record(handle, record) => set_record(edit fleet, handle, record)
     :restore_reserves => fleet.restore_reserves()
+    :clear => fleet.clear()
   }
 }

@@ -70,9 +70,26 @@ pub fn dismiss<Record: Plain>(edit layout: Layout, edit store: Store<Record>, sl
 
 // Takes every courier out of the store. Nothing closes up, so the caller has to empty the spans.
 pub fn dismiss_all<Record: Plain>(layout: Layout, edit store: Store<Record>) {
+  proved require is_laid_out(layout, store) and store.has_enough_slots()
+  claim never panics
+  claim store.has_dismissed_below(old store, layout.slot_count())
+  claim store.seats_everyone() and store.has_enough_slots()
+
+  proof layout.keeps_order()
   for group in 0..layout.group_count() {
+    invariant store.has_dismissed_below(old store, layout.start_of(group))
+    invariant store.seats_everyone() and store.has_enough_slots()
+
     span = layout.span(u32(group))
-    for slot in span.start..span.end { store.revoke(store.slots[slot].handle) }
+    for slot in span.start..span.end {
+      invariant store.has_dismissed_below(old store, slot)
+      invariant store.seats_everyone() and store.has_enough_slots()
+
+      prove layout.owner(slot) == group
+      proof store.reads_slot(-1, slot)
+      proof store.lifts(store.slots[slot].handle.id)
+      store.revoke(store.slots[slot].handle)
+    }
   }
 }
 

@@ -147,6 +147,22 @@ pub spec fn Layout.is_even(self) -> Bool {
   }
 }
 
+// Whether every group is empty, and is just where a new layout has it.
+pub spec fn Layout.is_as_new(self) -> Bool {
+  every group in 0..@group_count() {
+    @start_of(group) == @end_of(group) == spare_before(group, @group_count(), @slot_count())
+  }
+}
+
+// How many of the spare slots are in front of a group, once they've been spread evenly.
+spec fn spare_before(group: Int, group_count: Int, spare: Int) -> Int {
+  opaque
+
+  require group_count >= 0
+
+  spare * (group + 1) / (group_count + 1)
+}
+
 // Whether there are no gaps between the groups from `first` to `last`.
 pub spec fn Layout.is_packed(self, first: Int, last: Int) -> Bool {
   every group in first..last { @end_of(group) == @start_of(group + 1) }
@@ -156,6 +172,7 @@ pub spec fn Layout.is_packed(self, first: Int, last: Int) -> Bool {
 pub fn Layout.new(group_count: u32, slot_count: u32) -> Layout {
   claim result.group_count() == group_count and result.slot_count() == slot_count
   claim every group in 0..group_count { result.size_of(group) == 0 }
+  claim result.is_as_new()
 
   var open_gaps = Marks.new(Int(group_count) + 1)
   open_gaps.set(group_count, slot_count > 0)
@@ -172,6 +189,7 @@ pub fn Layout.spread(edit self, sizes: [u32]) {
   claim never panics
   claim @is_like(old self) and @is_even()
   claim every group, size in sizes { @size_of(group) == size }
+  claim if sizes.sum() == 0 { @is_as_new() }
 
   spare = u64(@edges[@edges.size - 1] - sizes.sum())
   spec share = spare / (sizes.size + 1)
@@ -185,6 +203,9 @@ pub fn Layout.spread(edit self, sizes: [u32]) {
     }
 
     invariant every done in 0..group { @edges[2 * done + 2] == @edges[2 * done + 1] + sizes[done] }
+    invariant filled > 0 or every done in 0..group {
+      @edges[2 * done + 1] == @edges[2 * done + 2] == spare_before(done, sizes.size, spare)
+    }
 
     prove spare * group / (sizes.size + 1) <= spare * (group + 1) / (sizes.size + 1) <= spare
     proof shares_evenly(spare, sizes.size + 1, group)

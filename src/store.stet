@@ -119,6 +119,11 @@ pub spec fn is_last_of_id(handle: Handle) -> Bool { handle.generation + 1 == las
 // How many couriers there are.
 pub spec fn Store.size(self) -> Int { @directory.assignments().count(group => group >= 0) }
 
+// How many couriers' ids can be used again once they've left.
+pub spec fn Store.room_held(self) -> Int {
+  @roll(-1).count(each => each.record is not none and each.generation + 1 < last_generation)
+}
+
 // Whether the array has a slot for each id that's in use or free.
 pub spec fn Store.has_enough_slots(self) -> Bool { @size() + @directory.room() <= @slots.size }
 
@@ -175,6 +180,23 @@ pub spec fn Store.has_dismissed(self, earlier: Store<Record>, handle: Handle) ->
       @roll(-1),
       earlier.roll(-1).with_item_at(handle.id, vacant(handle.generation + 1)),
     )
+}
+
+// The same, for all the couriers whose slots were below `end`.
+pub spec fn Store.has_dismissed_below(self, earlier: Store<Record>, end: Int) -> Bool {
+  @slots.size == earlier.slots.size
+    and @directory.capacity() == earlier.directory.capacity()
+    and @directory.group_limit() == earlier.directory.group_limit()
+    and @directory.room() + @room_held() == earlier.directory.room() + earlier.room_held()
+    and every id, slot in earlier.seating(-1).seats {
+      standing = earlier.roll(-1)[id]
+      if 0 <= slot < end {
+        @seating(-1).seats[id] == -1
+          and identical(@roll(-1)[id], vacant<Record>(standing.generation + 1))
+      } else {
+        @seating(-1).seats[id] == slot and identical(@roll(-1)[id], standing)
+      }
+    }
 }
 
 // Whether the same couriers are in the same slots as earlier, though maybe bound for other groups.
