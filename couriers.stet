@@ -377,10 +377,7 @@ pub fn Fleet.add_all(edit self, arrivals: [Arrival<Record>]) -> ignorable Outcom
   _handles = admit_all(arrivals, @statuses, edit @batch, edit @layout, edit @store)
   outcome = carry_out(edit @batch, edit @regrouper, edit @layout, edit @store)
   @size += arrivals.size
-  proof {
-    @finds_records()
-    (old self).finds_records()
-  }
+  proof @finds_records()
 
   prove @has_added_all(old self, _handles, arrivals)
   outcome
@@ -459,10 +456,6 @@ pub fn Fleet.restore_reserves(edit self) -> ignorable Int {
   @batch.clear()
   _ = @regrouper.plan(@layout, @batch, @store)
   moves = @regrouper.run(@batch, edit @layout, edit @store)
-  proof {
-    @finds_records()
-    (old self).finds_records()
-  }
 
   moves
 }

@@ -162,7 +162,6 @@ pub proof fn Schedule.has_lowest_estimate(self, start: Shape) {
   claim @chain_estimate(start) >= 2 * @trips.size - start.filled_groups(0, count)
 
   @bounds_later_trips(start, 0)
-  prove every trip in @trips { start.size_of(trip.from) > 0 }
 }
 
 // The same, for the trips from this position on.
