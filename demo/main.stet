@@ -83,4 +83,8 @@ fn main() {
   Console.print("The shift changes.")
   change_shift(edit fleet, handles, edit answers)
   print_groups(fleet)
+
+  sent_home = fleet.clear()
+  Console.print("The day ends, and {sent_home} couriers go home.")
+  print_groups(fleet)
 }
