@@ -42,6 +42,7 @@ A record is any plain value of yours: one that holds no Text, List or borrow. Zo
 | `add_all(arrivals)` | Adds a batch of couriers, whose handles are then in the slices. Use it to load a fleet. |
 | `change_shift(steps, edit answers)` | Makes a mixed batch of joins, leaves and changes. See below. |
 | `restore_reserves()` | Spreads the empty slots evenly again. |
+| `clear()` | Empties the fleet for the next day, and returns how many couriers it took out. See below. |
 
 A call fails if its group doesn't exist, if the fleet is full, or if it moves a courier who was removed. Use a handle only with the fleet that it came from.
 
@@ -78,6 +79,13 @@ The result is as if the steps were made one at a time, in order, except that eac
 3. `BadChange` with the reason `:full`, at the first join that doesn't fit once all the leavers are counted.
 
 Taking a leaver out and first writing a joiner aren't moves. Every other shift of a record is, such as one that closes up behind a leaver.
+
+## Emptying the fleet
+`fleet.clear()` takes everyone out, and returns how many that was. It's never refused. The fleet keeps its memory, and the zones, statuses, capacity and reserve that you set up, and the reserves go back to where a new fleet has them. So the same calls then give the same slices in the same order, and the same methods, moves and refusals, as in a new fleet.
+
+Two things do carry over:
+- Yesterday's handles never find anyone again, just as after `remove`. So today's handles needn't equal those that a new fleet would give.
+- A retired id stays retired, so the capacity that it cost doesn't come back. Emptying counts as one removal for each id that's in use, and wears out no other.
 
 ## How it works
 Groups lie in order of zone and then status, with gaps of empty slots between them. The array has `reserve` spare slots for each group (4 by default), beyond the capacity.
@@ -121,6 +129,16 @@ A mixed batch can be slower than that, beside separate calls:
 - Each joiner needs a slot before any change is made. If thousands of them need the very slots that the changes are going to free, far from where the leavers were, the batch may be regrouped where `apply` and then `add_all` wouldn't be. One of 45,000 steps took 18 ms, against 2 ms.
 - The method goes by moves and not by time, and a regroup's moves are slower than a long chain's. So a batch that's just large enough to be regrouped can take four times as long as its parts would by chains.
 
+Below are times to empty a full fleet, from bench/clear.stet. `clear` takes about 2 ns for each courier, and 4 to 10 ns for each group. So with more groups than couriers it can be slower than the removals alone, which leave the reserves where they were.
+
+| The fleet | `clear` | `remove` for each courier | That, with collecting the handles and `restore_reserves` |
+|-|-|-|-|
+| A million in 4,000 groups | 2 ms | 15 ms | 17 ms |
+| A million in a million groups | 12 ms | 37 ms | 52 ms |
+| 10,000 in 4,000 groups | 38 µs | 110 µs | 150 µs |
+| 1,000 in 4,000 groups | 16 µs | 8 µs | 38 µs |
+| 1,000 in a million groups | 3.7 ms | 12 µs | 7.2 ms |
+
 Some work takes time but no moves, and so doesn't sway the choice of method. It matters with far more groups or couriers than that:
 - A chain takes time for each empty group that it passes. Sending 40,000 couriers to one of 100,000 empty groups takes 0.1 s, and 400,000 to one of a million takes 6 to 15 s. A batch that goes straight to a regroup (see below) avoids this.
 - A batch of only a few distant changes copies the boundaries, which takes 20 µs for 100,000 groups. Use `move` for those.
@@ -134,10 +152,11 @@ Apart from the records, a fleet takes about 21 bytes for each courier, 8 for eac
 These hold for a fleet of any size, after any series of calls. The claims are in couriers.stet, and those about several calls are in proved.stet.
 
 - **Slices.** Each courier is in exactly one group's slice, once, and that's the group that it was last given. A slice has nobody else, and `count` is its size.
-- **Handles.** A handle finds its courier, with its record intact, until the courier is removed. From then on it finds nobody, and it's never given out again. Editing a record through its handle changes no other record, and nobody's group.
+- **Handles.** A handle finds its courier, with its record intact, until the courier is removed or the fleet is emptied. From then on it finds nobody, and it's never given out again. Editing a record through its handle changes no other record, and nobody's group.
 - **What each call does.** `add` and `add_all` give each arrival a new handle, which finds its record in its group. `remove` returns the courier's record. `move` and `apply` put each courier that they name in the last group given for it. None of them changes anyone else's record or group, and nor does `restore_reserves`, which leaves gaps that differ by at most one slot.
 - **Refusals.** A call is refused just when its group doesn't exist, its courier isn't in the fleet, there's no room, or there's too little space for its answers. The room is the capacity, less the couriers and any retired ids, which are those that 2^32 - 1 couriers have used. The failure gives the reason. A refused call changes nothing, and nor does a `remove` that returns none. A refused batch reports its first bad item, which for a mixed batch goes by the order under "Changing shifts".
 - **Mixed batches.** Each join gives a new handle of its own, which finds its record in its group. Each leave gives its own courier's record, and that handle never finds anyone again. Everyone else keeps their record, and ends in the group of their last change, if they have one. Nobody else appears, and the answers beyond the last step are left alone. The method is chosen once, by the rules on batches below. Leaves alone report at most one move each, and a regroup at most one for each leaver and one for each courier afterwards.
+- **Emptying.** `clear` is never refused, and returns the size just before. Afterwards the size is 0, every group still exists and has an empty slice, and no earlier handle ever finds anyone. Each courier that it takes out makes room for another, unless its id is retired. Whatever calls came before, every group and every gap of empty slots is back where it was at setup. That the next day then goes as in a new fleet is only tested.
 - **Moves.** `move` returns how many couriers ended up in other slots. Apart from the courier itself, that's at most one for each boundary between the two groups.
 - **Batches.** A batch is regrouped just when the chains' estimate is higher than both the regroup's and the number of groups. Neither estimate is ever too low. For each courier who has to change groups, the chains' is at most two moves too high, and the regroup's at most one. So a regroup can win over chains that would have taken far fewer moves, or none.
 - **Large batches.** If the couriers who change groups outnumber half the fleet plus the number of groups, the batch goes straight to a regroup, and no chain is run or rehearsed.
@@ -155,6 +174,7 @@ The proofs rest on claims that keep the tuned parts in step: the open gaps' bits
 - How many records `add` and `remove` move, and the exact number that a batch reports for its chains. The same plain version checks those.
 - That `add_all` makes one batch of the arrivals whose group has no empty slot beside it, and doesn't start a chain for each. The rules on batches are proved of that batch.
 - Which trips a mixed batch makes, and in what order, where its joiners wait, and the exact number of moves that it reports. The rules on batches are proved of those trips, and the same plain version checks the rest. couriers.tests checks that changes alone do just what `apply` does.
-- The failures' messages, and the two numbers in a `TooLittleSpace`.
+- That an emptied fleet goes on to give a new one's slices, methods and moves. tests/plain.tests runs one fleet for several days, and compares each day with a new plain version.
+, and the two numbers in a `TooLittleSpace`.
 
-Tests also check the proved rules from outside. tests/model.tests compares the package with a plain list on generated steps, which include removed couriers' handles, groups that don't exist and edits through a handle. test/million.stet runs a million couriers through every kind of change, test/shift_change.stet through a mixed batch of 900,000 steps, and test/depot.stet times batches that send them all to one group.
+Tests also check the proved rules from outside. tests/model.tests compares the package with a plain list on generated steps, which include removed couriers' handles, groups that don't exist, edits through a handle and emptying. test/million.stet runs a million couriers through every kind of change, test/shift_change.stet through a mixed batch of 900,000 steps, and test/depot.stet times batches that send them all to one group. test/next_day.stet empties such a fleet, times that against removing them one by one, and loads it again.
