@@ -90,6 +90,9 @@ pub fn dismiss_all<Record: Plain>(layout: Layout, edit store: Store<Record>) {
       proof store.lifts(store.slots[slot].handle.id)
       store.revoke(store.slots[slot].handle)
     }
+
+    // The gap behind the group has nobody, so it can be skipped.
+    prove every slot in span.end..layout.start_of(group + 1) { layout.owner(slot) == -1 }
   }
 }
 
