@@ -154,12 +154,14 @@ These hold for a fleet of any size, after any series of calls. The claims are in
 - **Slices.** Each courier is in exactly one group's slice, once, and that's the group that it was last given. A slice has nobody else, and `count` is its size.
 - **Handles.** A handle finds its courier, with its record intact, until the courier is removed or the fleet is emptied. From then on it finds nobody, and it's never given out again. Editing a record through its handle changes no other record, and nobody's group.
 - **What each call does.** `add` and `add_all` give each arrival a new handle, which finds its record in its group. `remove` returns the courier's record. `move` and `apply` put each courier that they name in the last group given for it. None of them changes anyone else's record or group, and nor does `restore_reserves`, which leaves gaps that differ by at most one slot.
-- **Refusals.** A call is refused just when its group doesn't exist, its courier isn't in the fleet, there's no room, or there's too little space for its answers. The room is the capacity, less the couriers and any retired ids, which are those that 2^32 - 1 couriers have used. The failure gives the reason. A refused call changes nothing, and nor does a `remove` that returns none. A refused batch reports its first bad item, which for a mixed batch goes by the order under "Changing shifts".
-- **Mixed batches.** Each join gives a new handle of its own, which finds its record in its group. Each leave gives its own courier's record, and that handle never finds anyone again. Everyone else keeps their record, and ends in the group of their last change, if they have one. Nobody else appears, and the answers beyond the last step are left alone. The method is chosen once, by the rules on batches below. Leaves alone report at most one move each, and a regroup at most one for each leaver and one for each courier afterwards.
-- **Emptying.** `clear` is never refused, and returns the size just before. Afterwards the size is 0, every group still exists and has an empty slice, and no earlier handle ever finds anyone. Each courier that it takes out makes room for another, unless its id is retired. Whatever calls came before, every group and every gap of empty slots is back where it was at setup. That the next day then goes as in a new fleet is only tested.
-- **Moves.** `move` returns how many couriers ended up in other slots. Apart from the courier itself, that's at most one for each boundary between the two groups.
-- **Batches.** A batch is regrouped just when the chains' estimate is higher than both the regroup's and the number of groups. Neither estimate is ever too low. For each courier who has to change groups, the chains' is at most two moves too high, and the regroup's at most one. So a regroup can win over chains that would have taken far fewer moves, or none.
-- **Large batches.** If the couriers who change groups outnumber half the fleet plus the number of groups, the batch goes straight to a regroup, and no chain is run or rehearsed.
+- **Refusals.** A call is refused if its group doesn't exist, its courier isn't in the fleet, there's no room, or there's too little space for its answers, and never otherwise. The failure gives the reason. A refused call changes nothing, and nor does a `remove` that returns none. A refused batch reports its first bad item, which for a mixed batch goes by the order under "Changing shifts".
+- **Room.** A fleet can hold its capacity, less one courier for each retired id. An id is only retired once 2^32 - 1 couriers have used it.
+- **Mixed batches.** Each join gives a new handle of its own, which finds its record in its group. Each leave gives its own courier's record, and that handle never finds anyone again. Everyone else keeps their record, and ends in the group of their last change, if they have one. Nobody else appears, and the answers beyond the last step are left alone.
+- **Emptying.** `clear` is never refused, and returns the size just before. Afterwards the size is 0, every group still exists and has an empty slice, and no earlier handle ever finds anyone. Each courier that it takes out makes room for another, unless its id is retired. Whatever calls came before, every group and every gap of empty slots is back where it was at setup. How the next day then goes is only tested.
+- **Moves.** `move` returns how many couriers ended up in other slots. Apart from the courier itself, that's at most one for each boundary between the two groups. A mixed batch of nothing but leaves reports at most one move for each. One that's regrouped reports at most one for each leaver, plus one for each courier in the fleet afterwards.
+- **Chains or a regroup.** A batch is regrouped only if that's estimated to take fewer moves than chains. When a regroup has the lower estimate, and the chains' is above the number of groups, the batch is always regrouped. A mixed batch makes this choice just once.
+- **Estimates.** Neither estimate is ever too low. For each courier who changes groups, the estimate for chains can be up to two moves too high, and the one for a regroup up to one. So a regroup can win over chains that would have taken far fewer moves, or none.
+- **Large batches.** Add the number of groups to half the fleet's size after a batch. If more couriers than that change groups, the batch goes straight to a regroup, and no chain is run or rehearsed.
 - **No call panics or runs forever,** and only `Fleet.new` allocates. The compiler still keeps run-time checks on many indexes and sums, but none can fail.
 
 The proofs rest on claims that keep the tuned parts in step: the open gaps' bits with the edges (src/layout.stet), and the free ids' bits with their count and their stack of blocks (src/directory.stet). A mixed batch also rests on claims about its passes (src/shift.stet) and how they find their steps (src/sieve.stet). The plain models that the claims use are in src/shape.stet, src/seating.stet and src/schedule.stet.
@@ -174,7 +176,9 @@ The proofs rest on claims that keep the tuned parts in step: the open gaps' bits
 - How many records `add` and `remove` move, and the exact number that a batch reports for its chains. The same plain version checks those.
 - That `add_all` makes one batch of the arrivals whose group has no empty slot beside it, and doesn't start a chain for each. The rules on batches are proved of that batch.
 - Which trips a mixed batch makes, and in what order, where its joiners wait, and the exact number of moves that it reports. The rules on batches are proved of those trips, and the same plain version checks the rest. couriers.tests checks that changes alone do just what `apply` does.
-- That an emptied fleet goes on to give a new one's slices, methods and moves. tests/plain.tests runs one fleet for several days, and compares each day with a new plain version.
-, and the two numbers in a `TooLittleSpace`.
+- That a batch always goes by chains if their estimate is no higher than the number of groups. That spares a small batch the time that planning a regroup takes.
+- That a new fleet has the reserve that you asked for.
+- That an emptied fleet goes on to give the same slices, methods and moves as a new one. tests/plain.tests runs one fleet for several days, and compares each day with a new plain version.
+- The failures' messages, and the two numbers in a `TooLittleSpace`.
 
 Tests also check the proved rules from outside. tests/model.tests compares the package with a plain list on generated steps, which include removed couriers' handles, groups that don't exist, edits through a handle and emptying. test/million.stet runs a million couriers through every kind of change, test/shift_change.stet through a mixed batch of 900,000 steps, and test/depot.stet times batches that send them all to one group. test/next_day.stet empties such a fleet, times that against removing them one by one, and loads it again.
