@@ -1,13 +1,7 @@
 # Notes
 
 ## Open questions about the spec
-- Must emptying give back the capacity that retired ids have cost? The ticket asks for the capacity
-  that was set up, but using a retired id again would let an old handle find a new courier, against
-  rules 2 and 8. So here it stays retired, and the fleet is full one courier sooner for each. Having
-  both would take a wider handle, and so more memory for each courier and slower scans.
-- Must emptying beat the removals alone in a full fleet that has more groups than couriers? Putting
-  the reserves back visits every group, so with 1,000 couriers in 4,000 groups it takes 16 µs against
-  8 µs. Skipping untouched groups would have today's calls keep track of them, and so slow those down.
+None.
 
 ## Rules that must always hold
 1. Each courier is in exactly one group's slice: that of the zone and status that I last gave it.
@@ -57,5 +51,6 @@
   back where a new fleet has them. The same calls then get the same refusals as in a new fleet, unless
   an id has been retired.
 - Emptying counts as one removal for each id that's in use, and doesn't wear out any other.
-- Emptying a full fleet is quicker than removing its couriers one by one. If it has more groups than
-  couriers, that counts collecting their handles and restoring the reserves.
+- A retired id stays retired after emptying, so the capacity that it cost doesn't come back.
+- Emptying a full fleet is quicker than removing its couriers one by one. If it has at least as many
+  groups as couriers, that counts collecting their handles and restoring the reserves.

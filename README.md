@@ -129,7 +129,7 @@ A mixed batch can be slower than that, beside separate calls:
 - Each joiner needs a slot before any change is made. If thousands of them need the very slots that the changes are going to free, far from where the leavers were, the batch may be regrouped where `apply` and then `add_all` wouldn't be. One of 45,000 steps took 18 ms, against 2 ms.
 - The method goes by moves and not by time, and a regroup's moves are slower than a long chain's. So a batch that's just large enough to be regrouped can take four times as long as its parts would by chains.
 
-Below are times to empty a full fleet, from bench/clear.stet. `clear` takes about 2 ns for each courier, and 4 to 10 ns for each group. So with more groups than couriers it can be slower than the removals alone, which leave the reserves where they were.
+Below are times to empty a full fleet, from bench/clear.stet. `clear` takes about 2 ns for each courier, and 4 to 10 ns for each group. So with at least as many groups as couriers it can be slower than the removals alone, which leave the reserves where they were.
 
 | The fleet | `clear` | `remove` for each courier | That, with collecting the handles and `restore_reserves` |
 |-|-|-|-|
@@ -162,7 +162,7 @@ These hold for a fleet of any size, after any series of calls. The claims are in
 - **Chains or a regroup.** A batch is regrouped only if that's estimated to take fewer moves than chains. When a regroup has the lower estimate, and the chains' is above the number of groups, the batch is always regrouped. A mixed batch makes this choice just once.
 - **Estimates.** Neither estimate is ever too low. For each courier who changes groups, the estimate for chains can be up to two moves too high, and the one for a regroup up to one. So a regroup can win over chains that would have taken far fewer moves, or none.
 - **Large batches.** Add the number of groups to half the fleet's size after a batch. If more couriers than that change groups, the batch goes straight to a regroup, and no chain is run or rehearsed.
-- **No call panics or runs forever,** and only `Fleet.new` allocates. The compiler still keeps run-time checks on many indexes and sums, but none can fail.
+- **No call panics or runs forever,** and only `Fleet.new` allocates. The compiler still keeps run-time checks on many indexes and sums, but none can fail. Because of those checks, a program that forbids all panics with `must not panic` can't use the package.
 
 The proofs rest on claims that keep the tuned parts in step: the open gaps' bits with the edges (src/layout.stet), and the free ids' bits with their count and their stack of blocks (src/directory.stet). A mixed batch also rests on claims about its passes (src/shift.stet) and how they find their steps (src/sieve.stet). The plain models that the claims use are in src/shape.stet, src/seating.stet and src/schedule.stet.
 
