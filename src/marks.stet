@@ -27,6 +27,16 @@ pub spec fn Marks.count(self) -> Int {
   range_list(0, @limit()).count(number => @is_marked(number))
 }
 
+// How many of the numbers in first..end are marked.
+pub spec fn Marks.count_in(self, first: Int, end: Int) -> Int {
+  opaque
+
+  decreases end - first
+  claim 0 <= result <= max(end - first, 0)
+
+  if end <= first { 0 } else { @count_in(first, end - 1) + Int(@is_marked(end - 1)) }
+}
+
 pub spec fn Marks.is_clear(self) -> Bool {
   every number in 0..@limit() { not @is_marked(number) }
 }
@@ -36,6 +46,18 @@ pub spec fn Marks.follows(self, earlier: Marks, number: Int, is_marked: Bool) ->
   @limit() == earlier.limit() and @is_marked(number) == is_marked and every other in 0..@limit() {
     other == number or @is_marked(other) == earlier.is_marked(other)
   }
+}
+
+// Whether this is what a search of the numbers in first..end should find, going up.
+pub spec fn Marks.is_first(self, found: Int?, first: Int, end: Int) -> Bool {
+  (if found is some(number) { first <= number < end and @is_marked(number) })
+    and every number in first..(found else end) { not @is_marked(number) }
+}
+
+// The same, going down.
+pub spec fn Marks.is_last(self, found: Int?, first: Int, end: Int) -> Bool {
+  (if found is some(number) { first <= number < end and @is_marked(number) })
+    and every number in (found else first - 1) + 1..end { not @is_marked(number) }
 }
 
 pub fn Marks.new(count: Size) -> Marks {
@@ -98,6 +120,68 @@ pub fn Marks.block(self, block: u32) -> u64 {
   @words[block]
 }
 
+pub fn Marks.set_block(edit self, block: u32, word: u64) {
+  proved require 64 * block < @limit()
+  claim never panics
+  claim @limit() == (old self).limit() and every other in 0..@limit() / 64 {
+    @word(other) == if other == block { word } else { (old self).word(other) }
+  }
+
+  claim every number in 0..@limit() {
+    @is_marked(number)
+      == if number / 64 == block {
+        has_bit(word, number % 64)
+      } else {
+        (old self).is_marked(number)
+      }
+  }
+
+  @words[block] = word
+}
+
+// Returns the first marked number that's `from` or later, and is in the same block of 64.
+pub inline fn Marks.first_in_block(self, from: Size) -> Int? {
+  claim never panics
+  claim @is_first(result, from, from / 64 * 64 + 64)
+
+  rest = (try @words.get(from / 64)) >> (from % 64)
+  if rest == 0 { none } else { from + rest.trailing_zeros() }
+}
+
+// The same, going down.
+pub inline fn Marks.last_in_block(self, from: Size) -> Int? {
+  claim never panics
+  claim @is_last(result, from / 64 * 64, from + 1)
+
+  rest = lowest_bits(try @words.get(from / 64), from % 64 + 1)
+  prove every bit in 0..64 {
+    has_bit(rest, bit) == (bit <= from % 64 and @is_marked(from / 64 * 64 + bit))
+  }
+
+  prove every number in from / 64 * 64..from + 1 {
+    @is_marked(number) == has_bit(rest, number - from / 64 * 64)
+  }
+
+  if rest == 0 { none } else { from / 64 * 64 + 63 - rest.leading_zeros() }
+}
+
+// How many of the numbers in first..end are marked, if those are all in one block.
+pub inline fn Marks.count_in_block(self, first: Size, end: Size) -> Int {
+  proved require first < end <= min(first / 64 * 64 + 64, @limit())
+  claim never panics
+  claim result == @count_in(first, end)
+
+  proof @counts_bits(first, end)
+  lowest_bits(@words[first / 64] >> (first % 64), end - first).count_ones()
+}
+
+fn lowest_bits(word: u64, count: Int) -> u64 {
+  require 1 <= count <= 64
+  claim every bit in 0..64 { has_bit(result, bit) == (bit < count and has_bit(word, bit)) }
+
+  word & (u64.max_value() >> (64 - count))
+}
+
 // Returns the marks of the 64 numbers that begin at `first`, with that one's in the lowest bit.
 // Numbers outside the set's range aren't marked.
 pub fn Marks.window(self, first: Int) -> u64 {
@@ -148,6 +232,23 @@ pub fn Marks.first_from(self, from: u32) -> u32? {
   if rest != 0 { return from + u32(rest.trailing_zeros()) }
   for at in Int(from / 64) + 1..@words.size {
     if @words[at] != 0 { return u32(at * 64 + Int(@words[at].trailing_zeros())) }
+  }
+
+  none
+}
+
+// Returns the last marked number that's below `end`.
+pub fn Marks.last_below(self, end: Size) -> Int? {
+  claim never panics
+  claim terminates
+  claim @is_last(result, 0, end)
+
+  var at = end
+  while at > 0 {
+    invariant 0 <= at <= end and every number in at..end { not @is_marked(number) }
+
+    if @last_in_block(at - 1) is some(number) { return number }
+    at = (at - 1) / 64 * 64
   }
 
   none

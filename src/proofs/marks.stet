@@ -36,3 +36,34 @@ pub proof fn Marks.is_the_clear_set(self, other: Marks) {
     prove not other.is_marked(64 * block + other.words[block].trailing_zeros())
   }
 }
+
+// A count can skip the unmarked numbers in done..next, and go on from there.
+pub proof fn Marks.counts_on(self, first: Int, done: Int, next: Int, end: Int) {
+  require first <= done <= next <= end and every number in done..next { not @is_marked(number) }
+  decreases end - done
+  claim @count_in(first, end) == @count_in(first, done) + @count_in(next, end)
+
+  if done < end { @counts_on(first, done, min(next, end - 1), end - 1) }
+}
+
+proof fn Marks.counts_bits(self, first: Int, end: Int) {
+  spec word = @words[first / 64] >> (first % 64)
+
+  require 0 <= first < end <= min(first / 64 * 64 + 64, @limit())
+  decreases end - first
+
+  claim @count_in(first, end) == lowest_bits(word, end - first).count_ones()
+
+  if first + 1 < end {
+    @counts_bits(first, end - 1)
+    counts_one_more(word, end - 1 - first)
+  }
+}
+
+proof fn counts_one_more(word: u64, count: Int) {
+  require 1 <= count < 64
+  claim lowest_bits(word, count + 1).count_ones()
+      == lowest_bits(word, count).count_ones() + Int(has_bit(word, count)) by {
+    cases count
+  }
+}

@@ -1,0 +1,31 @@
+// This takes more than one word at the top of the tree.
+const count = 600_000
+
+// Numbers at the ends of the blocks, regions and top words, and beside them.
+fn near_boundary(pick: u8) -> Int {
+  [0, 64, 4096, 8192, 262_144, 524_288, count - 3][pick / 4 % 7] + pick % 4 - Int(pick / 4 % 7 > 0)
+}
+
+test "searches and counts agree with a plain set" (edits: List<(u8, Bool)>, from: u8, to: u8) {
+  var tree = MarkTree.new(count), plain = Set<Int>()
+  (first, end) = (near_boundary(from), near_boundary(to))
+  for (pick, is_marked) in edits {
+    number = near_boundary(pick)
+    tree.set(u32(number), is_marked)
+    if is_marked { plain.add(number) } else { _ = plain.swap_remove(number) }
+    expect tree.has(u32(number)) == is_marked
+    expect tree.first_from(first) == plain.keys().filter(each => each >= first).min()
+    expect tree.last_below(end) == plain.keys().filter(each => each < end).max()
+    (low, high) = (min(first, end), max(first, end))
+    expect tree.count_in(low, high) == plain.count(each => low <= each < high)
+  }
+}
+
+test "setting all of the marks is the same as setting each" {
+  (size, step) = (each(0, 1, 64, 65, 4097), each(1, 3, 4096))
+  var at_once = MarkTree.new(size), in_turn = MarkTree.new(size)
+  at_once.set_all(size, _ => true)
+  at_once.set_all(size, number => number % step == step - 1)
+  for number in step - 1..size by step { in_turn.set(u32(number), true) }
+  expect at_once == in_turn
+}
