@@ -4,6 +4,7 @@
 // gap may be empty. This module never sees a record. Its caller moves those to match.
 part proofs/layout
 
+import ./mark_tree { MarkTree }
 import ./marks { Marks }
 import ./shape { Shape, groups_between }
 
@@ -32,28 +33,81 @@ pub fn side_facing(group: u32, other: u32) -> Side {
 pub data Growth { slot: u32, gap: u32 }
 
 // The edges rise from 0 to the number of slots, and bound gaps and groups in turn: gap i starts at
-// edges[2 * i], and group i at edges[2 * i + 1].
+// edge 2 * i, and group i at edge 2 * i + 1.
+//
+// A chain mustn't take time for each empty group that it passes. So an empty gap between two empty
+// groups may be left with stale edges, which `refresh` works out when one of those groups grows.
 pub type Layout {
   edges: List<u32>,
-  open_gaps: Marks,  // The gaps that aren't empty.
+  true_edges: ProofOnly<List<Int>>,  // What `edges` would be if none were stale.
+  open_gaps: MarkTree,               // The gaps that aren't empty.
+  filled: MarkTree,                  // The groups that aren't empty.
 }
-  claim 2 <= @edges.size <= 1 << 33 and @edges.size % 2 == 0 and @edges[0] == 0
+  claim 2 <= @edges.size <= 1 << 33 and @edges.size % 2 == 0 and @true_edges.size == @edges.size
+  claim @edges[0] == @true_edges[0] == 0 and @edges[@edges.size - 1] == @true_edges[@edges.size - 1]
   claim @edges.size / 2 <= @open_gaps.limit() < @edges.size / 2 + 64
-  claim rise(@edges)
-  claim marks_open_gaps(@open_gaps, @edges)
+  claim @edges.size / 2 - 1 <= @filled.limit() < @edges.size / 2 + 63
+  claim rise(@true_edges)
+  claim marks_open_gaps(@open_gaps.marks, @true_edges) and marks_filled(@filled.marks, @true_edges)
+  claim are_kept(@edges, @true_edges, @open_gaps.marks, @filled.marks)
 
-spec fn rise(edges: [u32]) -> Bool {
+// A record with a proof-only field has no `==` of its own, and the tests compare whole fleets.
+pub Layout is Equal {
+  fn equals(self, other: Layout) -> Bool {
+    @edges == other.edges and @open_gaps == other.open_gaps and @filled == other.filled
+  }
+}
+
+spec fn rise(edges: [Int]) -> Bool {
   opaque
   every later in 0..edges.size {
     every at in 0..later { edges[at] <= edges[later] }
   }
 }
 
-spec fn marks_open_gaps(open_gaps: Marks, edges: [u32]) -> Bool {
+spec fn marks_open_gaps(open_gaps: Marks, edges: [Int]) -> Bool {
   opaque
   every gap in 0..open_gaps.limit() {
     open_gaps.is_marked(gap) == (2 * gap + 1 < edges.size and edges[2 * gap] < edges[2 * gap + 1])
   }
+}
+
+spec fn marks_filled(filled: Marks, edges: [Int]) -> Bool {
+  opaque
+  every group in 0..filled.limit() {
+    filled.is_marked(group)
+      == (2 * group + 2 < edges.size and edges[2 * group + 1] < edges[2 * group + 2])
+  }
+}
+
+// A gap's edges are up to date if it's open, or has a courier on either side.
+spec fn are_kept(edges: [u32], true_edges: [Int], open_gaps: Marks, filled: Marks) -> Bool {
+  opaque
+  every at, edge in edges {
+    if open_gaps.is_marked(at / 2) or is_beside(filled, at / 2) { true_edges.get(at) == edge }
+  }
+}
+
+spec fn is_beside(groups: Marks, gap: Int) -> Bool {
+  groups.is_marked(gap - 1) or groups.is_marked(gap)
+}
+
+// Whether the edges of the two gaps beside a group are up to date.
+spec fn Layout.is_fresh(self, group: Int) -> Bool {
+  0 <= group < @group_count()
+    and every at in 2 * group..2 * group + 4 { @edges[at] == @true_edges[at] }
+}
+
+// The edges, once those in first..end have moved by a step.
+spec fn slid(edges: [Int], first: Int, end: Int, step: Int) -> [Int] {
+  opaque
+
+  claim result.size == edges.size
+  claim every at, edge in result {
+    edge == edges[at] + if first <= at < end { step } else { 0 }
+  }
+
+  range_list(0, edges.size).map(at => edges[at] + if first <= at < end { step } else { 0 })
 }
 
 pub spec fn Layout.slot_count(self) -> Int { @edges[@edges.size - 1] }
@@ -65,7 +119,13 @@ pub spec fn Layout.start_of(self, group: Int) -> Int {
 
   claim 0 <= result <= @slot_count()
 
-  if group < 0 { 0 } else if group < @group_count() { @edges[2 * group + 1] } else { @slot_count() }
+  if group < 0 {
+    0
+  } else if group < @group_count() {
+    @true_edges[2 * group + 1]
+  } else {
+    @slot_count()
+  }
 }
 
 pub spec fn Layout.end_of(self, group: Int) -> Int {
@@ -73,7 +133,13 @@ pub spec fn Layout.end_of(self, group: Int) -> Int {
 
   claim @start_of(group) <= result <= @slot_count()
 
-  if group < 0 { 0 } else if group < @group_count() { @edges[2 * group + 2] } else { @slot_count() }
+  if group < 0 {
+    0
+  } else if group < @group_count() {
+    @true_edges[2 * group + 2]
+  } else {
+    @slot_count()
+  }
 }
 
 pub spec fn Layout.size_of(self, group: Int) -> Int { @end_of(group) - @start_of(group) }
@@ -174,10 +240,16 @@ pub fn Layout.new(group_count: u32, slot_count: u32) -> Layout {
   claim every group in 0..group_count { result.size_of(group) == 0 }
   claim result.is_as_new()
 
-  var open_gaps = Marks.new(Int(group_count) + 1)
+  var open_gaps = MarkTree.new(Int(group_count) + 1)
   open_gaps.set(group_count, slot_count > 0)
   edges = List.filled(2 * Int(group_count) + 1, u32(0)) + [slot_count]
-  var layout = Layout { edges, open_gaps }
+  var layout = Layout {
+    edges,
+    true_edges: proof_only(edges.map(edge => Int(edge))),
+    open_gaps,
+    filled: MarkTree.new(group_count),
+  }
+
   layout.spread(List.filled(group_count, u32(0)))
   layout
 }
@@ -220,20 +292,9 @@ pub fn Layout.spread(edit self, sizes: [u32]) {
     share <= @edges[2 * gap + 1] - @edges[2 * gap] <= share + 1
   }
 
-  for gap in 0..sizes.size + 1 {
-    invariant @open_gaps.limit() == (old @open_gaps).limit()
-    invariant every other in 0..@open_gaps.limit() {
-      @open_gaps.is_marked(other)
-        == if other < gap {
-          @edges[2 * other] < @edges[2 * other + 1]
-        } else {
-          (old @open_gaps).is_marked(other)
-        }
-    }
-
-    @open_gaps.set(u32(gap), @edges[2 * gap] < @edges[2 * gap + 1])
-  }
-
+  @true_edges = proof_only(@edges.map(edge => Int(edge)))
+  @open_gaps.set_all(sizes.size + 1, gap => @edges[2 * gap] < @edges[2 * gap + 1])
+  @filled.set_all(sizes.size, group => sizes[group] > 0)
   prove every gap in 0..sizes.size + 1 { @room_in(gap) == @edges[2 * gap + 1] - @edges[2 * gap] }
 }
 
@@ -243,41 +304,82 @@ pub fn Layout.copy_from(edit self, other: Layout) {
   claim identical(self, other)
 
   @edges.copy_from(other.edges)
+  @true_edges = other.true_edges
   @open_gaps.copy_from(other.open_gaps)
+  @filled.copy_from(other.filled)
 }
 
 pub fn Layout.group_count(self) -> Int { @edges.size / 2 - 1 }
 
+// An empty group's span is at 0, since its edges may be stale.
 pub fn Layout.span(self, group: u32) -> Span {
   proved require group < @group_count()
   claim never panics
-  claim result.start == @start_of(group) and result.end == @end_of(group)
+  claim if @size_of(group) > 0 {
+    result.start == @start_of(group) and result.end == @end_of(group)
+  } else {
+    result.start == result.end == 0
+  }
 
-  Span { start: @edges[2 * Int(group) + 1], end: @edges[2 * Int(group) + 2] }
+  scale = u32(@filled.has(group))
+  Span { start: scale * @edges[2 * Int(group) + 1], end: scale * @edges[2 * Int(group) + 2] }
 }
 
-// The start and the end of each group in first..end. A loop over these needs no bounds checks.
+// The start and the end of each group in first..end, though an empty group's may be stale.
 pub inline fn Layout.edges_of(self, first: u32, end: u32) -> [u32] {
   proved require first <= end <= @group_count()
   claim never panics
   claim result.size == 2 * (end - first)
   claim every at in 0..end - first {
-    result[2 * at] == @start_of(first + at) and result[2 * at + 1] == @end_of(first + at)
+    @size_of(first + at) == 0
+      or result[2 * at] == @start_of(first + at) and result[2 * at + 1] == @end_of(first + at)
   }
 
   @edges[2 * Int(first) + 1..2 * Int(end) + 1]
+}
+
+// The first of the groups in first..end that has a courier.
+pub inline fn Layout.first_filled(self, first: u32, end: u32) -> u32? {
+  proved require first <= end <= @group_count()
+  claim never panics
+  claim terminates
+  claim if result is some(group) { first <= group < end and @size_of(group) > 0 }
+  claim every group in first..(result else end) { @size_of(group) == 0 }
+
+  // These tests let a chain through crowded groups run ahead, where it would wait for a search.
+  if first == end { return none }
+  if @filled.has(first) { return first }
+  group = try @filled.first_from(first)
+  if group < end { u32(group) } else { none }
+}
+
+// The same for the last.
+pub inline fn Layout.last_filled(self, first: u32, end: u32) -> u32? {
+  proved require first <= end <= @group_count()
+  claim never panics
+  claim terminates
+  claim if result is some(group) { first <= group < end and @size_of(group) > 0 }
+  claim every group in (if result is some(last) { last + 1 } else { first })..end {
+    @size_of(group) == 0
+  }
+
+  if first == end { return none }
+  if @filled.has(end - 1) { return end - 1 }
+  group = try @filled.last_below(end)
+  if group >= first { u32(group) } else { none }
 }
 
 // Gap i is in front of group i. There's no room beyond the array's ends.
 fn Layout.gap_size(self, gap: Int) -> Int {
   claim result == @room_in(gap)
 
-  if 0 <= gap <= @group_count() { Int(@edges[2 * gap + 1]) - Int(@edges[2 * gap]) } else { 0 }
+  if not (0 <= gap <= @group_count() and @open_gaps.has(u32(gap))) { return 0 }
+  Int(@edges[2 * gap + 1]) - Int(@edges[2 * gap])
 }
 
 // The sizes of the gaps in front of a group and behind it.
 fn Layout.gaps_beside(self, group: u32) -> (Int, Int) {
-  proved require group < @group_count()
+  proved require @is_fresh(group)
   claim result == (@room_in(group), @room_in(group + 1))
 
   near = @edges[2 * Int(group)..2 * Int(group) + 4]
@@ -290,8 +392,7 @@ pub fn Layout.has_room_beside(self, group: u32) -> Bool {
   claim never panics
   claim result == (@room_in(group) > 0 or @room_in(group + 1) > 0)
 
-  (in_front, behind) = @gaps_beside(group)
-  in_front + behind > 0
+  @open_gaps.has(group) | @open_gaps.has(group + 1)
 }
 
 // The nearest group that has room beside it, if that's fewer than 64 groups away.
@@ -300,15 +401,15 @@ pub fn Layout.room_near(self, group: u32) -> Int? {
   claim never panics
   claim if result is some(near) { 0 <= near < @group_count() }
 
-  in_front = @open_gaps.unmarked_below(Int(group) + 1)
-  behind = @open_gaps.unmarked_from(Int(group) + 1)
+  in_front = @open_gaps.marks.unmarked_below(Int(group) + 1)
+  behind = @open_gaps.marks.unmarked_from(Int(group) + 1)
   if min(in_front, behind) == 64 { return none }
   if in_front < behind { group - in_front } else { group + behind }
 }
 
 // The side of a group that has less room, and so has more use for a slot that the group gives up.
 pub fn Layout.tighter_side(self, group: u32) -> Side {
-  proved require group < @group_count()
+  proved require group < @group_count() and @size_of(group) > 0
   claim never panics
 
   (in_front, behind) = @gaps_beside(group)
@@ -329,11 +430,16 @@ pub inline fn Layout.shrink(edit self, group: u32, side: Side) -> u32 {
   }
 
   back = u32(side is :back)
-  edit edge = @edges[2 * Int(group) + 1 + back]
-  slot = edge - back
-  edge = slot + 1 - back
-  @open_gaps.add(group + back)
-  prove rise(@edges) and marks_open_gaps(@open_gaps, @edges)
+  is_last = @edges[2 * Int(group) + 2] - @edges[2 * Int(group) + 1] == 1
+  at = 2 * Int(group) + 1 + back
+  slot = @edges[at] - back
+  @edges[at] = slot + 1 - back
+  @true_edges = proof_only(@true_edges.with_item_at(at, @edges[at]))
+  @open_gaps.set(group + back, true)
+  if is_last { @filled.set(group, false) }
+  prove rise(@true_edges) and marks_open_gaps(@open_gaps.marks, @true_edges)
+  prove marks_filled(@filled.marks, @true_edges)
+  prove are_kept(@edges, @true_edges, @open_gaps.marks, @filled.marks)
   prove every other in -1..@group_count() + 1 {
     @start_of(other) == (old self).start_of(other) + Int(other == group and side is :front)
       and @end_of(other) == (old self).end_of(other) - Int(other == group and side is :back)
@@ -353,21 +459,43 @@ pub inline fn Layout.grow(edit self, group: u32) -> Growth {
   claim result.gap == (old self).shape().nearest_gap(group, 0)
   claim @shape() == (old self).shape().traded(group, result.gap, 1)
 
+  was_empty = not @filled.has(group)
+  if was_empty { @refresh(group) }
   (in_front, behind) = @gaps_beside(group)
   if in_front + behind == 0 { return @grow_from_afar(group) }
 
   // Of two gaps that are equally near, using the larger one keeps both open for longer.
   back = u32(in_front <= behind)
-  edit edge = @edges[2 * Int(group) + 1 + back]
-  slot = edge + back - 1
-  edge = slot + back
+  at = 2 * Int(group) + 1 + back
+  slot = @edges[at] + back - 1
+  @edges[at] = slot + back
+  @true_edges = proof_only(@true_edges.with_item_at(at, @edges[at]))
   @open_gaps.set(group + back, max(in_front, behind) > 1)
+  if was_empty { @filled.set(group, true) }
   Growth { slot, gap: group + back }
+}
+
+// Brings the edges around an empty group up to date. It lies at the end of the last gap or group in
+// front of it that isn't empty.
+fn Layout.refresh(edit self, group: u32) {
+  proved require group < @group_count() and @size_of(group) == 0
+  claim never panics
+  claim terminates
+  claim @is_fresh(group) and identical(self, Layout { ..old self, edges: @edges })
+
+  (has_in_front, has_behind) = (@open_gaps.has(group), @open_gaps.has(group + 1))
+  if has_in_front & has_behind { return }
+  last_gap = @open_gaps.last_below(Int(group) + 1) else -1
+  last_group = @filled.last_below(group) else -1
+  known = max(2 * last_gap + 1, 2 * last_group + 2)
+  proof @skips_empty(known, 2 * group + 1)
+  place = @edges[known]
+  @edges[2 * Int(group) + Int(has_in_front)..2 * Int(group) + 4 - Int(has_behind)].fill(place)
 }
 
 // Every edge from the group to the gap moves one slot toward the gap.
 fn Layout.grow_from_afar(edit self, group: u32) -> Growth {
-  proved require group < @group_count() and @has_room()
+  proved require @is_fresh(group) and @has_room()
   claim never panics
   claim @is_like(old self) and @has_slid(old self, group, result.gap)
   claim result.gap <= @group_count() and (old self).is_nearest(result.gap, group)
@@ -379,13 +507,62 @@ fn Layout.grow_from_afar(edit self, group: u32) -> Growth {
   (gap_in_front, gap_behind) = (Int(group) - distance, Int(group) + 1 + distance)
   (in_front, behind) = (@gap_size(gap_in_front), @gap_size(gap_behind))
   if in_front > behind {
-    for edit edge in @edges[2 * gap_in_front + 1..2 * Int(group) + 2] { edge -%= 1 }
+    (first, end) = (2 * gap_in_front + 1, 2 * Int(group) + 2)
+    slide(edit @edges, @filled, first, end, step: -1)
+    @true_edges = proof_only(slid(@true_edges, first, end, -1))
     @open_gaps.set(u32(gap_in_front), in_front > 1)
-    Growth { slot: @span(group).start, gap: u32(gap_in_front) }
+    @filled.set(group, true)
+    Growth { slot: @edges[end - 1], gap: u32(gap_in_front) }
   } else {
-    for edit edge in @edges[2 * Int(group) + 2..2 * gap_behind + 1] { edge +%= 1 }
+    (first, end) = (2 * Int(group) + 2, 2 * gap_behind + 1)
+    slide(edit @edges, @filled, first, end, step: 1)
+    @true_edges = proof_only(slid(@true_edges, first, end, 1))
     @open_gaps.set(u32(gap_behind), behind > 1)
-    Growth { slot: @span(group).end - 1, gap: u32(gap_behind) }
+    @filled.set(group, true)
+    Growth { slot: @edges[first] - 1, gap: u32(gap_behind) }
+  }
+}
+
+// Moves the edges in first..end by a step, but may skip any that's away from the two ends and from
+// the filled groups. It goes by blocks of groups, which is quicker than picking out each one. A
+// stale edge may be anything, so the sums wrap.
+inline fn slide(edit edges: [u32], filled: MarkTree, first: Size, end: Size, step: Int) {
+  proved require first < end <= edges.size
+  claim never panics
+  claim terminates
+  claim have_slid(edges, old edges, filled.marks, first, end, end, step)
+
+  var done = first
+  while done < end {
+    invariant first <= done <= end
+    invariant have_slid(edges, old edges, filled.marks, first, done, end, step)
+    decreases end - done
+
+    last = filled.marks.last_in_block(done / 128 * 64 + 63) else 0
+    stop = min(max(done + 2, 2 * last + 4), end)
+    for edit edge in edges[done..stop] { edge +%= u32.wrap(step) }
+    if stop == end { return }
+    next = filled.first_from(stop / 2 - 1) else end
+    done = max(stop, min(2 * next, end - 2))
+  }
+}
+
+// Whether a slide has got as far as `done`.
+spec fn have_slid(
+  edges: [u32],
+  before: [u32],
+  filled: Marks,
+  first: Int,
+  done: Int,
+  end: Int,
+  step: Int,
+) -> Bool {
+  edges.size == before.size and every at, edge in edges {
+    if not (first <= at < done) {
+      edge == before[at]
+    } else if at < first + 2 or at >= end - 2 or is_beside(filled, at / 2) {
+      edge == before[at] + step or not (0 <= before[at] + step < 1 << 32)
+    }
   }
 }
 
@@ -405,15 +582,8 @@ pub fn Layout.count_filled(self, first: u32, end: u32) -> Int {
   claim never panics
   claim result == @shape().filled_groups(first, end)
 
-  edges = @edges_of(first, end)
-  var filled = 0
-  for at in 0..edges.size / 2 {
-    invariant filled == @shape().filled_groups(first, first + at)
-
-    filled += Int(edges[2 * at] != edges[2 * at + 1])
-  }
-
-  filled
+  proof @counts_filled(first, end)
+  @filled.count_in(first, end)
 }
 
 // How many groups lie between this one and the nearest gap that isn't empty.
@@ -425,21 +595,7 @@ fn Layout.distance_to_room(self, group: u32) -> Int {
   claim @room_in(group - result) > 0 or @room_in(group + 1 + result) > 0
   claim every gap in group + 1 - result..group + 1 + result { @room_in(gap) == 0 }
 
-  prove every gap in -64 - @group_count()..2 * @group_count() + 65 {
-    @open_gaps.is_marked(gap) == (@room_in(gap) > 0)
-  }
-
-  var skipped = 0
-  while skipped < @group_count() {
-    invariant every gap in group + 1 - skipped..group + 1 + skipped {
-      not @open_gaps.is_marked(gap)
-    }
-
-    in_front = @open_gaps.unmarked_below(Int(group) + 1 - skipped)
-    behind = @open_gaps.unmarked_from(Int(group) + 1 + skipped)
-    if min(in_front, behind) < 64 { return skipped + min(in_front, behind) }
-    skipped += 64
-  }
-
-  panic("a group only grows while the array has an empty slot")
+  in_front = @open_gaps.last_below(Int(group) + 1).map(gap => group - gap)
+  behind = @open_gaps.first_from(Int(group) + 1).map(gap => gap - group - 1)
+  min(in_front else @group_count(), behind else @group_count())
 }

@@ -13,13 +13,15 @@ fn layout_of(picture: Str) -> Layout {
   }
 
   edges.push(u32(at))
-  var open_gaps = Marks.new(edges.size / 2)
-  for gap in 0..edges.size / 2 { open_gaps.set(u32(gap), edges[2 * gap] < edges[2 * gap + 1]) }
-  Layout { edges, open_gaps }
+  var open_gaps = MarkTree.new(edges.size / 2), filled = MarkTree.new(edges.size / 2 - 1)
+  open_gaps.set_all(edges.size / 2, gap => edges[2 * gap] < edges[2 * gap + 1])
+  filled.set_all(edges.size / 2 - 1, group => edges[2 * group + 1] < edges[2 * group + 2])
+  Layout { edges, true_edges: proof_only(edges.map(edge => Int(edge))), open_gaps, filled }
 }
 
-// Adds a courier to a group. Returns its slot, the moves that freed that, and the layout afterward.
-// The moves start from the gap, and each other courier's record is the slot that it was in.
+// Adds a courier to a group. Returns its slot, the moves that freed that, and the layout afterward,
+// with no stale edges. The moves start from the gap, and each other courier's record is the slot
+// that it was in.
 fn grown(picture: Str, group: u32) -> (u32, List<(u32, u32)>, Layout) {
   var layout = layout_of(picture)
   (group_count, slot_count) = (u32(layout.group_count()), layout.edges[layout.edges.size - 1])
@@ -35,6 +37,10 @@ fn grown(picture: Str, group: u32) -> (u32, List<(u32, u32)>, Layout) {
     to = store.directory.slot(handle.id)
     (store.slots[to].record, to)
   })
+
+  for number in 0..group_count {
+    if layout.span(number).size() == 0 { layout.refresh(number) }
+  }
 
   moves = trips.filter(((from, to)) => from != to)
   (slot, moves.sorted_by(((_, to)) => -(Int(to) - slot).abs()), layout)
@@ -67,6 +73,14 @@ test "the nearest gap is found however many groups are in between" {
   between = "a|".repeat(each(63, 64, 65, 127, 128, 200))
   expect grown("b|{between}c.", 0).2 == layout_of("bb|{between}c")
   expect grown(".b|{between}c", u32(between.size / 2 + 1)).2 == layout_of("b|{between}cc")
+}
+
+test "a vacancy crosses long runs of empty groups, and the couriers among them" {
+  run = "|".repeat(each(1, 62, 63, 64, 65, 127, 128, 129, 4100))
+  expect grown("{run}a{run}bb|c{run}.", 0)
+    == (0, [(3, 4), (1, 3), (0, 1)], layout_of("x{run}a{run}bb|c{run}"))
+  expect grown(".{run}a|bb{run}c{run}", u32(3 * run.size + 1))
+    == (4, [(1, 0), (3, 1), (4, 3)], layout_of("{run}a|bb{run}c{run}x"))
 }
 
 test "a group gives up the slot at either end" {

@@ -329,6 +329,15 @@ test "shift changes with long chains make the plain version's moves" {
   expect_same_shifts(edit fleet, setup, seed: 1, rounds: 60)
 }
 
+test "a fleet whose groups are mostly empty makes the plain version's moves" {
+  set_time_limit(120s)
+  setup = Setup { zones: 300, statuses: 2, capacity: each(3, 40), reserve: 0 }
+  var fleet = Fleet<Int>.new(setup, -1)
+  expect_same_run(edit fleet, setup, seed: 1, rounds: 100)
+  fleet.clear()
+  expect_same_shifts(edit fleet, setup, seed: 1, rounds: 30)
+}
+
 // Each of the two kinds of day follows each kind once.
 fn expect_same_days(setup: Setup, seed: Int, rounds: Int) {
   var fleet = Fleet<Int>.new(setup, -1)

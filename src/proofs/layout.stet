@@ -59,3 +59,34 @@ pub proof fn Layout.follows_slide(self, earlier: Layout, group: Int, gap: Int) {
     if not (min(source, won) <= slot <= max(source, won)) { earlier.owner(slot) == @owner(slot) }
   }
 }
+
+// If nothing but empty gaps and groups lies between two edges, they're in the same place.
+proof fn Layout.skips_empty(self, first: Int, last: Int) {
+  require 0 <= first <= last < @edges.size
+  require every gap in (first + 1) / 2..(last + 1) / 2 { not @open_gaps.is_marked(gap) }
+  require every group in first / 2..last / 2 { not @filled.is_marked(group) }
+  decreases last - first
+  claim @true_edges[first] == @true_edges[last]
+
+  if first < last { @skips_empty(first, last - 1) }
+}
+
+proof fn Layout.counts_filled(self, first: Int, end: Int) {
+  require 0 <= first <= end <= @group_count()
+  decreases end - first
+  claim @filled.marks.count_in(first, end) == @shape().filled_groups(first, end)
+
+  if first < end { @counts_filled(first, end - 1) }
+}
+
+// Empty groups with no gaps beside them all lie in one place, and add nothing to a count.
+pub proof fn Layout.skips_groups(self, from: Int, first: Int, end: Int) {
+  require 0 <= from <= first <= end <= @group_count()
+  require every group in first..end { @size_of(group) == 0 }
+  decreases end - first
+  claim @shape().filled_groups(from, end) == @shape().filled_groups(from, first)
+  claim if @is_packed(first, end) { @start_of(first) == @start_of(end) }
+  claim if @is_packed(first - 1, end - 1) { @end_of(first - 1) == @end_of(end - 1) }
+
+  if first < end { @skips_groups(from, first, end - 1) }
+}
