@@ -188,7 +188,7 @@ pub fn Fleet.members(self, group: Group) -> [Courier<Record>] fails Refusal {
   number = @number_of(group)
   proof fills_span(@layout, @store, number)
   span = @layout.span(number)
-  found = @store.slots[span.start..span.end]
+  found = if span.size() == 0 { @store.slots[..0] } else { @store.slots[span.start..span.end] }
 
   // Small couriers share cache lines, so every third one is enough to ask for them all.
   if @size > cached_size {
@@ -564,7 +564,8 @@ fn stage<Record: Plain>(
 }
 
 // Adds arrivals that have been checked, and fills the batch with those who have yet to be moved.
-fn admit_all<Record: Plain>(
+// With `simd`, it gets a copy for newer processors, whose shifts and counts of bits are quicker.
+simd fn admit_all<Record: Plain>(
   arrivals: [Arrival<Record>],
   statuses: u32,
   edit batch: Batch,

@@ -246,44 +246,43 @@ fn pass_from_front<Record: Plain>(
   proof layout.keeps_order()
   proof layout.owns_packed(gap, group)
   edges = layout.edges_of(gap, group)
-  var moves = 0, next = gap
-  while layout.first_filled(next, group) is some(crossed) {
-    invariant gap <= next <= group and layout.start_of(gap) <= layout.start_of(next)
-    invariant has_passed(
-      layout,
-      before,
-      store.seating(lifted),
-      layout.start_of(gap),
-      layout.start_of(next),
-    )
+  var moves = 0, done = Int(gap)
+  while layout.filled.first_stretch(done, group) is some(stretch) {
+    invariant gap <= done <= group
+    invariant has_crossed_up(layout, before, store.seating(lifted), gap, done, moves)
     invariant identical(store.roll(lifted), (old store).roll(lifted))
       and store.keeps_groups(old store)
-    invariant moves
-      == store.seating(lifted).moves_since(before)
-      == layout.shape().filled_groups(gap, next)
-    decreases group - next
+    decreases group - done
 
-    spec earlier = store.seating(lifted)
-    proof layout.skips_groups(gap, next, crossed)
-    at = Int(crossed - gap)
-    (start, end) = (edges[2 * at], edges[2 * at + 1])
-    store.slots.prefetch(Int(edges[min(2 * (at + lookahead), edges.size - 1)]) - 1)
-    prove layout.owner(end) >= 0
-    store.relocate(end, start, lifted)
-    proof passes_group(
-      layout,
-      before,
-      earlier,
-      store.seating(lifted),
-      layout.start_of(gap),
-      start,
-      end,
-    )
-    moves += 1
-    next = crossed + 1
+    proof layout.skips_groups(gap, done, stretch.start)
+    for at in stretch.start - gap..stretch.end - gap {
+      invariant has_crossed_up(layout, before, store.seating(lifted), gap, gap + at, moves)
+      invariant identical(store.roll(lifted), (old store).roll(lifted))
+        and store.keeps_groups(old store)
+
+      spec earlier = store.seating(lifted)
+      (start, end) = (edges[2 * at], edges[2 * at + 1])
+      if start != end {
+        store.slots.prefetch(Int(edges[min(2 * (at + lookahead), edges.size - 1)]) - 1)
+        prove layout.owner(end) >= 0
+        store.relocate(end, start, lifted)
+        proof passes_group(
+          layout,
+          before,
+          earlier,
+          store.seating(lifted),
+          layout.start_of(gap),
+          start,
+          end,
+        )
+        moves += 1
+      }
+    }
+
+    done = stretch.end
   }
 
-  proof layout.skips_groups(gap, next, group)
+  proof layout.skips_groups(gap, done, group)
   moves
 }
 
@@ -317,43 +316,50 @@ fn pass_from_back<Record: Plain>(
   proof layout.keeps_order()
   proof layout.owns_packed(group, gap - 1)
   edges = layout.edges_of(group + 1, gap)
-  var moves = 0, passed = gap
-  while layout.last_filled(group + 1, passed) is some(crossed) {
-    invariant group < passed <= gap and layout.end_of(passed - 1) <= layout.end_of(gap - 1)
-    invariant has_passed(
-      layout,
-      before,
-      store.seating(lifted),
-      layout.end_of(gap - 1) - 1,
-      layout.end_of(passed - 1) - 1,
-    )
+  var moves = 0, done = Int(gap)
+  while layout.filled.last_stretch(Int(group) + 1, done) is some(stretch) {
+    invariant group < done <= gap
+    invariant has_crossed_down(layout, before, store.seating(lifted), group, gap, done, moves)
     invariant identical(store.roll(lifted), (old store).roll(lifted))
       and store.keeps_groups(old store)
-    invariant moves == store.seating(lifted).moves_since(before)
-    invariant moves + layout.shape().filled_groups(group + 1, passed)
-      == layout.shape().filled_groups(group + 1, gap)
-    decreases passed
+    decreases done
 
-    spec earlier = store.seating(lifted)
-    proof layout.skips_groups(group + 1, crossed + 1, passed)
-    at = Int(crossed - group - 1)
-    (start, end) = (edges[2 * at], edges[2 * at + 1])
-    store.slots.prefetch(edges[max(2 * (at - lookahead), 0)])
-    prove layout.owner(start - 1) >= 0
-    store.relocate(start - 1, end - 1, lifted)
-    proof passes_group(
-      layout,
-      before,
-      earlier,
-      store.seating(lifted),
-      layout.end_of(gap - 1) - 1,
-      end - 1,
-      start - 1,
-    )
-    moves += 1
-    passed = crossed
+    proof layout.skips_groups(group + 1, stretch.end, done)
+    for at in reverse stretch.start - group - 1..stretch.end - group - 1 {
+      invariant has_crossed_down(
+        layout,
+        before,
+        store.seating(lifted),
+        group,
+        gap,
+        group + 1 + at,
+        moves,
+      )
+      invariant identical(store.roll(lifted), (old store).roll(lifted))
+        and store.keeps_groups(old store)
+
+      spec earlier = store.seating(lifted)
+      (start, end) = (edges[2 * at], edges[2 * at + 1])
+      if start != end {
+        store.slots.prefetch(edges[max(2 * (at - lookahead), 0)])
+        prove layout.owner(start - 1) >= 0
+        store.relocate(start - 1, end - 1, lifted)
+        proof passes_group(
+          layout,
+          before,
+          earlier,
+          store.seating(lifted),
+          layout.end_of(gap - 1) - 1,
+          end - 1,
+          start - 1,
+        )
+        moves += 1
+      }
+    }
+
+    done = stretch.start
   }
 
-  proof layout.skips_groups(group + 1, group + 1, passed)
+  proof layout.skips_groups(group + 1, group + 1, done)
   moves
 }

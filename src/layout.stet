@@ -4,6 +4,8 @@
 // gap may be empty. This module never sees a record. Its caller moves those to match.
 part proofs/layout
 
+import hint
+
 import ./mark_tree { MarkTree }
 import ./marks { Marks }
 import ./shape { Shape, groups_between }
@@ -35,13 +37,14 @@ pub data Growth { slot: u32, gap: u32 }
 // The edges rise from 0 to the number of slots, and bound gaps and groups in turn: gap i starts at
 // edge 2 * i, and group i at edge 2 * i + 1.
 //
-// A chain mustn't take time for each empty group that it passes. So an empty gap between two empty
-// groups may be left with stale edges, which `refresh` works out when one of those groups grows.
+// A chain mustn't take time for each empty group that it passes. So one that has no courier and no
+// room on either side may be left behind, with two edges that are equal but stale. `refresh` works
+// out where it lies when it grows again.
 pub type Layout {
   edges: List<u32>,
   true_edges: ProofOnly<List<Int>>,  // What `edges` would be if none were stale.
   open_gaps: MarkTree,               // The gaps that aren't empty.
-  filled: MarkTree,                  // The groups that aren't empty.
+  pub readonly filled: MarkTree,     // The groups that aren't empty.
 }
   claim 2 <= @edges.size <= 1 << 33 and @edges.size % 2 == 0 and @true_edges.size == @edges.size
   claim @edges[0] == @true_edges[0] == 0 and @edges[@edges.size - 1] == @true_edges[@edges.size - 1]
@@ -80,12 +83,16 @@ spec fn marks_filled(filled: Marks, edges: [Int]) -> Bool {
   }
 }
 
-// A gap's edges are up to date if it's open, or has a courier on either side.
+// A gap's edges are up to date if it's open, or has a courier on either side. An empty group's two
+// edges are always equal.
 spec fn are_kept(edges: [u32], true_edges: [Int], open_gaps: Marks, filled: Marks) -> Bool {
   opaque
-  every at, edge in edges {
+  (every at, edge in edges {
     if open_gaps.is_marked(at / 2) or is_beside(filled, at / 2) { true_edges.get(at) == edge }
-  }
+  })
+    and every group in 0..edges.size / 2 - 1 {
+      filled.is_marked(group) or edges[2 * group + 1] == edges[2 * group + 2]
+    }
 }
 
 spec fn is_beside(groups: Marks, gap: Int) -> Bool {
@@ -241,7 +248,7 @@ pub fn Layout.new(group_count: u32, slot_count: u32) -> Layout {
   claim result.is_as_new()
 
   var open_gaps = MarkTree.new(Int(group_count) + 1)
-  open_gaps.set(group_count, slot_count > 0)
+  if slot_count > 0 { open_gaps.add(group_count) }
   edges = List.filled(2 * Int(group_count) + 1, u32(0)) + [slot_count]
   var layout = Layout {
     edges,
@@ -311,62 +318,27 @@ pub fn Layout.copy_from(edit self, other: Layout) {
 
 pub fn Layout.group_count(self) -> Int { @edges.size / 2 - 1 }
 
-// An empty group's span is at 0, since its edges may be stale.
+// An empty group's span may be anywhere, even outside the array.
 pub fn Layout.span(self, group: u32) -> Span {
   proved require group < @group_count()
   claim never panics
-  claim if @size_of(group) > 0 {
-    result.start == @start_of(group) and result.end == @end_of(group)
-  } else {
-    result.start == result.end == 0
-  }
+  claim result.size() == @size_of(group)
+  claim @size_of(group) == 0 or result.start == @start_of(group) and result.end == @end_of(group)
 
-  scale = u32(@filled.has(group))
-  Span { start: scale * @edges[2 * Int(group) + 1], end: scale * @edges[2 * Int(group) + 2] }
+  Span { start: @edges[2 * Int(group) + 1], end: @edges[2 * Int(group) + 2] }
 }
 
-// The start and the end of each group in first..end, though an empty group's may be stale.
+// The same, as the start and the end of each group in first..end.
 pub inline fn Layout.edges_of(self, first: u32, end: u32) -> [u32] {
   proved require first <= end <= @group_count()
   claim never panics
   claim result.size == 2 * (end - first)
   claim every at in 0..end - first {
-    @size_of(first + at) == 0
-      or result[2 * at] == @start_of(first + at) and result[2 * at + 1] == @end_of(first + at)
+    result[2 * at + 1] - result[2 * at] == @size_of(first + at)
+      and (@size_of(first + at) == 0 or result[2 * at] == @start_of(first + at))
   }
 
   @edges[2 * Int(first) + 1..2 * Int(end) + 1]
-}
-
-// The first of the groups in first..end that has a courier.
-pub inline fn Layout.first_filled(self, first: u32, end: u32) -> u32? {
-  proved require first <= end <= @group_count()
-  claim never panics
-  claim terminates
-  claim if result is some(group) { first <= group < end and @size_of(group) > 0 }
-  claim every group in first..(result else end) { @size_of(group) == 0 }
-
-  // These tests let a chain through crowded groups run ahead, where it would wait for a search.
-  if first == end { return none }
-  if @filled.has(first) { return first }
-  group = try @filled.first_from(first)
-  if group < end { u32(group) } else { none }
-}
-
-// The same for the last.
-pub inline fn Layout.last_filled(self, first: u32, end: u32) -> u32? {
-  proved require first <= end <= @group_count()
-  claim never panics
-  claim terminates
-  claim if result is some(group) { first <= group < end and @size_of(group) > 0 }
-  claim every group in (if result is some(last) { last + 1 } else { first })..end {
-    @size_of(group) == 0
-  }
-
-  if first == end { return none }
-  if @filled.has(end - 1) { return end - 1 }
-  group = try @filled.last_below(end)
-  if group >= first { u32(group) } else { none }
 }
 
 // Gap i is in front of group i. There's no room beyond the array's ends.
@@ -392,7 +364,9 @@ pub fn Layout.has_room_beside(self, group: u32) -> Bool {
   claim never panics
   claim result == (@room_in(group) > 0 or @room_in(group + 1) > 0)
 
-  @open_gaps.has(group) | @open_gaps.has(group + 1)
+  if @span(group).size() == 0 { return @open_gaps.has(group) | @open_gaps.has(group + 1) }
+  (in_front, behind) = @gaps_beside(group)
+  in_front + behind > 0
 }
 
 // The nearest group that has room beside it, if that's fewer than 64 groups away.
@@ -430,13 +404,13 @@ pub inline fn Layout.shrink(edit self, group: u32, side: Side) -> u32 {
   }
 
   back = u32(side is :back)
-  is_last = @edges[2 * Int(group) + 2] - @edges[2 * Int(group) + 1] == 1
+  is_last = @span(group).size() == 1
   at = 2 * Int(group) + 1 + back
   slot = @edges[at] - back
   @edges[at] = slot + 1 - back
   @true_edges = proof_only(@true_edges.with_item_at(at, @edges[at]))
-  @open_gaps.set(group + back, true)
-  if is_last { @filled.set(group, false) }
+  @open_gaps.add(group + back)
+  if is_last { @filled.keep_if(group, false) }
   prove rise(@true_edges) and marks_open_gaps(@open_gaps.marks, @true_edges)
   prove marks_filled(@filled.marks, @true_edges)
   prove are_kept(@edges, @true_edges, @open_gaps.marks, @filled.marks)
@@ -459,10 +433,15 @@ pub inline fn Layout.grow(edit self, group: u32) -> Growth {
   claim result.gap == (old self).shape().nearest_gap(group, 0)
   claim @shape() == (old self).shape().traded(group, result.gap, 1)
 
-  was_empty = not @filled.has(group)
-  if was_empty { @refresh(group) }
   (in_front, behind) = @gaps_beside(group)
-  if in_front + behind == 0 { return @grow_from_afar(group) }
+  is_empty = @span(group).size() == 0
+  if in_front + behind == 0
+      or is_empty and not (@open_gaps.has(group) & @open_gaps.has(group + 1)) {
+    hint.cold_path()
+    return @grow_from_afar(group)
+  }
+
+  if is_empty { @filled.add(group) }
 
   // Of two gaps that are equally near, using the larger one keeps both open for longer.
   back = u32(in_front <= behind)
@@ -470,8 +449,7 @@ pub inline fn Layout.grow(edit self, group: u32) -> Growth {
   slot = @edges[at] + back - 1
   @edges[at] = slot + back
   @true_edges = proof_only(@true_edges.with_item_at(at, @edges[at]))
-  @open_gaps.set(group + back, max(in_front, behind) > 1)
-  if was_empty { @filled.set(group, true) }
+  @open_gaps.keep_if(group + back, max(in_front, behind) > 1)
   Growth { slot, gap: group + back }
 }
 
@@ -490,7 +468,10 @@ fn Layout.refresh(edit self, group: u32) {
   known = max(2 * last_gap + 1, 2 * last_group + 2)
   proof @skips_empty(known, 2 * group + 1)
   place = @edges[known]
-  @edges[2 * Int(group) + Int(has_in_front)..2 * Int(group) + 4 - Int(has_behind)].fill(place)
+  first = if has_in_front { Int(group) } else { max(Int(group) - 1, last_group + 1) }
+  is_next_stale = not has_behind and group + 1 < @group_count() and not @filled.has(group + 1)
+  end = Int(group) + 1 + Int(is_next_stale)
+  @edges[2 * first + 1..2 * end + 1].fill(place)
 }
 
 // Every edge from the group to the gap moves one slot toward the gap.
@@ -502,32 +483,35 @@ fn Layout.grow_from_afar(edit self, group: u32) -> Growth {
   claim result.slot == if result.gap <= group { @start_of(group) } else { @end_of(group) - 1 }
   claim result.gap == (old self).shape().nearest_gap(group, 0)
 
-  distance = @distance_to_room(group)
+  if @span(group).size() == 0 { @refresh(group) }
+  distance = if @has_room_beside(group) { 0 } else { @distance_to_room(group) }
   proof @shape().skips_empty_gaps(group, distance)
   (gap_in_front, gap_behind) = (Int(group) - distance, Int(group) + 1 + distance)
   (in_front, behind) = (@gap_size(gap_in_front), @gap_size(gap_behind))
   if in_front > behind {
-    (first, end) = (2 * gap_in_front + 1, 2 * Int(group) + 2)
-    slide(edit @edges, @filled, first, end, step: -1)
-    @true_edges = proof_only(slid(@true_edges, first, end, -1))
-    @open_gaps.set(u32(gap_in_front), in_front > 1)
-    @filled.set(group, true)
-    Growth { slot: @edges[end - 1], gap: u32(gap_in_front) }
+    slot = @edges[2 * Int(group) + 1] - 1
+    @edges[2 * Int(group) + 1] = slot
+    slide(edit @edges, @filled, gap_in_front, group, step: -1)
+    @true_edges = proof_only(slid(@true_edges, 2 * gap_in_front + 1, 2 * group + 2, -1))
+    @open_gaps.keep_if(u32(gap_in_front), in_front > 1)
+    @filled.add(group)
+    Growth { slot, gap: u32(gap_in_front) }
   } else {
-    (first, end) = (2 * Int(group) + 2, 2 * gap_behind + 1)
-    slide(edit @edges, @filled, first, end, step: 1)
-    @true_edges = proof_only(slid(@true_edges, first, end, 1))
-    @open_gaps.set(u32(gap_behind), behind > 1)
-    @filled.set(group, true)
-    Growth { slot: @edges[first] - 1, gap: u32(gap_behind) }
+    slot = @edges[2 * Int(group) + 2]
+    @edges[2 * Int(group) + 2] = slot + 1
+    slide(edit @edges, @filled, Int(group) + 1, gap_behind, step: 1)
+    @true_edges = proof_only(slid(@true_edges, 2 * group + 2, 2 * gap_behind + 1, 1))
+    @open_gaps.keep_if(u32(gap_behind), behind > 1)
+    @filled.add(group)
+    Growth { slot, gap: u32(gap_behind) }
   }
 }
 
-// Moves the edges in first..end by a step, but may skip any that's away from the two ends and from
-// the filled groups. It goes by blocks of groups, which is quicker than picking out each one. A
-// stale edge may be anything, so the sums wrap.
+// Moves the groups in first..end by a step. It may leave behind any but the first, the last, and
+// those that are filled or next to one that is. Within a block of 64, moving the rest too is
+// quicker than picking those out. A stale edge may be anything, so the sums wrap.
 inline fn slide(edit edges: [u32], filled: MarkTree, first: Size, end: Size, step: Int) {
-  proved require first < end <= edges.size
+  proved require first <= end and 2 * end < edges.size and step.abs() == 1
   claim never panics
   claim terminates
   claim have_slid(edges, old edges, filled.marks, first, end, end, step)
@@ -538,16 +522,16 @@ inline fn slide(edit edges: [u32], filled: MarkTree, first: Size, end: Size, ste
     invariant have_slid(edges, old edges, filled.marks, first, done, end, step)
     decreases end - done
 
-    last = filled.marks.last_in_block(done / 128 * 64 + 63) else 0
-    stop = min(max(done + 2, 2 * last + 4), end)
-    for edit edge in edges[done..stop] { edge +%= u32.wrap(step) }
+    last = filled.marks.last_in_block(done / 64 * 64 + 63) else -1
+    stop = min(max(done + 1, last + 2), end)
+    for edit edge in edges[2 * done + 1..2 * stop + 1] { edge +%= u32.wrap(step) }
     if stop == end { return }
-    next = filled.first_from(stop / 2 - 1) else end
-    done = max(stop, min(2 * next, end - 2))
+    next = filled.first_from(stop - 1) else end
+    done = max(stop, min(next, end) - 1)
   }
 }
 
-// Whether a slide has got as far as `done`.
+// Whether a slide of the groups in first..end has got as far as `done`.
 spec fn have_slid(
   edges: [u32],
   before: [u32],
@@ -557,13 +541,20 @@ spec fn have_slid(
   end: Int,
   step: Int,
 ) -> Bool {
-  edges.size == before.size and every at, edge in edges {
-    if not (first <= at < done) {
-      edge == before[at]
-    } else if at < first + 2 or at >= end - 2 or is_beside(filled, at / 2) {
-      edge == before[at] + step or not (0 <= before[at] + step < 1 << 32)
+  edges.size == before.size
+    and (every at, edge in edges { 2 * first < at <= 2 * done or edge == before[at] })
+    and every group in first..done {
+      if group == first
+          or group == end - 1
+          or is_beside(filled, group)
+          or is_beside(filled, group + 1) {
+        edges[2 * group + 1] == before[2 * group + 1] +% u32.wrap(step)
+          and edges[2 * group + 2] == before[2 * group + 2] +% u32.wrap(step)
+      } else {
+        before[2 * group + 1] != before[2 * group + 2]
+          or edges[2 * group + 1] == edges[2 * group + 2]
+      }
     }
-  }
 }
 
 // How many records have to move once a group has grown from this gap. That's one for each group in

@@ -2,6 +2,8 @@
 //
 // Above a bit for each number, it has one for each block of 64 numbers, and one for each region of
 // 64 blocks. So a search reads one word for every 262,144 numbers that it passes, and a few more.
+import hint
+
 import ./marks { Marks }
 
 pub type MarkTree { pub readonly marks: Marks, blocks: Marks, regions: Marks }
@@ -37,13 +39,30 @@ pub inline fn MarkTree.has(self, number: u32) -> Bool {
   @marks.has(number)
 }
 
-pub inline fn MarkTree.set(edit self, number: u32, is_marked: Bool) {
+pub inline fn MarkTree.add(edit self, number: u32) {
   proved require number < @limit()
   claim never panics
-  claim @marks.follows(old @marks, number, is_marked)
+  claim @marks.follows(old @marks, number, true)
 
-  (block, bit) = (number / 64, number % 64)
-  @set_block(block, (@marks.block(block) & ~(u64(1) << bit)) | (u64(is_marked) << bit))
+  was_clear = @marks.block(number / 64) == 0
+  @marks.add(number)
+  if was_clear {
+    hint.cold_path()
+    sum_up(edit @blocks, edit @regions, number / 64, has_marks: true)
+  }
+}
+
+// Takes a member out unless it's to be kept, with no branch on that.
+pub inline fn MarkTree.keep_if(edit self, number: u32, is_kept: Bool) {
+  proved require @is_marked(number)
+  claim never panics
+  claim @marks.follows(old @marks, number, is_kept)
+
+  @marks.set(number, is_kept)
+  if @marks.block(number / 64) == 0 {
+    hint.cold_path()
+    sum_up(edit @blocks, edit @regions, number / 64, has_marks: false)
+  }
 }
 
 // Replaces the marks of the numbers below `count`, and clears the rest. It writes a block at a
@@ -55,6 +74,7 @@ pub inline fn MarkTree.set_all(edit self, count: Size, is_marked: fn(Int) -> Boo
 
   for block in 0..count.ceil_div(64) {
     invariant @limit() == (old self).limit()
+    invariant sums_up(@blocks, @marks) and sums_up(@regions, @blocks)
     invariant every number in 0..64 * block {
       @is_marked(number) == (number < count and is_marked(number))
     }
@@ -68,28 +88,18 @@ pub inline fn MarkTree.set_all(edit self, count: Size, is_marked: fn(Int) -> Boo
       word |= u64(is_marked(64 * block + bit)) << bit
     }
 
-    @set_block(u32(block), word)
+    @marks.set_block(u32(block), word)
+    sum_up(edit @blocks, edit @regions, u32(block), has_marks: word != 0)
   }
 }
 
-inline fn MarkTree.set_block(edit self, block: u32, word: u64) {
-  proved require 64 * block < @limit()
+inline fn sum_up(edit blocks: Marks, edit regions: Marks, block: u32, has_marks: Bool) {
+  proved require block < blocks.limit() and sums_up(regions, blocks)
   claim never panics
-  claim @limit() == (old self).limit() and every number in 0..@limit() {
-    @is_marked(number)
-      == if number / 64 == block {
-        has_bit(word, number % 64)
-      } else {
-        (old self).is_marked(number)
-      }
-  }
+  claim blocks.follows(old blocks, block, has_marks) and sums_up(regions, blocks)
 
-  was_clear = @marks.block(block) == 0
-  @marks.set_block(block, word)
-  if was_clear != (word == 0) {
-    @blocks.set(block, was_clear)
-    @regions.set(block / 64, @blocks.block(block / 64) != 0)
-  }
+  blocks.set(block, has_marks)
+  regions.set(block / 64, blocks.block(block / 64) != 0)
 }
 
 pub fn MarkTree.copy_from(edit self, other: MarkTree) {
@@ -146,6 +156,43 @@ fn MarkTree.last_block(self, end: Size) -> Int? {
   @blocks.last_in_block(64 * region + 63)
 }
 
+// The numbers from start up to, but not including, end.
+pub data Stretch { start: Size, end: Size }
+
+// The part of first..end from its first member to the last one in the same block. A loop can visit
+// all of a stretch, which is quicker than searching for each member.
+pub inline fn MarkTree.first_stretch(self, first: Size, end: Size) -> Stretch? {
+  proved require first <= end <= @limit()
+  claim never panics
+  claim terminates
+  claim if result is some(found) {
+    first <= found.start < found.end <= min(end, found.start / 64 * 64 + 64)
+  }
+
+  claim every number in first..(result?.start else end) { not @is_marked(number) }
+
+  if first == end { return none }
+  start = try @first_from(first)
+  if start >= end { return none }
+  last = @marks.last_in_block(start / 64 * 64 + 63) else start
+  Stretch { start, end: min(last + 1, end) }
+}
+
+// The same, going down.
+pub inline fn MarkTree.last_stretch(self, first: Size, end: Size) -> Stretch? {
+  proved require first <= end <= @limit()
+  claim never panics
+  claim terminates
+  claim if result is some(found) { max(first, found.end - 64) <= found.start < found.end <= end }
+  claim every number in (result?.end else first)..end { not @is_marked(number) }
+
+  if first == end { return none }
+  last = try @last_below(end)
+  if last < first { return none }
+  start = @marks.first_in_block(last / 64 * 64) else last
+  Stretch { start: max(start, first), end: last + 1 }
+}
+
 // How many of the numbers in first..end are marked.
 pub fn MarkTree.count_in(self, first: Size, end: Size) -> Int {
   proved require first <= end <= @limit()
@@ -154,14 +201,13 @@ pub fn MarkTree.count_in(self, first: Size, end: Size) -> Int {
   claim result == @marks.count_in(first, end)
 
   var count = 0, done = first
-  while @first_from(done) is some(next) and next < end {
+  while @first_stretch(done, end) is some(stretch) {
     invariant first <= done <= end and count == @marks.count_in(first, done)
     decreases end - done
 
-    stop = min(next / 64 * 64 + 64, end)
-    proof @marks.counts_on(first, done, next, stop)
-    count += @marks.count_in_block(next, stop)
-    done = stop
+    proof @marks.counts_on(first, done, stretch.start, stretch.end)
+    count += @marks.count_in_block(stretch.start, stretch.end)
+    done = stretch.end
   }
 
   proof @marks.counts_on(first, done, end, end)

@@ -11,13 +11,18 @@ test "searches and counts agree with a plain set" (edits: List<(u8, Bool)>, from
   (first, end) = (near_boundary(from), near_boundary(to))
   for (pick, is_marked) in edits {
     number = near_boundary(pick)
-    tree.set(u32(number), is_marked)
+    if is_marked { tree.add(u32(number)) }
+    if tree.has(u32(number)) { tree.keep_if(u32(number), is_marked) }
     if is_marked { plain.add(number) } else { _ = plain.swap_remove(number) }
     expect tree.has(u32(number)) == is_marked
     expect tree.first_from(first) == plain.keys().filter(each => each >= first).min()
     expect tree.last_below(end) == plain.keys().filter(each => each < end).max()
     (low, high) = (min(first, end), max(first, end))
     expect tree.count_in(low, high) == plain.count(each => low <= each < high)
+
+    inside = plain.keys().filter(each => low <= each < high)
+    expect tree.first_stretch(low, high)?.start == inside.min()
+    expect tree.last_stretch(low, high)?.end == inside.max().map(last => last + 1)
   }
 }
 
@@ -26,6 +31,6 @@ test "setting all of the marks is the same as setting each" {
   var at_once = MarkTree.new(size), in_turn = MarkTree.new(size)
   at_once.set_all(size, _ => true)
   at_once.set_all(size, number => number % step == step - 1)
-  for number in step - 1..size by step { in_turn.set(u32(number), true) }
+  for number in step - 1..size by step { in_turn.add(u32(number)) }
   expect at_once == in_turn
 }

@@ -94,7 +94,7 @@ pub fn Marks.add_range(edit self, start: u32, end: u32) {
   for added in start..end { @add(added) }
 }
 
-pub fn Marks.set(edit self, number: u32, is_marked: Bool) {
+pub inline fn Marks.set(edit self, number: u32, is_marked: Bool) {
   proved require number < @limit()
   claim never panics
   claim @follows(old self, number, is_marked)

@@ -64,6 +64,38 @@ spec fn has_passed(
     }
 }
 
+// Whether a hole from a gap has crossed the groups in gap..done, with a move for each that's
+// filled.
+spec fn has_crossed_up(
+  layout: Layout,
+  before: Seating,
+  after: Seating,
+  gap: Int,
+  done: Int,
+  moves: Int,
+) -> Bool {
+  layout.start_of(gap) <= layout.start_of(done)
+    and has_passed(layout, before, after, layout.start_of(gap), layout.start_of(done))
+    and moves == after.moves_since(before) == layout.shape().filled_groups(gap, done)
+}
+
+// The same for those in done..gap, on its way down to a group.
+spec fn has_crossed_down(
+  layout: Layout,
+  before: Seating,
+  after: Seating,
+  group: Int,
+  gap: Int,
+  done: Int,
+  moves: Int,
+) -> Bool {
+  layout.end_of(done - 1) <= layout.end_of(gap - 1)
+    and has_passed(layout, before, after, layout.end_of(gap - 1) - 1, layout.end_of(done - 1) - 1)
+    and moves == after.moves_since(before)
+    and moves + layout.shape().filled_groups(group + 1, done)
+      == layout.shape().filled_groups(group + 1, gap)
+}
+
 // A hole at one end of a group is passed to the slot beyond its other end, with one move.
 proof fn passes_group(
   layout: Layout,
