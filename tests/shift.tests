@@ -1,5 +1,7 @@
 // Examples of mixed batches, using only what a caller can see.
-import couriers { Answer, BadChange, Fleet, Group, Handle, Outcome, Setup, Step, TooLittleSpace }
+import couriers {
+  Answer, Arrival, BadChange, Fleet, Group, Handle, Outcome, Setup, Step, TooLittleSpace,
+}
 
 fn group(zone: Int, status: Int) -> Group { Group { zone, status } }
 
@@ -157,4 +159,22 @@ test "a change needs space for its answer too" {
   ) and given == refusal
   expect office.is_as_it_began()
   expect "{refusal}" == "the batch needs space for 2 answers, but was given 1"
+}
+
+test "many leave in the order of their groups and slices" {
+  groups = List.filled_by(80, number => group(number / 4, number % 4))
+  var fleet = Fleet<Int>.new(Setup { zones: 20, statuses: 4, capacity: 10_000 }, -1)
+  fleet.add_all(List.filled_by(10_000, record => Arrival { record, group: groups[record % 80] }))
+  var steps = List<Step<Int>>(), answers = List<Answer<Int>>.filled(3000, :nothing)
+  for home in groups {
+    for courier in fleet.members(home) { steps.push(:leave(courier.handle)) }
+  }
+
+  outcome = fleet.change_shift(steps[..3000], edit answers)
+  expect outcome.method == :chains and outcome.moves <= 3000
+  expect answers.sum(answer => if answer is :left(record) { record } else { 0 }) == 14_914_500
+  expect fleet.size == 7000
+  for home in groups {
+    expect fleet.count(home) == if home.zone < 6 { 0 } else { 125 }
+  }
 }
