@@ -1,5 +1,7 @@
 // A mixed batch has to take at most twice as long as the separate calls that it replaces: `remove`
 // for each leaver, then `apply`, then `add_all`.
+import random { Rng }
+
 import couriers { Answer, Arrival, BadChange, Change, Fleet, Group, Handle, Setup, Step }
 
 const statuses = 4
@@ -88,7 +90,39 @@ fn depots_change_shift(zones: Int, reserve: Int) -> Bool {
   keeps_up("depots in {zones} zones with a reserve of {reserve}", fleet, shift, shift.steps())
 }
 
+// Has up to a quarter of a fleet leave, change groups or join, in any mix and order. The joiners
+// take the places of those who leave now or left earlier, so none needs a slot that a change frees.
+fn drawn_shift(edit rng: Rng) -> Bool {
+  (zones, capacity) = [(20, 10_000), (1000, 20_000), (300, 300_000)][rng.below(3)]
+  var fleet = even_fleet(zones, capacity), handles = handles_of(fleet), shift = Shift {}
+  (count, kinds) = (capacity / [4, 20][rng.below(2)], 1 + rng.below(7))
+  (has_leaves, has_changes, has_joins) = (kinds & 1 != 0, kinds & 2 != 0, kinds & 4 != 0)
+  (is_scattered, is_shuffled) = (rng.below(2) == 0, rng.below(2) == 0)
+  if is_scattered { rng.shuffle(edit handles) }
+
+  for at, handle in handles[..count] {
+    home = fleet.group_of(handle) else panic("it's in a slice")
+    if has_leaves { shift.leavers.push(handle) } else { _ = fleet.remove(handle) }
+    if has_joins {
+      shift.joins.push(Arrival { record: capacity + at, group: home })
+    }
+
+    if has_changes {
+      to = group(rng.below(zones * statuses))
+      shift.changes.push(Change { courier: handles[count + at], to })
+    }
+  }
+
+  var steps = shift.steps()
+  if is_shuffled { rng.shuffle(edit steps) }
+  mix = (shift.leavers.size, shift.changes.size, shift.joins.size)
+  title = "{mix} of {capacity}, scattered {is_scattered} and shuffled {is_shuffled},"
+  keeps_up(title, fleet, shift, steps)
+}
+
 fn main() {
+  var rng = random.new(1)
+  drawn = List.filled_by(60, _ => drawn_shift(edit rng))
   results = [
     many_leave(zones: 20, capacity: 10_000),
     many_leave(zones: 1000, capacity: 1_000_000),
@@ -98,5 +132,5 @@ fn main() {
     depots_change_shift(zones: 100_000, reserve: 0),
   ]
 
-  if results.has(false) { panic("a mixed batch is slow") }
+  if drawn.has(false) or results.has(false) { panic("a mixed batch is slow") }
 }
