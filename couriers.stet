@@ -13,7 +13,7 @@ import ./src/directory { id_of, retires_id }
 import ./src/layout { Layout }
 import ./src/marks { Marks }
 import ./src/regroup { Regrouper }
-import ./src/sieve { Sieve }
+import ./src/sieve { Extent, Sieve, nowhere, sift }
 import ./src/store { Store, is_last_of_id }
 
 // How many items ahead a batch asks for the memory that it's going to need.
@@ -23,7 +23,7 @@ const lookahead = 12
 // holds, if records are small.
 const scan_lookahead = 1024
 
-// A fleet of up to this many couriers usually stays in a core's cache, so its scans aren't helped.
+// A fleet of up to this many couriers usually stays in a core's cache, so prefetching doesn't help.
 const cached_size = 32_768
 
 pub type Handle = directory.Handle
@@ -430,13 +430,22 @@ pub fn Fleet.change_shift(
     fail TooLittleSpace { needed: steps.size, given: answers.size }
   }
 
-  check_steps(steps, @zones, @statuses, @store, edit @leavers)
+  extents = check_steps(steps, @zones, @statuses, @store, edit @leavers)
 
   // The leavers go first, to make room. The joiners' trips go last, since joiners often take the
   // places of those who change groups, and their chains are shorter once those have gone.
-  (left, closed_up) = dismiss_leavers(steps, edit answers, edit @layout, edit @store, edit @leavers)
-  stage_changes(steps, edit answers, @statuses, edit @batch, @layout, edit @store)
-  joined = admit_joiners(steps, edit answers, @statuses, edit @batch, edit @layout, edit @store)
+  (left, closed_up) =
+    dismiss_leavers(steps, extents.leaves, edit answers, edit @layout, edit @store)
+  stage_changes(steps, extents.changes, edit answers, @statuses, edit @batch, @layout, edit @store)
+  joined = admit_joiners(
+    steps,
+    extents.joins,
+    edit answers,
+    @statuses,
+    edit @batch,
+    edit @layout,
+    edit @store,
+  )
   outcome = carry_out(edit @batch, edit @regrouper, edit @layout, edit @store)
   @size += joined - left
   Outcome { ..outcome, moves: closed_up + outcome.moves }

@@ -35,6 +35,12 @@ spec fn are_accepted<Record: Plain>(
   }
 }
 
+spec fn Extents.cover<Record: Plain>(self, steps: [Step<Record>]) -> Bool {
+  @leaves.covers(steps, is_leave)
+    and @changes.covers(steps, is_change)
+    and @joins.covers(steps, is_join)
+}
+
 // Whether each leaver is in the fleet, and only leaves once.
 spec fn are_valid<Record: Plain>(steps: [Step<Record>], store: Store<Record>) -> Bool {
   every at, step in steps {

@@ -207,6 +207,9 @@ pub fn Directory.set_group(edit self, id: u32, group: u32) {
   @groups.set(id, group)
 }
 
+// An id's slot if it's in use, and otherwise anything. That's enough for a prefetch.
+pub fn Directory.likely_slot(self, id: u32) -> u32? { @slots.get(id) }
+
 pub fn Directory.prefetch_slot(self, id: u32) { @slots.prefetch(id) }
 pub fn Directory.prefetch_group(self, id: u32) { @groups.prefetch(id) }
 

@@ -75,6 +75,8 @@ pub fn Marks.full(count: Size) -> Marks {
   Marks { words }
 }
 
+pub fn Marks.block_count(self) -> Size { @words.size }
+
 pub fn Marks.add(edit self, number: u32) {
   proved require number < @limit()
   claim never panics

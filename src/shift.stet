@@ -7,14 +7,18 @@ fn is_leave<Record: Plain>(step: Step<Record>) -> Bool { step is :leave(_) }
 fn is_change<Record: Plain>(step: Step<Record>) -> Bool { step is :change(_, _) }
 fn names_courier<Record: Plain>(step: Step<Record>) -> Bool { not is_join(step) }
 
-// Fails if any step is refused, or the joiners don't fit. Otherwise it marks the leavers.
+// Where a batch has its steps of each kind.
+data Extents { leaves: Extent = nowhere, changes: Extent = nowhere, joins: Extent = nowhere }
+
+// Fails if any step is refused, or the joiners don't fit. It marks the leavers as it goes, and
+// clears their marks again.
 fn check_steps<Record: Plain>(
   steps: [Step<Record>],
   zones: u32,
   statuses: u32,
   store: Store<Record>,
   edit leavers: Marks,
-) fails BadChange {
+) -> Extents fails BadChange {
   spec room_in_all = store.directory.room() + room_made(steps)
 
   proved require store.seats_everyone()
@@ -36,13 +40,12 @@ fn check_steps<Record: Plain>(
       }
   }
 
-  claim if fails { identical(leavers, old leavers) }
-  claim leavers.limit() == (old leavers).limit() and marks_only(leavers, steps, 0, steps.size)
+  claim identical(leavers, old leavers)
+  claim if succeeds { result.cover(steps) }
 
-  var room = store.directory.room(), joins = 0
-  var far = Scout.new(2 * lookahead), near = Scout.new(lookahead)
+  var room = store.directory.room(), joins = 0, extents = Extents {}
   for position, step in steps {
-    invariant far.sieve.sifts(steps, names_courier) and near.sieve.sifts(steps, names_courier)
+    invariant extents.cover(steps[..position])
     invariant joins == count_joins(steps[..position])
     invariant room == store.directory.room() + room_made(steps[..position])
     invariant are_accepted(steps, position, zones, statuses, store)
@@ -52,29 +55,34 @@ fn check_steps<Record: Plain>(
         or leavers.is_marked(id_of(handle)) == (leaves_at(steps, handle) < position)
     }
 
-    if names_courier(step) {
-      far.advance(steps, names_courier, later => store.prefetch_entry(later))
-      near.advance(steps, names_courier, later => store.prefetch_courier(later))
-    }
-
+    if position % 64 == 0 { prefetch_named(store, steps[position..].first_items(64)) }
     if step.refusal(zones, statuses, store, leavers) is some(reason) {
       unmark_leavers(steps[..position], edit leavers)
       proof leavers.is_the_clear_set(old leavers)
       fail BadChange { position, reason }
     }
 
-    joins += Int(is_join(step))
-    if step is :leave(handle) {
-      leavers.add(id_of(handle))
-      room += Int(not retires_id(handle))
+    match step {
+      :join(_, _) => {
+        extents.joins.add(position)
+        joins += 1
+      }
+      :leave(handle) => {
+        extents.leaves.add(position)
+        leavers.add(id_of(handle))
+        room += Int(not retires_id(handle))
+      }
+      :change(_, _) => extents.changes.add(position)
     }
   }
 
+  unmark_leavers(steps, edit leavers)
+  proof leavers.is_the_clear_set(old leavers)
   if joins > room {
-    unmark_leavers(steps, edit leavers)
-    proof leavers.is_the_clear_set(old leavers)
     fail BadChange { position: first_join_beyond(steps, room), reason: :full }
   }
+
+  extents
 }
 
 // The position of the first join that there's no room for.
@@ -108,7 +116,6 @@ fn Step.refusal(self, zones: u32, statuses: u32, store: Store<Record>, leavers: 
   }
 }
 
-// Clearing all of the marks would take a small batch too long.
 fn unmark_leavers<Record: Plain>(steps: [Step<Record>], edit leavers: Marks) {
   proved require marks_only(leavers, steps, 0, steps.size)
   proved require every step in steps {
@@ -118,6 +125,8 @@ fn unmark_leavers<Record: Plain>(steps: [Step<Record>], edit leavers: Marks) {
   claim never panics
   claim leavers.is_clear() and leavers.limit() == (old leavers).limit()
 
+  // Clearing 16 words takes about as long as looking at one step.
+  if leavers.block_count() <= 16 * steps.size { return leavers.clear() }
   for _position, step in steps {
     invariant leavers.limit() == (old leavers).limit()
     invariant marks_only(leavers, steps, _position, steps.size)
@@ -126,43 +135,38 @@ fn unmark_leavers<Record: Plain>(steps: [Step<Record>], edit leavers: Marks) {
   }
 }
 
-// Takes out the leavers, clears their marks, and answers their steps with their records. Returns
+// Takes out the leavers, and answers their steps with their records. Returns
 // how many left, and how many moves it took to close up behind them.
 fn dismiss_leavers<Record: Plain>(
   steps: [Step<Record>],
+  extent: Extent,
   edit answers: [Answer<Record>],
   edit layout: Layout,
   edit store: Store<Record>,
-  edit leavers: Marks,
 ) -> (Int, Int) {
   proved require is_laid_out(layout, store)
     and homes(layout, store) == store.directory.assignments()
   proved require steps.size <= answers.size and are_valid(steps, store)
-  proved require store.directory.capacity() <= leavers.limit()
-    and marks_only(leavers, steps, 0, steps.size)
+  proved require extent.covers(steps, is_leave)
   claim never panics
   claim terminates
   claim is_laid_out(layout, store) and homes(layout, store) == store.directory.assignments()
   claim layout.is_like(old layout)
     and store.directory.capacity() == (old store).directory.capacity()
-  claim leavers.is_clear() and leavers.limit() == (old leavers).limit()
   claim have_left(store, old store, steps, steps.size)
   claim answers_leaves(answers, old answers, old store, steps, steps.size)
   claim store.size() == (old store).size() - count_leaves(steps)
   claim store.directory.room() == (old store).directory.room() + room_made(steps)
   claim 0 <= result.1 <= result.0 == count_leaves(steps)
 
-  var left = 0, moves = 0, sieve = Sieve.new()
+  var left = 0, moves = 0, sieve = Sieve.new(extent)
   spec var done = 0
-  var far = Scout.new(2 * lookahead), near = Scout.new(lookahead)
-  while sieve.next(steps, is_leave) is some(position) {
+  while sieve.next(steps, is_leave, (block, bits) => prefetch_leavers(store, block, bits))
+      is some(position) {
     invariant sieve.sifts(steps, is_leave) and done == sieve.passed
-    invariant far.sieve.sifts(steps, is_leave) and near.sieve.sifts(steps, is_leave)
     invariant is_laid_out(layout, store) and homes(layout, store) == store.directory.assignments()
     invariant layout.is_like(old layout)
       and store.directory.capacity() == (old store).directory.capacity()
-    invariant leavers.limit() == (old leavers).limit()
-      and marks_only(leavers, steps, sieve.passed, steps.size)
     invariant have_left(store, old store, steps, sieve.passed)
     invariant answers_leaves(answers, old answers, old store, steps, sieve.passed)
     invariant store.size() == (old store).size() - left
@@ -171,16 +175,14 @@ fn dismiss_leavers<Record: Plain>(
     invariant 0 <= moves <= left == count_leaves(steps[..sieve.passed])
     decreases steps.size - sieve.passed
 
-    far.advance(steps, is_leave, later => store.prefetch_entry(later))
-    near.advance(steps, is_leave, later => store.prefetch_courier(later))
     :leave(handle) = steps[position] else panic("the sieve finds leaves")
-    slot = store.find(handle) else panic("a leaver was checked to be in the fleet")
+    proof store.reads_handle(handle)
+    slot = store.directory.slot(id_of(handle))
     answers[position] = :left(store.slots[slot].record)
 
     // This saves a long search, which each program that imports the package would repeat.
     proof store.reads_slot(-1, slot)
     moves += chain.dismiss(edit layout, edit store, slot)
-    leavers.set(id_of(handle), false)
     left += 1
     proof skips_to_leave(steps, done, position)
     spec done = position + 1
@@ -193,6 +195,7 @@ fn dismiss_leavers<Record: Plain>(
 // are enough to tell.
 fn stage_changes<Record: Plain>(
   steps: [Step<Record>],
+  extent: Extent,
   edit answers: [Answer<Record>],
   statuses: u32,
   edit batch: Batch,
@@ -207,6 +210,7 @@ fn stage_changes<Record: Plain>(
     if step is :change(handle, _) { is_told_by_id(store, handle) }
   }
 
+  proved require extent.covers(steps, is_change)
   claim never panics
   claim terminates
   claim is_laid_out(layout, store) and store.keeps_seats(old store)
@@ -217,11 +221,11 @@ fn stage_changes<Record: Plain>(
 
   batch.clear()
   lies_in: Homes = proof_only(homes(layout, store))
-  var sieve = Sieve.new(), scout = Scout.new(2 * lookahead)
+  var sieve = Sieve.new(extent)
   spec var done = 0
-  while sieve.next(steps, is_change) is some(position) {
-    invariant sieve.sifts(steps, is_change) and scout.sieve.sifts(steps, is_change)
-    invariant done == sieve.passed
+  while sieve.next(steps, is_change, (block, bits) => prefetch_changes(store, block, bits))
+      is some(position) {
+    invariant sieve.sifts(steps, is_change) and done == sieve.passed
     invariant batch.is_staging(lies_in, store.directory, layout.group_count())
     invariant batch.size == 0 or any step in steps { step is :change(_, _) }
     invariant store.keeps_seats(old store) and store.seats_everyone()
@@ -229,7 +233,6 @@ fn stage_changes<Record: Plain>(
     invariant answers_changes(answers, old answers, steps, sieve.passed)
     decreases steps.size - sieve.passed
 
-    scout.advance(steps, is_change, later => store.prefetch_entry(later))
     :change(handle, group) = steps[position] else panic("the sieve finds changes")
     answers[position] = :nothing
     proof skips_other_steps(steps, done, position)
@@ -246,6 +249,7 @@ fn stage_changes<Record: Plain>(
 // have yet to be moved. Returns how many joined.
 fn admit_joiners<Record: Plain>(
   steps: [Step<Record>],
+  extent: Extent,
   edit answers: [Answer<Record>],
   statuses: u32,
   edit batch: Batch,
@@ -258,6 +262,7 @@ fn admit_joiners<Record: Plain>(
   proved require batch.is_staging(homes(layout, store), store.directory, layout.group_count())
   proved require steps.size <= answers.size and have_groups(steps, statuses, layout.group_count())
   proved require count_joins(steps) <= store.directory.room()
+  proved require extent.covers(steps, is_join)
   claim never panics
   claim terminates
   claim batch.is_ready(layout, store) and layout.is_like(old layout)
@@ -268,8 +273,8 @@ fn admit_joiners<Record: Plain>(
   claim have_joined(store, old store, steps, answers, steps.size, statuses)
   claim keeps_other_answers(answers, old answers, steps)
 
-  var joined = 0, waiting_group: u32 = 0, sieve = Sieve.new()
-  while sieve.next(steps, is_join) is some(position) {
+  var joined = 0, waiting_group: u32 = 0, sieve = Sieve.new(extent)
+  while sieve.next(steps, is_join, (_, _) => {}) is some(position) {
     invariant sieve.sifts(steps, is_join) and joined == count_joins(steps[..sieve.passed])
     invariant is_laid_out(layout, store) and layout.is_like(old layout)
     invariant layout.is_tight_before(waiting_group)
@@ -293,26 +298,48 @@ fn admit_joiners<Record: Plain>(
   joined
 }
 
-// Runs ahead of a pass, so that the memory for a step has been asked for when the pass gets there.
-type Scout { sieve: Sieve, stride: Size }
+// These ask for the memory that a pass is going to need, for a block of up to 64 steps.
+inline fn prefetch_named<Record: Plain>(store: Store<Record>, block: [Step<Record>]) {
+  if not are_scattered(store, block) { return }
+  prefetch_each(block, sift(block, names_courier), handle => store.prefetch_courier(handle))
+}
 
-fn Scout.new(lead: Size) -> Scout { Scout { sieve: Sieve.new(), stride: lead } }
+inline fn prefetch_leavers<Record: Plain>(store: Store<Record>, block: [Step<Record>], bits: u64) {
+  if not are_scattered(store, block) { return }
+  prefetch_each(block, bits, handle => {
+    store.directory.prefetch_group(id_of(handle))
+    store.prefetch_courier(handle)
+  })
+}
 
-// Prefetches for the courier of the next step that's wanted, or at first for enough to get ahead.
-inline fn Scout.advance<Record: Plain>(
-  edit self,
-  steps: [Step<Record>],
-  is_wanted: fn(Step<Record>) -> Bool,
-  prefetch: fn(Handle),
-) {
-  proved require @sieve.sifts(steps, is_wanted)
-  claim never panics
-  claim @sieve.sifts(steps, is_wanted)
+inline fn prefetch_changes<Record: Plain>(store: Store<Record>, block: [Step<Record>], bits: u64) {
+  if store.slots.size <= cached_size { return }
+  prefetch_each(block, bits, handle => store.prefetch_entry(handle))
+}
 
-  for _ in 0..replace(edit @stride, 1) {
-    invariant @sieve.sifts(steps, is_wanted)
+// Visits the courier of each step that has a bit. In one short loop, the waits for memory overlap.
+inline fn prefetch_each<Record: Plain>(block: [Step<Record>], bits: u64, prefetch: fn(Handle)) {
+  var rest = bits
+  while rest != 0 and block.get(rest.trailing_zeros()) is some(step) {
+    decreases rest
 
-    position = @sieve.next(steps, is_wanted) else return
-    if steps[position] is :leave(handle) | :change(handle, _) { prefetch(handle) }
+    if step is :leave(handle) | :change(handle, _) { prefetch(handle) }
+    rest &= rest - 1
+  }
+}
+
+// Guesses whether a block's couriers are worth asking for. They aren't in a small fleet, or if they
+// come in the order of a slice, which the processor follows by itself.
+fn are_scattered<Record: Plain>(store: Store<Record>, block: [Step<Record>]) -> Bool {
+  if store.slots.size <= cached_size { return false }
+  first = likely_slot(store, block, 0) else return true
+  last = likely_slot(store, block, block.size - 1) else return true
+  (Int(first) - last).abs() > scan_lookahead
+}
+
+fn likely_slot<Record: Plain>(store: Store<Record>, block: [Step<Record>], at: Int) -> u32? {
+  match try block.get(at) {
+    :leave(handle) | :change(handle, _) => store.directory.likely_slot(id_of(handle))
+    :join(_, _) => none
   }
 }

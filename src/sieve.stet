@@ -3,26 +3,50 @@
 // A loop that branches on the test makes a costly guess at each item of a shuffled list. This tests
 // 64 at a time with no branches, and keeps the answers as bits.
 
+// How far ahead the list itself is asked for. That's two blocks.
+const lookahead = 128
+
 pub type Sieve {
   pub readonly passed: Size,  // The items before this position have been found or passed over.
   tested: Size,
   bits: u64,  // For the items in passed..tested, with the first one's in the lowest bit.
+  extent: Extent,
+}
+
+// The part of a list that has all of the items that are wanted. The rest needn't be read.
+pub data Extent { start: Size, end: Size }
+
+pub const nowhere = Extent { start: 1 << 56, end: 0 }
+
+// Items have to be added in order.
+pub fn Extent.add(edit self, position: Size) {
+  require position < 1 << 56
+
+  self = Extent { start: min(@start, position), end: position + 1 }
+}
+
+pub spec fn Extent.covers<Item: Exact>(self, items: [Item], is_wanted: fn(Item) -> Bool) -> Bool {
+  every at, item in items { @start <= at < @end or not is_wanted(item) }
 }
 
 // Whether the sieve is for these items and this test.
 pub spec fn Sieve.sifts<Item: Exact>(self, items: [Item], is_wanted: fn(Item) -> Bool) -> Bool {
-  @passed <= @tested <= min(@passed + 64, items.size) and every at in @passed..@passed + 64 {
-    has_bit(@bits, at - @passed) == (at < @tested and is_wanted(items[at]))
-  }
+  @extent.covers(items, is_wanted)
+    and @passed <= @tested <= min(@passed + 64, items.size)
+    and every at in @passed..@passed + 64 {
+      has_bit(@bits, at - @passed) == (at < @tested and is_wanted(items[at]))
+    }
 }
 
-pub fn Sieve.new() -> Sieve { Sieve { passed: 0, tested: 0, bits: 0 } }
+pub fn Sieve.new(extent: Extent) -> Sieve { Sieve { passed: 0, tested: 0, bits: 0, extent } }
 
-// Returns the position of the next item that's wanted.
+// Returns the position of the next item that's wanted. Each block of items is first given to
+// `prepare`, with a bit for each one that's wanted.
 pub inline fn Sieve.next<Item: Plain>(
   edit self,
   items: [Item],
   is_wanted: fn(Item) -> Bool,
+  prepare: fn([Item], u64),
 ) -> Int? {
   proved require @sifts(items, is_wanted)
   claim never panics
@@ -40,20 +64,38 @@ pub inline fn Sieve.next<Item: Plain>(
     invariant every at in old @passed..@passed { not is_wanted(items[at]) }
     decreases items.size - @tested
 
-    @passed = @tested
-    if @passed == items.size { return none }
+    start = max(@tested, @extent.start)
+    @passed = if start < min(@extent.end, items.size) { start } else { items.size }
     @tested = min(@passed + 64, items.size)
-    for at, item in items[@passed..@tested] {
-      invariant every other in @passed..@passed + 64 {
-        has_bit(@bits, other - @passed) == (other < @passed + at and is_wanted(items[other]))
-      }
-
-      @bits |= u64(is_wanted(item)) << at
-    }
+    if @passed == items.size { return none }
+    @bits = sift(items[@passed..@tested], is_wanted)
+    prepare(items[@passed..@tested], @bits)
   }
 
   skipped = @bits.trailing_zeros()
   @bits = @bits >> skipped >> 1
   @passed += skipped + 1
   @passed - 1
+}
+
+// Returns a bit for each item that's wanted.
+pub inline fn sift<Item: Plain>(items: [Item], is_wanted: fn(Item) -> Bool) -> u64 {
+  require items.size <= 64
+  claim never panics
+  claim terminates
+  claim every at in 0..64 {
+    has_bit(result, at) == (at < items.size and is_wanted(items[at]))
+  }
+
+  var bits: u64 = 0
+  for at, item in items {
+    invariant every other in 0..64 {
+      has_bit(bits, other) == (other < at and is_wanted(items[other]))
+    }
+
+    items.prefetch(at + lookahead)
+    bits |= u64(is_wanted(item)) << at
+  }
+
+  bits
 }

@@ -259,7 +259,7 @@ pub fn Store.group_of(self, handle: Handle) -> u32 {
 }
 
 pub fn Store.prefetch_courier(self, handle: Handle) {
-  if @directory.candidate(handle) is some(slot) { @slots.prefetch(slot) }
+  if @directory.likely_slot(handle.id) is some(slot) { @slots.prefetch(slot) }
 }
 
 pub fn Store.prefetch_entry(self, handle: Handle) { @directory.prefetch(handle.id) }
