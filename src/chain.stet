@@ -82,7 +82,7 @@ pub fn dismiss_all<Record: Plain>(layout: Layout, edit store: Store<Record>) {
 
     span = layout.span(u32(group))
     for slot in span.start..span.end {
-      invariant store.has_dismissed_below(old store, slot)
+      invariant store.has_dismissed_below(old store, layout.start_of(group) + slot - span.start)
       invariant store.seats_everyone() and store.has_enough_slots()
 
       prove layout.owner(slot) == group
@@ -92,7 +92,9 @@ pub fn dismiss_all<Record: Plain>(layout: Layout, edit store: Store<Record>) {
     }
 
     // The gap behind the group has nobody, so it can be skipped.
-    prove every slot in span.end..layout.start_of(group + 1) { layout.owner(slot) == -1 }
+    prove every slot in layout.end_of(group)..layout.start_of(group + 1) {
+      layout.owner(slot) == -1
+    }
   }
 }
 

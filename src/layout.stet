@@ -105,18 +105,6 @@ spec fn Layout.is_fresh(self, group: Int) -> Bool {
     and every at in 2 * group..2 * group + 4 { @edges[at] == @true_edges[at] }
 }
 
-// The edges, once those in first..end have moved by a step.
-spec fn slid(edges: [Int], first: Int, end: Int, step: Int) -> [Int] {
-  opaque
-
-  claim result.size == edges.size
-  claim every at, edge in result {
-    edge == edges[at] + if first <= at < end { step } else { 0 }
-  }
-
-  range_list(0, edges.size).map(at => edges[at] + if first <= at < end { step } else { 0 })
-}
-
 pub spec fn Layout.slot_count(self) -> Int { @edges[@edges.size - 1] }
 
 // A group's first slot, and the one after its last. The ends of the array count as the end of group
@@ -300,8 +288,8 @@ pub fn Layout.spread(edit self, sizes: [u32]) {
   }
 
   @true_edges = proof_only(@edges.map(edge => Int(edge)))
-  @open_gaps.set_all(sizes.size + 1, gap => @edges[2 * gap] < @edges[2 * gap + 1])
-  @filled.set_all(sizes.size, group => sizes[group] > 0)
+  @open_gaps.mark_spans(@edges)
+  @filled.mark_spans(@edges[1..])
   prove every gap in 0..sizes.size + 1 { @room_in(gap) == @edges[2 * gap + 1] - @edges[2 * gap] }
 }
 
@@ -349,10 +337,10 @@ fn Layout.gap_size(self, gap: Int) -> Int {
   Int(@edges[2 * gap + 1]) - Int(@edges[2 * gap])
 }
 
-// The sizes of the gaps in front of a group and behind it.
+// The sizes of the gaps in front of a group and behind it. They may be wrong for an empty group.
 fn Layout.gaps_beside(self, group: u32) -> (Int, Int) {
-  proved require @is_fresh(group)
-  claim result == (@room_in(group), @room_in(group + 1))
+  proved require group < @group_count()
+  claim if @is_fresh(group) { result == (@room_in(group), @room_in(group + 1)) }
 
   near = @edges[2 * Int(group)..2 * Int(group) + 4]
   (Int(near[1]) - near[0], Int(near[3]) - near[2])
@@ -468,15 +456,23 @@ fn Layout.refresh(edit self, group: u32) {
   known = max(2 * last_gap + 1, 2 * last_group + 2)
   proof @skips_empty(known, 2 * group + 1)
   place = @edges[known]
+
+  // An empty neighbor with no gap in between lies there too.
   first = if has_in_front { Int(group) } else { max(Int(group) - 1, last_group + 1) }
   is_next_stale = not has_behind and group + 1 < @group_count() and not @filled.has(group + 1)
   end = Int(group) + 1 + Int(is_next_stale)
+  prove every at in 2 * first + 1..2 * end + 1 { @true_edges[at] == place } by {
+    @skips_empty(min(at, 2 * group + 1), max(at, 2 * group + 1))
+  }
+
   @edges[2 * first + 1..2 * end + 1].fill(place)
+  prove every at, edge in @edges { edge == @true_edges[at] or edge == (old @edges)[at] }
 }
 
-// Every edge from the group to the gap moves one slot toward the gap.
+// The same, for a group that has no room beside it, or whose edges may be stale. Every edge from
+// the group to the gap moves one slot toward the gap.
 fn Layout.grow_from_afar(edit self, group: u32) -> Growth {
-  proved require @is_fresh(group) and @has_room()
+  proved require group < @group_count() and @has_room()
   claim never panics
   claim @is_like(old self) and @has_slid(old self, group, result.gap)
   claim result.gap <= @group_count() and (old self).is_nearest(result.gap, group)
@@ -484,27 +480,59 @@ fn Layout.grow_from_afar(edit self, group: u32) -> Growth {
   claim result.gap == (old self).shape().nearest_gap(group, 0)
 
   if @span(group).size() == 0 { @refresh(group) }
+  prove @shape() == (old self).shape()
   distance = if @has_room_beside(group) { 0 } else { @distance_to_room(group) }
   proof @shape().skips_empty_gaps(group, distance)
   (gap_in_front, gap_behind) = (Int(group) - distance, Int(group) + 1 + distance)
-  (in_front, behind) = (@gap_size(gap_in_front), @gap_size(gap_behind))
-  if in_front > behind {
-    slot = @edges[2 * Int(group) + 1] - 1
-    @edges[2 * Int(group) + 1] = slot
-    slide(edit @edges, @filled, gap_in_front, group, step: -1)
-    @true_edges = proof_only(slid(@true_edges, 2 * gap_in_front + 1, 2 * group + 2, -1))
-    @open_gaps.keep_if(u32(gap_in_front), in_front > 1)
-    @filled.add(group)
-    Growth { slot, gap: u32(gap_in_front) }
+  if @gap_size(gap_in_front) > @gap_size(gap_behind) {
+    @grow_from_front(group, u32(gap_in_front))
   } else {
-    slot = @edges[2 * Int(group) + 2]
-    @edges[2 * Int(group) + 2] = slot + 1
-    slide(edit @edges, @filled, Int(group) + 1, gap_behind, step: 1)
-    @true_edges = proof_only(slid(@true_edges, 2 * group + 2, 2 * gap_behind + 1, 1))
-    @open_gaps.keep_if(u32(gap_behind), behind > 1)
-    @filled.add(group)
-    Growth { slot, gap: u32(gap_behind) }
+    @grow_from_back(group, u32(gap_behind))
   }
+}
+
+inline fn Layout.grow_from_front(edit self, group: u32, gap: u32) -> Growth {
+  proved require @is_fresh(group) and gap <= group and @is_nearest(gap, group)
+  claim never panics
+  claim @is_like(old self) and @has_slid(old self, group, gap)
+  claim result.gap == gap and result.slot == @start_of(group)
+
+  prove every other in gap + 1..group + 1 { not @open_gaps.is_marked(other) }
+  has_more = @gap_size(gap) > 1
+  slot = @edges[2 * Int(group) + 1] - 1
+  slide(edit @edges, @filled, gap, group, step: -1)
+  proof { (old self).reads_slide(@edges, gap, group, -1) }
+  @edges[2 * Int(group) + 1] = slot
+  @true_edges = proof_only(slid(@true_edges, 2 * gap + 1, 2 * group + 2, -1))
+  @open_gaps.keep_if(gap, has_more)
+  @filled.add(group)
+  proof {
+    (old self).stays_kept(@edges, @true_edges, @open_gaps.marks, @filled.marks, group)
+  }
+
+  Growth { slot, gap }
+}
+
+inline fn Layout.grow_from_back(edit self, group: u32, gap: u32) -> Growth {
+  proved require @is_fresh(group) and group < gap <= @group_count() and @is_nearest(gap, group)
+  claim never panics
+  claim @is_like(old self) and @has_slid(old self, group, gap)
+  claim result.gap == gap and result.slot == @end_of(group) - 1
+
+  prove every other in group + 1..gap { not @open_gaps.is_marked(other) }
+  has_more = @gap_size(gap) > 1
+  slot = @edges[2 * Int(group) + 2]
+  slide(edit @edges, @filled, Int(group) + 1, gap, step: 1)
+  proof { (old self).reads_slide(@edges, group + 1, gap, 1) }
+  @edges[2 * Int(group) + 2] = slot + 1
+  @true_edges = proof_only(slid(@true_edges, 2 * group + 2, 2 * gap + 1, 1))
+  @open_gaps.keep_if(gap, has_more)
+  @filled.add(group)
+  proof {
+    (old self).stays_kept(@edges, @true_edges, @open_gaps.marks, @filled.marks, group)
+  }
+
+  Growth { slot, gap }
 }
 
 // Moves the groups in first..end by a step. It may leave behind any but the first, the last, and
@@ -529,32 +557,6 @@ inline fn slide(edit edges: [u32], filled: MarkTree, first: Size, end: Size, ste
     next = filled.first_from(stop - 1) else end
     done = max(stop, min(next, end) - 1)
   }
-}
-
-// Whether a slide of the groups in first..end has got as far as `done`.
-spec fn have_slid(
-  edges: [u32],
-  before: [u32],
-  filled: Marks,
-  first: Int,
-  done: Int,
-  end: Int,
-  step: Int,
-) -> Bool {
-  edges.size == before.size
-    and (every at, edge in edges { 2 * first < at <= 2 * done or edge == before[at] })
-    and every group in first..done {
-      if group == first
-          or group == end - 1
-          or is_beside(filled, group)
-          or is_beside(filled, group + 1) {
-        edges[2 * group + 1] == before[2 * group + 1] +% u32.wrap(step)
-          and edges[2 * group + 2] == before[2 * group + 2] +% u32.wrap(step)
-      } else {
-        before[2 * group + 1] != before[2 * group + 2]
-          or edges[2 * group + 1] == edges[2 * group + 2]
-      }
-    }
 }
 
 // How many records have to move once a group has grown from this gap. That's one for each group in

@@ -14,8 +14,8 @@ fn layout_of(picture: Str) -> Layout {
 
   edges.push(u32(at))
   var open_gaps = MarkTree.new(edges.size / 2), filled = MarkTree.new(edges.size / 2 - 1)
-  open_gaps.set_all(edges.size / 2, gap => edges[2 * gap] < edges[2 * gap + 1])
-  filled.set_all(edges.size / 2 - 1, group => edges[2 * group + 1] < edges[2 * group + 2])
+  open_gaps.mark_spans(edges)
+  filled.mark_spans(edges[1..])
   Layout { edges, true_edges: proof_only(edges.map(edge => Int(edge))), open_gaps, filled }
 }
 

@@ -16,6 +16,16 @@ spec fn sums_up(summary: Marks, marks: Marks) -> Bool {
     and every block in 0..summary.limit() { summary.is_marked(block) == (marks.word(block) != 0) }
 }
 
+proof fn has_members(summary: Marks, marks: Marks, block: Int) {
+  require sums_up(summary, marks) and summary.is_marked(block)
+  claim marks.is_marked(64 * block + marks.word(block).trailing_zeros())
+}
+
+proof fn skips_blocks(summary: Marks, marks: Marks, first: Int, end: Int) {
+  require sums_up(summary, marks) and every block in first..end { not summary.is_marked(block) }
+  claim every number in 64 * first..64 * end { not marks.is_marked(number) }
+}
+
 pub spec fn MarkTree.limit(self) -> Int { @marks.limit() }
 pub spec fn MarkTree.is_marked(self, number: Int) -> Bool { @marks.is_marked(number) }
 
@@ -65,32 +75,37 @@ pub inline fn MarkTree.keep_if(edit self, number: u32, is_kept: Bool) {
   }
 }
 
-// Replaces the marks of the numbers below `count`, and clears the rest. It writes a block at a
-// time.
-pub inline fn MarkTree.set_all(edit self, count: Size, is_marked: fn(Int) -> Bool) {
-  proved require count <= @limit() < count + 64
+// Takes a start and an end for each number, and marks just those whose end is beyond their start.
+// It writes a block at a time.
+pub fn MarkTree.mark_spans(edit self, edges: [u32]) {
+  proved require edges.size / 2 <= @limit() < edges.size / 2 + 64
+  claim never panics
   claim @limit() == (old self).limit()
-  claim every number in 0..@limit() { @is_marked(number) == (number < count and is_marked(number)) }
+  claim every number in 0..@limit() { @is_marked(number) == has_span(edges, number) }
 
+  count = edges.size / 2
   for block in 0..count.ceil_div(64) {
     invariant @limit() == (old self).limit()
     invariant sums_up(@blocks, @marks) and sums_up(@regions, @blocks)
-    invariant every number in 0..64 * block {
-      @is_marked(number) == (number < count and is_marked(number))
-    }
+    invariant every number in 0..64 * block { @is_marked(number) == has_span(edges, number) }
 
     var word: u64 = 0
     for bit in 0..min(count - 64 * block, 64) {
       invariant every other in 0..64 {
-        has_bit(word, other) == (other < bit and is_marked(64 * block + other))
+        has_bit(word, other) == (other < bit and has_span(edges, 64 * block + other))
       }
 
-      word |= u64(is_marked(64 * block + bit)) << bit
+      number = 64 * block + bit
+      word |= u64(edges[2 * number] < edges[2 * number + 1]) << bit
     }
 
     @marks.set_block(u32(block), word)
     sum_up(edit @blocks, edit @regions, u32(block), has_marks: word != 0)
   }
+}
+
+spec fn has_span(edges: [u32], number: Int) -> Bool {
+  0 <= number < edges.size / 2 and edges[2 * number] < edges[2 * number + 1]
 }
 
 inline fn sum_up(edit blocks: Marks, edit regions: Marks, block: u32, has_marks: Bool) {
@@ -142,6 +157,8 @@ pub inline fn MarkTree.last_below(self, end: Size) -> Int? {
   last = try Size.of(end - 1)
   if @marks.last_in_block(last) is some(number) { return number }
   block = try @last_block(last / 64)
+  proof has_members(@blocks, @marks, block)
+  proof skips_blocks(@blocks, @marks, block + 1, last / 64)
   @marks.last_in_block(64 * block + 63)
 }
 
@@ -153,6 +170,8 @@ fn MarkTree.last_block(self, end: Size) -> Int? {
   last = try Size.of(end - 1)
   if @blocks.last_in_block(last) is some(block) { return block }
   region = try @regions.last_below(last / 64)
+  proof has_members(@regions, @blocks, region)
+  proof skips_blocks(@regions, @blocks, region + 1, last / 64)
   @blocks.last_in_block(64 * region + 63)
 }
 

@@ -29,8 +29,8 @@ test "searches and counts agree with a plain set" (edits: List<(u8, Bool)>, from
 test "setting all of the marks is the same as setting each" {
   (size, step) = (each(0, 1, 64, 65, 4097), each(1, 3, 4096))
   var at_once = MarkTree.new(size), in_turn = MarkTree.new(size)
-  at_once.set_all(size, _ => true)
-  at_once.set_all(size, number => number % step == step - 1)
+  at_once.mark_spans(List.filled_by(2 * size, at => u32(at)))
+  at_once.mark_spans(List.filled_by(2 * size, at => u32(at % (2 * step) == 2 * step - 1)))
   for number in step - 1..size by step { in_turn.add(u32(number)) }
   expect at_once == in_turn
 }

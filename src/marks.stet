@@ -86,7 +86,7 @@ pub fn Marks.add(edit self, number: u32) {
 }
 
 pub fn Marks.add_range(edit self, start: u32, end: u32) {
-  proved require end <= @limit()
+  proved require end <= max(start, @limit())
   claim never panics
   claim @limit() == (old self).limit()
   claim every number in 0..@limit() {

@@ -180,8 +180,10 @@ fn count_shifted(layout: Layout, planned: Layout, seating: ProofOnly<Seating>) -
 
     (in_front, behind) = layout.span(u32(group)).outside(planned.span(u32(group)))
     proof {
-      seating.counts_slots(in_front.start, in_front.end)
-      seating.counts_slots(behind.start, behind.end)
+      if layout.size_of(group) > 0 {
+        seating.counts_slots(in_front.start, in_front.end)
+        seating.counts_slots(behind.start, behind.end)
+      }
     }
 
     moves += in_front.size() + behind.size()
@@ -289,7 +291,10 @@ fn Regrouper.mark_shifts(edit self, layout: Layout) {
   proved require @is_idle(layout)
   claim never panics
   claim @evicted.limit() == (old @evicted).limit()
-  claim every group, cursor in @cursors { cursor == @planned.start_of(group) }
+  claim every group, cursor in @cursors {
+    @planned.size_of(group) == 0 or cursor == @planned.start_of(group)
+  }
+
   claim @has_shifts(layout, layout.group_count())
 
   for number in 0..@cursors.size {
@@ -309,7 +314,8 @@ fn Regrouper.mark_shifts(edit self, layout: Layout) {
 
 // Marks the slots of one span that aren't in another.
 inline fn mark_outside(edit marks: Marks, span: Span, other: Span) {
-  proved require span.start <= span.end <= marks.limit() and other.start <= other.end
+  proved require span.start <= span.end <= max(span.start, marks.limit())
+    and other.start <= other.end
   claim never panics
   claim marks.limit() == (old marks).limit()
   claim every slot in 0..marks.limit() {

@@ -176,8 +176,7 @@ fn dismiss_leavers<Record: Plain>(
     decreases steps.size - sieve.passed
 
     :leave(handle) = steps[position] else panic("the sieve finds leaves")
-    proof store.reads_handle(handle)
-    slot = store.directory.slot(id_of(handle))
+    slot = store.slot_of(handle)
     answers[position] = :left(store.slots[slot].record)
 
     // This saves a long search, which each program that imports the package would repeat.

@@ -250,6 +250,18 @@ pub fn Store.find(self, handle: Handle) -> u32? {
   if (try @slots.get(slot)).handle == handle { slot } else { none }
 }
 
+// The same, for a courier who's known to be there.
+pub fn Store.slot_of(self, handle: Handle) -> u32 {
+  proved require @seats_everyone() and @record_of(handle) is not none
+  claim never panics
+  claim @seating(-1).seats.get(handle.id) == result and @slots[result].handle == handle
+  claim identical(@record_of(handle), some(@slots[result].record))
+
+  proof @reads_id(-1, handle.id)
+  proof @reads_slot(-1, @directory.entry(handle.id))
+  @directory.slot(handle.id)
+}
+
 pub fn Store.group_of(self, handle: Handle) -> u32 {
   proved require @directory.is_in_use(handle.id)
   claim never panics

@@ -1,6 +1,94 @@
 // Lemmas about the order of a layout's spans, and what a slide does to them.
 part of layout
 
+// The edges, once those in first..end have moved by a step.
+spec fn slid(edges: [Int], first: Int, end: Int, step: Int) -> [Int] {
+  opaque
+
+  claim result.size == edges.size
+  claim every at, edge in result {
+    edge == edges[at] + if first <= at < end { step } else { 0 }
+  }
+
+  range_list(0, edges.size).map(at => edges[at] + if first <= at < end { step } else { 0 })
+}
+
+// Whether a slide of the groups in first..end has got as far as `done`.
+spec fn have_slid(
+  edges: [u32],
+  before: [u32],
+  filled: Marks,
+  first: Int,
+  done: Int,
+  end: Int,
+  step: Int,
+) -> Bool {
+  edges.size == before.size
+    and (every at, edge in edges { 2 * first < at <= 2 * done or edge == before[at] })
+    and every group in first..done {
+      if group == first
+          or group == end - 1
+          or is_beside(filled, group)
+          or is_beside(filled, group + 1) {
+        edges[2 * group + 1] == before[2 * group + 1] +% u32.wrap(step)
+          and edges[2 * group + 2] == before[2 * group + 2] +% u32.wrap(step)
+      } else {
+        before[2 * group + 1] != before[2 * group + 2]
+          or edges[2 * group + 1] == edges[2 * group + 2]
+      }
+    }
+}
+
+// What a finished slide has done to this layout's edges.
+proof fn Layout.reads_slide(self, edges: [u32], first: Int, end: Int, step: Int) {
+  require 0 <= first <= end <= @group_count() and step.abs() == 1
+  require have_slid(edges, @edges, @filled.marks, first, end, end, step)
+
+  claim every at in 2 * first + 1..2 * end + 1 {
+    if at / 2 == first or at / 2 == end or is_beside(@filled.marks, at / 2) {
+      edges[at] == @edges[at] + step or not (0 <= @edges[at] + step < 1 << 32)
+    }
+  } by {
+    group = (at - 1) / 2
+    cases at == 2 * group + 1
+  }
+
+  claim every group in 0..@group_count() {
+    @filled.is_marked(group) or edges[2 * group + 1] == edges[2 * group + 2]
+  }
+}
+
+// The edges are still kept once a group has grown, if those that matter moved as the true ones did.
+proof fn Layout.stays_kept(
+  self,
+  edges: [u32],
+  true_edges: [Int],
+  open_gaps: Marks,
+  filled: Marks,
+  group: Int,
+) {
+  require @is_fresh(group) and edges.size == true_edges.size == @edges.size
+  require filled.follows(@filled.marks, group, true)
+  require every gap in 0..open_gaps.limit() {
+    @open_gaps.is_marked(gap) or not open_gaps.is_marked(gap)
+  }
+
+  require every at, edge in edges {
+    if @edges[at] == @true_edges[at]
+        and (@open_gaps.is_marked(at / 2)
+          or is_beside(@filled.marks, at / 2)
+          or group <= at / 2 <= group + 1) {
+      edge == true_edges[at]
+    }
+  }
+
+  require every other in 0..@group_count() {
+    filled.is_marked(other) or edges[2 * other + 1] == edges[2 * other + 2]
+  }
+
+  claim are_kept(edges, true_edges, open_gaps, filled)
+}
+
 // Shares that are rounded down from a running total differ by at most one.
 proof fn shares_evenly(total: Int, count: Int, at: Int) {
   require total >= 0 and count > 0 and at >= 0

@@ -13,7 +13,7 @@ spec fn Regrouper.is_under_way(self, seating: Seating, start: Seating, groups: [
   seating.tenants.size == start.tenants.size == @planned.slot_count()
     and seating.seats.size == start.seats.size == groups.size
     and (every group, cursor in @cursors {
-      @planned.start_of(group) <= cursor <= @planned.end_of(group)
+      @planned.size_of(group) == 0 or @planned.start_of(group) <= cursor <= @planned.end_of(group)
     })
     and (every slot in seating.tenants.size..@evicted.limit() {
       not @evicted.is_marked(slot) and not @unsettled.is_marked(slot)
@@ -77,5 +77,6 @@ proof fn Regrouper.finds_slot(self, seating: Seating, start: Seating, groups: [I
 
 spec fn Regrouper.has_slot_for(self, group: Int) -> Bool {
   @cursors.get(group) is some(cursor)
+    and @planned.size_of(group) > 0
     and any slot in cursor..@planned.end_of(group) { @unsettled.is_marked(slot) }
 }
