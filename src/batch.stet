@@ -234,8 +234,6 @@ pub fn Batch.finish(edit self, directory: Directory, lies_in: Homes) {
   var kept = 0
   for at in 0..@size {
     invariant 0 <= kept <= at and @ids.size == old @ids.size and @origins.items().size == @ids.size
-    invariant @origins.limit() == (old @origins).limit()
-      and @staged.limit() == (old @staged).limit()
     invariant trips_of(@ids, @origins.items(), kept) == staged.needed(at)
     invariant every later in at..@size {
       @ids[later] == staged.trips[later].id and @origins.items()[later] == staged.trips[later].from
@@ -328,10 +326,8 @@ pub inline fn rehearse(edit layout: Layout, from: u32, to: u32) -> Int {
   claim result == before.trip_estimate(from, to) and 0 < result <= 1 << 32
 
   _ = layout.shrink(from, side_facing(from, to))
-  spec left = layout.shape()
   fills_hole = layout.span(from).size() > 0
   growth = layout.grow(to)
-  proof layout.shape().same_filled_groups(left, min(growth.gap, to + 1), max(growth.gap, to))
   1 + Int(fills_hole) + layout.moves_between(growth.gap, to)
 }
 

@@ -252,15 +252,11 @@ fn pass_from_front<Record: Plain>(
   while layout.filled.first_stretch(done, group) is some(stretch) {
     invariant gap <= done <= group
     invariant has_crossed_up(layout, before, store.seating(lifted), gap, done, moves)
-    invariant identical(store.roll(lifted), (old store).roll(lifted))
-      and store.keeps_groups(old store)
     decreases group - done
 
     proof layout.skips_groups(gap, done, stretch.start)
     for at in stretch.start - gap..stretch.end - gap {
       invariant has_crossed_up(layout, before, store.seating(lifted), gap, gap + at, moves)
-      invariant identical(store.roll(lifted), (old store).roll(lifted))
-        and store.keeps_groups(old store)
 
       spec earlier = store.seating(lifted)
       (start, end) = (edges[2 * at], edges[2 * at + 1])

@@ -461,9 +461,7 @@ fn Layout.refresh(edit self, group: u32) {
   first = if has_in_front { Int(group) } else { max(Int(group) - 1, last_group + 1) }
   is_next_stale = not has_behind and group + 1 < @group_count() and not @filled.has(group + 1)
   end = Int(group) + 1 + Int(is_next_stale)
-  prove every at in 2 * first + 1..2 * end + 1 { @true_edges[at] == place } by {
-    @skips_empty(min(at, 2 * group + 1), max(at, 2 * group + 1))
-  }
+  prove every at in 2 * first + 1..2 * end + 1 { @true_edges[at] == place }
 
   @edges[2 * first + 1..2 * end + 1].fill(place)
   prove every at, edge in @edges { edge == @true_edges[at] or edge == (old @edges)[at] }

@@ -16,14 +16,10 @@ spec fn sums_up(summary: Marks, marks: Marks) -> Bool {
     and every block in 0..summary.limit() { summary.is_marked(block) == (marks.word(block) != 0) }
 }
 
+// A block that a summary has isn't empty.
 proof fn has_members(summary: Marks, marks: Marks, block: Int) {
   require sums_up(summary, marks) and summary.is_marked(block)
   claim marks.is_marked(64 * block + marks.word(block).trailing_zeros())
-}
-
-proof fn skips_blocks(summary: Marks, marks: Marks, first: Int, end: Int) {
-  require sums_up(summary, marks) and every block in first..end { not summary.is_marked(block) }
-  claim every number in 64 * first..64 * end { not marks.is_marked(number) }
 }
 
 pub spec fn MarkTree.limit(self) -> Int { @marks.limit() }
@@ -85,8 +81,6 @@ pub fn MarkTree.mark_spans(edit self, edges: [u32]) {
 
   count = edges.size / 2
   for block in 0..count.ceil_div(64) {
-    invariant @limit() == (old self).limit()
-    invariant sums_up(@blocks, @marks) and sums_up(@regions, @blocks)
     invariant every number in 0..64 * block { @is_marked(number) == has_span(edges, number) }
 
     var word: u64 = 0
@@ -158,7 +152,6 @@ pub inline fn MarkTree.last_below(self, end: Size) -> Int? {
   if @marks.last_in_block(last) is some(number) { return number }
   block = try @last_block(last / 64)
   proof has_members(@blocks, @marks, block)
-  proof skips_blocks(@blocks, @marks, block + 1, last / 64)
   @marks.last_in_block(64 * block + 63)
 }
 
@@ -171,7 +164,6 @@ fn MarkTree.last_block(self, end: Size) -> Int? {
   if @blocks.last_in_block(last) is some(block) { return block }
   region = try @regions.last_below(last / 64)
   proof has_members(@regions, @blocks, region)
-  proof skips_blocks(@regions, @blocks, region + 1, last / 64)
   @blocks.last_in_block(64 * region + 63)
 }
 
@@ -229,6 +221,5 @@ pub fn MarkTree.count_in(self, first: Size, end: Size) -> Int {
     done = stretch.end
   }
 
-  proof @marks.counts_on(first, done, end, end)
   count
 }

@@ -6,6 +6,7 @@ pub proof fn has_room_for_one<Record: Plain>(layout: Layout, store: Store<Record
   require is_laid_out(layout, store) and store.has_enough_slots() and store.directory.room() > 0
   claim layout.has_room()
 
+  // There are as many couriers in slots as there are ids in use.
   counts_match(
     homes(layout, store),
     home => home >= 0,

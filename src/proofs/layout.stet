@@ -48,9 +48,6 @@ proof fn Layout.reads_slide(self, edges: [u32], first: Int, end: Int, step: Int)
     if at / 2 == first or at / 2 == end or is_beside(@filled.marks, at / 2) {
       edges[at] == @edges[at] + step or not (0 <= @edges[at] + step < 1 << 32)
     }
-  } by {
-    group = (at - 1) / 2
-    cases at == 2 * group + 1
   }
 
   claim every group in 0..@group_count() {

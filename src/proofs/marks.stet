@@ -63,7 +63,5 @@ proof fn Marks.counts_bits(self, first: Int, end: Int) {
 proof fn counts_one_more(word: u64, count: Int) {
   require 1 <= count < 64
   claim lowest_bits(word, count + 1).count_ones()
-      == lowest_bits(word, count).count_ones() + Int(has_bit(word, count)) by {
-    cases count
-  }
+    == lowest_bits(word, count).count_ones() + Int(has_bit(word, count))
 }
