@@ -661,8 +661,7 @@ fn carry_out<Record: Plain>(
     last Regrouper.plan returned planned and last Batch.chains_exceed(limit: planned) returned true
   }
 
-  // A large batch goes straight to a regroup. No chain is run or rehearsed for it, since one can
-  // pass any number of empty groups, which takes time but no moves.
+  // A large batch goes straight to a regroup. No chain is run or rehearsed for it.
   claim if (old batch).is_large(old layout, old store) {
     result.method is :regroup and rehearse never called and Batch.run_chains never called
   }

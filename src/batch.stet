@@ -282,9 +282,9 @@ pub fn Batch.chains_exceed<Record: Plain>(
   // Copying the boundaries can be skipped if even the longest possible chains are within the limit.
   if @longest_chains_fit(layout, store, limit) { return false }
 
-  // The rehearsal takes time for each empty group that a chain passes, so it's also skipped if even
-  // the shortest chains are over the limit. The estimate is at least two moves for each courier,
-  // apart from the last to leave a group. The first test saves a small batch from counting those.
+  // The rehearsal is also skipped if even the shortest chains are over the limit. The estimate is
+  // at least two moves for each courier, apart from the last to leave a group. The first test saves
+  // a small batch from counting those.
   if 2 * @size > limit and 2 * @size - layout.count_filled(0, u32(layout.group_count())) > limit {
     return true
   }

@@ -534,10 +534,10 @@ inline fn Layout.grow_from_back(edit self, group: u32, gap: u32) -> Growth {
 }
 
 // Moves the groups in first..end by a step. It may leave behind any but the first, the last, and
-// those that are filled or next to one that is. Within a block of 64, moving the rest too is
+// those that are filled or next to one that is. In a short or crowded run, moving the rest too is
 // quicker than picking those out. A stale edge may be anything, so the sums wrap.
 inline fn slide(edit edges: [u32], filled: MarkTree, first: Size, end: Size, step: Int) {
-  proved require first <= end and 2 * end < edges.size and step.abs() == 1
+  proved require first <= end and 2 * end < edges.size <= 1 << 33 and step.abs() == 1
   claim never panics
   claim terminates
   claim have_slid(edges, old edges, filled.marks, first, end, end, step)
@@ -548,8 +548,7 @@ inline fn slide(edit edges: [u32], filled: MarkTree, first: Size, end: Size, ste
     invariant have_slid(edges, old edges, filled.marks, first, done, end, step)
     decreases end - done
 
-    last = filled.marks.last_in_block(done / 64 * 64 + 63) else -1
-    stop = min(max(done + 1, last + 2), end)
+    stop = if end - done <= 64 { end } else { min(filled.run_end(done) + 1, end) }
     for edit edge in edges[2 * done + 1..2 * stop + 1] { edge +%= u32.wrap(step) }
     if stop == end { return }
     next = filled.first_from(stop - 1) else end

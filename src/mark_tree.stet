@@ -6,6 +6,9 @@ import hint
 
 import ./marks { Marks }
 
+// Up to this many numbers are quicker to visit than to search.
+const short_stretch = 16
+
 pub type MarkTree { pub readonly marks: Marks, blocks: Marks, regions: Marks }
   claim @marks.limit() <= 1 << 32
   claim sums_up(@blocks, @marks) and sums_up(@regions, @blocks)
@@ -170,23 +173,32 @@ fn MarkTree.last_block(self, end: Size) -> Int? {
 // The numbers from start up to, but not including, end.
 pub data Stretch { start: Size, end: Size }
 
-// The part of first..end from its first member to the last one in the same block. A loop can visit
-// all of a stretch, which is quicker than searching for each member.
+// The first part of first..end that's worth a visit. No member is in front of it, and unless it's
+// short, each of its blocks has one. Visiting all of that is quicker than searching for each
+// member.
 pub inline fn MarkTree.first_stretch(self, first: Size, end: Size) -> Stretch? {
   proved require first <= end <= @limit()
   claim never panics
   claim terminates
-  claim if result is some(found) {
-    first <= found.start < found.end <= min(end, found.start / 64 * 64 + 64)
-  }
-
+  claim if result is some(found) { first <= found.start < found.end <= end }
   claim every number in first..(result?.start else end) { not @is_marked(number) }
 
   if first == end { return none }
+  if end - first <= short_stretch { return Stretch { start: first, end } }
   start = try @first_from(first)
   if start >= end { return none }
-  last = @marks.last_in_block(start / 64 * 64 + 63) else start
-  Stretch { start, end: min(last + 1, end) }
+  Stretch { start, end: min(@run_end(start), end) }
+}
+
+// Where the members end, in a number's block and those after it that each have one. It looks at up
+// to 64 more blocks, and is never less than the next number.
+pub inline fn MarkTree.run_end(self, number: Size) -> Int {
+  proved require number < 1 << 32
+  claim never panics
+  claim number < result < 1 << 33
+
+  last_block = number / 64 + (~@blocks.window(number / 64 + 1)).trailing_zeros()
+  max(@marks.last_in_block(64 * last_block + 63) else number, number) + 1
 }
 
 // The same, going down.
@@ -194,13 +206,15 @@ pub inline fn MarkTree.last_stretch(self, first: Size, end: Size) -> Stretch? {
   proved require first <= end <= @limit()
   claim never panics
   claim terminates
-  claim if result is some(found) { max(first, found.end - 64) <= found.start < found.end <= end }
+  claim if result is some(found) { first <= found.start < found.end <= end }
   claim every number in (result?.end else first)..end { not @is_marked(number) }
 
   if first == end { return none }
+  if end - first <= short_stretch { return Stretch { start: first, end } }
   last = try @last_below(end)
   if last < first { return none }
-  start = @marks.first_in_block(last / 64 * 64) else last
+  first_block = last / 64 - (~@blocks.window(last / 64 - 64)).leading_zeros()
+  start = @marks.first_in_block(64 * max(first_block, 0)) else last
   Stretch { start: max(start, first), end: last + 1 }
 }
 
@@ -211,15 +225,18 @@ pub fn MarkTree.count_in(self, first: Size, end: Size) -> Int {
   claim terminates
   claim result == @marks.count_in(first, end)
 
+  if first == end { return 0 }
   var count = 0, done = first
-  while @first_stretch(done, end) is some(stretch) {
+  while @first_from(done) is some(next) and next < end {
     invariant first <= done <= end and count == @marks.count_in(first, done)
     decreases end - done
 
-    proof @marks.counts_on(first, done, stretch.start, stretch.end)
-    count += @marks.count_in_block(stretch.start, stretch.end)
-    done = stretch.end
+    stop = min(next / 64 * 64 + 64, end)
+    proof @marks.counts_on(first, done, next, stop)
+    count += @marks.count_in_block(next, stop)
+    done = stop
   }
 
+  proof @marks.counts_on(first, done, end, end)
   count
 }

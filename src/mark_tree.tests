@@ -21,8 +21,12 @@ test "searches and counts agree with a plain set" (edits: List<(u8, Bool)>, from
     expect tree.count_in(low, high) == plain.count(each => low <= each < high)
 
     inside = plain.keys().filter(each => low <= each < high)
-    expect tree.first_stretch(low, high)?.start == inside.min()
-    expect tree.last_stretch(low, high)?.end == inside.max().map(last => last + 1)
+    (up, down) = (tree.first_stretch(low, high), tree.last_stretch(low, high))
+    if low < high <= low + short_stretch {
+      expect up == Stretch { start: low, end: high } and down == up
+    } else {
+      expect up?.start == inside.min() and down?.end == inside.max().map(last => last + 1)
+    }
   }
 }
 
@@ -33,4 +37,11 @@ test "setting all of the marks is the same as setting each" {
   at_once.mark_spans(List.filled_by(2 * size, at => u32(at % (2 * step) == 2 * step - 1)))
   for number in step - 1..size by step { in_turn.add(u32(number)) }
   expect at_once == in_turn
+}
+
+test "a stretch ends at the first block that has no member" {
+  var tree = MarkTree.new(1000)
+  for number in [10, 70, 130, 300, 383, 384] { tree.add(u32(number)) }
+  expect tree.first_stretch(0, 1000) == Stretch { start: 10, end: 131 }
+  expect tree.last_stretch(0, 1000) == Stretch { start: 300, end: 385 }
 }
