@@ -9,7 +9,8 @@ None.
    alone or by emptying the fleet, the handle finds nobody.
 3. A change moves the courier, and at most one other record for each boundary between its old group
    and its new one.
-4. A batch is regrouped wholesale only when that's estimated to take fewer moves.
+4. A batch is regrouped wholesale only when that's estimated to take fewer moves, and never just to
+   save time.
 5. Nothing is allocated after setup.
 6. A call that's refused changes nothing, in the fleet or in my space for answers.
 7. A mixed batch of joins, leaves and changes happens whole or not at all, and everyone ends with the
@@ -19,8 +20,12 @@ None.
 9. After emptying, nobody is in any slice, and the number returned is the size just before.
 10. How things went before emptying makes no difference to the slices, methods or moves after it,
     except that a retired id still leaves room for one courier fewer.
+11. A batch's time goes by its steps, its moves and the fleet's size. It doesn't pay for every empty
+    group again for each courier.
 
 ## Other rules
+- A batch of up to a million steps and a few million moves takes 3 s at most, with up to a million
+  groups and a million couriers, whatever the reserve and wherever the depots lie.
 - If a batch names a courier more than once, its last change counts, and the courier makes one trip.
 - A batch with a bad item is refused whole, and the failure gives the first such item's position.
 - A move to the group that a courier is already in does nothing, and takes 0 moves.
@@ -43,10 +48,10 @@ None.
 - In a mixed batch, changes alone get the method and moves that `apply` gives them, and leaves alone
   take at most one move each. A regroup takes at most one move for each leaver, and one for each
   courier in the fleet afterwards.
-- A small mixed batch doesn't visit every courier. Small or large, it takes about as long as the
-  separate calls, or less, apart from three cases that README.md has to tell users about: a batch of
-  just one leave or join, one whose joiners need the slots that its changes free, and one that's just
-  large enough to be regrouped.
+- A small mixed batch doesn't visit every courier. Small or large, it takes at most twice as long as
+  the separate calls, apart from three cases that README.md has to tell users about: a batch of fewer
+  than 20 steps, which can take up to five times as long, one whose joiners need the slots that its
+  changes free, and one that's just large enough to be regrouped.
 - Emptying is never refused. It keeps the zones, statuses, capacity and reserve, and puts the reserves
   back where a new fleet has them. The same calls then get the same refusals as in a new fleet, unless
   an id has been retired.

@@ -97,6 +97,8 @@ Groups lie in order of zone and then status, with gaps of empty slots between th
     a b | e c d | . f g     e crosses its group
     a b | e c d | x f g     x takes the vacancy
 
+An empty group takes no move, and a chain skips a run of them in about the same time, however long the run is.
+
 **A batch** is first rehearsed on a copy of the boundaries, to estimate what its chains would take, unless its size and its distances already settle that. If that's more moves than there are groups, a counting regroup is planned too, and it's used if it's estimated to take fewer moves. A regroup works in place, moves each courier at most once, and leaves the reserves evenly spread.
 
 **A mixed batch** checks all its steps, and takes out the leavers. It then writes each joiner into its group, or if that has no empty slot beside it, into one that has. The changes, and the trips of the joiners who had to wait, are then made as one batch, with one choice of method.
@@ -120,12 +122,12 @@ Below are times for each step of a shift change, from bench/shift.stet, with the
 
 | The shift change | 3 steps | 3,000 steps | A large batch |
 |-|-|-|-|
-| To any group | 135 ns, 120 ns | 70 ns, 60 ns | 900,000 steps: 85 ns, 65 ns |
-| A rush, with all going to 6% of the zones | 3.7 µs, 3.4 µs | 3.5 µs, 3.1 µs | 900,000 steps: 110 ns, 125 ns |
-| In each zone, joiners replace those who go to rest | | 80 ns, 70 ns | 300,000 steps: 90 ns, 65 ns |
+| To any group | 80 ns, 80 ns | 65 ns, 50 ns | 900,000 steps: 90 ns, 70 ns |
+| A rush, with all going to 6% of the zones | 5.4 µs, 4.7 µs | 4.6 µs, 4.2 µs | 900,000 steps: 140 ns, 160 ns |
+| In each zone, joiners replace those who go to rest | | 75 ns, 70 ns | 300,000 steps: 105 ns, 75 ns |
 
-A mixed batch can be slower than that, beside separate calls:
-- A batch of just one leave or one join takes two or three times as long as `remove` or `add_all`, which is up to 200 ns more.
+A mixed batch checks every step before it makes any, which shows most when the couriers are already in the cache, or come in their slices' order. Many such leaves take 1.6 to 1.8 times as long as `remove`, and a shift change of 1.4 million steps at three depots takes 1.2 to 1.7 times as long as the separate calls. Three kinds of mixed batch can take more than twice as long:
+- A batch of fewer than 20 steps. One leave takes up to five times as long as `remove`, and two take three times as long. That's up to 300 ns more for the batch.
 - Each joiner needs a slot before any change is made. If thousands of them need the very slots that the changes are going to free, far from where the leavers were, the batch may be regrouped where `apply` and then `add_all` wouldn't be. One of 45,000 steps took 18 ms, against 2 ms.
 - The method goes by moves and not by time, and a regroup's moves are slower than a long chain's. So a batch that's just large enough to be regrouped can take four times as long as its parts would by chains.
 
@@ -139,8 +141,16 @@ Below are times to empty a full fleet, from bench/clear.stet. `clear` takes abou
 | 1,000 in 4,000 groups | 16 µs | 8 µs | 38 µs |
 | 1,000 in a million groups | 3.7 ms | 12 µs | 7.2 ms |
 
-Some work takes time but no moves, and so doesn't sway the choice of method. It matters with far more groups or couriers than that:
-- A chain takes time for each empty group that it passes. Sending 40,000 couriers to one of 100,000 empty groups takes 0.1 s, and 400,000 to one of a million takes 6 to 15 s. A batch that goes straight to a regroup (see below) avoids this.
+A batch's time goes by its steps, its moves and the fleet's size, whatever the reserve and wherever the depots lie. With up to a million groups and couriers, one of a million steps takes well under 3 s. These are from test/far_depots.stet, with a capacity of a million.
+
+| The batch | Groups | Reserve | Time |
+|-|-|-|-|
+| Adding a million to the first group | A million | 0 | 0.3 s |
+| Then sending 40,000 of them to the last | A million | 0 | 13 ms |
+| Adding 500,000 to the last group | A million | 4 | 0.13 s |
+| A shift change of 1.4 million steps at three depots | 4,000 to 400,000 | 4 or 0 | 0.08 to 0.12 s |
+
+Some work takes time but no moves, and so doesn't sway the choice of method. It matters to a small batch in a large fleet:
 - A batch of only a few distant changes copies the boundaries, which takes 20 µs for 100,000 groups. Use `move` for those.
 - A regroup reads a bit for each slot, however few couriers it moves. That takes about 15 µs for a million.
 
@@ -164,10 +174,10 @@ These hold for a fleet of any size, after any series of calls. The claims are in
 - **Large batches.** Add the number of groups to half the fleet's size after a batch. If more couriers than that change groups, the batch goes straight to a regroup, and no chain is run or rehearsed.
 - **No call panics or runs forever,** and only `Fleet.new` allocates. The compiler still keeps run-time checks on many indexes and sums, but none can fail. Because of those checks, a program that forbids all panics with `must not panic` can't use the package.
 
-The proofs rest on claims that keep the tuned parts in step: the open gaps' bits with the edges (src/layout.stet), and the free ids' bits with their count and their stack of blocks (src/directory.stet). A mixed batch also rests on claims about its passes (src/shift.stet) and how they find their steps (src/sieve.stet). The plain models that the claims use are in src/shape.stet, src/seating.stet and src/schedule.stet.
+The proofs rest on claims that keep the tuned parts in step: the bits for open gaps and filled groups with the edges, and the edges that a chain skips with where they should be (src/layout.stet), the summaries of those bits (src/mark_tree.stet), and the free ids' bits with their count and their stack of blocks (src/directory.stet). A mixed batch also rests on claims about its passes (src/shift.stet) and how they find their steps (src/sieve.stet). The plain models that the claims use are in src/shape.stet, src/seating.stet and src/schedule.stet.
 
 ### Where the proofs stop
-- They're checked for particular record types: Int, and those of the demo and the benchmarks. A program that imports the package proves some of the claims again for its own type, which adds 20 to 35 s to its first `stet prove`. The laws in proved.stet are just for Int.
+- They're checked for particular record types: Int, and those of the demo and the benchmarks. A program that imports the package proves some of the claims again for its own type, which adds up to a minute to its first `stet prove`. The laws in proved.stet are just for Int.
 - Nothing ties a handle to its fleet, so one from another fleet may find, move or remove the wrong courier. The same goes for a copy of a fleet, with handles given out after it was made.
 - Moves are counted by comparing each courier's slot before and after a chain or a regroup. The proofs say nothing about time, or about how much memory `Fleet.new` takes, and running out stops the program.
 
@@ -179,6 +189,7 @@ The proofs rest on claims that keep the tuned parts in step: the open gaps' bits
 - That a batch always goes by chains if their estimate is no higher than the number of groups. That spares a small batch the time that planning a regroup takes.
 - That a new fleet has the reserve that you asked for.
 - That an emptied fleet goes on to give the same slices, methods and moves as a new one. tests/plain.tests runs one fleet for several days, and compares each day with a new plain version.
+- How long a batch takes. test/batch_time.stet times drawn batches against their steps, their moves and the fleet's size, and test/far_depots.stet times some that pass a million empty groups. test/shift_time.stet times mixed batches against the separate calls.
 - The failures' messages, and the two numbers in a `TooLittleSpace`.
 
 Tests also check the proved rules from outside. tests/model.tests compares the package with a plain list on generated steps, which include removed couriers' handles, groups that don't exist, edits through a handle and emptying. test/million.stet runs a million couriers through every kind of change, test/shift_change.stet through a mixed batch of 900,000 steps, and test/depot.stet times batches that send them all to one group. test/next_day.stet empties such a fleet, times that against removing them one by one, and loads it again.
