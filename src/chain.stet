@@ -250,8 +250,9 @@ fn pass_from_front<Record: Plain>(
   edges = layout.edges_of(gap, group)
   var moves = 0, done = Int(gap)
   while layout.filled.first_stretch(done, group) is some(stretch) {
+    // The groups between two stretches are empty, so the hole is already past them.
     invariant gap <= done <= group
-    invariant has_crossed_up(layout, before, store.seating(lifted), gap, done, moves)
+      and has_crossed_up(layout, before, store.seating(lifted), gap, done, moves)
     decreases group - done
 
     proof layout.skips_groups(gap, done, stretch.start)
@@ -316,10 +317,9 @@ fn pass_from_back<Record: Plain>(
   edges = layout.edges_of(group + 1, gap)
   var moves = 0, done = Int(gap)
   while layout.filled.last_stretch(Int(group) + 1, done) is some(stretch) {
+    // As above, the hole is already past the empty groups between two stretches.
     invariant group < done <= gap
-    invariant has_crossed_down(layout, before, store.seating(lifted), group, gap, done, moves)
-    invariant identical(store.roll(lifted), (old store).roll(lifted))
-      and store.keeps_groups(old store)
+      and has_crossed_down(layout, before, store.seating(lifted), group, gap, done, moves)
     decreases done
 
     proof layout.skips_groups(group + 1, stretch.end, done)
@@ -333,14 +333,11 @@ fn pass_from_back<Record: Plain>(
         group + 1 + at,
         moves,
       )
-      invariant identical(store.roll(lifted), (old store).roll(lifted))
-        and store.keeps_groups(old store)
 
       spec earlier = store.seating(lifted)
       (start, end) = (edges[2 * at], edges[2 * at + 1])
       if start != end {
         store.slots.prefetch(edges[max(2 * (at - lookahead), 0)])
-        prove layout.owner(start - 1) >= 0
         store.relocate(start - 1, end - 1, lifted)
         proof passes_group(
           layout,

@@ -237,6 +237,5 @@ pub fn MarkTree.count_in(self, first: Size, end: Size) -> Int {
     done = stop
   }
 
-  proof @marks.counts_on(first, done, end, end)
   count
 }
