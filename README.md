@@ -146,9 +146,9 @@ A batch's time goes by its steps, its moves and the fleet's size, whatever the r
 | The batch | Groups | Reserve | Time |
 |-|-|-|-|
 | Adding a million to the first group | A million | 0 | 0.3 s |
-| Then sending 40,000 of them to the last | A million | 0 | 13 ms |
-| Adding 500,000 to the last group | A million | 4 | 0.13 s |
-| A shift change of 1.4 million steps at three depots | 4,000 to 400,000 | 4 or 0 | 0.08 to 0.12 s |
+| Then sending 40,000 of them to the last | A million | 0 | 15 ms |
+| Adding 500,000 to the last group | A million | 4 | 0.15 s |
+| A shift change of 1.4 million steps at three depots | 4,000 to 400,000 | 4 or 0 | 0.1 to 0.2 s |
 
 Some work takes time but no moves, and so doesn't sway the choice of method. It matters to a small batch in a large fleet:
 - A batch of only a few distant changes copies the boundaries, which takes 20 µs for 100,000 groups. Use `move` for those.

@@ -1,7 +1,5 @@
 // Boils a batch's changes down to one transfer for each courier who ends up in another group,
 // estimates what making those one at a time would cost, and makes them that way.
-import hint
-
 import ./chain { has_room_for_one, homes, is_laid_out }
 import ./directory { Directory, Handle }
 import ./group_list { GroupList }
@@ -175,7 +173,6 @@ pub inline fn Batch.admit<Record: Plain>(
 
   if layout.has_room_beside(group) { return chain.admit(edit layout, edit store, record, group) }
 
-  hint.cold_path()
   proof has_room_for_one(layout, store)
   while not layout.has_room_beside(waiting_group) {
     // Admissions never open a gap, so the groups that were passed needn't be tried again.

@@ -4,8 +4,6 @@
 // gap may be empty. This module never sees a record. Its caller moves those to match.
 part proofs/layout
 
-import hint
-
 import ./mark_tree { MarkTree }
 import ./marks { Marks }
 import ./shape { Shape, groups_between }
@@ -422,22 +420,44 @@ pub inline fn Layout.grow(edit self, group: u32) -> Growth {
   claim @shape() == (old self).shape().traded(group, result.gap, 1)
 
   (in_front, behind) = @gaps_beside(group)
+  if in_front + behind == 0 or @span(group).size() == 0 { return @grow_with_care(group) }
+  @grow_beside(group, is_empty: false)
+}
+
+// The same, for a group that has no room beside it, or is empty and so may have stale edges. These
+// share one call, which keeps them out of the usual case's way.
+fn Layout.grow_with_care(edit self, group: u32) -> Growth {
+  proved require group < @group_count() and @has_room()
+  claim never panics
+  claim @is_like(old self) and @has_slid(old self, group, result.gap)
+  claim result.gap <= @group_count() and (old self).is_nearest(result.gap, group)
+  claim result.slot == if result.gap <= group { @start_of(group) } else { @end_of(group) - 1 }
+  claim result.gap == (old self).shape().nearest_gap(group, 0)
+
   is_empty = @span(group).size() == 0
-  if in_front + behind == 0
-      or is_empty and not (@open_gaps.has(group) & @open_gaps.has(group + 1)) {
-    hint.cold_path()
-    return @grow_from_afar(group)
-  }
+  if is_empty and not (@open_gaps.has(group) & @open_gaps.has(group + 1)) { @refresh(group) }
+  prove @is_fresh(group) and @shape() == (old self).shape()
+  (in_front, behind) = @gaps_beside(group)
+  if in_front + behind > 0 { @grow_beside(group, is_empty) } else { @grow_from_afar(group) }
+}
 
-  if is_empty { @filled.add(group) }
+// Of two gaps that are equally near, using the larger one keeps both open for longer.
+inline fn Layout.grow_beside(edit self, group: u32, is_empty: Bool) -> Growth {
+  proved require @is_fresh(group) and @room_in(group) + @room_in(group + 1) > 0
+  proved require is_empty == (@size_of(group) == 0)
+  claim never panics
+  claim @is_like(old self) and @has_slid(old self, group, result.gap)
+  claim result.gap == group + Int((old self).room_in(group) <= (old self).room_in(group + 1))
+  claim result.slot == if result.gap <= group { @start_of(group) } else { @end_of(group) - 1 }
 
-  // Of two gaps that are equally near, using the larger one keeps both open for longer.
+  (in_front, behind) = @gaps_beside(group)
   back = u32(in_front <= behind)
   at = 2 * Int(group) + 1 + back
   slot = @edges[at] + back - 1
   @edges[at] = slot + back
   @true_edges = proof_only(@true_edges.with_item_at(at, @edges[at]))
   @open_gaps.keep_if(group + back, max(in_front, behind) > 1)
+  if is_empty { @filled.add(group) }
   Growth { slot, gap: group + back }
 }
 
@@ -450,7 +470,6 @@ fn Layout.refresh(edit self, group: u32) {
   claim @is_fresh(group) and identical(self, Layout { ..old self, edges: @edges })
 
   (has_in_front, has_behind) = (@open_gaps.has(group), @open_gaps.has(group + 1))
-  if has_in_front & has_behind { return }
   last_gap = @open_gaps.last_below(Int(group) + 1) else -1
   last_group = @filled.last_below(group) else -1
   known = max(2 * last_gap + 1, 2 * last_group + 2)
@@ -467,19 +486,16 @@ fn Layout.refresh(edit self, group: u32) {
   prove every at, edge in @edges { edge == @true_edges[at] or edge == (old @edges)[at] }
 }
 
-// The same, for a group that has no room beside it, or whose edges may be stale. Every edge from
-// the group to the gap moves one slot toward the gap.
+// Every edge from the group to the gap moves one slot toward the gap.
 fn Layout.grow_from_afar(edit self, group: u32) -> Growth {
-  proved require group < @group_count() and @has_room()
+  proved require @is_fresh(group) and @has_room()
   claim never panics
   claim @is_like(old self) and @has_slid(old self, group, result.gap)
   claim result.gap <= @group_count() and (old self).is_nearest(result.gap, group)
   claim result.slot == if result.gap <= group { @start_of(group) } else { @end_of(group) - 1 }
   claim result.gap == (old self).shape().nearest_gap(group, 0)
 
-  if @span(group).size() == 0 { @refresh(group) }
-  prove @shape() == (old self).shape()
-  distance = if @has_room_beside(group) { 0 } else { @distance_to_room(group) }
+  distance = @distance_to_room(group)
   proof @shape().skips_empty_gaps(group, distance)
   (gap_in_front, gap_behind) = (Int(group) - distance, Int(group) + 1 + distance)
   if @gap_size(gap_in_front) > @gap_size(gap_behind) {

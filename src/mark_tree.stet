@@ -2,8 +2,6 @@
 //
 // Above a bit for each number, it has one for each block of 64 numbers, and one for each region of
 // 64 blocks. So a search reads one word for every 262,144 numbers that it passes, and a few more.
-import hint
-
 import ./marks { Marks }
 
 // Up to this many numbers are quicker to visit than to search.
@@ -56,7 +54,6 @@ pub inline fn MarkTree.add(edit self, number: u32) {
   was_clear = @marks.block(number / 64) == 0
   @marks.add(number)
   if was_clear {
-    hint.cold_path()
     sum_up(edit @blocks, edit @regions, number / 64, has_marks: true)
   }
 }
@@ -69,7 +66,6 @@ pub inline fn MarkTree.keep_if(edit self, number: u32, is_kept: Bool) {
 
   @marks.set(number, is_kept)
   if @marks.block(number / 64) == 0 {
-    hint.cold_path()
     sum_up(edit @blocks, edit @regions, number / 64, has_marks: false)
   }
 }
