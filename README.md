@@ -141,7 +141,7 @@ Below are times to empty a full fleet, from bench/clear.stet. `clear` takes abou
 | 1,000 in 4,000 groups | 16 µs | 8 µs | 38 µs |
 | 1,000 in a million groups | 3.7 ms | 12 µs | 7.2 ms |
 
-A batch's time goes by its steps, its moves and the fleet's size, whatever the reserve and wherever the depots lie. With up to a million groups and couriers, one of a million steps takes well under 3 s. These are from test/far_depots.stet, with a capacity of a million.
+A batch's time goes by its steps, its moves and the fleet's size, whatever the reserve and wherever the depots lie. With up to a million groups and couriers, one of a million steps takes well under 3 s. These are from test/time_past_empty_groups.stet, with a capacity of a million.
 
 | The batch | Groups | Reserve | Time |
 |-|-|-|-|
@@ -182,14 +182,14 @@ The proofs rest on claims that keep the tuned parts in step: the bits for open g
 - Moves are counted by comparing each courier's slot before and after a chain or a regroup. The proofs say nothing about time, or about how much memory `Fleet.new` takes, and running out stops the program.
 
 ## What's only tested
-- The order within each slice, and which end of a group gives up a slot on `remove`. tests/plain.tests has a plain version of the chains and the regroup. On generated runs, the package has to put each courier in the same place as that does, and report the same methods and moves.
+- The order within each slice, and which end of a group gives up a slot on `remove`. test/plain.tests has a plain version of the chains and the regroup. On generated runs, the package has to put each courier in the same place as that does, and report the same methods and moves.
 - How many records `add` and `remove` move, and the exact number that a batch reports for its chains. The same plain version checks those.
 - That `add_all` makes one batch of the arrivals whose group has no empty slot beside it, and doesn't start a chain for each. The rules on batches are proved of that batch.
 - Which trips a mixed batch makes, and in what order, where its joiners wait, and the exact number of moves that it reports. The rules on batches are proved of those trips, and the same plain version checks the rest. couriers.tests checks that changes alone do just what `apply` does.
 - That a batch always goes by chains if their estimate is no higher than the number of groups. That spares a small batch the time that planning a regroup takes.
 - That a new fleet has the reserve that you asked for.
-- That an emptied fleet goes on to give the same slices, methods and moves as a new one. tests/plain.tests runs one fleet for several days, and compares each day with a new plain version.
-- How long a batch takes. test/batch_time.stet times drawn batches against their steps, their moves and the fleet's size, and test/far_depots.stet times some that pass a million empty groups. test/shift_time.stet times mixed batches against the separate calls.
+- That an emptied fleet goes on to give the same slices, methods and moves as a new one. test/plain.tests runs one fleet for several days, and compares each day with a new plain version.
+- How long a batch takes. test/time_drawn_batches.stet times drawn batches against their steps, their moves and the fleet's size, and test/time_past_empty_groups.stet times some that pass a million empty groups. test/time_mixed_against_separate.stet times mixed batches against the separate calls.
 - The failures' messages, and the two numbers in a `TooLittleSpace`.
 
-Tests also check the proved rules from outside. tests/model.tests compares the package with a plain list on generated steps, which include removed couriers' handles, groups that don't exist, edits through a handle and emptying. test/million.stet runs a million couriers through every kind of change, test/shift_change.stet through a mixed batch of 900,000 steps, and test/depot.stet times batches that send them all to one group. test/next_day.stet empties such a fleet, times that against removing them one by one, and loads it again.
+Tests also check the proved rules from outside. test/model.tests compares the package with a plain list on generated steps, which include removed couriers' handles, groups that don't exist, edits through a handle and emptying. test/million_changes.stet runs a million couriers through every kind of change, test/million_mixed_batch.stet through a mixed batch of 900,000 steps, and test/time_regroup_into_one.stet times batches that send them all to one group. test/time_clear.stet empties such a fleet, times that against removing them one by one, and loads it again.
