@@ -1,17 +1,9 @@
 import random
 
-fn group(zone: Int, status: Int) -> Group { Group { zone, status } }
-
-fn records_in(fleet: Fleet<Int>, zone: Int, status: Int) -> List<Int> {
-  fleet.members(group(zone, status)).map(courier => courier.record).sorted()
-}
-
-fn small_fleet(capacity: Int, reserve: Int = 0) -> Fleet<Int> {
-  Fleet<Int>.new(Setup { zones: 3, statuses: 2, capacity, reserve }, -1)
-}
+import ./test/helpers/fleets { group, group_at, new_fleet, sorted_records_in }
 
 fn size_of_new(zones: Int, statuses: Int, capacity: Int, reserve: Int) -> Int {
-  Fleet<Int>.new(Setup { zones, statuses, capacity, reserve }, -1).size
+  new_fleet(zones, statuses, capacity, reserve).size
 }
 
 test "a setup that's out of range is refused" {
@@ -29,32 +21,32 @@ test "a setup that's out of range is refused" {
 }
 
 test "a slice has its group's couriers, with their handles" {
-  var fleet = small_fleet(4)
+  var fleet = new_fleet(zones: 3, statuses: 2, capacity: 4, reserve: 0)
   ann = fleet.add(10, group(1, 0))
   bo = fleet.add(20, group(1, 1))
   _ = fleet.add(30, group(1, 0))
-  expect records_in(fleet, 1, 0) == [10, 30] and records_in(fleet, 0, 1) == []
+  expect sorted_records_in(fleet, 1, 0) == [10, 30] and sorted_records_in(fleet, 0, 1) == []
   expect fleet.members(group(1, 1))[0].handle == bo
   expect fleet.get(ann) == 10 and fleet.group_of(bo) == group(1, 1) and fleet.size == 3
 }
 
 test "a record that's edited through its handle changes in its slice" {
-  var fleet = small_fleet(1)
+  var fleet = new_fleet(zones: 3, statuses: 2, capacity: 1, reserve: 0)
   ann = fleet.add(10, group(2, 1))
   if edit fleet.get(ann) is some(record) { record += 1 }
-  expect records_in(fleet, 2, 1) == [11]
+  expect sorted_records_in(fleet, 2, 1) == [11]
 }
 
 test "any one group can hold the whole capacity, and no more" {
-  var fleet = small_fleet(20, reserve: each(0, 3))
+  var fleet = new_fleet(zones: 3, statuses: 2, capacity: 20, reserve: each(0, 3))
   home = group(each(0..3), each(0..2))
   for record in 0..20 { _ = fleet.add(record, home) }
   expect fleet.add(20, home) fails :full
-  expect records_in(fleet, home.zone, home.status) == List.filled_by(20, i => i)
+  expect sorted_records_in(fleet, home.zone, home.status) == List.filled_by(20, i => i)
 }
 
 test "a removed courier's handle doesn't find the courier who replaces it" {
-  var fleet = small_fleet(1)
+  var fleet = new_fleet(zones: 3, statuses: 2, capacity: 1, reserve: 0)
   ann = fleet.add(10, group(0, 0))
   expect fleet.remove(ann) == 10
   bo = fleet.add(20, group(0, 0))
@@ -65,7 +57,7 @@ test "a removed courier's handle doesn't find the courier who replaces it" {
 }
 
 test "a zone or a status that's out of range is refused" {
-  var fleet = small_fleet(1)
+  var fleet = new_fleet(zones: 3, statuses: 2, capacity: 1, reserve: 0)
   bad = each(group(3, 0), group(0, 2), group(-1, 0), group(1, -1), group(1 << 32, 0))
   expect fleet.add(10, bad) fails :no_such_group
   expect fleet.members(bad) fails :no_such_group
@@ -75,10 +67,9 @@ test "a zone or a status that's out of range is refused" {
 
 // Each of the six groups gets ten couriers, and the records count up from 0.
 fn even_fleet(reserve: Int) -> (Fleet<Int>, List<Handle>) {
-  var fleet = small_fleet(60, reserve), handles = List<Handle>()
-  for record in 0..60 {
-    handles.push(fleet.add(record, group(record % 6 / 2, record % 2)))
-  }
+  var fleet = new_fleet(zones: 3, statuses: 2, capacity: 60, reserve: reserve)
+  var handles = List<Handle>()
+  for record in 0..60 { handles.push(fleet.add(record, group_at(fleet, record % 6))) }
 
   (fleet, handles)
 }
@@ -101,7 +92,7 @@ test "a reserve cuts the chain short" {
 }
 
 test "a move that's refused changes nothing" {
-  var fleet = small_fleet(2)
+  var fleet = new_fleet(zones: 3, statuses: 2, capacity: 2, reserve: 0)
   ann = fleet.add(10, group(0, 0))
   bo = fleet.add(20, group(0, 0))
   _ = fleet.remove(bo)
@@ -132,7 +123,7 @@ test "a move reports just the records that changed slots" (
   var fleet = copy start
   for (who, number) in moves {
     before = slots_of(fleet, handles)
-    reported = fleet.move(handles[who], group(number / 2, number % 2))
+    reported = fleet.move(handles[who], group_at(fleet, number))
     expect reported == moved_between(before, slots_of(fleet, handles))
   }
 }
@@ -163,15 +154,15 @@ fn change(courier: Handle, zone: Int, status: Int) -> Change {
 }
 
 test "a courier's last change in a batch is the one that counts" {
-  var fleet = small_fleet(2)
+  var fleet = new_fleet(zones: 3, statuses: 2, capacity: 2, reserve: 0)
   ann = fleet.add(10, group(0, 0))
   bo = fleet.add(20, group(0, 0))
   fleet.apply([change(ann, 1, 0), change(bo, 2, 1), change(ann, 1, 1), change(bo, 0, 0)])
-  expect records_in(fleet, 1, 1) == [10] and records_in(fleet, 0, 0) == [20]
+  expect sorted_records_in(fleet, 1, 1) == [10] and sorted_records_in(fleet, 0, 0) == [20]
 }
 
 test "a batch that ends where it began moves nothing, even if it's longer than the capacity" {
-  var fleet = small_fleet(1)
+  var fleet = new_fleet(zones: 3, statuses: 2, capacity: 1, reserve: 0)
   ann = fleet.add(10, group(0, 0))
   expect fleet.apply([]).moves == 0
   expect fleet.apply([change(ann, 1, 0), change(ann, 2, 1), change(ann, 0, 0)]).moves == 0
@@ -206,12 +197,12 @@ test "a small batch is chained, and a large one is regrouped" {
 
   large = handles.map(handle => change(handle, 2, 1))
   expect fleet.apply(large).method == :regroup
-  expect records_in(fleet, 2, 1) == List.filled_by(60, i => i)
+  expect sorted_records_in(fleet, 2, 1) == List.filled_by(60, i => i)
 }
 
 test "a large batch is still chained if a regroup would shift most of the fleet" {
   // Everyone is packed at the back of a roomy array, and a regroup would spread them out.
-  var fleet = small_fleet(300), handles = List<Handle>()
+  var fleet = new_fleet(zones: 3, statuses: 2, capacity: 300, reserve: 0), handles = List<Handle>()
   for record in 0..300 { handles.push(fleet.add(record, group(2, record % 2))) }
   for handle in handles[100..] { _ = fleet.remove(handle) }
   expect fleet.apply(List.filled_by(10, i => change(handles[2 * i], 2, 1))).method == :chains
@@ -260,12 +251,12 @@ test "a batch is regrouped only when that's estimated to take fewer moves" {
 }
 
 test "a fleet can have more than 2^16 groups" {
-  var fleet = Fleet<Int>.new(Setup { zones: 33_000, statuses: 2, capacity: 2, reserve: 0 }, -1)
+  var fleet = new_fleet(zones: 33_000, statuses: 2, capacity: 2, reserve: 0)
   ann = fleet.add(10, group(32_999, 1))
   bo = fleet.add(20, group(0, 1))
   fleet.apply([change(ann, 0, 0), change(bo, 32_768, 1)])
   expect fleet.group_of(ann) == group(0, 0) and fleet.group_of(bo) == group(32_768, 1)
-  expect records_in(fleet, 0, 0) == [10] and records_in(fleet, 32_768, 1) == [20]
+  expect sorted_records_in(fleet, 0, 0) == [10] and sorted_records_in(fleet, 32_768, 1) == [20]
 }
 
 test "failures explain themselves" {
@@ -275,15 +266,15 @@ test "failures explain themselves" {
 }
 
 test "a crowd that arrives in one group is regrouped into it" {
-  var fleet = small_fleet(100, reserve: each(0, 2))
+  var fleet = new_fleet(zones: 3, statuses: 2, capacity: 100, reserve: each(0, 2))
   home = group(each(0..3), each(0..2))
   outcome = fleet.add_all(List.filled_by(100, record => Arrival { record, group: home }))
   expect outcome.method == :regroup and outcome.moves <= 100
-  expect records_in(fleet, home.zone, home.status) == List.filled_by(100, i => i)
+  expect sorted_records_in(fleet, home.zone, home.status) == List.filled_by(100, i => i)
 }
 
 test "if one arrival is refused, none is added" {
-  var fleet = small_fleet(2)
+  var fleet = new_fleet(zones: 3, statuses: 2, capacity: 2, reserve: 0)
   before = copy fleet
   good = Arrival { record: 10, group: group(0, 0) }
   bad = Arrival { record: 20, group: group(0, 2) }
@@ -293,7 +284,8 @@ test "if one arrival is refused, none is added" {
 }
 
 test "a leaver whose id is retired makes no room for a joiner" {
-  var fleet = small_fleet(2), answers = List<Answer<Int>>.filled(4, :nothing)
+  var fleet = new_fleet(zones: 3, statuses: 2, capacity: 2, reserve: 0)
+  var answers = List<Answer<Int>>.filled(4, :nothing)
   directory.wear_out(edit fleet.store.directory, 0)
   ann = fleet.add(10, group(0, 0))
   bo = fleet.add(20, group(0, 0))
@@ -311,7 +303,7 @@ test "a leaver whose id is retired makes no room for a joiner" {
 
   expect fleet == before
   fleet.change_shift([:change(ann, group(2, 1)), join, :leave(ann), :leave(bo)], edit answers)
-  expect records_in(fleet, 1, 0) == [30] and fleet.size == 1 and not fleet.has(ann)
+  expect sorted_records_in(fleet, 1, 0) == [30] and fleet.size == 1 and not fleet.has(ann)
   expect fleet.add(40, group(0, 0)) fails :full
 }
 
@@ -329,7 +321,7 @@ test "a mixed batch of changes alone does just what `apply` does" (
 }
 
 test "emptying doesn't bring back a retired id, and retires one whose last courier it takes out" {
-  var fleet = small_fleet(2)
+  var fleet = new_fleet(zones: 3, statuses: 2, capacity: 2, reserve: 0)
   oldest = fleet.add(10, group(0, 0))
   fleet.clear()
   directory.wear_out(edit fleet.store.directory, id_of(oldest))
@@ -343,7 +335,7 @@ test "emptying doesn't bring back a retired id, and retires one whose last couri
 }
 
 test "emptying doesn't wear out the ids that aren't in use" {
-  var fleet = small_fleet(each(0, 1, 100), reserve: each(0, 3))
+  var fleet = new_fleet(zones: 3, statuses: 2, capacity: each(0, 1, 100), reserve: each(0, 3))
   before = copy fleet
   fleet.clear()
   expect fleet == before

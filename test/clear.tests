@@ -1,18 +1,10 @@
 // Examples of emptying a fleet, using only what a caller can see.
-import couriers { Answer, Arrival, Fleet, Group, Outcome, Setup, Step }
+import couriers { Answer, Arrival, Outcome, Step }
 
-fn group(zone: Int, status: Int) -> Group { Group { zone, status } }
-
-fn small_fleet(capacity: Int) -> Fleet<Int> {
-  Fleet<Int>.new(Setup { zones: 2, statuses: 2, capacity }, -1)
-}
-
-fn records_in(fleet: Fleet<Int>, home: Group) -> List<Int> {
-  fleet.members(home).map(courier => courier.record)
-}
+import ./helpers/fleets { group, new_fleet, records_in }
 
 test "emptying takes everyone out, and says how many that was" {
-  var fleet = small_fleet(3)
+  var fleet = new_fleet(zones: 2, statuses: 2, capacity: 3)
   _ = fleet.add(10, group(0, 0))
   _ = fleet.add(20, group(1, 1))
   expect fleet.clear() == 2
@@ -23,7 +15,7 @@ test "emptying takes everyone out, and says how many that was" {
 }
 
 test "an emptied fleet has the capacity and the groups that were set up" {
-  var fleet = small_fleet(3)
+  var fleet = new_fleet(zones: 2, statuses: 2, capacity: 3)
   yesterday = [10, 20, 25].map(record => fleet.add(record, group(1, 0)))
   _ = fleet.remove(yesterday[1])
   expect fleet.clear() == 2
@@ -38,7 +30,7 @@ test "an emptied fleet has the capacity and the groups that were set up" {
 }
 
 test "an earlier day's handle finds nobody, even when its id and its slot are used again" {
-  var fleet = small_fleet(1)
+  var fleet = new_fleet(zones: 2, statuses: 2, capacity: 1)
   ann = fleet.add(10, group(0, 0))
   if each(false, true) { _ = fleet.remove(ann) }
   for day in 1..=3 {
@@ -54,25 +46,26 @@ test "an earlier day's handle finds nobody, even when its id and its slot are us
 }
 
 test "a fleet with no capacity can be emptied" {
-  var fleet = small_fleet(0)
+  var fleet = new_fleet(zones: 2, statuses: 2, capacity: 0)
   expect fleet.clear() == 0
   expect fleet.add(10, group(0, 0)) fails :full
 }
 
 test "an emptied fleet takes a mixed batch" {
-  var fleet = small_fleet(3), answers = List<Answer<Int>>.filled(3, :nothing)
+  var fleet = new_fleet(zones: 2, statuses: 2, capacity: 3)
+  var answers = List<Answer<Int>>.filled(3, :nothing)
   _ = fleet.add(10, group(1, 1))
   expect fleet.clear() == 1
 
   cy = fleet.add(30, group(0, 0))
   steps: [Step<Int>; 3] = [:join(40, group(1, 0)), :change(cy, group(0, 1)), :leave(cy)]
   expect fleet.change_shift(steps, edit answers) == Outcome { method: :chains, moves: 0 }
-  expect answers[2] == :left(30) and fleet.size == 1 and records_in(fleet, group(1, 0)) == [40]
+  expect answers[2] == :left(30) and fleet.size == 1 and records_in(fleet, 1, 0) == [40]
   expect fleet.clear() == 1
 }
 
 test "emptying puts the reserves back, even if everyone has left already" {
-  var fleet = Fleet<Int>.new(Setup { zones: 4, statuses: 1, capacity: 8, reserve: 0 }, -1)
+  var fleet = new_fleet(zones: 4, statuses: 1, capacity: 8, reserve: 0)
   handles = List.filled_by(8, record => fleet.add(record, group(3, 0)))
   for handle in handles { _ = fleet.remove(handle) }
   expect fleet.clear() == 0
@@ -82,6 +75,5 @@ test "emptying puts the reserves back, even if everyone has left already" {
 
   first = fleet.members(group(0, 0)).first_where(courier => courier.record == 1)?.handle
   expect fleet.move(first else panic("1 was loaded into zone 0"), group(3, 0)) == 3
-  expect List.filled_by(4, zone => records_in(fleet, group(zone, 0)))
-    == [[2], [3, 4], [6, 5], [1, 7, 8]]
+  expect List.filled_by(4, zone => records_in(fleet, zone, 0)) == [[2], [3, 4], [6, 5], [1, 7, 8]]
 }

@@ -4,6 +4,8 @@ import random
 
 import couriers { Answer, Arrival, Fleet, Group, Setup, Step }
 
+import ./helpers/fleets { group_at }
+
 const size = 1_000_000
 const zones = 1000
 const statuses = 4
@@ -12,16 +14,18 @@ const joiners = 300_000
 const gate = Group { zone: 0, status: 0 }
 const depot = Group { zone: 999, status: 3 }
 
-fn group(number: Int) -> Group { Group { zone: number / statuses, status: number % statuses } }
-
 fn main() {
   var fleet = Fleet<Int>.new(Setup { zones, statuses, capacity: size }, -1)
-  fleet.add_all(List.filled_by(size, record => Arrival { record, group: group(record / 250) }))
+  fleet.add_all(List.filled_by(size, record => Arrival {
+    record,
+    group: group_at(fleet, record / 250),
+  }))
+
   before = copy fleet
 
   var steps = List<Step<Int>>.filled_by(joiners, at => :join(size + at, gate))
   for number in 0..zones * statuses {
-    members = fleet.members(group(number))
+    members = fleet.members(group_at(fleet, number))
     for courier in members[..75] { steps.push(:leave(courier.handle)) }
     for courier in members[75..150] { steps.push(:change(courier.handle, depot)) }
   }
@@ -34,8 +38,13 @@ fn main() {
   }
 
   for number in 0..zones * statuses {
-    wanted = if group(number) == gate or group(number) == depot { 300_100 } else { 100 }
-    if fleet.count(group(number)) != wanted { panic("a group has the wrong size") }
+    wanted = if group_at(fleet, number) == gate or group_at(fleet, number) == depot {
+      300_100
+    } else {
+      100
+    }
+
+    if fleet.count(group_at(fleet, number)) != wanted { panic("a group has the wrong size") }
   }
 
   for position, step in steps {

@@ -3,6 +3,8 @@
 import couriers { Answer, Arrival, Change, Fleet, Group, Handle, Outcome, Setup, Step }
 import random { Rng }
 
+import ./helpers/fleets { group_at }
+
 // A courier is a number, which is also its record in the real fleet. Group g has the slots from
 // starts[g] up to ends[g].
 type PlainFleet { slots: List<Int>, starts: List<Int>, ends: List<Int> }
@@ -187,17 +189,15 @@ fn PlainFleet.change_shift(edit self, leavers: [Int], joins: [Trip], changes: [T
   Outcome { method: outcome.method, moves: closed_up + outcome.moves }
 }
 
-fn group(number: Int) -> Group { Group { zone: number / 2, status: number % 2 } }
-
 // Checks that the slices agree, and returns each courier's handle.
 fn compare(fleet: Fleet<Int>, plain: PlainFleet) -> Map<Int, Handle> {
   var handles = Map<Int, Handle>()
   for number in 0..plain.starts.size {
-    members = fleet.members(group(number))
+    members = fleet.members(group_at(fleet, number))
     expect members.map(courier => courier.record) == plain.members(number)
     for courier in members {
       expect fleet.get(courier.handle) == courier.record
-      expect fleet.group_of(courier.handle) == group(number)
+      expect fleet.group_of(courier.handle) == group_at(fleet, number)
       handles[courier.record] = courier.handle
     }
   }
@@ -230,7 +230,8 @@ fn expect_same_run(edit fleet: Fleet<Int>, setup: Setup, seed: Int, rounds: Int)
           Trip { courier: hired + at, to: busy_group(edit rng, count, round) }
         })
 
-        arrivals = crowd.map(trip => Arrival { record: trip.courier, group: group(trip.to) })
+        arrivals =
+          crowd.map(trip => Arrival { record: trip.courier, group: group_at(fleet, trip.to) })
         expect fleet.add_all(arrivals) == plain.add_all(crowd)
         hired += crowd.size
       }
@@ -239,17 +240,19 @@ fn expect_same_run(edit fleet: Fleet<Int>, setup: Setup, seed: Int, rounds: Int)
         plain.remove(trips[0].courier)
       }
       3 => {
-        changes = trips.map(trip => Change { courier: handles[trip.courier], to: group(trip.to) })
+        changes =
+          trips.map(trip => Change { courier: handles[trip.courier], to: group_at(fleet, trip.to) })
         expect fleet.apply(changes) == plain.apply(trips)
       }
       4 if fleet.size < capacity => {
-        _ = fleet.add(hired, group(trips[0].to))
+        _ = fleet.add(hired, group_at(fleet, trips[0].to))
         plain.insert(hired, trips[0].to)
         hired += 1
       }
       5 if round % 4 == 0 => expect fleet.restore_reserves() == plain.regroup([]).1
       else => {
-        expect fleet.move(handles[trips[0].courier], group(trips[0].to)) == plain.move(trips[0])
+        expect fleet.move(handles[trips[0].courier], group_at(fleet, trips[0].to))
+          == plain.move(trips[0])
       }
     }
   }
@@ -270,7 +273,7 @@ fn expect_same_shifts(edit fleet: Fleet<Int>, setup: Setup, seed: Int, rounds: I
     for _ in 0..1 << rng.below(9) {
       (kind, to) = (kinds[rng.below(4)], busy_group(edit rng, count, round))
       if kind == 0 and staying.size + joins.size < capacity {
-        steps.push(:join(hired, group(to)))
+        steps.push(:join(hired, group_at(fleet, to)))
         joins.push(Trip { courier: hired, to })
         hired += 1
       } else if kind == 1 and not staying.is_empty() and leavers.size <= capacity / 4 {
@@ -278,7 +281,7 @@ fn expect_same_shifts(edit fleet: Fleet<Int>, setup: Setup, seed: Int, rounds: I
         steps.push(:leave(handles[courier]))
         leavers.push(courier)
       } else if kind == 2 and rng.choice(staying) is some(courier) {
-        steps.push(:change(handles[courier], group(to)))
+        steps.push(:change(handles[courier], group_at(fleet, to)))
         changes.push(Trip { courier, to })
       }
     }

@@ -1,16 +1,14 @@
 // Examples of mixed batches, using only what a caller can see.
-import couriers {
-  Answer, Arrival, BadChange, Fleet, Group, Handle, Outcome, Setup, Step, TooLittleSpace,
-}
+import couriers { Answer, Arrival, BadChange, Fleet, Group, Handle, Outcome, Step, TooLittleSpace }
 
-fn group(zone: Int, status: Int) -> Group { Group { zone, status } }
+import ./helpers/fleets { group, new_fleet }
 
 // Ann has record 10 in (0,0), and Bo has record 20 in (1,1).
 type Office { fleet: Fleet<Int>, ann: Handle, bo: Handle, answers: List<Answer<Int>> }
 
 fn Office.new(capacity: Int, reserve: Int = 4, space: Size = 100) -> Office {
   answers = List<Answer<Int>>.filled(space, :nothing)
-  var fleet = Fleet<Int>.new(Setup { zones: 2, statuses: 2, capacity, reserve }, -1)
+  var fleet = new_fleet(zones: 2, statuses: 2, capacity: capacity, reserve: reserve)
   ann = fleet.add(10, group(0, 0))
   bo = fleet.add(20, group(1, 1))
   Office { fleet, ann, bo, answers }
@@ -163,7 +161,7 @@ test "a change needs space for its answer too" {
 
 test "many leave in the order of their groups and slices" {
   groups = List.filled_by(80, number => group(number / 4, number % 4))
-  var fleet = Fleet<Int>.new(Setup { zones: 20, statuses: 4, capacity: 10_000 }, -1)
+  var fleet = new_fleet(zones: 20, statuses: 4, capacity: 10_000)
   fleet.add_all(List.filled_by(10_000, record => Arrival { record, group: groups[record % 80] }))
   var steps = List<Step<Int>>(), answers = List<Answer<Int>>.filled(3000, :nothing)
   for home in groups {

@@ -2,6 +2,8 @@
 // quicker than removing them one by one, and the morning has to go as the first one did.
 import couriers { Arrival, Change, Courier, Fleet, Group, Outcome, Setup }
 
+import ./helpers/fleets { group_at }
+
 const size = 1_000_000
 const zones = 1000
 const statuses = 4
@@ -9,18 +11,17 @@ const group_count = zones * statuses
 
 const depot = Group { zone: 999, status: 3 }
 
-fn group(number: Int) -> Group { Group { zone: number / statuses, status: number % statuses } }
-
 // Returns everyone, in the slices' order.
 fn load(edit fleet: Fleet<Int>) -> List<Courier<Int>> {
-  arrivals = List.filled_by(size, record => Arrival { record, group: group(record % group_count) })
+  arrivals =
+    List.filled_by(size, record => Arrival { record, group: group_at(fleet, record % group_count) })
   outcome = fleet.add_all(arrivals)
   if outcome != (Outcome { method: :chains, moves: 0 }) { panic("the load moved records") }
 
   var everyone = List<Courier<Int>>()
   for number in 0..group_count {
-    if fleet.count(group(number)) != 250 { panic("a group has the wrong size") }
-    everyone.extend(fleet.members(group(number)))
+    if fleet.count(group_at(fleet, number)) != 250 { panic("a group has the wrong size") }
+    everyone.extend(fleet.members(group_at(fleet, number)))
   }
 
   everyone

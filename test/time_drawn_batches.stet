@@ -5,6 +5,8 @@ import random { Rng }
 
 import couriers { Answer, Arrival, BadChange, Change, Fleet, Group, Outcome, Setup, Step }
 
+import ./helpers/fleets { group_at }
+
 const statuses = 4
 
 // This is allowed 3 s: a million steps, groups and couriers, and three million moves.
@@ -13,19 +15,19 @@ const largest_work = 6_000_000
 // `groups` says where the courier with each record should be, or has none if it has left.
 type City { setup: Setup, fleet: Fleet<Int>, groups: List<Group?> = [], depots: List<Group> }
 
-fn group(number: Int) -> Group { Group { zone: number / statuses, status: number % statuses } }
-
 fn pick(edit rng: Rng, choices: [Int]) -> Int { choices[rng.below(choices.size)] }
 
 // The depots are evenly spaced from one end of the array to the other, or else are anywhere.
 fn City.new(edit rng: Rng, setup: Setup) -> City {
+  fleet = Fleet<Int>.new(setup, -1)
   (group_count, count) = (setup.zones * statuses, pick(edit rng, [2, 3, 10, 200, 10_000]))
   is_even = rng.below(2) == 0
   depots = List.filled_by(count, at => {
-    group(if is_even { (group_count - 1) * at / (count - 1) } else { rng.below(group_count) })
+    number = if is_even { (group_count - 1) * at / (count - 1) } else { rng.below(group_count) }
+    group_at(fleet, number)
   })
 
-  City { setup, fleet: Fleet<Int>.new(setup, -1), depots }
+  City { setup, fleet, depots }
 }
 
 // Where this many couriers go. A batch may use just one or two of the depots.
@@ -38,8 +40,11 @@ fn City.destinations(self, edit rng: Rng, count: Int) -> List<Group> {
 fn City.checked_couriers(self) -> List<couriers.Courier<Int>> {
   var found = List<couriers.Courier<Int>>(), unseen = copy @groups
   for number in 0..@setup.zones * statuses {
-    for courier in @fleet.members(group(number)) {
-      if unseen[courier.record].take() != group(number) { panic("a courier is in the wrong slice") }
+    for courier in @fleet.members(group_at(@fleet, number)) {
+      if unseen[courier.record].take() != group_at(@fleet, number) {
+        panic("a courier is in the wrong slice")
+      }
+
       if @fleet.get(courier.handle) != courier.record { panic("a handle finds the wrong record") }
       found.push(courier)
     }

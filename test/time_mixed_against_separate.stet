@@ -4,6 +4,8 @@ import random { Rng }
 
 import couriers { Answer, Arrival, BadChange, Change, Fleet, Group, Handle, Setup, Step }
 
+import ./helpers/fleets { couriers_of, group_at }
+
 const statuses = 4
 
 data Shift {
@@ -11,8 +13,6 @@ data Shift {
   changes: List<Change> = [],
   joins: List<Arrival<Int>> = [],
 }
-
-fn group(number: Int) -> Group { Group { zone: number / statuses, status: number % statuses } }
 
 // The same steps, sorted by kind.
 fn Shift.of(steps: [Step<Int>]) -> Shift {
@@ -67,20 +67,10 @@ fn keeps_up(title: Str, start: Fleet<Int>, steps: [Step<Int>]) -> Bool {
   false
 }
 
-// Everyone, taking the groups and their slices in order.
-fn handles_of(fleet: Fleet<Int>) -> List<Handle> {
-  var handles = List<Handle>()
-  for number in 0..Int(fleet.zones) * statuses {
-    for courier in fleet.members(group(number)) { handles.push(courier.handle) }
-  }
-
-  handles
-}
-
 fn even_fleet(zones: Int, capacity: Size) -> Fleet<Int> {
   var fleet = Fleet<Int>.new(Setup { zones, statuses, capacity }, -1)
   fleet.add_all(List.filled_by(capacity, record => {
-    Arrival { record, group: group(record % (zones * statuses)) }
+    Arrival { record, group: group_at(fleet, record % (zones * statuses)) }
   }))
 
   fleet
@@ -88,13 +78,17 @@ fn even_fleet(zones: Int, capacity: Size) -> Fleet<Int> {
 
 fn many_leave(zones: Int, capacity: Size) -> Bool {
   fleet = even_fleet(zones, capacity)
-  steps = handles_of(fleet)[..capacity * 3 / 10].map(handle => Step<Int>.leave(handle))
+  steps = couriers_of(fleet)[..capacity * 3 / 10].map(courier => Step<Int>.leave(courier.handle))
   keeps_up("{steps.size} leaves", fleet, steps)
 }
 
 fn depots_change_shift(zones: Int, reserve: Int) -> Bool {
-  (first, gate, garage) = (group(0), group(zones / 2 * statuses), group(zones * statuses - 1))
   var fleet = Fleet<Int>.new(Setup { zones, statuses, capacity: 1_000_000, reserve }, -1)
+  (first, gate, garage) = (
+    group_at(fleet, 0),
+    group_at(fleet, zones / 2 * statuses),
+    group_at(fleet, zones * statuses - 1),
+  )
   fleet.add_all(List.filled_by(900_000, record => {
     Arrival { record, group: if record < 400_000 { first } else { gate } }
   }))
@@ -109,7 +103,8 @@ fn depots_change_shift(zones: Int, reserve: Int) -> Bool {
 // take the places of those who leave now or left earlier, so none needs a slot that a change frees.
 fn drawn_shift(edit rng: Rng) -> Bool {
   (zones, capacity) = [(20, 10_000), (1000, 20_000), (300, 300_000)][rng.below(3)]
-  var fleet = even_fleet(zones, capacity), handles = handles_of(fleet)
+  var fleet = even_fleet(zones, capacity)
+  var handles = couriers_of(fleet).map(courier => courier.handle)
   (count, kinds) = (capacity / [4, 20][rng.below(2)], 1 + rng.below(7))
   (has_leaves, has_changes, has_joins) = (kinds & 1 != 0, kinds & 2 != 0, kinds & 4 != 0)
   (is_scattered, is_shuffled) = (rng.below(2) == 0, rng.below(2) == 0)
@@ -121,7 +116,7 @@ fn drawn_shift(edit rng: Rng) -> Bool {
     if has_leaves { leaves.push(:leave(handle)) } else { _ = fleet.remove(handle) }
     if has_joins { joins.push(:join(capacity + at, home)) }
     if has_changes {
-      changes.push(:change(handles[count + at], group(rng.below(zones * statuses))))
+      changes.push(:change(handles[count + at], group_at(fleet, rng.below(zones * statuses))))
     }
   }
 
