@@ -4,35 +4,16 @@ import random { Rng }
 
 import couriers { Arrival, Change, Fleet, Group, Handle, Method, Setup }
 
+import ./helpers/fleets { check_homes, handles_by_record }
+
 const size = 1_000_000
 const zones = 1000
 const statuses = 4
 
-// A courier's record is its position in `groups`, which says where it should be. This returns the
-// handles in the same order.
-fn checked_handles(fleet: Fleet<Int>, groups: [Group]) -> List<Handle> {
-  var found = List<Handle?>.filled(groups.size, none)
-  for zone in 0..zones {
-    for status in 0..statuses {
-      group = Group { zone, status }
-      for courier in fleet.members(group) {
-        if found[courier.record] is not none { panic("a courier appears twice") }
-        if groups[courier.record] != group { panic("a courier is in the wrong slice") }
-        found[courier.record] = courier.handle
-      }
-    }
-  }
-
-  found.map(handle => handle else panic("a courier is in no slice"))
-}
-
+// A courier's record is its position in both lists.
 fn check(fleet: Fleet<Int>, groups: [Group], handles: [Handle]) {
-  if checked_handles(fleet, groups) != handles { panic("a handle has changed") }
-  for who, handle in handles {
-    if fleet.get(handle) != who or fleet.group_of(handle) != groups[who] {
-      panic("a handle finds the wrong courier or group")
-    }
-  }
+  check_homes(fleet, groups.map(home => some(home)))
+  if handles_by_record(fleet) != handles { panic("a handle has changed") }
 }
 
 fn group_among(edit rng: Rng, first_zones: Int) -> Group {
@@ -44,7 +25,8 @@ fn main() {
   var fleet = Fleet<Int>.new(Setup { zones, statuses, capacity: size }, -1)
   var groups = List.filled_by(size, _ => group_among(edit rng, 50))
   fleet.add_all(List.filled_by(size, who => Arrival { record: who, group: groups[who] }))
-  var handles = checked_handles(fleet, groups)
+  var handles = handles_by_record(fleet)
+  check(fleet, groups, handles)
 
   for (batch_size, method) in [(2 * size, Method.regroup), (1000, Method.chains)] {
     var changes = List<Change>()

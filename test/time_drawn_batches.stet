@@ -5,15 +5,15 @@ import random { Rng }
 
 import couriers { Answer, Arrival, BadChange, Change, Fleet, Group, Outcome, Setup, Step }
 
-import ./helpers/fleets { group_at }
+import ./helpers/fleets { check_homes, couriers_of, group_at }
 
 const statuses = 4
 
 // This is allowed 3 s: a million steps, groups and couriers, and three million moves.
 const largest_work = 6_000_000
 
-// `groups` says where the courier with each record should be, or has none if it has left.
-type City { setup: Setup, fleet: Fleet<Int>, groups: List<Group?> = [], depots: List<Group> }
+// `homes` says where the courier with each record should be, or has none if it has left.
+type City { setup: Setup, fleet: Fleet<Int>, homes: List<Group?> = [], depots: List<Group> }
 
 fn pick(edit rng: Rng, choices: [Int]) -> Int { choices[rng.below(choices.size)] }
 
@@ -34,24 +34,6 @@ fn City.new(edit rng: Rng, setup: Setup) -> City {
 fn City.destinations(self, edit rng: Rng, count: Int) -> List<Group> {
   used = List.filled_by(pick(edit rng, [1, 2, @depots.size]), _ => @depots[rng.below(@depots.size)])
   List.filled_by(count, _ => used[rng.below(used.size)])
-}
-
-// Everyone, in the slices' order, once they've been checked against the plain list.
-fn City.checked_couriers(self) -> List<couriers.Courier<Int>> {
-  var found = List<couriers.Courier<Int>>(), unseen = copy @groups
-  for number in 0..@setup.zones * statuses {
-    for courier in @fleet.members(group_at(@fleet, number)) {
-      if unseen[courier.record].take() != group_at(@fleet, number) {
-        panic("a courier is in the wrong slice")
-      }
-
-      if @fleet.get(courier.handle) != courier.record { panic("a handle finds the wrong record") }
-      found.push(courier)
-    }
-  }
-
-  if unseen.any(home => home is not none) { panic("a courier is in no slice") }
-  found
 }
 
 // A run may be interrupted, so a slow one is tried again.
@@ -78,15 +60,15 @@ fn some_of(edit rng: Rng, count: Int) -> Int { count / pick(edit rng, [1, 1, 2, 
 
 fn City.hire(edit self, edit rng: Rng, count: Int) -> List<Arrival<Int>> {
   @destinations(edit rng, count).map(to => {
-    @groups.push(to)
-    Arrival { record: @groups.size - 1, group: to }
+    @homes.push(to)
+    Arrival { record: @homes.size - 1, group: to }
   })
 }
 
 fn City.send(edit self, edit rng: Rng, sent: [couriers.Courier<Int>]) -> List<Change> {
   var changes = List<Change>()
   for at, to in @destinations(edit rng, sent.size) {
-    @groups[sent[at].record] = to
+    @homes[sent[at].record] = to
     changes.push(Change { courier: sent[at].handle, to })
   }
 
@@ -106,7 +88,7 @@ fn City.change(edit self, edit rng: Rng, everyone: [couriers.Courier<Int>]) {
 fn City.change_shift(edit self, edit rng: Rng, everyone: [couriers.Courier<Int>]) {
   leavers = everyone[..some_of(edit rng, everyone.size / 2)]
   staying = everyone[leavers.size..]
-  for courier in leavers { @groups[courier.record] = none }
+  for courier in leavers { @homes[courier.record] = none }
   changes = @send(edit rng, staying[..some_of(edit rng, staying.size)])
   arrivals = @hire(edit rng, some_of(edit rng, @setup.capacity - staying.size))
   steps = leavers.map(courier => Step<Int>.leave(courier.handle))
@@ -120,7 +102,8 @@ fn run_day(edit rng: Rng, setup: Setup) {
   var city = City.new(edit rng, setup)
   city.load(edit rng)
   for _ in 0..4 {
-    var everyone = city.checked_couriers()
+    check_homes(city.fleet, city.homes)
+    var everyone = couriers_of(city.fleet)
     if rng.below(2) == 0 { rng.shuffle(edit everyone) }
     match rng.below(5) {
       0 => city.load(edit rng)
@@ -129,7 +112,7 @@ fn run_day(edit rng: Rng, setup: Setup) {
     }
   }
 
-  _ = city.checked_couriers()
+  check_homes(city.fleet, city.homes)
 }
 
 fn main() {

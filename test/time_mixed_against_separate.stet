@@ -4,6 +4,7 @@ import random { Rng }
 
 import couriers { Answer, Arrival, BadChange, Change, Fleet, Group, Handle, Setup, Step }
 
+import ./helpers/depot_shift { Depots }
 import ./helpers/fleets { couriers_of, group_at }
 
 const statuses = 4
@@ -84,19 +85,9 @@ fn many_leave(zones: Int, capacity: Size) -> Bool {
 
 fn depots_change_shift(zones: Int, reserve: Int) -> Bool {
   var fleet = Fleet<Int>.new(Setup { zones, statuses, capacity: 1_000_000, reserve }, -1)
-  (first, gate, garage) = (
-    group_at(fleet, 0),
-    group_at(fleet, zones / 2 * statuses),
-    group_at(fleet, zones * statuses - 1),
-  )
-  fleet.add_all(List.filled_by(900_000, record => {
-    Arrival { record, group: if record < 400_000 { first } else { gate } }
-  }))
-
-  steps = fleet.members(gate).map(courier => Step<Int>.leave(courier.handle))
-    + fleet.members(first).map(courier => Step<Int>.change(courier.handle, garage))
-    + List.filled_by(500_000, at => Step<Int>.join(900_000 + at, gate))
-  keeps_up("depots in {zones} zones with a reserve of {reserve}", fleet, steps)
+  depots = Depots.of(fleet)
+  fleet.add_all(depots.arrivals())
+  keeps_up("depots in {zones} zones with a reserve of {reserve}", fleet, depots.steps(fleet))
 }
 
 // Has up to a quarter of a fleet leave, change groups or join, in any mix and order. The joiners
@@ -133,14 +124,9 @@ fn drawn_shift(edit rng: Rng) -> Bool {
 fn main() {
   var rng = random.new(1)
   drawn = List.filled_by(60, _ => drawn_shift(edit rng))
-  results = [
-    many_leave(zones: 20, capacity: 10_000),
-    many_leave(zones: 1000, capacity: 1_000_000),
-    depots_change_shift(zones: 1000, reserve: 4),
-    depots_change_shift(zones: 25_000, reserve: 4),
-    depots_change_shift(zones: 100_000, reserve: 4),
-    depots_change_shift(zones: 100_000, reserve: 0),
-  ]
-
-  if drawn.has(false) or results.has(false) { panic("a mixed batch is slow") }
+  leaves = [many_leave(zones: 20, capacity: 10_000), many_leave(zones: 1000, capacity: 1_000_000)]
+  at_depots = depot_shift.setups.map(((zones, reserve)) => depots_change_shift(zones, reserve))
+  if drawn.has(false) or leaves.has(false) or at_depots.has(false) {
+    panic("a mixed batch is slow")
+  }
 }
