@@ -1,5 +1,5 @@
 // Compares the package with a plain list of couriers, using only what a caller can see.
-import couriers { Answer, Arrival, BadChange, Change, Fleet, Group, Handle, Refusal, Setup }
+import couriers { Answer, Arrival, BadChange, Change, Fleet, Group, Handle, Refusal, Setup, Step }
 import random
 
 data Member { handle: Handle, record: Int, group: Group }
@@ -17,7 +17,7 @@ fn Pair.new(setup: Setup) -> Pair { Pair { setup, fleet: Fleet<Int>.new(setup, -
 
 fn Pair.group_count(self) -> Int { @setup.zones * @setup.statuses }
 
-fn Pair.group_at(self, choice: Int) -> Group {
+fn Pair.chosen_group(self, choice: Int) -> Group {
   Group { zone: choice / @setup.statuses % @setup.zones, status: choice % @setup.statuses }
 }
 
@@ -26,7 +26,7 @@ fn Pair.boundaries_between(self, a: Group, b: Group) -> Int {
 }
 
 fn Pair.add(edit self, choice: Int) {
-  group = @group_at(choice)
+  group = @chosen_group(choice)
   if @members.size == @setup.capacity {
     expect @fleet.add(0, group) fails :full
     return
@@ -39,7 +39,7 @@ fn Pair.add(edit self, choice: Int) {
 
 fn Pair.add_all(edit self, choices: [Int]) {
   arrivals = List.filled_by(choices.size, at => {
-    Arrival { record: @next_record + at, group: @group_at(choices[at]) }
+    Arrival { record: @next_record + at, group: @chosen_group(choices[at]) }
   })
 
   room = @setup.capacity - @members.size
@@ -68,7 +68,7 @@ fn Pair.remove(edit self, who: Int) {
 fn Pair.move(edit self, who: Int, choice: Int) {
   if @members.is_empty() { return }
   at = who % @members.size
-  group = @group_at(choice)
+  group = @chosen_group(choice)
   moves = @fleet.move(@members[at].handle, group)
   expect moves <= @boundaries_between(@members[at].group, group) + 1
   @members[at].group = group
@@ -80,8 +80,8 @@ fn Pair.apply(edit self, picks: [(Int, Int)]) {
   var changes = List<Change>()
   for (who, choice) in picks {
     at = who % @members.size
-    @members[at].group = @group_at(choice)
-    changes.push(Change { courier: @members[at].handle, to: @group_at(choice) })
+    @members[at].group = @chosen_group(choice)
+    changes.push(Change { courier: @members[at].handle, to: @chosen_group(choice) })
   }
 
   outcome = @fleet.apply(changes)
@@ -107,7 +107,7 @@ fn Pair.edit_record(edit self, who: Int) {
 
 // Some of these would be a real group's number, if their zone and status weren't checked apart.
 fn Pair.missing_group(self, choice: Int) -> Group {
-  real = @group_at(choice / 5)
+  real = @chosen_group(choice / 5)
   match choice % 5 {
     0 => Group { ..real, zone: @setup.zones }
     1 => Group { ..real, status: @setup.statuses }
@@ -120,7 +120,7 @@ fn Pair.missing_group(self, choice: Int) -> Group {
 // Each slice's handles, in their order, which a refused call mustn't disturb.
 fn Pair.slices(self) -> List<List<Handle>> {
   List.filled_by(@group_count(), number => {
-    @fleet.members(@group_at(number)).map(courier => courier.handle)
+    @fleet.members(@chosen_group(number)).map(courier => courier.handle)
   })
 }
 
@@ -128,7 +128,7 @@ fn Pair.slices(self) -> List<List<Handle>> {
 fn Pair.expect_bad_change(edit self, picks: [(Int, Int)], bad: Change, reason: Refusal) {
   var changes = picks.filter_map(((who, choice)) => {
     member = try @members.get(who % max(@members.size, 1))
-    Change { courier: member.handle, to: @group_at(choice) }
+    Change { courier: member.handle, to: @chosen_group(choice) }
   })
 
   position = changes.size / 2
@@ -139,7 +139,7 @@ fn Pair.expect_bad_change(edit self, picks: [(Int, Int)], bad: Change, reason: R
 
 fn Pair.use_removed(edit self, who: Int, picks: [(Int, Int)]) {
   if @removed.is_empty() { return }
-  (handle, group, before) = (@removed[who % @removed.size], @group_at(who), @slices())
+  (handle, group, before) = (@removed[who % @removed.size], @chosen_group(who), @slices())
   expect @fleet.remove(handle) is none
   expect @fleet.move(handle, group) fails :no_such_courier
   @expect_bad_change(picks, Change { courier: handle, to: group }, :no_such_courier)
@@ -153,7 +153,7 @@ fn Pair.use_missing_group(edit self, choice: Int, picks: [(Int, Int)]) {
   expect @fleet.add(0, group) fails :no_such_group
 
   good = picks.first_items(@setup.capacity - @members.size)
-  arrivals = good.map(pick => Arrival { record: 0, group: @group_at(pick.1) })
+  arrivals = good.map(pick => Arrival { record: 0, group: @chosen_group(pick.1) })
   refusal = BadChange { position: good.size, reason: :no_such_group }
   expect @fleet.add_all(arrivals + [Arrival { record: 0, group }]) fails refusal
 
@@ -175,12 +175,12 @@ type Pick =
   | change_to_missing_group(u8, u8)
   | leave_removed(u8)
 
-fn Pair.step_for(self, pick: Pick, record: Int) -> couriers.Step<Int>? {
+fn Pair.step_for(self, pick: Pick, record: Int) -> Step<Int>? {
   handles = @members.map(member => member.handle)
   match pick {
-    :join(choice) => :join(record, @group_at(choice))
+    :join(choice) => :join(record, @chosen_group(choice))
     :leave(who) => :leave(try one_of(handles, who))
-    :change(who, choice) => :change(try one_of(handles, who), @group_at(choice))
+    :change(who, choice) => :change(try one_of(handles, who), @chosen_group(choice))
     :join_missing_group(choice) => :join(record, @missing_group(choice))
     :change_to_missing_group(who, choice) => {
       :change(try one_of(handles + @removed, who), @missing_group(choice))
@@ -195,7 +195,7 @@ fn Pair.has_group(self, group: Group) -> Bool {
   0 <= group.zone < @setup.zones and 0 <= group.status < @setup.statuses
 }
 
-fn Pair.refusal_of(self, steps: [couriers.Step<Int>]) -> BadChange? {
+fn Pair.refusal_of(self, steps: [Step<Int>]) -> BadChange? {
   var staying = @members.map(member => member.handle), joins = List<Int>()
   for position, step in steps {
     if step is :join(_, group) | :change(_, group) and not @has_group(group) {
@@ -216,7 +216,7 @@ fn Pair.refusal_of(self, steps: [couriers.Step<Int>]) -> BadChange? {
 // The plain list takes the steps one at a time. If the batch is refused, it's tried again without
 // the step that was blamed, so that one list of picks meets several refusals and then succeeds.
 fn Pair.change_shift(edit self, picks: [Pick]) {
-  var steps = List<couriers.Step<Int>>()
+  var steps = List<Step<Int>>()
   for pick in picks {
     if @step_for(pick, @next_record) is some(step) { steps.push(step) }
     @next_record += 1
@@ -240,7 +240,7 @@ fn Pair.change_shift(edit self, picks: [Pick]) {
   if outcome.method is :regroup { expect outcome.moves <= leaves + @members.size }
 }
 
-fn Pair.take_step(edit self, step: couriers.Step<Int>, answer: Answer<Int>) {
+fn Pair.take_step(edit self, step: Step<Int>, answer: Answer<Int>) {
   match step {
     :join(record, group) => {
       :joined(handle) = answer else panic("a join gave no handle")
@@ -265,7 +265,7 @@ fn Pair.position_of(self, handle: Handle) -> Int {
 fn Pair.expect_agreement(self) {
   expect @fleet.size == @members.size
   for number in 0..@group_count() {
-    group = @group_at(number)
+    group = @chosen_group(number)
     found = @fleet.members(group).map(courier => (courier.record, courier.handle))
     expect @fleet.count(group) == found.size
     wanted = @members.filter(member => member.group == group).map(m => (m.record, m.handle))
@@ -283,7 +283,8 @@ fn Pair.expect_agreement(self) {
   }
 }
 
-type Step =
+// What a caller does next. The numbers choose a courier or a group.
+type Action =
   | add(u8)
   | add_all(List<u8>)
   | remove(u8)
@@ -304,16 +305,16 @@ type Few = Int where 1 <= it <= 4
 type Capacity = Int where 0 <= it <= 12
 type Reserve = Int where 0 <= it <= 2
 
-test "any steps leave a small fleet in agreement with a plain list" (
+test "any actions leave a small fleet in agreement with a plain list" (
   zones: Few,
   statuses: Few,
   capacity: Capacity,
   reserve: Reserve,
-  steps: List<Step>,
+  actions: List<Action>,
 ) {
   var pair = Pair.new(Setup { zones, statuses, capacity, reserve })
-  for step in steps {
-    match step {
+  for action in actions {
+    match action {
       :add(group) => pair.add(group)
       :add_all(groups) => pair.add_all(groups.map(group => Int(group)))
       :remove(who) => pair.remove(who)
