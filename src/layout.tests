@@ -1,5 +1,4 @@
 import ./chain
-import ./directory { Handle }
 import ./store { Store }
 
 // Reads a picture such as ".aa|bb.|c", which has a dot for each empty slot, a letter for each
@@ -19,31 +18,45 @@ fn layout_of(picture: Str) -> Layout {
   Layout { edges, true_edges: proof_only(edges.map(edge => Int(edge))), open_gaps, filled }
 }
 
-// Adds a courier to a group. Returns its slot, the moves that freed that, and the layout afterward,
-// with no stale edges. The moves start from the gap, and each other courier's record is the slot
-// that it was in.
-fn grown(picture: Str, group: u32) -> (u32, List<(u32, u32)>, Layout) {
-  var layout = layout_of(picture)
-  (group_count, slot_count) = (u32(layout.group_count()), layout.edges[layout.edges.size - 1])
-  var store = Store<u32>.new(slot_count, group_count, slot_count, blank: 0)
-  var handles = List<Handle>()
-  for number in 0..group_count {
-    span = layout.span(number)
-    for slot in span.start..span.end { handles.push(store.admit(slot, slot, number)) }
+// The couriers of a picture, with their letters as their records.
+fn store_of(picture: Str) -> Store<u8> {
+  (layout, letters) = (layout_of(picture), picture.replace("|", ""))
+  (group_count, slot_count) = (u32(layout.group_count()), u32(letters.size))
+  var store = Store<u8>.new(slot_count, group_count, slot_count, blank: '.')
+  for group in 0..group_count {
+    span = layout.span(group)
+    for slot in span.start..span.end { _ = store.admit(letters[slot], slot, group) }
   }
 
-  slot = store.directory.slot(chain.admit(edit layout, edit store, 0, group).id)
-  trips = handles.map(handle => {
-    to = store.directory.slot(handle.id)
-    (store.slots[to].record, to)
-  })
+  store
+}
 
-  for number in 0..group_count {
-    if layout.span(number).size() == 0 { layout.refresh(number) }
+// Each courier's letter, in the slot that the directory has for it, with a dot in the others.
+fn letters_in(store: Store<u8>) -> Text {
+  var letters = List<u8>.filled(store.slots.size, '.')
+  for id in 0..u32(store.slots.size) {
+    if not store.directory.has(id) { continue }
+    slot = store.directory.slot(id)
+    letters[slot] = store.slots[slot].record
   }
 
-  moves = trips.filter(((from, to)) => from != to)
-  (slot, moves.sorted_by(((_, to)) => -(Int(to) - slot).abs()), layout)
+  letters.utf8_lossy()
+}
+
+fn without_stale_edges(take layout: Layout) -> Layout {
+  for group in 0..u32(layout.group_count()) {
+    if layout.span(group).size() == 0 { layout.refresh(group) }
+  }
+
+  layout
+}
+
+// Checks that adding the courier x to a group turns one picture into the other.
+fn expect_growth(before: Str, group: u32, after: Str) {
+  var layout = layout_of(before), store = store_of(before)
+  _ = chain.admit(edit layout, edit store, 'x', group)
+  expect letters_in(store) == after.replace("|", "")
+  expect without_stale_edges(layout) == layout_of(after)
 }
 
 test "a new layout spreads its slots evenly" {
@@ -51,36 +64,34 @@ test "a new layout spreads its slots evenly" {
 }
 
 test "a group grows into the larger gap beside it, and nothing moves" {
-  expect grown("aa..|bb.|cc", 1) == (3, [], layout_of("aa.|bbb.|cc"))
-  expect grown("aa.|bb..|cc", 1) == (5, [], layout_of("aa.|bbb.|cc"))
+  expect_growth("ab..|cd.|ef", 1, "ab.|xcd.|ef")
+  expect_growth("ab.|cd..|ef", 1, "ab.|cdx.|ef")
 }
 
 test "a vacancy crosses each group with one move, however large the group" {
-  expect grown(".aaa|bb|c", 2) == (5, [(3, 0), (5, 3)], layout_of("aaa|bb|cc"))
-  expect grown("a|bb|ccc.", 0) == (1, [(3, 6), (1, 3)], layout_of("aa|bb|ccc"))
+  expect_growth(".abc|de|f", 2, "cab|ed|xf")
+  expect_growth("a|bc|def.", 0, "ax|cb|efd")
 }
 
 test "a vacancy crosses an empty group with no move" {
-  expect grown("a|||dd.", 0) == (1, [(1, 3)], layout_of("aa|||dd"))
-  expect grown(".aa|||d", 3) == (2, [(2, 0)], layout_of("aa|||dd"))
+  expect_growth("a|||de.", 0, "ax|||ed")
+  expect_growth(".ab|||d", 3, "ba|||xd")
 }
 
 test "the nearest gap is used, even if a farther one is larger" {
-  expect grown("...a|b|c|d.", 2) == (6, [(6, 7)], layout_of("...a|b|cc|d"))
+  expect_growth("...a|b|c|d.", 2, "...a|b|cx|d")
 }
 
 test "the nearest gap is found however many groups are in between" {
   between = "a|".repeat(each(63, 64, 65, 127, 128, 200))
-  expect grown("b|{between}c.", 0).2 == layout_of("bb|{between}c")
-  expect grown(".b|{between}c", u32(between.size / 2 + 1)).2 == layout_of("b|{between}cc")
+  expect_growth("b|{between}c.", 0, "bx|{between}c")
+  expect_growth(".b|{between}c", u32(between.size / 2 + 1), "b|{between}xc")
 }
 
 test "a vacancy crosses long runs of empty groups, and the couriers among them" {
   run = "|".repeat(each(1, 62, 63, 64, 65, 127, 128, 129, 4100))
-  expect grown("{run}a{run}bb|c{run}.", 0)
-    == (0, [(3, 4), (1, 3), (0, 1)], layout_of("x{run}a{run}bb|c{run}"))
-  expect grown(".{run}a|bb{run}c{run}", u32(3 * run.size + 1))
-    == (4, [(1, 0), (3, 1), (4, 3)], layout_of("{run}a|bb{run}c{run}x"))
+  expect_growth("{run}a{run}bc|d{run}.", 0, "x{run}a{run}cb|d{run}")
+  expect_growth(".{run}a|bc{run}d{run}", u32(3 * run.size + 1), "{run}a|cb{run}d{run}x")
 }
 
 test "a group gives up the slot at either end" {
