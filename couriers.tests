@@ -1,6 +1,6 @@
 import random
 
-import ./test/helpers/fleets { group, group_at, new_fleet, sorted_records_in }
+import ./test/helpers/fleets { couriers_of, group, group_at, new_fleet, sorted_records_in }
 
 fn size_of_new(zones: Int, statuses: Int, capacity: Int, reserve: Int) -> Int {
   new_fleet(zones, statuses, capacity, reserve).size
@@ -18,6 +18,10 @@ test "a setup that's out of range is refused" {
   expect size_of_new(1, 1, (1 << 32) - 1, 1) fails :too_large
   expect size_of_new(huge, huge, 0, 0) fails :too_large
   expect size_of_new(2, 2, huge, huge) fails :too_large
+}
+
+test "a setup that names no reserve has one of 4" {
+  expect Setup { zones: 1, statuses: 1, capacity: 1 }.reserve == 4
 }
 
 test "a slice has its group's couriers, with their handles" {
@@ -250,6 +254,19 @@ test "a batch is regrouped only when that's estimated to take fewer moves" {
   expect methods.has(:chains) and methods.has(:regroup)
 }
 
+test "a regroup goes by the estimate, even where chains would take no moves" {
+  var fleet = new_fleet(zones: 3, statuses: 1, capacity: 1000, reserve: 0)
+  for record in 0..800 { _ = fleet.add(record, group(record / 400, 0)) }
+  changes = fleet.members(group(0, 0)).reversed().map(courier => change(courier.handle, 1, 0))
+  var one_by_one = copy fleet
+  expect fleet.apply(changes) == Outcome { method: :regroup, moves: 400 }
+  for each in changes { expect one_by_one.move(each.courier, each.to) == 0 }
+
+  everyone = List.filled_by(800, record => record)
+  expect sorted_records_in(fleet, 1, 0) == everyone
+  expect sorted_records_in(one_by_one, 1, 0) == everyone
+}
+
 test "a fleet can have more than 2^16 groups" {
   var fleet = new_fleet(zones: 33_000, statuses: 2, capacity: 2, reserve: 0)
   ann = fleet.add(10, group(32_999, 1))
@@ -263,6 +280,11 @@ test "failures explain themselves" {
   bad = BadChange { position: 3, reason: :no_such_courier }
   expect "{bad}" == "change 3 of the batch was refused: the courier isn't in the fleet"
   expect "{SetupError.no_groups}" == "a fleet needs at least one zone and one status"
+  expect "{SetupError.negative_size}" == "a fleet's capacity and reserve can't be negative"
+  expect "{SetupError.too_large}"
+    == "a fleet needs fewer than 2^32 groups, and fewer than 2^32 slots"
+  expect "{Refusal.full}" == "the fleet is at its capacity"
+  expect "{Refusal.no_such_group}" == "the fleet has no such zone or status"
 }
 
 test "a crowd that arrives in one group is regrouped into it" {
@@ -281,6 +303,72 @@ test "if one arrival is refused, none is added" {
   expect fleet.add_all([good, bad]) fails BadChange { position: 1, reason: :no_such_group }
   expect fleet.add_all([good, good, good]) fails BadChange { position: 2, reason: :full }
   expect fleet == before
+}
+
+test "of too many arrivals with a bad one, `add_all` blames the first and a mixed batch the bad one" {
+  var fleet = new_fleet(zones: 2, statuses: 2, capacity: 2)
+  good = Arrival { record: 10, group: group(0, 0) }
+  bad = Arrival { record: 20, group: group(2, 0) }
+  expect fleet.add_all([good, good, bad]) fails BadChange { position: 2, reason: :no_such_group }
+  expect fleet.add_all([good, good, good, bad]) fails BadChange { position: 2, reason: :full }
+
+  joins = [good, good, good, bad].map(arrival => Step<Int>.join(arrival.record, arrival.group))
+  var answers = List<Answer<Int>>.filled(4, :nothing)
+  expect fleet.change_shift(joins, edit answers) fails BadChange {
+    position: 3,
+    reason: :no_such_group,
+  }
+
+  expect fleet.size == 0 and couriers_of(fleet).is_empty()
+}
+
+test "a missing group is the reason given, even if the fleet is full or the courier has left" {
+  var fleet = new_fleet(zones: 2, statuses: 2, capacity: 2)
+  ann = fleet.add(10, group(0, 0))
+  bo = fleet.add(20, group(1, 1))
+  expect fleet.add(30, group(2, 0)) fails :no_such_group
+  expect fleet.add_all([]) == Outcome { method: :chains, moves: 0 }
+
+  expect fleet.remove(ann) == 10
+  expect fleet.move(ann, group(2, 0)) fails :no_such_group
+  expect fleet.move(ann, group(1, 0)) fails :no_such_courier
+  expect fleet.apply([change(bo, 0, 1), change(ann, 2, 0)]) fails BadChange {
+    position: 1,
+    reason: :no_such_group,
+  }
+
+  expect fleet.group_of(bo) == group(1, 1)
+}
+
+test "a copy is a fleet of its own" {
+  var fleet = new_fleet(zones: 2, statuses: 2, capacity: 2)
+  ann = fleet.add(10, group(0, 0))
+  bo = fleet.add(20, group(1, 1))
+
+  var other = copy fleet
+  if edit other.get(ann) is some(record) { record = 11 }
+  other.move(ann, group(1, 0))
+  expect other.get(ann) == 11 and other.group_of(ann) == group(1, 0)
+  expect other.remove(bo) == 20
+  expect other.clear() == 1
+
+  expect fleet.size == 2
+  expect fleet.get(ann) == 10 and fleet.group_of(ann) == group(0, 0)
+  expect fleet.get(bo) == 20 and fleet.group_of(bo) == group(1, 1)
+}
+
+test "a fleet can have just one group" {
+  var fleet = new_fleet(zones: 1, statuses: 1, capacity: 3, reserve: 0)
+  handles = [1, 2, 3].map(record => fleet.add(record, group(0, 0)))
+  expect fleet.add(4, group(0, 0)) fails :full
+  expect fleet.move(handles[1], group(0, 0)) == 0
+  changes = handles.map(handle => change(handle, 0, 0))
+  expect fleet.apply(changes) == Outcome { method: :chains, moves: 0 }
+  expect fleet.restore_reserves() == 0
+
+  expect fleet.remove(handles[1]) == 2
+  _ = fleet.add(4, group(0, 0))
+  expect sorted_records_in(fleet, 0, 0) == [1, 3, 4]
 }
 
 test "a leaver whose id is retired makes no room for a joiner" {
