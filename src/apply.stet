@@ -103,7 +103,7 @@ simd fn admit_all<Record: Plain>(
   claim result.size == arrivals.size and have_arrived(store, old store, result, arrivals, statuses)
 
   batch.clear()
-  var waiting_group: u32 = 0
+  var front_group: u32 = 0
   spec var handles: List<Handle> = []
   for position, arrival in arrivals {
     invariant batch.is_staging(homes(layout, store), store.directory, layout.group_count())
@@ -116,7 +116,8 @@ simd fn admit_all<Record: Plain>(
 
     spec earlier = store
     group = arrival.group.number(statuses)
-    _handle = batch.admit(edit layout, edit store, arrival.record, group, edit waiting_group)
+    _handle =
+      batch.admit(edit layout, edit store, arrival.record, group, :at_front, edit front_group)
     proof one_more_arrives(store, earlier, old store, handles, _handle, arrivals, statuses)
     spec handles = handles + [_handle]
   }

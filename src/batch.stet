@@ -76,11 +76,11 @@ pub spec fn Batch.chain_estimate<Record: Plain>(self, layout: Layout, store: Sto
   @schedule(homes(layout, store), store.directory).chain_estimate(layout.shape())
 }
 
-// Whether twice the transfers outnumber the couriers, and the groups too, by more than the number
-// of groups that aren't empty.
+// Whether the batch's size alone shows that it will be regrouped.
 pub spec fn Batch.is_large<Record: Plain>(self, layout: Layout, store: Store<Record>) -> Bool {
   filled = layout.shape().filled_groups(0, layout.group_count())
-  2 * @size > max(store.size(), layout.group_count()) + filled
+  lowest_chain_estimate = 2 * @size - filled
+  lowest_chain_estimate > max(store.size(), layout.group_count())
 }
 
 pub fn Batch.new(capacity: u32, layout: Layout) -> Batch {
@@ -149,73 +149,63 @@ pub fn Batch.stage<Record: Plain>(
   store.set_group(handle, to)
 }
 
-// Adds a new courier without a chain. If its group has no room beside it, the courier waits in the
-// first group that has, and is staged to go on from there.
+// Where a new courier waits, if its own group has no room beside it.
+// - `add_all` uses `:at_front`, which is the first group that has room.
+// - `change_shift` uses `:nearby`, and only falls back on the front if no group near has room. Its
+//   leavers make room all over the array, and waiting at the front would use up what the changes
+//   there need.
+pub type Waiting = at_front | nearby
+
+// Adds a new courier without a chain. One who has to wait in another group is staged to go on from
+// there. `front_group` is how far the search from the front has got, and starts at 0 for each
+// batch.
 pub inline fn Batch.admit<Record: Plain>(
   edit self,
   edit layout: Layout,
   edit store: Store<Record>,
   record: Record,
   group: u32,
-  edit waiting_group: u32,
+  waiting: Waiting,
+  edit front_group: u32,
 ) -> Handle {
   proved require is_laid_out(layout, store) and group < layout.group_count()
   proved require @is_staging(homes(layout, store), store.directory, layout.group_count())
   proved require store.has_enough_slots() and store.directory.room() > 0
-  proved require layout.is_tight_before(waiting_group)
+  proved require layout.is_tight_before(front_group)
   claim never panics
   claim terminates
   claim is_laid_out(layout, store) and layout.is_like(old layout)
   claim @is_staging(homes(layout, store), store.directory, layout.group_count())
   claim store.has_admitted(old store, result, record, group)
     and store.size() == (old store).size() + 1
-  claim layout.is_tight_before(waiting_group)
+  claim layout.is_tight_before(front_group)
 
   if layout.has_room_beside(group) { return chain.admit(edit layout, edit store, record, group) }
 
   proof has_room_for_one(layout, store)
-  while not layout.has_room_beside(waiting_group) {
-    // Admissions never open a gap, so the groups that were passed needn't be tried again.
-    invariant layout.is_tight_before(waiting_group)
-    decreases layout.group_count() - waiting_group
-
-    waiting_group += 1
-  }
-
-  handle = chain.admit(edit layout, edit store, record, waiting_group)
+  near = if waiting is :nearby { layout.room_near(group) } else { none }
+  host = near else first_with_room(layout, edit front_group)
+  handle = chain.admit(edit layout, edit store, record, u32(host))
   @stage(edit store, handle, group, proof_only(homes(layout, store)))
   handle
 }
 
-// The same, but the courier waits near its group if it can. Leavers make room all over the array,
-// and waiting at the front would use up what the changes there need.
-pub inline fn Batch.admit_nearby<Record: Plain>(
-  edit self,
-  edit layout: Layout,
-  edit store: Store<Record>,
-  record: Record,
-  group: u32,
-  edit waiting_group: u32,
-) -> Handle {
-  proved require is_laid_out(layout, store) and group < layout.group_count()
-  proved require @is_staging(homes(layout, store), store.directory, layout.group_count())
-  proved require store.has_enough_slots() and store.directory.room() > 0
-  proved require layout.is_tight_before(waiting_group)
+// Moves `group` on to the first that has room beside it, and returns that. Admissions never open a
+// gap, so the groups that were passed needn't be tried again.
+inline fn first_with_room(layout: Layout, edit group: u32) -> Int {
+  proved require layout.has_room() and layout.is_tight_before(group)
   claim never panics
   claim terminates
-  claim is_laid_out(layout, store) and layout.is_like(old layout)
-  claim @is_staging(homes(layout, store), store.directory, layout.group_count())
-  claim store.has_admitted(old store, result, record, group)
-    and store.size() == (old store).size() + 1
-  claim layout.is_tight_before(waiting_group)
+  claim result == group and layout.is_tight_before(group)
 
-  if not layout.has_room_beside(group) and layout.room_near(group) is some(near) {
-    handle = chain.admit(edit layout, edit store, record, u32(near))
-    @stage(edit store, handle, group, proof_only(homes(layout, store)))
-    return handle
+  while not layout.has_room_beside(group) {
+    invariant layout.is_tight_before(group)
+    decreases layout.group_count() - group
+
+    group += 1
   }
 
-  @admit(edit layout, edit store, record, group, edit waiting_group)
+  group
 }
 
 // Drops the transfers that would leave a courier in its group. Nothing more can be staged after it.

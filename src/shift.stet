@@ -272,11 +272,11 @@ fn admit_joiners<Record: Plain>(
   claim have_joined(store, old store, steps, answers, steps.size, statuses)
   claim keeps_other_answers(answers, old answers, steps)
 
-  var joined = 0, waiting_group: u32 = 0, sieve = Sieve.new(extent)
+  var joined = 0, front_group: u32 = 0, sieve = Sieve.new(extent)
   while sieve.next(steps, is_join, (_, _) => {}) is some(position) {
     invariant sieve.sifts(steps, is_join) and joined == count_joins(steps[..sieve.passed])
     invariant is_laid_out(layout, store) and layout.is_like(old layout)
-    invariant layout.is_tight_before(waiting_group)
+    invariant layout.is_tight_before(front_group)
     invariant batch.is_staging(homes(layout, store), store.directory, layout.group_count())
     invariant joined > 0 or batch.size == (old batch).size
     invariant store.directory.capacity() == (old store).directory.capacity()
@@ -288,7 +288,7 @@ fn admit_joiners<Record: Plain>(
 
     :join(record, group) = steps[position] else panic("the sieve finds joins")
     number = group.number(statuses)
-    handle = batch.admit_nearby(edit layout, edit store, record, number, edit waiting_group)
+    handle = batch.admit(edit layout, edit store, record, number, :nearby, edit front_group)
     answers[position] = :joined(handle)
     joined += 1
   }
