@@ -16,15 +16,15 @@ import ./src/directory { id_of, retires_id }
 import ./src/layout { Layout }
 import ./src/marks { Marks }
 import ./src/regroup { Regrouper }
-import ./src/sieve { Extent, Sieve, nowhere, sift }
+import ./src/sieve { Extent, Sieve, block_size, nowhere, sift }
 import ./src/store { Store, is_last_of_id }
 
 // How many of a slice's couriers are asked for ahead of a scan. It's about what the fastest cache
 // holds, if records are small.
 const scan_lookahead = 1024
 
-// A fleet of up to this many couriers usually stays in a core's cache, so prefetching doesn't help.
-const cached_size = 32_768
+// Up to this many couriers usually stay in a core's cache, so prefetching doesn't help their scans.
+const cached_couriers = 32_768
 
 pub type Handle = directory.Handle
 pub type Courier<Record: Plain> = store.Courier<Record>
@@ -191,7 +191,7 @@ pub fn Fleet.members(self, group: Group) -> [Courier<Record>] fails Refusal {
   found = if span.size() == 0 { @store.slots[..0] } else { @store.slots[span.start..span.end] }
 
   // Small couriers share cache lines, so every third one is enough to ask for them all.
-  if @size > cached_size {
+  if @size > cached_couriers {
     for at in 0..min(found.size, scan_lookahead) by 3 { found.prefetch(at) }
   }
 

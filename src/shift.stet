@@ -2,6 +2,12 @@
 // others makes the steps of one kind. They take a fleet's parts, since it isn't whole in between.
 part of couriers
 
+// An array of up to this many slots usually stays in a core's cache, so the passes don't prefetch.
+const cached_slots = 32_768
+
+// If a block's first and last couriers are within this many slots, it probably follows a slice.
+const nearby_slots = 1024
+
 fn is_join<Record: Plain>(step: Step<Record>) -> Bool { step is :join(_, _) }
 fn is_leave<Record: Plain>(step: Step<Record>) -> Bool { step is :leave(_) }
 fn is_change<Record: Plain>(step: Step<Record>) -> Bool { step is :change(_, _) }
@@ -55,7 +61,10 @@ fn check_steps<Record: Plain>(
         or leavers.is_marked(id_of(handle)) == (leaves_at(steps, handle) < position)
     }
 
-    if position % 64 == 0 { prefetch_named(store, steps[position..].first_items(64)) }
+    if position % block_size == 0 {
+      prefetch_named(store, steps[position..].first_items(block_size))
+    }
+
     if step.refusal(zones, statuses, store, leavers) is some(reason) {
       unmark_leavers(steps[..position], edit leavers)
       proof leavers.is_the_clear_set(old leavers)
@@ -297,7 +306,7 @@ fn admit_joiners<Record: Plain>(
   joined
 }
 
-// These ask for the memory that a pass is going to need, for a block of up to 64 steps.
+// These ask for the memory that a pass is going to need, for one block of steps.
 inline fn prefetch_named<Record: Plain>(store: Store<Record>, block: [Step<Record>]) {
   if not are_scattered(store, block) { return }
   prefetch_each(block, sift(block, names_courier), handle => store.prefetch_courier(handle))
@@ -312,7 +321,7 @@ inline fn prefetch_leavers<Record: Plain>(store: Store<Record>, block: [Step<Rec
 }
 
 inline fn prefetch_changes<Record: Plain>(store: Store<Record>, block: [Step<Record>], bits: u64) {
-  if store.slots.size <= cached_size { return }
+  if store.slots.size <= cached_slots { return }
   prefetch_each(block, bits, handle => store.prefetch_entry(handle))
 }
 
@@ -330,10 +339,10 @@ inline fn prefetch_each<Record: Plain>(block: [Step<Record>], bits: u64, prefetc
 // Guesses whether a block's couriers are worth asking for. They aren't in a small fleet, or if they
 // come in the order of a slice, which the processor follows by itself.
 fn are_scattered<Record: Plain>(store: Store<Record>, block: [Step<Record>]) -> Bool {
-  if store.slots.size <= cached_size { return false }
+  if store.slots.size <= cached_slots { return false }
   first = likely_slot(store, block, 0) else return true
   last = likely_slot(store, block, block.size - 1) else return true
-  (Int(first) - last).abs() > scan_lookahead
+  (Int(first) - last).abs() > nearby_slots
 }
 
 fn likely_slot<Record: Plain>(store: Store<Record>, block: [Step<Record>], at: Int) -> u32? {

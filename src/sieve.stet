@@ -1,10 +1,13 @@
 // Finds the items of a list that pass a test, in order.
 //
 // A loop that branches on the test makes a costly guess at each item of a shuffled list. This tests
-// 64 at a time with no branches, and keeps the answers as bits.
+// a block at a time with no branches, and keeps the answers as bits.
 
-// How far ahead the list itself is asked for. That's two blocks.
-const lookahead = 128
+// How many items are tested at once, which is one for each bit of a u64.
+pub const block_size = 64
+
+// How far ahead the list itself is asked for.
+const lookahead = 2 * block_size
 
 pub type Sieve {
   pub readonly passed: Size,  // The items before this position have been found or passed over.
@@ -32,8 +35,8 @@ pub spec fn Extent.covers<Item: Exact>(self, items: [Item], is_wanted: fn(Item) 
 // Whether the sieve is for these items and this test.
 pub spec fn Sieve.sifts<Item: Exact>(self, items: [Item], is_wanted: fn(Item) -> Bool) -> Bool {
   @extent.covers(items, is_wanted)
-    and @passed <= @tested <= min(@passed + 64, items.size)
-    and every at in @passed..@passed + 64 {
+    and @passed <= @tested <= min(@passed + block_size, items.size)
+    and every at in @passed..@passed + block_size {
       has_bit(@bits, at - @passed) == (at < @tested and is_wanted(items[at]))
     }
 }
@@ -66,7 +69,7 @@ pub inline fn Sieve.next<Item: Plain>(
 
     start = max(@tested, @extent.start)
     @passed = if start < min(@extent.end, items.size) { start } else { items.size }
-    @tested = min(@passed + 64, items.size)
+    @tested = min(@passed + block_size, items.size)
     if @passed == items.size { return none }
     @bits = sift(items[@passed..@tested], is_wanted)
     prepare(items[@passed..@tested], @bits)
@@ -80,16 +83,16 @@ pub inline fn Sieve.next<Item: Plain>(
 
 // Returns a bit for each item that's wanted.
 pub inline fn sift<Item: Plain>(items: [Item], is_wanted: fn(Item) -> Bool) -> u64 {
-  require items.size <= 64
+  require items.size <= block_size
   claim never panics
   claim terminates
-  claim every at in 0..64 {
+  claim every at in 0..block_size {
     has_bit(result, at) == (at < items.size and is_wanted(items[at]))
   }
 
   var bits: u64 = 0
   for at, item in items {
-    invariant every other in 0..64 {
+    invariant every other in 0..block_size {
       has_bit(bits, other) == (other < at and is_wanted(items[other]))
     }
 
