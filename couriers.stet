@@ -16,7 +16,8 @@ import ./src/directory { id_of, retires_id }
 import ./src/layout { Layout }
 import ./src/marks { Marks }
 import ./src/regroup { Regrouper }
-import ./src/sieve { Extent, Sieve, block_size, nowhere, sift }
+import ./src/sieve { Sieve, block_size, covers, sift }
+import ./src/span { Span, empty_span }
 import ./src/store { Store, is_last_of_id }
 
 // How many of a slice's couriers are asked for ahead of a scan. It's about what the fastest cache
@@ -426,16 +427,15 @@ pub fn Fleet.change_shift(
     fail TooLittleSpace { needed: steps.size, given: answers.size }
   }
 
-  extents = check_steps(steps, @zones, @statuses, @store, edit @leavers)
+  spans = check_steps(steps, @zones, @statuses, @store, edit @leavers)
 
   // The leavers go first, to make room. The joiners' trips go last, since joiners often take the
   // places of those who change groups, and their chains are shorter once those have gone.
-  (left, closed_up) =
-    dismiss_leavers(steps, extents.leaves, edit answers, edit @layout, edit @store)
-  stage_changes(steps, extents.changes, edit answers, @statuses, edit @batch, @layout, edit @store)
+  (left, closed_up) = dismiss_leavers(steps, spans.leaves, edit answers, edit @layout, edit @store)
+  stage_changes(steps, spans.changes, edit answers, @statuses, edit @batch, @layout, edit @store)
   joined = admit_joiners(
     steps,
-    extents.joins,
+    spans.joins,
     edit answers,
     @statuses,
     edit @batch,

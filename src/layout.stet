@@ -7,20 +7,7 @@ part proofs/layout
 import ./mark_tree { MarkTree }
 import ./marks { Marks }
 import ./shape { Shape, groups_between }
-
-// The slots from start up to, but not including, end.
-pub data Span { start: u32, end: u32 }
-
-pub fn Span.size(self) -> Int { Int(@end) - Int(@start) }
-
-pub fn Span.has(self, slot: u32) -> Bool { (@start <= slot) & (slot < @end) }
-
-// The parts of this span that are in front of another one, and behind it. Either may be empty.
-pub fn Span.outside(self, other: Span) -> (Span, Span) {
-  in_front = Span { start: @start, end: other.start.clamp(@start, @end) }
-  behind = Span { start: other.end.clamp(@start, @end), end: @end }
-  (in_front, behind)
-}
+import ./span { Span }
 
 // One of a group's two ends. The front has the lower slots.
 pub type Side = front | back

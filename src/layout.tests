@@ -25,7 +25,7 @@ fn store_of(picture: Str) -> Store<u8> {
   var store = Store<u8>.new(slot_count, group_count, slot_count, blank: '.')
   for group in 0..group_count {
     span = layout.span(group)
-    for slot in span.start..span.end { _ = store.admit(letters[slot], slot, group) }
+    for slot in span.start..span.end { _ = store.admit(letters[slot], u32(slot), group) }
   }
 
   store

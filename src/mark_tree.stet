@@ -3,6 +3,7 @@
 // Above a bit for each number, it has one for each block of 64 numbers, and one for each region of
 // 64 blocks. So a search reads one word for every 262,144 numbers that it passes, and a few more.
 import ./marks { Marks }
+import ./span { Span }
 
 // Up to this many numbers are quicker to visit than to search.
 const short_stretch = 16
@@ -166,13 +167,10 @@ fn MarkTree.last_block(self, end: Size) -> Int? {
   @blocks.last_in_block(64 * region + 63)
 }
 
-// The numbers from start up to, but not including, end.
-pub data Stretch { start: Size, end: Size }
-
 // The first part of first..end that's worth a visit. No member is in front of it, and unless it's
 // short, each of its blocks has one. Visiting all of that is quicker than searching for each
 // member.
-pub inline fn MarkTree.first_stretch(self, first: Size, end: Size) -> Stretch? {
+pub inline fn MarkTree.first_stretch(self, first: Size, end: Size) -> Span? {
   proved require first <= end <= @limit()
   claim never panics
   claim terminates
@@ -180,10 +178,27 @@ pub inline fn MarkTree.first_stretch(self, first: Size, end: Size) -> Stretch? {
   claim every number in first..(result?.start else end) { not @is_marked(number) }
 
   if first == end { return none }
-  if end - first <= short_stretch { return Stretch { start: first, end } }
+  if end - first <= short_stretch { return Span { start: first, end } }
   start = try @first_from(first)
   if start >= end { return none }
-  Stretch { start, end: min(@run_end(start), end) }
+  Span { start, end: min(@run_end(start), end) }
+}
+
+// The last part of first..end that's worth a visit. This is `first_stretch`, going down.
+pub inline fn MarkTree.last_stretch(self, first: Size, end: Size) -> Span? {
+  proved require first <= end <= @limit()
+  claim never panics
+  claim terminates
+  claim if result is some(found) { first <= found.start < found.end <= end }
+  claim every number in (result?.end else first)..end { not @is_marked(number) }
+
+  if first == end { return none }
+  if end - first <= short_stretch { return Span { start: first, end } }
+  last = try @last_below(end)
+  if last < first { return none }
+  first_block = last / 64 - (~@blocks.window(last / 64 - 64)).leading_zeros()
+  start = @marks.first_in_block(64 * max(first_block, 0)) else last
+  Span { start: max(start, first), end: last + 1 }
 }
 
 // Where the members end, in a number's block and those after it that each have one. It looks at up
@@ -195,23 +210,6 @@ pub inline fn MarkTree.run_end(self, number: Size) -> Int {
 
   last_block = number / 64 + (~@blocks.window(number / 64 + 1)).trailing_zeros()
   max(@marks.last_in_block(64 * last_block + 63) else number, number) + 1
-}
-
-// The same, going down.
-pub inline fn MarkTree.last_stretch(self, first: Size, end: Size) -> Stretch? {
-  proved require first <= end <= @limit()
-  claim never panics
-  claim terminates
-  claim if result is some(found) { first <= found.start < found.end <= end }
-  claim every number in (result?.end else first)..end { not @is_marked(number) }
-
-  if first == end { return none }
-  if end - first <= short_stretch { return Stretch { start: first, end } }
-  last = try @last_below(end)
-  if last < first { return none }
-  first_block = last / 64 - (~@blocks.window(last / 64 - 64)).leading_zeros()
-  start = @marks.first_in_block(64 * max(first_block, 0)) else last
-  Stretch { start: max(start, first), end: last + 1 }
 }
 
 // How many of the numbers in first..end are marked.

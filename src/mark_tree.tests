@@ -23,7 +23,7 @@ test "searches and counts agree with a plain set" (edits: List<(u8, Bool)>, from
     inside = plain.keys().filter(each => low <= each < high)
     (up, down) = (tree.first_stretch(low, high), tree.last_stretch(low, high))
     if low < high <= low + short_stretch {
-      expect up == Stretch { start: low, end: high } and down == up
+      expect up == Span { start: low, end: high } and down == up
     } else {
       expect up?.start == inside.min() and down?.end == inside.max().map(last => last + 1)
     }
@@ -42,6 +42,6 @@ test "setting all of the marks is the same as setting each" {
 test "a stretch ends at the first block that has no member" {
   var tree = MarkTree.new(1000)
   for number in [10, 70, 130, 300, 383, 384] { tree.add(u32(number)) }
-  expect tree.first_stretch(0, 1000) == Stretch { start: 10, end: 131 }
-  expect tree.last_stretch(0, 1000) == Stretch { start: 300, end: 385 }
+  expect tree.first_stretch(0, 1000) == Span { start: 10, end: 131 }
+  expect tree.last_stretch(0, 1000) == Span { start: 300, end: 385 }
 }

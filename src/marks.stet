@@ -3,6 +3,8 @@
 
 part proofs/marks
 
+import ./span { Span }
+
 pub type Marks { words: List<u64> }
 
 // The set has room for the numbers below this.
@@ -85,15 +87,15 @@ pub fn Marks.add(edit self, number: u32) {
   @words[number / 64] |= u64(1) << (number % 64)
 }
 
-pub fn Marks.add_range(edit self, start: u32, end: u32) {
-  proved require end <= max(start, @limit())
+pub fn Marks.add_span(edit self, span: Span) {
+  proved require span.end <= max(span.start, @limit()) and @limit() <= 1 << 32
   claim never panics
   claim @limit() == (old self).limit()
   claim every number in 0..@limit() {
-    @is_marked(number) == (start <= number < end or (old self).is_marked(number))
+    @is_marked(number) == (span.start <= number < span.end or (old self).is_marked(number))
   }
 
-  for added in start..end { @add(added) }
+  for added in span.start..span.end { @add(u32(added)) }
 }
 
 pub inline fn Marks.set(edit self, number: u32, is_marked: Bool) {

@@ -7,10 +7,11 @@ part proofs/regroup
 
 import ./batch { Batch }
 import ./chain { homes, is_laid_out }
-import ./layout { Layout, Span }
+import ./layout { Layout }
 import ./marks { Marks }
 import ./schedule { are_sizes }
 import ./seating { Seating, counts_cover, counts_match }
+import ./span { Span }
 import ./store { Store }
 
 // The working memory. Between runs no slot is marked.
@@ -304,7 +305,7 @@ fn Regrouper.mark_shifts(edit self, layout: Layout) {
     group = u32(number)
     before = layout.span(group)
     after = @planned.span(group)
-    @cursors[group] = after.start
+    @cursors[group] = u32(after.start)
 
     mark_outside(edit @evicted, before, after)
     mark_outside(edit @unsettled, before, after)
@@ -316,6 +317,7 @@ fn Regrouper.mark_shifts(edit self, layout: Layout) {
 inline fn mark_outside(edit marks: Marks, span: Span, other: Span) {
   proved require span.start <= span.end <= max(span.start, marks.limit())
     and other.start <= other.end
+    and marks.limit() <= 1 << 32
   claim never panics
   claim marks.limit() == (old marks).limit()
   claim every slot in 0..marks.limit() {
@@ -325,8 +327,8 @@ inline fn mark_outside(edit marks: Marks, span: Span, other: Span) {
   }
 
   (in_front, behind) = span.outside(other)
-  marks.add_range(in_front.start, in_front.end)
-  marks.add_range(behind.start, behind.end)
+  marks.add_span(in_front)
+  marks.add_span(behind)
 }
 
 // Carries the courier in slot `first` to its group, then the courier that it displaces, and so on

@@ -14,7 +14,7 @@ fn is_change<Record: Plain>(step: Step<Record>) -> Bool { step is :change(_, _) 
 fn names_courier<Record: Plain>(step: Step<Record>) -> Bool { not is_join(step) }
 
 // Where a batch has its steps of each kind.
-data Extents { leaves: Extent = nowhere, changes: Extent = nowhere, joins: Extent = nowhere }
+data StepSpans { leaves: Span = empty_span, changes: Span = empty_span, joins: Span = empty_span }
 
 // Fails if any step is refused, or the joiners don't fit. It marks the leavers as it goes, and
 // clears their marks again.
@@ -24,7 +24,7 @@ fn check_steps<Record: Plain>(
   statuses: u32,
   store: Store<Record>,
   edit leavers: Marks,
-) -> Extents fails BadChange {
+) -> StepSpans fails BadChange {
   spec room_in_all = store.directory.room() + room_made(steps)
 
   proved require store.seats_everyone()
@@ -49,9 +49,9 @@ fn check_steps<Record: Plain>(
   claim identical(leavers, old leavers)
   claim if succeeds { result.cover(steps) }
 
-  var room = store.directory.room(), joins = 0, extents = Extents {}
+  var room = store.directory.room(), joins = 0, spans = StepSpans {}
   for position, step in steps {
-    invariant extents.cover(steps[..position])
+    invariant spans.cover(steps[..position])
     invariant joins == count_joins(steps[..position])
     invariant room == store.directory.room() + room_made(steps[..position])
     invariant are_accepted(steps, position, zones, statuses, store)
@@ -73,15 +73,15 @@ fn check_steps<Record: Plain>(
 
     match step {
       :join(_, _) => {
-        extents.joins.add(position)
+        spans.joins.extend_to(position)
         joins += 1
       }
       :leave(handle) => {
-        extents.leaves.add(position)
+        spans.leaves.extend_to(position)
         leavers.add(id_of(handle))
         room += Int(not retires_id(handle))
       }
-      :change(_, _) => extents.changes.add(position)
+      :change(_, _) => spans.changes.extend_to(position)
     }
   }
 
@@ -91,7 +91,7 @@ fn check_steps<Record: Plain>(
     fail BadChange { position: first_join_beyond(steps, room), reason: :full }
   }
 
-  extents
+  spans
 }
 
 // The position of the first join that there's no room for.
@@ -148,7 +148,7 @@ fn unmark_leavers<Record: Plain>(steps: [Step<Record>], edit leavers: Marks) {
 // how many left, and how many moves it took to close up behind them.
 fn dismiss_leavers<Record: Plain>(
   steps: [Step<Record>],
-  extent: Extent,
+  span: Span,
   edit answers: [Answer<Record>],
   edit layout: Layout,
   edit store: Store<Record>,
@@ -156,7 +156,7 @@ fn dismiss_leavers<Record: Plain>(
   proved require is_laid_out(layout, store)
     and homes(layout, store) == store.directory.assignments()
   proved require steps.size <= answers.size and are_valid(steps, store)
-  proved require extent.covers(steps, is_leave)
+  proved require covers(span, steps, is_leave)
   claim never panics
   claim terminates
   claim is_laid_out(layout, store) and homes(layout, store) == store.directory.assignments()
@@ -168,7 +168,7 @@ fn dismiss_leavers<Record: Plain>(
   claim store.directory.room() == (old store).directory.room() + room_made(steps)
   claim 0 <= result.1 <= result.0 == count_leaves(steps)
 
-  var left = 0, moves = 0, sieve = Sieve.new(extent)
+  var left = 0, moves = 0, sieve = Sieve.new(span)
   spec var done = 0
   while sieve.next(steps, is_leave, (block, bits) => prefetch_leavers(store, block, bits))
       is some(position) {
@@ -203,7 +203,7 @@ fn dismiss_leavers<Record: Plain>(
 // are enough to tell.
 fn stage_changes<Record: Plain>(
   steps: [Step<Record>],
-  extent: Extent,
+  span: Span,
   edit answers: [Answer<Record>],
   statuses: u32,
   edit batch: Batch,
@@ -218,7 +218,7 @@ fn stage_changes<Record: Plain>(
     if step is :change(handle, _) { is_told_by_id(store, handle) }
   }
 
-  proved require extent.covers(steps, is_change)
+  proved require covers(span, steps, is_change)
   claim never panics
   claim terminates
   claim is_laid_out(layout, store) and store.keeps_seats(old store)
@@ -229,7 +229,7 @@ fn stage_changes<Record: Plain>(
 
   batch.clear()
   lies_in: Homes = proof_only(homes(layout, store))
-  var sieve = Sieve.new(extent)
+  var sieve = Sieve.new(span)
   spec var done = 0
   while sieve.next(steps, is_change, (block, bits) => prefetch_changes(store, block, bits))
       is some(position) {
@@ -257,7 +257,7 @@ fn stage_changes<Record: Plain>(
 // have yet to be moved. Returns how many joined.
 fn admit_joiners<Record: Plain>(
   steps: [Step<Record>],
-  extent: Extent,
+  span: Span,
   edit answers: [Answer<Record>],
   statuses: u32,
   edit batch: Batch,
@@ -270,7 +270,7 @@ fn admit_joiners<Record: Plain>(
   proved require batch.is_staging(homes(layout, store), store.directory, layout.group_count())
   proved require steps.size <= answers.size and have_groups(steps, statuses, layout.group_count())
   proved require count_joins(steps) <= store.directory.room()
-  proved require extent.covers(steps, is_join)
+  proved require covers(span, steps, is_join)
   claim never panics
   claim terminates
   claim batch.is_ready(layout, store) and layout.is_like(old layout)
@@ -281,7 +281,7 @@ fn admit_joiners<Record: Plain>(
   claim have_joined(store, old store, steps, answers, steps.size, statuses)
   claim keeps_other_answers(answers, old answers, steps)
 
-  var joined = 0, front_group: u32 = 0, sieve = Sieve.new(extent)
+  var joined = 0, front_group: u32 = 0, sieve = Sieve.new(span)
   while sieve.next(steps, is_join, (_, _) => {}) is some(position) {
     invariant sieve.sifts(steps, is_join) and joined == count_joins(steps[..sieve.passed])
     invariant is_laid_out(layout, store) and layout.is_like(old layout)

@@ -2,6 +2,7 @@
 //
 // A loop that branches on the test makes a costly guess at each item of a shuffled list. This tests
 // a block at a time with no branches, and keeps the answers as bits.
+import ./span { Span }
 
 // How many items are tested at once, which is one for each bit of a u64.
 pub const block_size = 64
@@ -12,36 +13,25 @@ const lookahead = 2 * block_size
 pub type Sieve {
   pub readonly passed: Size,  // The items before this position have been found or passed over.
   tested: Size,
-  bits: u64,  // For the items in passed..tested, with the first one's in the lowest bit.
-  extent: Extent,
+  bits: u64,   // For the items in passed..tested, with the first one's in the lowest bit.
+  span: Span,  // The items outside this aren't wanted, and needn't be read.
 }
 
-// The part of a list that has all of the items that are wanted. The rest needn't be read.
-pub data Extent { start: Size, end: Size }
-
-pub const nowhere = Extent { start: 1 << 56, end: 0 }
-
-// Items have to be added in order.
-pub fn Extent.add(edit self, position: Size) {
-  require position < 1 << 56
-
-  self = Extent { start: min(@start, position), end: position + 1 }
-}
-
-pub spec fn Extent.covers<Item: Exact>(self, items: [Item], is_wanted: fn(Item) -> Bool) -> Bool {
-  every at, item in items { @start <= at < @end or not is_wanted(item) }
+// Whether a span of a list has all of the items that are wanted.
+pub spec fn covers<Item: Exact>(span: Span, items: [Item], is_wanted: fn(Item) -> Bool) -> Bool {
+  every at, item in items { span.start <= at < span.end or not is_wanted(item) }
 }
 
 // Whether the sieve is for these items and this test.
 pub spec fn Sieve.sifts<Item: Exact>(self, items: [Item], is_wanted: fn(Item) -> Bool) -> Bool {
-  @extent.covers(items, is_wanted)
+  covers(@span, items, is_wanted)
     and @passed <= @tested <= min(@passed + block_size, items.size)
     and every at in @passed..@passed + block_size {
       has_bit(@bits, at - @passed) == (at < @tested and is_wanted(items[at]))
     }
 }
 
-pub fn Sieve.new(extent: Extent) -> Sieve { Sieve { passed: 0, tested: 0, bits: 0, extent } }
+pub fn Sieve.new(span: Span) -> Sieve { Sieve { passed: 0, tested: 0, bits: 0, span } }
 
 // Returns the position of the next item that's wanted. Each block of items is first given to
 // `prepare`, with a bit for each one that's wanted.
@@ -67,8 +57,8 @@ pub inline fn Sieve.next<Item: Plain>(
     invariant every at in old @passed..@passed { not is_wanted(items[at]) }
     decreases items.size - @tested
 
-    start = max(@tested, @extent.start)
-    @passed = if start < min(@extent.end, items.size) { start } else { items.size }
+    start = max(@tested, @span.start)
+    @passed = if start < min(@span.end, items.size) { start } else { items.size }
     @tested = min(@passed + block_size, items.size)
     if @passed == items.size { return none }
     @bits = sift(items[@passed..@tested], is_wanted)

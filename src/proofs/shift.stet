@@ -35,10 +35,10 @@ spec fn are_accepted<Record: Plain>(
   }
 }
 
-spec fn Extents.cover<Record: Plain>(self, steps: [Step<Record>]) -> Bool {
-  @leaves.covers(steps, is_leave)
-    and @changes.covers(steps, is_change)
-    and @joins.covers(steps, is_join)
+spec fn StepSpans.cover<Record: Plain>(self, steps: [Step<Record>]) -> Bool {
+  covers(@leaves, steps, is_leave)
+    and covers(@changes, steps, is_change)
+    and covers(@joins, steps, is_join)
 }
 
 // Whether each leaver is in the fleet, and only leaves once.
