@@ -138,8 +138,8 @@ fn MarkTree.first_block(self, from: Size) -> Int? {
   claim @blocks.is_first(result, from, @blocks.limit())
 
   if @blocks.first_in_block(from) is some(block) { return block }
-  region = try @regions.first_from(try u32.of(from / 64 + 1))
-  @blocks.first_in_block(64 * Int(region))
+  region = try @regions.first_from(from / 64 + 1)
+  @blocks.first_in_block(64 * region)
 }
 
 // Returns the last marked number that's below `end`.

@@ -224,18 +224,16 @@ pub fn Marks.clear(edit self) {
 }
 
 // Returns the first marked number that's `from` or later.
-pub fn Marks.first_from(self, from: u32) -> u32? {
-  proved require @limit() <= 1 << 32
+pub fn Marks.first_from(self, from: Size) -> Int? {
   claim never panics
-  claim if result is some(first) { first >= from and @is_marked(first) }
-  claim every number in from..@limit() {
-    if @is_marked(number) { result is some(first) and first <= number }
-  }
+  claim terminates
+  claim @is_first(result, from, @limit())
 
-  rest = (try @words.get(from / 64)) >> (from % 64)
-  if rest != 0 { return from + u32(rest.trailing_zeros()) }
-  for at in Int(from / 64) + 1..@words.size {
-    if @words[at] != 0 { return u32(at * 64 + Int(@words[at].trailing_zeros())) }
+  if @first_in_block(from) is some(number) { return number }
+  for block in from / 64 + 1..@words.size {
+    invariant every number in from..64 * block { not @is_marked(number) }
+
+    if @words[block] != 0 { return 64 * block + @words[block].trailing_zeros() }
   }
 
   none

@@ -215,7 +215,7 @@ pub fn Regrouper.run<Record: Plain>(
   claim estimate - batch.size <= result <= estimate
 
   @evict(batch, layout, store)
-  var moves = 0, from: u32 = 0
+  var moves = 0, from = 0
   while @evicted.first_from(from) is some(slot) {
     invariant @is_under_way(store.seating(-1), start, groups) and store.seats_everyone()
     invariant identical(store.roll(-1), (old store).roll(-1)) and store.keeps_groups(old store)
@@ -223,7 +223,7 @@ pub fn Regrouper.run<Record: Plain>(
     invariant every earlier in 0..from { not @evicted.is_marked(earlier) }
     decreases @evicted.limit() - from
 
-    moves += @carry_from(slot, edit store, proof_only(start))
+    moves += @carry_from(u32(slot), edit store, proof_only(start))
     from = slot + 1
   }
 
@@ -411,11 +411,11 @@ inline fn Regrouper.take_slot<Record: Plain>(edit self, group: u32, store: Store
   claim @cursors == (old @cursors).with_item_at(group, result + 1)
 
   slot = @unsettled.first_from(@cursors[group]) else panic("a span has a slot for each arrival")
-  @cursors[group] = slot + 1
+  @cursors[group] = u32(slot + 1)
   if @unsettled.first_from(slot + 1) is some(next) {
-    store.slots.prefetch(Int(next) + 3)
+    store.slots.prefetch(next + 3)
     store.prefetch_entry(store.slots[next].handle)
   }
 
-  slot
+  u32(slot)
 }
