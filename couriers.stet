@@ -480,7 +480,7 @@ pub fn Fleet.clear(edit self) -> ignorable Int {
   claim @layout.is_as_new()
 
   chain.dismiss_all(@layout, edit @store)
-  @regrouper.empty_groups(edit @layout)
+  @layout.clear()
   replace(edit @size, 0)
 }
 

@@ -58,8 +58,34 @@ pub fn Layout.new(group_count: u32, slot_count: u32) -> Layout {
     filled: MarkTree.new(group_count),
   }
 
-  layout.spread(List.filled(group_count, u32(0)))
+  layout.clear()
   layout
+}
+
+// Empties every group, and spreads the slots evenly over the gaps.
+pub fn Layout.clear(edit self) {
+  claim never panics
+  claim @is_like(old self) and @is_as_new()
+
+  (count, spare) = (@group_count(), u64(@edges[@edges.size - 1]))
+  for group in 0..count {
+    invariant @edges[@edges.size - 1] == spare and @edges[2 * group] == spare * group / (count + 1)
+    invariant every later in 0..2 * group + 1 {
+      every at in 0..later { @edges[at] <= @edges[later] }
+    }
+
+    invariant every done in 0..group {
+      @edges[2 * done + 1] == @edges[2 * done + 2] == spare_before(done, count, spare)
+    }
+
+    prove spare * group / (count + 1) <= spare * (group + 1) / (count + 1) <= spare
+    start = u32(spare * u64(group + 1) / u64(count + 1))
+    (@edges[2 * group + 1], @edges[2 * group + 2]) = (start, start)
+  }
+
+  @true_edges = proof_only(@edges.map(edge => Int(edge)))
+  @open_gaps.mark_spans(@edges)
+  @filled.clear()
 }
 
 // Lays out groups of these sizes, and spreads the slots that are left evenly over the gaps.
@@ -69,7 +95,6 @@ pub fn Layout.spread(edit self, sizes: [u32]) {
   claim never panics
   claim @is_like(old self) and @is_even()
   claim every group, size in sizes { @size_of(group) == size }
-  claim if sizes.sum() == 0 { @is_as_new() }
 
   spare = u64(@edges[@edges.size - 1] - sizes.sum())
   spec share = spare / (sizes.size + 1)
@@ -83,9 +108,6 @@ pub fn Layout.spread(edit self, sizes: [u32]) {
     }
 
     invariant every done in 0..group { @edges[2 * done + 2] == @edges[2 * done + 1] + sizes[done] }
-    invariant filled > 0 or every done in 0..group {
-      @edges[2 * done + 1] == @edges[2 * done + 2] == spare_before(done, sizes.size, spare)
-    }
 
     prove spare * group / (sizes.size + 1) <= spare * (group + 1) / (sizes.size + 1) <= spare
     proof shares_evenly(spare, sizes.size + 1, group)

@@ -107,3 +107,11 @@ test "groups of any sizes are spread out with even gaps" {
   layout.spread([3, 0, 2])
   expect layout == layout_of(".aaa.||.cc.")
 }
+
+test "clearing a layout is the same as spreading out empty groups" {
+  var cleared = layout_of(each("aa|bbb.|c", "|||a", "{"a|".repeat(200)}.."))
+  var spread = copy cleared
+  cleared.clear()
+  spread.spread(List.filled(spread.group_count(), u32(0)))
+  expect cleared == spread
+}

@@ -111,6 +111,15 @@ inline fn sum_up(edit blocks: Marks, edit regions: Marks, block: u32, has_marks:
   regions.set(block / 64, blocks.block(block / 64) != 0)
 }
 
+pub fn MarkTree.clear(edit self) {
+  claim never panics
+  claim @limit() == (old self).limit() and @marks.is_clear()
+
+  @marks.clear()
+  @blocks.clear()
+  @regions.clear()
+}
+
 pub fn MarkTree.copy_from(edit self, other: MarkTree) {
   proved require @limit() == other.limit()
   claim never panics

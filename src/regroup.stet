@@ -74,16 +74,6 @@ pub fn Regrouper.new(group_count: u32, slot_count: u32) -> Regrouper {
   }
 }
 
-// Empties the groups and spreads them out as `Layout.new` does, but without allocating.
-pub fn Regrouper.empty_groups(edit self, edit layout: Layout) {
-  proved require @is_idle(layout)
-  claim never panics
-  claim @is_idle(layout) and layout.is_like(old layout) and layout.is_as_new()
-
-  @sizes.fill(0)
-  layout.spread(@sizes)
-}
-
 // Works out the layout that follows the transfers, and returns how many couriers have to be placed.
 // That's an estimate of the moves, which is too high only by those who land in their old slot.
 pub fn Regrouper.plan<Record: Plain>(
