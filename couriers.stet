@@ -188,8 +188,7 @@ pub fn Fleet.members(self, group: Group) -> [Courier<Record>] fails Refusal {
 
   number = @number_of(group)
   proof fills_span(@layout, @store, number)
-  span = @layout.span(number)
-  found = if span.size() == 0 { @store.slots[..0] } else { @store.slots[span.start..span.end] }
+  found = @layout.span(number).slice_of(@store.slots)
 
   // Small couriers share cache lines, so every third one is enough to ask for them all.
   if @size > cached_couriers {
@@ -207,7 +206,7 @@ pub fn Fleet.count(self, group: Group) -> Int fails Refusal {
   claim if @has_group(group) { succeeds } else { fails :no_such_group }
   claim if succeeds { result == @layout.size_of(number_for(group, @statuses)) }
 
-  @layout.span(@number_of(group)).size()
+  @layout.group_size(@number_of(group))
 }
 
 // Returns the record itself, so "if edit fleet.get(handle) is some(record)" can change it in place.

@@ -313,7 +313,7 @@ pub inline fn rehearse(edit layout: Layout, from: u32, to: u32) -> Int {
   claim result == before.trip_estimate(from, to) and 0 < result <= 1 << 32
 
   _ = layout.shrink(from, side_facing(from, to))
-  fills_hole = layout.span(from).size() > 0
+  fills_hole = layout.group_size(from) > 0
   growth = layout.grow(to)
   1 + Int(fills_hole) + layout.moves_between(growth.gap, to)
 }

@@ -16,7 +16,7 @@ pub inline fn Layout.grow(edit self, group: u32) -> Growth {
   claim @shape() == (old self).shape().traded(group, result.gap, 1)
 
   (in_front, behind) = @gaps_beside(group)
-  if in_front + behind == 0 or @span(group).size() == 0 { return @grow_with_care(group) }
+  if in_front + behind == 0 or @group_size(group) == 0 { return @grow_with_care(group) }
   @grow_beside(group, is_empty: false)
 }
 
@@ -30,7 +30,7 @@ fn Layout.grow_with_care(edit self, group: u32) -> Growth {
   claim result.slot == if result.gap <= group { @start_of(group) } else { @end_of(group) - 1 }
   claim result.gap == (old self).shape().nearest_gap(group, 0)
 
-  is_empty = @span(group).size() == 0
+  is_empty = @group_size(group) == 0
   if is_empty and not (@open_gaps.has(group) & @open_gaps.has(group + 1)) { @refresh(group) }
   prove @is_fresh(group) and @shape() == (old self).shape()
   (in_front, behind) = @gaps_beside(group)

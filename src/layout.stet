@@ -20,8 +20,8 @@ pub fn side_facing(group: u32, other: u32) -> Side {
 // edge 2 * i, and group i at edge 2 * i + 1.
 //
 // A chain mustn't take time for each empty group that it passes. So one that has no courier and no
-// room on either side may be left behind, with two edges that are equal but stale. `refresh` works
-// out where it lies when it grows again.
+// room on either side may be left behind, with two edges that are equal but stale. Those still give
+// its size, and `refresh` works out where it lies when it grows again. The marks are never stale.
 pub type Layout {
   edges: List<u32>,
   true_edges: ProofOnly<List<Int>>,  // What `edges` would be if none were stale.
@@ -141,17 +141,27 @@ pub fn Layout.copy_from(edit self, other: Layout) {
 
 pub fn Layout.group_count(self) -> Int { @edges.size / 2 - 1 }
 
-// An empty group's span may be anywhere, even outside the array.
+pub fn Layout.group_size(self, group: u32) -> Int {
+  proved require group < @group_count()
+  claim never panics
+  claim result == @size_of(group)
+
+  Int(@edges[2 * Int(group) + 2]) - @edges[2 * Int(group) + 1]
+}
+
+// A group's slots. An empty group's span may be stale, so read the array with `Span.slice_of`.
+// Giving such a span a fixed place here would add work to each scan, and to a regroup's loops.
 pub fn Layout.span(self, group: u32) -> Span {
   proved require group < @group_count()
   claim never panics
-  claim result.size() == @size_of(group)
+  claim result.size() == @size_of(group) and result.fits_in(@slot_count())
   claim @size_of(group) == 0 or result.start == @start_of(group) and result.end == @end_of(group)
 
   Span { start: @edges[2 * Int(group) + 1], end: @edges[2 * Int(group) + 2] }
 }
 
-// The same, as the start and the end of each group in first..end.
+// The start and the end of each group in first..end, for a chain to run through. Where the two are
+// equal, they only show that the group is empty.
 pub inline fn Layout.edges_of(self, first: u32, end: u32) -> [u32] {
   proved require first <= end <= @group_count()
   claim never panics
@@ -172,7 +182,8 @@ fn Layout.gap_size(self, gap: Int) -> Int {
   Int(@edges[2 * gap + 1]) - Int(@edges[2 * gap])
 }
 
-// The sizes of the gaps in front of a group and behind it. They may be wrong for an empty group.
+// The sizes of the gaps in front of a group and behind it. An empty group has to be refreshed
+// first.
 fn Layout.gaps_beside(self, group: u32) -> (Int, Int) {
   proved require group < @group_count()
   claim if @is_fresh(group) { result == (@room_in(group), @room_in(group + 1)) }
@@ -187,9 +198,7 @@ pub fn Layout.has_room_beside(self, group: u32) -> Bool {
   claim never panics
   claim result == (@room_in(group) > 0 or @room_in(group + 1) > 0)
 
-  if @span(group).size() == 0 { return @open_gaps.has(group) | @open_gaps.has(group + 1) }
-  (in_front, behind) = @gaps_beside(group)
-  in_front + behind > 0
+  @open_gaps.has(group) | @open_gaps.has(group + 1)
 }
 
 // The nearest group that has room beside it, if that's fewer than 64 groups away.
@@ -227,7 +236,7 @@ pub inline fn Layout.shrink(edit self, group: u32, side: Side) -> u32 {
   }
 
   back = u32(side is :back)
-  is_last = @span(group).size() == 1
+  is_last = @group_size(group) == 1
   at = 2 * Int(group) + 1 + back
   slot = @edges[at] - back
   @edges[at] = slot + 1 - back

@@ -45,7 +45,7 @@ fn letters_in(store: Store<u8>) -> Text {
 
 fn without_stale_edges(take layout: Layout) -> Layout {
   for group in 0..u32(layout.group_count()) {
-    if layout.span(group).size() == 0 { layout.refresh(group) }
+    if layout.group_size(group) == 0 { layout.refresh(group) }
   }
 
   layout
@@ -92,6 +92,15 @@ test "a vacancy crosses long runs of empty groups, and the couriers among them" 
   run = "|".repeat(each(1, 62, 63, 64, 65, 127, 128, 129, 4100))
   expect_growth("{run}a{run}bc|d{run}.", 0, "x{run}a{run}cb|d{run}")
   expect_growth(".{run}a|bc{run}d{run}", u32(3 * run.size + 1), "{run}a|cb{run}d{run}x")
+}
+
+test "an empty group that chains have left behind has no slots, and no room beside it" {
+  var layout = layout_of("a{"|".repeat(200)}b...")
+  for _ in 0..3 { _ = layout.grow(0) }
+  expect layout != without_stale_edges(layout)
+  for group in 1..u32(200) {
+    expect layout.span(group).slice_of(List<Int>()).is_empty() and not layout.has_room_beside(group)
+  }
 }
 
 test "a group gives up the slot at either end" {

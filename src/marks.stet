@@ -88,14 +88,14 @@ pub fn Marks.add(edit self, number: u32) {
 }
 
 pub fn Marks.add_span(edit self, span: Span) {
-  proved require span.end <= max(span.start, @limit()) and @limit() <= 1 << 32
+  proved require span.fits_in(@limit()) and span.end < 1 << 32
   claim never panics
   claim @limit() == (old self).limit()
   claim every number in 0..@limit() {
     @is_marked(number) == (span.start <= number < span.end or (old self).is_marked(number))
   }
 
-  for added in span.start..span.end { @add(u32(added)) }
+  for added in u32(span.start)..u32(span.end) { @add(added) }
 }
 
 pub inline fn Marks.set(edit self, number: u32, is_marked: Bool) {

@@ -139,7 +139,7 @@ fn count_sizes<Record: Plain>(
   for group in 0..sizes.size {
     invariant sizes[..group].sum() <= layout.end_of(group - 1)
 
-    sizes[group] = u32(layout.span(u32(group)).size())
+    sizes[group] = u32(layout.group_size(u32(group)))
   }
 
   spec plan = batch.schedule(homes(layout, store), store.directory)
@@ -305,9 +305,7 @@ fn Regrouper.mark_shifts(edit self, layout: Layout) {
 
 // Marks the slots of one span that aren't in another.
 inline fn mark_outside(edit marks: Marks, span: Span, other: Span) {
-  proved require span.start <= span.end <= max(span.start, marks.limit())
-    and other.start <= other.end
-    and marks.limit() <= 1 << 32
+  proved require span.fits_in(marks.limit()) and span.end < 1 << 32 and other.start <= other.end
   claim never panics
   claim marks.limit() == (old marks).limit()
   claim every slot in 0..marks.limit() {
