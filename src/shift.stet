@@ -52,6 +52,7 @@ fn check_steps<Record: Plain>(
   var room = store.directory.room(), joins = 0, spans = StepSpans {}
   for position, step in steps {
     invariant spans.cover(steps[..position])
+    invariant max(spans.leaves.start, max(spans.changes.start, spans.joins.start)) <= position
     invariant joins == count_joins(steps[..position])
     invariant room == store.directory.room() + room_made(steps[..position])
     invariant are_accepted(steps, position, zones, statuses, store)

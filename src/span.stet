@@ -25,7 +25,8 @@ pub inline fn Span.slice_of<Item>(self, items: [Item]) -> [Item] {
 
 // Lengthens the span to take in a number that's behind all of those that it has.
 pub fn Span.extend_to(edit self, number: Size) {
-  self = Span { start: if @size() == 0 { number } else { @start }, end: number + 1 }
+  if @start == @end { @start = number }
+  @end = number + 1
 }
 
 // The parts of this span that are in front of another one, and behind it. Either may be empty.
