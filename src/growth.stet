@@ -9,32 +9,27 @@ pub inline fn Layout.grow(edit self, group: u32) -> Growth {
   require group < @group_count()
   proved require @has_room()
   claim never panics
-  claim @is_like(old self) and @has_slid(old self, group, result.gap)
-  claim result.gap <= @group_count() and (old self).is_nearest(result.gap, group)
-  claim result.slot == if result.gap <= group { @start_of(group) } else { @end_of(group) - 1 }
-  claim result.gap == (old self).shape().nearest_gap(group, 0)
+  claim @has_grown(old self, group, result)
   claim @shape() == (old self).shape().traded(group, result.gap, 1)
 
   (in_front, behind) = @gaps_beside(group)
-  if in_front + behind == 0 or @group_size(group) == 0 { return @grow_with_care(group) }
+  if in_front + behind == 0 or @group_size(group) == 0 { return @grow_empty_or_boxed_in(group) }
   @grow_beside(group, is_empty: false)
 }
 
-// The same, for a group that has no room beside it, or is empty and so may have stale edges. These
-// share one call, which keeps them out of the usual case's way.
-fn Layout.grow_with_care(edit self, group: u32) -> Growth {
+// The two rare cases: a group that's empty, and so may have stale edges, and one with no room
+// beside it. They share one call, which keeps them out of the usual case's way.
+fn Layout.grow_empty_or_boxed_in(edit self, group: u32) -> Growth {
   proved require group < @group_count() and @has_room()
   claim never panics
-  claim @is_like(old self) and @has_slid(old self, group, result.gap)
-  claim result.gap <= @group_count() and (old self).is_nearest(result.gap, group)
-  claim result.slot == if result.gap <= group { @start_of(group) } else { @end_of(group) - 1 }
-  claim result.gap == (old self).shape().nearest_gap(group, 0)
+  claim @has_grown(old self, group, result)
 
   is_empty = @group_size(group) == 0
   if is_empty and not (@open_gaps.has(group) & @open_gaps.has(group + 1)) { @refresh(group) }
   prove @is_fresh(group) and @shape() == (old self).shape()
   (in_front, behind) = @gaps_beside(group)
-  if in_front + behind > 0 { @grow_beside(group, is_empty) } else { @grow_from_afar(group) }
+  if in_front + behind > 0 { return @grow_beside(group, is_empty) }
+  @grow_from(group, @nearest_gap(group))
 }
 
 // Of two gaps that are equally near, using the larger one keeps both open for longer.
@@ -42,9 +37,7 @@ inline fn Layout.grow_beside(edit self, group: u32, is_empty: Bool) -> Growth {
   proved require @is_fresh(group) and @room_in(group) + @room_in(group + 1) > 0
   proved require is_empty == (@size_of(group) == 0)
   claim never panics
-  claim @is_like(old self) and @has_slid(old self, group, result.gap)
-  claim result.gap == group + Int((old self).room_in(group) <= (old self).room_in(group + 1))
-  claim result.slot == if result.gap <= group { @start_of(group) } else { @end_of(group) - 1 }
+  claim @has_grown(old self, group, result)
 
   (in_front, behind) = @gaps_beside(group)
   back = u32(in_front <= behind)
@@ -57,60 +50,26 @@ inline fn Layout.grow_beside(edit self, group: u32, is_empty: Bool) -> Growth {
   Growth { slot, gap: group + back }
 }
 
-// Every edge from the group to the gap moves one slot toward the gap.
-fn Layout.grow_from_afar(edit self, group: u32) -> Growth {
-  proved require @is_fresh(group) and @has_room()
+// Takes a slot from a gap that's farther away. The groups in between slide one slot toward the gap,
+// and so does the edge of this group that faces it.
+inline fn Layout.grow_from(edit self, group: u32, gap: u32) -> Growth {
+  proved require @is_fresh(group) and gap <= @group_count() and @is_nearest(gap, group)
+  proved require gap == @shape().nearest_gap(group, 0)
   claim never panics
-  claim @is_like(old self) and @has_slid(old self, group, result.gap)
-  claim result.gap <= @group_count() and (old self).is_nearest(result.gap, group)
-  claim result.slot == if result.gap <= group { @start_of(group) } else { @end_of(group) - 1 }
-  claim result.gap == (old self).shape().nearest_gap(group, 0)
-
-  distance = @distance_to_room(group)
-  proof @shape().skips_empty_gaps(group, distance)
-  (gap_in_front, gap_behind) = (Int(group) - distance, Int(group) + 1 + distance)
-  if @gap_size(gap_in_front) > @gap_size(gap_behind) {
-    @grow_from_front(group, u32(gap_in_front))
-  } else {
-    @grow_from_back(group, u32(gap_behind))
-  }
-}
-
-inline fn Layout.grow_from_front(edit self, group: u32, gap: u32) -> Growth {
-  proved require @is_fresh(group) and gap <= group and @is_nearest(gap, group)
-  claim never panics
-  claim @is_like(old self) and @has_slid(old self, group, gap)
-  claim result.gap == gap and result.slot == @start_of(group)
+  claim result.gap == gap and @has_grown(old self, group, result)
 
   prove every other in gap + 1..group + 1 { not @open_gaps.is_marked(other) }
-  has_more = @gap_size(gap) > 1
-  slot = @edges[2 * Int(group) + 1] - 1
-  slide(edit @edges, @filled, gap, group, step: -1)
-  proof { (old self).reads_slide(@edges, gap, group, -1) }
-  @edges[2 * Int(group) + 1] = slot
-  @true_edges = proof_only(slid(@true_edges, 2 * gap + 1, 2 * group + 2, -1))
-  @open_gaps.keep_if(gap, has_more)
-  @filled.add(group)
-  proof {
-    (old self).stays_kept(@edges, @true_edges, @open_gaps.marks, @filled.marks, group)
-  }
-
-  Growth { slot, gap }
-}
-
-inline fn Layout.grow_from_back(edit self, group: u32, gap: u32) -> Growth {
-  proved require @is_fresh(group) and group < gap <= @group_count() and @is_nearest(gap, group)
-  claim never panics
-  claim @is_like(old self) and @has_slid(old self, group, gap)
-  claim result.gap == gap and result.slot == @end_of(group) - 1
-
   prove every other in group + 1..gap { not @open_gaps.is_marked(other) }
+  back = u32(gap > group)
+  step = 2 * Int(back) - 1
+  (first, end) = (min(gap, group + 1), max(gap, group))
   has_more = @gap_size(gap) > 1
-  slot = @edges[2 * Int(group) + 2]
-  slide(edit @edges, @filled, Int(group) + 1, gap, step: 1)
-  proof { (old self).reads_slide(@edges, group + 1, gap, 1) }
-  @edges[2 * Int(group) + 2] = slot + 1
-  @true_edges = proof_only(slid(@true_edges, 2 * group + 2, 2 * gap + 1, 1))
+  at = 2 * Int(group) + 1 + back
+  slot = @edges[at] + back - 1
+  slide(edit @edges, @filled, first, end, step)
+  proof { (old self).reads_slide(@edges, first, end, step) }
+  @edges[at] = slot + back
+  @true_edges = proof_only(slid(@true_edges, 2 * first + 1 - back, 2 * end + 2 - back, step))
   @open_gaps.keep_if(gap, has_more)
   @filled.add(group)
   proof {
@@ -141,6 +100,19 @@ inline fn slide(edit edges: [u32], filled: MarkTree, first: Size, end: Size, ste
     next = filled.first_from(stop - 1) else end
     done = max(stop, min(next, end) - 1)
   }
+}
+
+// The nearest gap that isn't empty, and of two, the larger or else the one behind.
+fn Layout.nearest_gap(self, group: u32) -> u32 {
+  proved require group < @group_count() and @has_room()
+  claim never panics
+  claim result <= @group_count() and @is_nearest(result, group)
+  claim result == @shape().nearest_gap(group, 0)
+
+  distance = @distance_to_room(group)
+  proof @shape().skips_empty_gaps(group, distance)
+  (in_front, behind) = (Int(group) - distance, Int(group) + 1 + distance)
+  u32(if @gap_size(in_front) > @gap_size(behind) { in_front } else { behind })
 }
 
 // How many groups lie between this one and the nearest gap that isn't empty.

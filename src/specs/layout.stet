@@ -136,6 +136,16 @@ pub spec fn Layout.is_nearest(self, gap: Int, group: Int) -> Bool {
   }
 }
 
+// Whether this is an earlier layout, once a group has taken a slot from the nearest gap with room.
+pub spec fn Layout.has_grown(self, earlier: Layout, group: Int, growth: Growth) -> Bool {
+  @is_like(earlier)
+    and @has_slid(earlier, group, growth.gap)
+    and growth.gap <= @group_count()
+    and earlier.is_nearest(growth.gap, group)
+    and growth.gap == earlier.shape().nearest_gap(group, 0)
+    and growth.slot == if growth.gap <= group { @start_of(group) } else { @end_of(group) - 1 }
+}
+
 // Whether a group exists, and none of those in front of it has room beside it.
 pub spec fn Layout.is_tight_before(self, group: Int) -> Bool {
   group < @group_count() and (group == 0 or every gap in 0..group + 1 { @room_in(gap) <= 0 })
