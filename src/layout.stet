@@ -182,8 +182,8 @@ fn Layout.gap_size(self, gap: Int) -> Int {
   Int(@edges[2 * gap + 1]) - Int(@edges[2 * gap])
 }
 
-// The sizes of the gaps in front of a group and behind it. An empty group has to be refreshed
-// first.
+// The sizes of the gaps in front of a group and behind it. They're read from the edges, so they may
+// be wrong for an empty group until it's refreshed.
 fn Layout.gaps_beside(self, group: u32) -> (Int, Int) {
   proved require group < @group_count()
   claim if @is_fresh(group) { result == (@room_in(group), @room_in(group + 1)) }
