@@ -72,9 +72,6 @@ inline fn Layout.grow_from(edit self, group: u32, gap: u32) -> Growth {
   @true_edges = proof_only(slid(@true_edges, 2 * first + 1 - back, 2 * end + 2 - back, step))
   @open_gaps.keep_if(gap, has_more)
   @filled.add(group)
-  proof {
-    (old self).stays_kept(@edges, @true_edges, @open_gaps.marks, @filled.marks, group)
-  }
 
   Growth { slot, gap }
 }

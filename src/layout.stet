@@ -78,7 +78,6 @@ pub fn Layout.clear(edit self) {
       @edges[2 * done + 1] == @edges[2 * done + 2] == spare_before(done, count, spare)
     }
 
-    prove spare * group / (count + 1) <= spare * (group + 1) / (count + 1) <= spare
     start = u32(spare * u64(group + 1) / u64(count + 1))
     (@edges[2 * group + 1], @edges[2 * group + 2]) = (start, start)
   }

@@ -231,8 +231,6 @@ pub fn Marks.first_from(self, from: Size) -> Int? {
 
   if @first_in_block(from) is some(number) { return number }
   for block in from / 64 + 1..@words.size {
-    invariant every number in from..64 * block { not @is_marked(number) }
-
     if @words[block] != 0 { return 64 * block + @words[block].trailing_zeros() }
   }
 

@@ -55,37 +55,6 @@ proof fn Layout.reads_slide(self, edges: [u32], first: Int, end: Int, step: Int)
   }
 }
 
-// The edges are still kept once a group has grown, if those that matter moved as the true ones did.
-proof fn Layout.stays_kept(
-  self,
-  edges: [u32],
-  true_edges: [Int],
-  open_gaps: Marks,
-  filled: Marks,
-  group: Int,
-) {
-  require @is_fresh(group) and edges.size == true_edges.size == @edges.size
-  require filled.follows(@filled.marks, group, true)
-  require every gap in 0..open_gaps.limit() {
-    @open_gaps.is_marked(gap) or not open_gaps.is_marked(gap)
-  }
-
-  require every at, edge in edges {
-    if @edges[at] == @true_edges[at]
-        and (@open_gaps.is_marked(at / 2)
-          or is_beside(@filled.marks, at / 2)
-          or group <= at / 2 <= group + 1) {
-      edge == true_edges[at]
-    }
-  }
-
-  require every other in 0..@group_count() {
-    filled.is_marked(other) or edges[2 * other + 1] == edges[2 * other + 2]
-  }
-
-  claim are_kept(edges, true_edges, open_gaps, filled)
-}
-
 // Shares that are rounded down from a running total differ by at most one.
 proof fn shares_evenly(total: Int, count: Int, at: Int) {
   require total >= 0 and count > 0 and at >= 0
