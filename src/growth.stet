@@ -58,8 +58,9 @@ inline fn Layout.grow_from(edit self, group: u32, gap: u32) -> Growth {
   claim never panics
   claim result.gap == gap and @has_grown(old self, group, result)
 
-  prove every other in gap + 1..group + 1 { not @open_gaps.is_marked(other) }
-  prove every other in group + 1..gap { not @open_gaps.is_marked(other) }
+  // This saves a long search, which a program that imports the package would give up on.
+  proof @passes_closed_gaps(group, gap)
+
   back = u32(gap > group)
   step = 2 * Int(back) - 1
   (first, end) = (min(gap, group + 1), max(gap, group))
