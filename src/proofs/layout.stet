@@ -58,16 +58,8 @@ proof fn Layout.reads_slide(self, edges: [u32], first: Int, end: Int, step: Int)
 // No gap between a group and its nearest open one is marked.
 proof fn Layout.passes_closed_gaps(self, group: Int, gap: Int) {
   require 0 <= group < @group_count() and 0 <= gap <= @group_count() and @is_nearest(gap, group)
-  claim every other in gap + 1..group + 1 { not @open_gaps.is_marked(other) } by {
-    @reads_gap(other)
-  }
-
-  claim every other in group + 1..gap { not @open_gaps.is_marked(other) } by { @reads_gap(other) }
-}
-
-proof fn Layout.reads_gap(self, gap: Int) {
-  require 0 <= gap <= @group_count()
-  claim @open_gaps.is_marked(gap) == (@room_in(gap) > 0)
+  claim every other in gap + 1..group + 1 { not @open_gaps.is_marked(other) }
+  claim every other in group + 1..gap { not @open_gaps.is_marked(other) }
 }
 
 // Shares that are rounded down from a running total differ by at most one.
